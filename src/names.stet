@@ -1,0 +1,82 @@
+// What a name says. There's no list of places, so a name counts as information unless it's known
+// not to be. Names are only compared whole, since New Ashby and Ashby are different parishes.
+import glob
+import unicode
+
+const usual_litter: List<Text> = [
+  ".ds_store", "._*", ".localized", "icon\r", "thumbs.db", "ehthumbs.db", "ehthumbs_vista.db",
+  "desktop.ini", ".directory",
+]
+
+// These say nothing about what's inside. Like the next list, they're spelled as `phrase` gives
+// them.
+const usual_wrappers: List<Text> = [
+  "new folder", "newfolder", "untitled folder", "untitled", "folder", "export", "exports",
+  "exported", "exported files", "files", "my files", "download", "downloads", "upload", "uploads",
+  "attachments", "extracted", "unzipped", "archive", "output", "temp", "tmp", "desktop",
+  "my documents", "neuer ordner", "nouveau dossier", "nueva carpeta", "nuova cartella",
+  "nieuwe map",
+]
+
+// These describe what's inside, but aren't places, so they say nothing once the folder is empty.
+const labels: List<Text> = [
+  "macosx", "backup", "cache", "data", "docs", "documents", "drafts", "empty", "empty folder",
+  "images", "junk", "litter", "misc", "notes", "other", "photos", "pictures", "scans", "stuff",
+  "thumbnails", "thumbs", "transcriptions", "trash",
+]
+
+const separators = ascii_set(" _-.,")
+
+// The coordinator's additions to the lists above.
+pub data Lists { litter: List<Text> = [], wrappers: List<Text> = [], kept: List<Text> = [] }
+
+pub fn Lists.is_litter(self, file_name: Str) -> Bool {
+  key = unicode.fold_simple(file_name)
+  usual_litter.any(pattern => glob.matches_wildcard(pattern, key))
+    or @litter.any(pattern => glob.matches_wildcard(unicode.fold_simple(pattern), key))
+}
+
+pub fn Lists.is_wrapper(self, name: Str) -> Bool {
+  if may_hold_year(name) { return false }
+
+  whole = phrase(name)
+  original = without_copy_marks(whole)
+  usual_wrappers.has(original)
+    or @wrappers.any(wrapper => phrase(wrapper) == whole or phrase(wrapper) == original)
+}
+
+pub fn Lists.is_kept(self, name: Str) -> Bool { @kept.any(kept => are_alike(kept, name)) }
+
+pub fn is_label(name: Str) -> Bool {
+  not may_hold_year(name) and labels.has(without_copy_marks(phrase(name)))
+}
+
+// Two digits are enough, since people write "Census 51" for 1851.
+pub fn may_hold_year(name: Str) -> Bool {
+  claim result == any at in 1..name.size { name[at - 1].is_digit() and name[at].is_digit() }
+
+  for at in 1..name.size {
+    if name[at - 1].is_digit() and name[at].is_digit() { return true }
+  }
+
+  false
+}
+
+// Whether two names have the same words, as "St. Mary" and "st_mary" do.
+pub fn are_alike(first: Str, second: Str) -> Bool { phrase(first) == phrase(second) }
+
+fn phrase(name: Str) -> Text {
+  key = unicode.name_key(name)
+  key.split_in(separators).filter(word => not word.is_empty()).join(" ")
+}
+
+// Drops what file managers add to tell copies apart, as in "copy of export (2)".
+fn without_copy_marks(words: Str) -> Text {
+  var rest = words.trim_prefix("copy of ")
+  while rest.cut_last(' ') is (before, some(last)) and is_copy_mark(last) { rest = before }
+  rest
+}
+
+fn is_copy_mark(word: Str) -> Bool {
+  word == "copy" or word.bytes is ['0'..='9'] | ['(', '0'..='9', ')']
+}

@@ -1,0 +1,47 @@
+test "a wrapper is known however it's spelled or numbered" {
+  name = each(
+    "New Folder",
+    "new_folder",
+    "New folder (2)",
+    "EXPORT",
+    "Export - Copy (3)",
+    "Copy of Export",
+    "untitled folder 2",
+  )
+  expect Lists {}.is_wrapper(name)
+}
+
+test "a name that may hold a place or a year is neither a wrapper nor a label" {
+  name = each(
+    "Export 1841",
+    "Export (1841)",
+    "Export (51)",
+    "Ashby Export",
+    "New",
+    "New Mills",
+    "Old",
+    "Scans 1851",
+    "Copy of Ashby",
+    "Export ١٨٤١",
+    "2",
+    "---",
+  )
+  expect not Lists {}.is_wrapper(name) and not is_label(name)
+}
+
+test "the coordinator can add wrappers, but not a year" {
+  lists = Lists { wrappers: ["To Send", "Disk 1", "1841"] }
+  expect lists.is_wrapper("to_send (2)") and lists.is_wrapper("Disk 1")
+  expect not lists.is_wrapper("Disk 2") and not lists.is_wrapper("1841")
+}
+
+test "names are alike only if all their words are" {
+  expect are_alike("St. Mary", "st_mary") and are_alike("Tr\u{e9}guier", "TRE\u{301}GUIER")
+  expect not are_alike("Ashby", each("New Ashby", "Ashby 1841", "Ashby (2)", "Ash by"))
+}
+
+test "litter is matched by its whole name" {
+  expect Lists {}.is_litter(each(".DS_Store", "THUMBS.DB", "._scan.jpg", "Icon\r"))
+  expect not Lists {}.is_litter(each("Thumbs.db.txt", "Icon", ".notes", "a.bak"))
+  expect Lists { litter: ["*.BAK"] }.is_litter("a.bak")
+}
