@@ -1,0 +1,148 @@
+// Works out, from the bottom up, where everything in a tree should end up.
+import unicode
+import ./names
+import ./trees { Id, Tree }
+import ./verdicts
+
+// Why a folder stays when the coordinator might expect it to go.
+pub table Obstacle | note: Str {
+  clash            | "names would clash"
+  immovable        | "something in it can't be moved"
+  named            | "no real files, but its name may be a place or a year"
+}
+
+pub type Fate = stays | kept(Obstacle) | unwrapped(verdicts.Reason) | deleted
+
+// `parent` and `contents` are as they'll be afterwards. What's gone has the parent that it had
+// last.
+pub data Place { name: Text, parent: Id?, contents: List<Id>, fate: Fate = :stays }
+
+pub type Layout { pub readonly places: SideTable<Id, Place> }
+
+pub fn Layout.new(tree: Tree, lists: names.Lists) -> Layout {
+  places = SideTable<Id, Place>.filled_by(tree.nodes, node => {
+    Place { name: node.name, parent: node.parent, contents: node.children }
+  })
+
+  var layout = Layout { places }
+  layout.tidy(tree, lists, tree.top(), none)
+  layout
+}
+
+pub fn Layout.survives(self, id: Id) -> Bool { @places[id].fate is :stays | :kept(_) }
+
+// The path afterwards. For what's gone, it's that of the folder that took its place.
+pub fn Layout.path(self, id: Id) -> Text {
+  place = @places[id]
+  parent = place.parent else return ""
+  match place.fate {
+    :stays | :kept(_) => trees.below(@path(parent), place.name)
+    :unwrapped(_) | :deleted => @path(parent)
+  }
+}
+
+fn Layout.real_contents(self, tree: Tree, folder: Id) -> List<Id> {
+  @places[folder].contents.filter(id => tree.nodes[id].kind is not :litter)
+}
+
+fn Layout.subfolders(self, tree: Tree, folder: Id) -> List<Id> {
+  @places[folder].contents.filter(id => tree.nodes[id].kind is :folder)
+}
+
+// A Mac's zip repeats its folders below __MACOSX. There, `mirrored` is the real one for `folder`.
+fn Layout.tidy(edit self, tree: Tree, lists: names.Lists, folder: Id, mirrored: Id?) {
+  if tree.nodes[folder].is_sealed() { return }
+
+  for child in @subfolders(tree, folder) {
+    is_mirror = tree.nodes[child].name == "__MACOSX"
+    @tidy(tree, lists, child, if is_mirror { folder } else { namesake(tree, mirrored, child) })
+  }
+
+  // Lifting one folder can leave another alone, or end a clash.
+  while @unwrap_children(tree, lists, folder, mirrored) {}
+}
+
+fn namesake(tree: Tree, parent: Id?, folder: Id) -> Id? {
+  found = try tree.child(try parent, tree.nodes[folder].name)
+  if tree.nodes[found].kind is :folder { found } else { none }
+}
+
+// Returns whether any folder went.
+fn Layout.unwrap_children(
+  edit self,
+  tree: Tree,
+  lists: names.Lists,
+  folder: Id,
+  mirrored: Id?,
+) -> Bool {
+  subfolders = @subfolders(tree, folder)
+  var needless = Map<Id, verdicts.Reason>()
+  for child in subfolders {
+    if tree.nodes[child].shield is not none { continue }
+    contents = @real_contents(tree, child)
+    facts = verdicts.Facts {
+      name: tree.nodes[child].name,
+      parent_name: tree.nodes[folder].name,
+      is_empty: contents.is_empty(),
+      has_folders_beside: subfolders.size > 1,
+      mirrors_a_folder: namesake(tree, mirrored, child) is not none,
+    }
+
+    match verdicts.why_needless(facts, lists) {
+      none => if facts.is_empty { @places[child].fate = :kept(:named) }
+      some(reason) if contents.all(id => tree.nodes[id].can_move()) => needless[child] = reason
+      some(_) => @places[child].fate = :kept(:immovable)
+    }
+  }
+
+  if needless.is_empty() { return false }
+
+  clashing = @clashing(tree, folder, needless.keys())
+  for child, reason in needless {
+    if clashing.has(child) {
+      @places[child].fate = :kept(:clash)
+    } else {
+      @lift(tree, child, folder, :unwrapped(reason))
+    }
+  }
+
+  @drop_gone(folder)
+  needless.any((child, _) => not clashing.has(child))
+}
+
+// The needless folders that hold a name which another entry of `folder` has, or would lift. Case is
+// ignored, since the files may go on to Windows or a Mac.
+fn Layout.clashing(self, tree: Tree, folder: Id, needless: [Id]) -> Set<Id> {
+  var wanted = @places[folder].contents.map(entry => (entry, @name_key(entry)))
+  for entry in needless {
+    for id in @real_contents(tree, entry) { wanted.push((entry, @name_key(id))) }
+  }
+
+  var owners = Map<Text, Id>(), contested = Set<Text>()
+  for (entry, key) in wanted {
+    if owners.get_or_insert(key, entry) != entry { contested.add(key) }
+  }
+
+  Set.of(needless.filter(entry => {
+    @real_contents(tree, entry).any(id => contested.has(@name_key(id)))
+  }))
+}
+
+fn Layout.name_key(self, id: Id) -> Text { unicode.name_key(@places[id].name) }
+
+// Empties `wrapper` into `parent`, which still lists it until `drop_gone`.
+fn Layout.lift(edit self, tree: Tree, wrapper: Id, parent: Id, fate: Fate) {
+  @places[wrapper].fate = fate
+  for id in replace(edit @places[wrapper].contents, []) {
+    if tree.nodes[id].kind is :litter {
+      @places[id].fate = :deleted
+    } else {
+      @places[id].parent = parent
+      @places[parent].contents.push(id)
+    }
+  }
+}
+
+fn Layout.drop_gone(edit self, folder: Id) {
+  @places[folder].contents = @places[folder].contents.filter(id => @survives(id))
+}

@@ -1,0 +1,77 @@
+import ./samples { Words, paths_of, tree_of }
+
+// The files and the empty folders that are left.
+fn Layout.leaves(self, tree: Tree) -> List<Text> {
+  var paths = List<Text>()
+  for id: Id, node in tree.nodes {
+    if id == tree.top() or not @survives(id) or not @places[id].contents.is_empty() { continue }
+    paths.push(if node.kind is :folder { "{@path(id)}/" } else { @path(id) })
+  }
+
+  paths.sorted()
+}
+
+fn tidied(paths: [Text]) -> List<Text> {
+  tree = tree_of(paths)
+  Layout(tree, names.Lists {}).leaves(tree)
+}
+
+fn is_left_alone(paths: [Text]) -> Bool { tidied(paths) == paths.sorted() }
+
+test "wrappers and repeats collapse from the bottom up" {
+  expect tidied(["New Folder/Ashby/Export/Ashby/1841/a"]) == ["Ashby/1841/a"]
+  expect tidied(["Ashby/Ashby/a", "Ashby/Export/b", "Ashby/c"]) == ["Ashby/a", "Ashby/b", "Ashby/c"]
+  expect is_left_alone(["Durham/Durham/a", "Durham/Gateshead/b", "York/1841/York/c"])
+}
+
+test "a child may share its wrapper's name" {
+  expect tidied(["Export/Export", "Export/a"]) == ["Export", "a"]
+  expect tidied(["Ashby/Ashby/Ashby"]) == ["Ashby/Ashby"]
+}
+
+test "every wrapper in a clash stays" {
+  expect is_left_alone(["Export/a", "Export/b", "A"])
+  expect tidied(["Export/a", "New Folder/a", "Temp/b"]) == ["Export/a", "New Folder/a", "b"]
+  expect tidied(["Export/Temp", "Temp/a"]) == ["Temp", "a"]
+}
+
+test "litter goes only with its folder" {
+  expect tidied(["Export/Scans/Thumbs.db", "Export/.DS_Store", "Export/a"]) == ["a"]
+  expect is_left_alone(["Ashby 1841/Thumbs.db", "Bolton/", "Scans/a", "Scans/Thumbs.db"])
+}
+
+test "a folder below __MACOSX goes if the real one has its name" {
+  expect tidied(["Ashby/1841/a", "__MACOSX/Ashby/1841/._a"]) == ["Ashby/1841/a"]
+  expect is_left_alone(["Ashby/a", "__MACOSX/Bolton/._a"])
+}
+
+test "a shield keeps a folder, and may keep what's around it" {
+  var tree = tree_of(["Temp/Export/Files/a"])
+  shield = each(trees.Shield.all)
+  tree.protect(Id.at(tree.nodes, 2), shield)
+  expected = match shield {
+    :on_request | :private => "Export/a"
+    :hidden => "Export/Files/a"
+    :read_only | :unreadable | :mounted => "Temp/Export/Files/a"
+  }
+
+  expect Layout(tree, names.Lists {}).leaves(tree) == [expected]
+}
+
+test "every file keeps a path of its own, with its places and years" (drawn: List<Words>) {
+  tree = tree_of(paths_of(drawn))
+  layout = Layout(tree, names.Lists {})
+  var taken = Set<Text>()
+  for id: Id, node in tree.nodes {
+    (before, after) = (tree.path(id), layout.path(id))
+    if node.kind is :file { expect layout.survives(id) and after.ends_with(node.name) }
+    if layout.survives(id) { expect taken.add(after) }
+    for word in ["ashby", "1841"] {
+      if before.lower_ascii().contains(word) { expect after.lower_ascii().contains(word) }
+    }
+  }
+}
+
+test "a second pass finds nothing more" (drawn: List<Words>) {
+  expect is_left_alone(tidied(paths_of(drawn)))
+}

@@ -1,0 +1,46 @@
+// Trees for tests.
+import ./names
+import ./trees { Tree }
+
+// A path that ends in a slash is an empty folder.
+pub fn tree_of(paths: [Text]) -> Tree {
+  var tree = Tree.new("inbox")
+  for path in paths {
+    parts = path.split('/').list()
+    var folder = tree.top()
+    for name in parts[..parts.size - 1] {
+      folder = tree.child(folder, name) else tree.add(folder, name, :folder)
+    }
+
+    file = parts[parts.size - 1]
+    if file.is_empty() { continue }
+    _ = tree.add(folder, file, if names.Lists {}.is_litter(file) { :litter } else { :file })
+  }
+
+  tree
+}
+
+// There are few names, and files have them too, so that they often repeat and clash.
+pub table Word | text: Str {
+  export       | "Export"
+  new_folder   | "New Folder"
+  ashby        | "Ashby"
+  ashby_upper  | "ASHBY"
+  dated        | "Export 1841"
+  scans        | "Scans"
+  litter       | "Thumbs.db"
+}
+
+pub type Words = List<Word> where 1 <= it.size <= 6
+
+// Spells each as a file's path, leaving out those that would need a file and a folder in one place.
+pub fn paths_of(drawn: [Words]) -> List<Text> {
+  var paths = List<Text>()
+  for words in drawn {
+    path = words.map(word => word.text).join("/")
+    if paths.any(other => other.starts_with("{path}/") or path.starts_with("{other}/")) { continue }
+    paths.push_unique(path)
+  }
+
+  paths
+}
