@@ -1,0 +1,16 @@
+import ./names
+import ./samples { tree_of }
+
+fn drawn(paths: [Text], lists_all: Bool = false) -> Text {
+  tree = tree_of(paths)
+  draw(tree, Layout(tree, names.Lists {}), lists_all)
+}
+
+test "a long folder is abridged, but never what will be deleted" {
+  paths = List.filled_by(7, page => "Export/p{page}") + ["Export/thumbs.db"]
+  expect drawn(paths)
+    .contains("p4\n      ├── thumbs.db  [litter, deleted]\n      └── … 2 more files")
+  expect drawn(paths, lists_all: true).ends_with("├── p5\n  └── p6\n\n")
+}
+
+test "a name can't forge a line" { expect drawn(["a\nAfter:"]).count("\nAfter:") == 1 }

@@ -1,0 +1,73 @@
+// Reads a tree from the disk. It goes by open folders, and follows no symbolic link.
+import file_details
+import io
+import system
+import unix
+import ./names
+import ./trees { Id, Tree }
+
+// The bits that let the group and everyone else list or enter a folder.
+const others_access = 0o055
+
+pub fn scan(path: Path, top: io.Folder, lists: names.Lists) -> Tree {
+  (_, name) = io.real_path(path).cut_last('/')
+  var scanner = Scanner { path, lists, tree: Tree.new(name else "") }
+  scanner.read_folder(top, scanner.tree.top())
+  scanner.tree
+}
+
+type Scanner { path: Path, lists: names.Lists, tree: Tree }
+
+fn Scanner.read_folder(edit self, folder: io.Folder, id: Id) {
+  for entry in folder.list() {
+    child = @tree.add(id, entry.name, @kind_of(entry))
+    if entry.stat.kind is not :folder { continue }
+    if not @may(child, :read) or not @may(child, :execute) {
+      @tree.protect(child, :unreadable)
+      continue
+    }
+
+    subfolder = folder.subfolder(entry.name)
+    shield = @shield_of(child, subfolder, folder)
+    if shield is some(found) { @tree.protect(child, found) }
+    if shield != :mounted { @read_folder(subfolder, child) }
+  }
+}
+
+fn Scanner.kind_of(self, entry: io.Entry) -> trees.Kind {
+  match entry.stat.kind {
+    :folder => :folder
+    :file => if @lists.is_litter(entry.name) { :litter } else { :file }
+    :link => :symlink
+    :pipe | :socket | :char_device | :block_device | :unknown => :special
+  }
+}
+
+fn Scanner.shield_of(self, id: Id, folder: io.Folder, parent: io.Folder) -> trees.Shield? {
+  name = @tree.nodes[id].name
+  (own, above) = (file_details.metadata_of(folder), file_details.metadata_of(parent))
+  if own.device != above.device or mount_of(folder) != mount_of(parent) { return :mounted }
+  if not @may(id, :write) { return :read_only }
+  if name.starts_with(".") { return :hidden }
+  if @lists.is_kept(name) { return :on_request }
+  if (above.mode & ~own.mode & others_access) != 0 { :private } else { none }
+}
+
+// The kernel is asked, because the mode leaves out access lists and read-only disks.
+fn Scanner.may(self, id: Id, access: unix.Access) -> Bool {
+  path = @path.inside(@tree.path(id)) else panic("listed names make a path inside their folder")
+  match FileInfo.check_access(path, access) {
+    :done | :unsupported => true
+    :failed(:denied | :read_only) => false
+    :failed(reason) => fail io.error(path, reason)
+  }
+}
+
+// This tells a bind mount from its parent, which may have the same device. Old kernels don't say.
+fn mount_of(folder: io.Folder) -> Int? {
+  match FileInfo.id_of(folder.handle) {
+    :ok(identity) => identity.mount
+    :unsupported => none
+    :failed(reason) => fail folder.error("", reason)
+  }
+}
