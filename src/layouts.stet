@@ -128,7 +128,7 @@ fn Layout.clashing(self, tree: Tree, folder: Id, needless: [Id]) -> Set<Id> {
   }))
 }
 
-fn Layout.name_key(self, id: Id) -> Text { unicode.name_key(@places[id].name) }
+pub fn Layout.name_key(self, id: Id) -> Text { unicode.name_key(@places[id].name) }
 
 // Empties `wrapper` into `parent`, which still lists it until `drop_gone`.
 fn Layout.lift(edit self, tree: Tree, wrapper: Id, parent: Id, fate: Fate) {

@@ -1,14 +1,17 @@
 import cli
 import io
-import system
-import ./layouts { Layout }
+import ./commands { Outcome }
 import ./names
-import ./outlines
-import ./scanner
 
 // Collapses needless layers of folders, and removes folders that hold only system litter.
 type Command =
   | preview(folder: cli.File, Choices)  // show the outline before and after, and change nothing
+  | apply(folder: cli.File, Apply)      // show the outline, ask, and make the changes
+
+data Apply {
+  approve: Text?,  // don't ask, if the changes are those for which preview gave this code
+  choices: Choices,
+}
 
 data Choices {
   litter: List<Text>,      // also count files that match this as litter, as in '*.bak'
@@ -20,6 +23,7 @@ data Choices {
 type Wrapper = Text where not names.may_hold_year(it), "may hold a year, which is never dropped"
 
 Command is cli.Cli
+Apply is cli.Cli { approve as "--approve CODE" }
 
 Choices is cli.Cli {
   litter as "--litter PATTERN", wrapper as "--wrapper NAME", keep as "--keep NAME"
@@ -29,14 +33,20 @@ fn Choices.lists(self) -> names.Lists {
   names.Lists { litter: @litter, wrappers: @wrapper.map(name => "{name}"), kept: @keep }
 }
 
-fn preview(path: Path, choices: Choices) {
-  tree = scanner.scan(path, io.Folder.open_to_read(path), choices.lists())
-  io.write_stdout(outlines.draw(tree, Layout(tree, choices.lists()), choices.all))
+fn run(command: Command) -> Outcome {
+  match command {
+    :preview(folder, choices) => commands.preview(folder.path(), choices.lists(), choices.all)
+    :apply(folder, Apply { approve, choices }) => {
+      commands.apply(folder.path(), choices.lists(), choices.all, approve)
+    }
+  }
 }
 
 fn main() -> u8 {
   command = cli.read<Command>("unwrap-folders") catch e { return cli.report(e) }
-  :preview(folder, choices) = command
-  preview(folder.path(), choices) catch e { return io.report(2, "unwrap-folders: {e}") }
-  0
+  outcome = run(command) catch e {
+    return io.report(Outcome.not_started.exit_code, "unwrap-folders: {e}")
+  }
+
+  outcome.exit_code
 }

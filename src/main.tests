@@ -1,5 +1,11 @@
 // These tests run the real main on a simulated machine.
-import server/scenarios { CommandResult, main_host, run_command, write_file }
+import sim
+import server/scenarios {
+  CommandResult, check_concurrent, start_command, wait, main_host, run_command, write_file,
+}
+import ./layouts
+import ./trees
+import ./samples { Words, paths_of }
 
 // Each file holds its first path, so that it can be recognized wherever it ends up.
 fn with_inbox(paths: [Text], scene: fn()) {
@@ -74,5 +80,100 @@ test "mounts, hidden folders and those on --keep are shielded" with scenarios {
     expect shown.contains("Export/  [kept: something in it can't be moved]")
     expect shown.contains("Temp/  [kept: another disk is mounted here]")
     expect shown.contains("Files/  [kept: you asked to keep it]")
+  })
+}
+
+// The command that makes the changes which a preview shows now.
+fn approved(options: Str = "") -> Text {
+  (_, code) = run_command("preview inbox {options}").stdout.cut_text("--approve ")
+  "apply inbox {options} --approve {(code else panic("there's nothing to approve")).trim()}"
+}
+
+const done = CommandResult { stderr: "Done.\n" }
+
+test "only a yes makes the changes" with scenarios {
+  with_inbox(parish, () => {
+    for answer in ["", "\n", "n\n", "yesterday\n"] {
+      expect run_command("apply inbox", input: answer).exit_code == 1
+      expect files() == as_sent(parish)
+    }
+
+    expect run_command("apply inbox", input: "Y\n").exit_code == 0
+    expect files() == [
+      "Ashby/baptisms.txt=New Folder/Ashby/Ashby/baptisms.txt",
+      "Bolton 1851/Thumbs.db=Bolton 1851/Thumbs.db",
+    ]
+    expect run_command("apply inbox").stdout.ends_with("Nothing to change.\n")
+  })
+}
+
+test "an approval doesn't cover a file that came after the outline" with scenarios {
+  with_inbox(["Export/a"], () => {
+    command = approved()
+    asking = start_command("apply inbox")
+    wait(1m)
+    write_file("inbox/Export/b", "Export/b")
+    asking.type_text("y\n")
+    expect asking.wait_for_exit(1m) == 1
+    expect run_command(command).exit_code == 1
+    expect files() == as_sent(["Export/a", "Export/b"])
+  })
+}
+
+test "lifting a child that shares its wrapper's name loses nothing" with scenarios {
+  with_inbox(["Ashby/Ashby/Ashby", "Export/Export", "Export/Export (unwrapped 1)"], () => {
+    expect run_command(approved()) == done
+    expect files() == [
+      "Ashby/Ashby=Ashby/Ashby/Ashby",
+      "Export (unwrapped 1)=Export/Export (unwrapped 1)",
+      "Export=Export/Export",
+    ]
+  })
+}
+
+test "the disk ends up as the layout says" (drawn: List<Words>) with scenarios {
+  tree = samples.tree_of(paths_of(drawn))
+  layout = layouts.Layout(tree, names.Lists {})
+  var expected = List<Text>()
+  for id: trees.Id, node in tree.nodes {
+    if node.kind is :folder or not layout.survives(id) { continue }
+    expected.push("{layout.path(id)}={tree.path(id)}")
+  }
+
+  with_inbox(paths_of(drawn), () => {
+    expect run_command("apply inbox", input: "y\n").exit_code == 0
+    expect files() == expected.sorted()
+    expect run_command("preview inbox").stdout.ends_with("Nothing to change.\n")
+  })
+}
+
+test "a folder that gains a real file at any moment isn't removed" with scenarios {
+  with_inbox(["Export/Temp/Thumbs.db"], () => {
+    command = approved()
+    operation = each(1..=100)
+    (outcome, arrived) = sim.pause_at_file_operation(
+      operation,
+      1m,
+      () => run_command(command),
+      _ => {
+        is_there = main_host().edit_disk(disk => disk.is_folder("inbox/Export/Temp"))
+        if is_there { write_file("inbox/Export/Temp/late", "burials") }
+        is_there
+      },
+    )
+
+    if operation == 100 { expect arrived is none }  // So no operation was left out.
+    if arrived == true {
+      expect outcome.exit_code is 1 | 4 and files().has("Export/Temp/late=burials")
+    } else {
+      expect outcome == done and files().is_empty()
+    }
+  })
+}
+
+test "two runs at once take turns" with scenarios {
+  with_inbox(["Export/Export"], () => {
+    command = approved()
+    check_concurrent(command, each(command, "preview inbox"))
   })
 }

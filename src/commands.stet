@@ -1,0 +1,91 @@
+import io
+import system
+import ./names
+import ./outlines
+import ./plans { Plan }
+import ./steps
+import ./surveys { Survey }
+
+pub table Outcome | exit_code: u8 {
+  done            | 0
+  not_approved    | 1
+  not_started     | 2
+  stopped         | 3
+  surprised       | 4
+}
+
+pub fn preview(path: Path, lists: names.Lists, lists_all: Bool) -> Outcome {
+  // A preview changes nothing.
+  claim never uses files except [files.read, io.Folder.lock]
+
+  top = io.Folder.open_to_read(path)
+  _lock = top.lock(shared: true)
+  survey = Survey(path, top, lists)
+  io.write_stdout(survey.report(lists_all))
+  if survey.has_work() {
+    io.write_stdout(
+      "To go ahead, run apply with the same options and --approve {survey.plan.code()}\n"
+    )
+  }
+
+  :done
+}
+
+pub fn apply(path: Path, lists: names.Lists, lists_all: Bool, given_code: Text?) -> Outcome {
+  // The only plan that's carried out is the one whose code was approved.
+  claim before carry_out(_, plan) {
+    if given_code is some(code) {
+      plan.code() == code
+    } else {
+      last ask returned some(code) and plan.code() == code
+    }
+  }
+
+  claim never uses files except [files.read, io.Folder.open_to_edit, io.Folder.lock, carry_out]
+
+  top = io.Folder.open_to_edit(path)
+  _lock = top.lock()
+  var survey = Survey(path, top, lists)
+  if not survey.has_work() {
+    io.write_stdout(survey.report(lists_all))
+    return :done
+  }
+
+  approved = given_code else ask(survey, lists_all) else return refuse("Not approved.")
+
+  // The answer may have taken hours.
+  if given_code is none { survey = Survey(path, top, lists) }
+  if survey.plan.code() != approved {
+    return refuse("These aren't the changes that were approved, so preview them again.")
+  }
+
+  carry_out(top, survey.plan)
+}
+
+// Returns the plan's code if the coordinator says yes.
+fn ask(survey: Survey, lists_all: Bool) -> Text? {
+  claim if succeeds and result is some(code) { code == survey.plan.code() }
+
+  io.write_stdout("{survey.report(lists_all)}Make these changes? [y/N] ")
+  answer = try io.read_stdin_line(system.no_limit)
+  if answer.utf8_lossy().trim().lower_ascii() is "y" | "yes" { survey.plan.code() } else { none }
+}
+
+fn refuse(reason: Str) -> Outcome {
+  io.print_error("{reason} Nothing was changed.")
+  :not_approved
+}
+
+fn carry_out(top: io.Folder, plan: Plan) -> Outcome {
+  var outcome = Outcome.done
+  for stage in plan.stages {
+    for step in stage {
+      surprise = steps.perform(top, step) else continue
+      io.print_error(outlines.printable(surprise.message()))
+      outcome = :surprised
+    }
+  }
+
+  io.print_error("Done.")
+  outcome
+}

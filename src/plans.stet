@@ -1,0 +1,100 @@
+// Turns a layout into the steps that make it.
+import codec
+import json { Json }
+import sha256
+import unicode
+import ./layouts { Layout }
+import ./trees { Id, Tree, below }
+
+// Paths are below the top, and as they are when the step is taken.
+pub type Step = move(from: Text, to: Text) | remove(folder: Text, litter: List<Text>)
+
+// No step of a stage gives a name to something after another step of it has freed that name. So a
+// stage that was cut short can be taken again from its start.
+pub data Plan { stages: List<List<Step>> }
+
+pub Plan is Json
+
+// Names this exact plan, so that approving it approves no other.
+pub fn Plan.code(self) -> Text { codec.hex(sha256.sha256(json.encode(self))[..8]) }
+
+// Everything moves just once, straight to its new folder. The deepest folders are filled first, so
+// each still has its old path at its turn. Nothing is removed until everything has moved.
+pub fn Plan.new(tree: Tree, layout: Layout) -> Plan {
+  var planner = Planner { tree, layout }
+  planner.visit(tree.top(), 0)
+
+  var stages = List<List<Step>>()
+  for level in reverse planner.levels { stages += [level.asides, level.lifts] }
+  stages.push(planner.removals)
+  Plan { stages: stages.filter(stage => not stage.is_empty()) }
+}
+
+// The moves into the folders at one depth. A wrapper steps aside if its name is wanted.
+data Level { asides: List<Step> = [], lifts: List<Step> = [] }
+
+type Planner {
+  tree: read Tree,
+  layout: read Layout,
+  levels: List<Level> = [],
+  removals: List<Step> = [],
+  aside_names: Map<Id, Text> = Map(),
+}
+
+fn Planner.visit(edit self, folder: Id, depth: Int) {
+  @levels.grow_to(depth + 1, Level {})
+  if @layout.survives(folder) { @fill(folder, depth) }
+  for child in @tree.nodes[folder].children.filter(id => @tree.nodes[id].kind is :folder) {
+    @visit(child, depth + 1)
+  }
+
+  if not @layout.survives(folder) { @remove(folder) }
+}
+
+fn Planner.fill(edit self, folder: Id, depth: Int) {
+  arrivals = @layout.places[folder].contents.filter(id => @tree.nodes[id].parent != folder)
+  if arrivals.is_empty() { return }
+
+  path = @tree.path(folder)
+  wanted = Set.of(arrivals.map(id => @layout.name_key(id)))
+  var taken = wanted.union(Set.of(@tree.nodes[folder].children.map(id => @layout.name_key(id))))
+  for child in @tree.nodes[folder].children.filter(id => wanted.has(@layout.name_key(id))) {
+    name = @tree.nodes[child].name
+    aside = take_aside_name(name, edit taken)
+    @levels[depth].asides.push(:move(below(path, name), below(path, aside)))
+    @aside_names[child] = aside
+  }
+
+  for id in arrivals {
+    (_, route) = @route(id)
+    @levels[depth].lifts.push(:move(below(path, route), below(path, @layout.places[id].name)))
+  }
+}
+
+// It's a visible name, since the folder keeps it if it gains a file.
+fn take_aside_name(name: Str, edit taken: Set<Text>) -> Text {
+  var number = 1
+  loop {
+    mark = " (unwrapped {number})"
+    aside = "{name.first_bytes(trees.max_name_bytes - mark.size)}{mark}"
+    if taken.add(unicode.name_key(aside)) { return aside }
+    number += 1
+  }
+}
+
+fn Planner.remove(edit self, folder: Id) {
+  (survivor, route) = @route(folder)
+  litter = @tree.nodes[folder].children.filter(id => @layout.places[id].fate is :deleted)
+  path = below(@layout.path(survivor), route)
+  @removals.push(:remove(path, litter.map(id => @tree.nodes[id].name)))
+}
+
+// The nearest folder above `id` that survives, and the way down from it through those that don't.
+fn Planner.route(self, id: Id) -> (Id, Text) {
+  parent = @tree.nodes[id].parent else panic("the top neither moves nor goes")
+  name = @aside_names.get(id) else @tree.nodes[id].name
+  if @layout.survives(parent) { return (parent, name) }
+
+  (survivor, route) = @route(parent)
+  (survivor, below(route, name))
+}

@@ -1,0 +1,55 @@
+// Takes a plan's steps on a disk that others may be changing.
+import io
+import ./plans { Step }
+import ./trees { below }
+
+// A step that was left undone because of what someone else did meanwhile.
+pub type Surprise = vanished(path: Text) | gained(folder: Text)
+
+pub fn Surprise.message(self) -> Text {
+  match self {
+    :vanished(path) => "Didn't move {path}: it's no longer there."
+    :gained(folder) => "Kept {folder}: something new was put there."
+  }
+}
+
+pub fn perform(top: io.Folder, step: Step) -> Surprise? {
+  match step {
+    :move(from, to) => move(top, from, to)
+    :remove(folder, litter) => remove(top, folder, litter)
+  }
+}
+
+fn move(top: io.Folder, from: Str, to: Str) -> Surprise? {
+  // A move overwrites nothing and deletes nothing.
+  claim never uses files except [files.read, io.Folder.rename_new]
+
+  if not top.exists(from) {
+    return if top.exists(to) { none } else { :vanished(from) }
+  }
+
+  top.rename_new(from, to, durable: false)
+  none
+}
+
+fn remove(top: io.Folder, folder: Str, litter: [Text]) -> Surprise? {
+  // It deletes only the litter that was planned. The folder itself goes by rmdir, which the kernel
+  // refuses if anything has arrived, however late.
+  claim before io.Folder.remove(_, path, _) {
+    any name in litter { path == below(folder, name) }
+  }
+
+  claim never uses files except [files.read, io.Folder.remove, io.Folder.remove_folder_if_empty]
+
+  found = try top.stat(folder)
+  if found.kind is not :folder or not holds_only(top, folder, litter) { return :gained(folder) }
+
+  for name in litter { top.remove(below(folder, name), durable: false) }
+  is_gone = top.remove_folder_if_empty(folder, durable: false) or not top.exists(folder)
+  if is_gone { none } else { :gained(folder) }
+}
+
+fn holds_only(top: io.Folder, folder: Str, litter: [Text]) -> Bool {
+  planned = Set.of(litter)
+  top.list(folder).all(entry => entry.stat.kind is :file and planned.has(entry.name))
+}
