@@ -3,7 +3,7 @@ import system
 import ./names
 import ./outlines
 import ./plans { Plan }
-import ./steps
+import ./journals
 import ./surveys { Survey }
 
 pub table Outcome | exit_code: u8 {
@@ -76,14 +76,34 @@ fn refuse(reason: Str) -> Outcome {
   :not_approved
 }
 
+pub fn resume(path: Path) -> Outcome {
+  top = io.Folder.open_to_edit(path)
+  _lock = top.lock()
+  if journals.is_pending(top) { return finish(top) }
+
+  // A run may have stopped before its first step, or after its last.
+  journals.discard(top)
+  io.print_error("No changes were half made.")
+  :done
+}
+
 fn carry_out(top: io.Folder, plan: Plan) -> Outcome {
+  journals.begin(top, plan) catch e {
+    journals.discard(top) catch left { Log.line("unwrap-folders: {left}") }
+    fail e
+  }
+
+  finish(top)
+}
+
+fn finish(top: io.Folder) -> Outcome {
   var outcome = Outcome.done
-  for stage in plan.stages {
-    for step in stage {
-      surprise = steps.perform(top, step) else continue
-      io.print_error(outlines.printable(surprise.message()))
-      outcome = :surprised
-    }
+  journals.finish(top, surprise => {
+    io.print_error(outlines.printable(surprise.message()))
+    outcome = :surprised
+  }) catch e {
+    io.print_error("unwrap-folders: {e}\nStopped partway. Put that right, and then run resume.")
+    return :stopped
   }
 
   io.print_error("Done.")

@@ -7,6 +7,7 @@ import ./names
 type Command =
   | preview(folder: cli.File, Choices)  // show the outline before and after, and change nothing
   | apply(folder: cli.File, Apply)      // show the outline, ask, and make the changes
+  | resume(folder: cli.File)            // finish an approved cleanup that was cut short
 
 data Apply {
   approve: Text?,  // don't ask, if the changes are those for which preview gave this code
@@ -39,6 +40,7 @@ fn run(command: Command) -> Outcome {
     :apply(folder, Apply { approve, choices }) => {
       commands.apply(folder.path(), choices.lists(), choices.all, approve)
     }
+    :resume(folder) => commands.resume(folder.path())
   }
 }
 

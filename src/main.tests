@@ -1,7 +1,8 @@
 // These tests run the real main on a simulated machine.
 import sim
 import server/scenarios {
-  CommandResult, check_concurrent, start_command, wait, main_host, run_command, write_file,
+  CommandResult, check_concurrent, start_command, wait, main_host, power_loss, remove_file,
+  run_command, write_file,
 }
 import ./layouts
 import ./trees
@@ -150,7 +151,7 @@ test "the disk ends up as the layout says" (drawn: List<Words>) with scenarios {
 test "a folder that gains a real file at any moment isn't removed" with scenarios {
   with_inbox(["Export/Temp/Thumbs.db"], () => {
     command = approved()
-    operation = each(1..=100)
+    operation = each(1..=200)
     (outcome, arrived) = sim.pause_at_file_operation(
       operation,
       1m,
@@ -162,7 +163,7 @@ test "a folder that gains a real file at any moment isn't removed" with scenario
       },
     )
 
-    if operation == 100 { expect arrived is none }  // So no operation was left out.
+    if operation == 200 { expect arrived is none }  // So no operation was left out.
     if arrived == true {
       expect outcome.exit_code is 1 | 4 and files().has("Export/Temp/late=burials")
     } else {
@@ -175,5 +176,47 @@ test "two runs at once take turns" with scenarios {
   with_inbox(["Export/Export"], () => {
     command = approved()
     check_concurrent(command, each(command, "preview inbox"))
+  })
+}
+
+test "a file that takes a wanted name stops the run, which resumes once it's gone" with scenarios {
+  with_inbox(["Export/a"], () => {
+    command = approved()
+    operation = each(1..=200)
+    (outcome, arrived) = sim.pause_at_file_operation(
+      operation,
+      1m,
+      () => run_command(command),
+      _ => {
+        is_free = not files().has("a=Export/a")
+        if is_free { write_file("inbox/a", "late") }
+        is_free
+      },
+    )
+
+    if operation == 200 { expect arrived is none }
+    if arrived == true {
+      expect files().has("a=late") and files().has("Export/a=Export/a")
+      if outcome.stdout.ends_with("Nothing to change.\n") { return }
+
+      expect outcome.exit_code == 3
+      expect run_command("preview inbox").stderr.contains("run resume")
+      remove_file("inbox/a")
+      expect run_command("resume inbox") == done
+    }
+
+    expect files() == ["a=Export/a"]
+  })
+}
+
+test "after a kill, a power cut or a disk error, the cleanup can be finished" with scenarios {
+  with_inbox(["Export/Ashby/Ashby/Ashby", "Export/Export", "Export/Thumbs.db"], () => {
+    command = approved()
+    _ = simulate(() => run_command(command))
+
+    expect run_command("resume inbox").exit_code == 0
+    expect run_command(command).exit_code == 0  // The first run may not have begun.
+    power_loss()
+    expect files() == ["Ashby/Ashby=Export/Ashby/Ashby/Ashby", "Export=Export/Export"]
   })
 }

@@ -6,6 +6,9 @@ import unicode
 import ./layouts { Layout }
 import ./trees { Id, Tree, below }
 
+// This exists, in the top folder, only while a cleanup is under way.
+pub const work_folder = ".unwrap-folders"
+
 // Paths are below the top, and as they are when the step is taken.
 pub type Step = move(from: Text, to: Text) | remove(folder: Text, litter: List<Text>)
 
@@ -13,7 +16,7 @@ pub type Step = move(from: Text, to: Text) | remove(folder: Text, litter: List<T
 // stage that was cut short can be taken again from its start.
 pub data Plan { stages: List<List<Step>> }
 
-pub Plan is Json
+pub Plan is Json { is_saved = true }
 
 // Names this exact plan, so that approving it approves no other.
 pub fn Plan.code(self) -> Text { codec.hex(sha256.sha256(json.encode(self))[..8]) }

@@ -4,10 +4,20 @@ import io
 import system
 import unix
 import ./names
+import ./plans
 import ./trees { Id, Tree }
 
 // The bits that let the group and everyone else list or enter a folder.
 const others_access = 0o055
+
+// Planning afresh would strand the steps that an earlier cleanup of `folder` has left.
+pub data Unfinished { folder: Text }
+
+Unfinished is Shown {
+  fn text(self) -> LogLine {
+    "a cleanup of {@folder} is unfinished: run resume on it first"
+  }
+}
 
 pub fn scan(path: Path, top: io.Folder, lists: names.Lists) -> Tree {
   (_, name) = io.real_path(path).cut_last('/')
@@ -20,6 +30,7 @@ type Scanner { path: Path, lists: names.Lists, tree: Tree }
 
 fn Scanner.read_folder(edit self, folder: io.Folder, id: Id) {
   for entry in folder.list() {
+    if entry.name == plans.work_folder { fail Unfinished { folder: folder.name } }
     child = @tree.add(id, entry.name, @kind_of(entry))
     if entry.stat.kind is not :folder { continue }
     if not @may(child, :read) or not @may(child, :execute) {

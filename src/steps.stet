@@ -21,15 +21,29 @@ pub fn perform(top: io.Folder, step: Step) -> Surprise? {
 }
 
 fn move(top: io.Folder, from: Str, to: Str) -> Surprise? {
-  // A move overwrites nothing and deletes nothing.
-  claim never uses files except [files.read, io.Folder.rename_new]
+  // A move overwrites nothing, and removes the old name only if the new one is the very same file.
+  claim never uses files except [files.read, io.Folder.rename_new, io.Folder.remove, io.Folder.sync]
+  claim before io.Folder.remove(_, path, _) {
+    path == from and last is_one_file(_, from, to) returned true
+  }
 
   if not top.exists(from) {
     return if top.exists(to) { none } else { :vanished(from) }
   }
 
-  top.rename_new(from, to, durable: false)
+  // On some disks, a move that's cut short leaves both names.
+  if is_one_file(top, from, to) {
+    top.sync(trees.folder_of(to))
+    top.remove(from, durable: false)
+  } else {
+    top.rename_new(from, to, durable: false)
+  }
+
   none
+}
+
+fn is_one_file(top: io.Folder, first: Str, second: Str) -> Bool {
+  top.stat(second) is some(other) and top.stat(first) is some(one) and one.is_same_file(other)
 }
 
 fn remove(top: io.Folder, folder: Str, litter: [Text]) -> Surprise? {

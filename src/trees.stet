@@ -62,3 +62,5 @@ pub fn Tree.path(self, id: Id) -> Text {
 pub fn below(folder: Str, name: Str) -> Text {
   if folder.is_empty() { name } else { "{folder}/{name}" }
 }
+
+pub fn folder_of(path: Str) -> Str { path[..path.find_last('/') else 0] }

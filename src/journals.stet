@@ -1,0 +1,67 @@
+// Keeps an approved plan on the disk while it's carried out, so that a run that's cut short can be
+// finished by another.
+import io
+import json { Json }
+import ./plans { Plan, Step, work_folder }
+import ./steps { Surprise }
+import ./trees { folder_of }
+
+const plan_file = "{work_folder}/plan.json"
+const progress_file = "{work_folder}/progress.json"
+
+data Progress { stages_done: Size }
+
+Progress is Json { is_saved = true }
+
+pub fn begin(top: io.Folder, plan: Plan) {
+  top.make_folders(work_folder, mode: 0o700)
+  top.save(progress_file, json.encode(Progress { stages_done: 0 }))
+  top.save(plan_file, json.encode(plan))  // From here on, there's something to resume.
+}
+
+pub fn is_pending(top: io.Folder) -> Bool { top.exists(plan_file) }
+
+// Takes the steps that are left.
+pub fn finish(top: io.Folder, tell: fn(Surprise)) {
+  plan = load<Plan>(top, plan_file)
+  stages_done = load<Progress>(top, progress_file).stages_done
+  if stages_done > plan.stages.size { fail top.error(progress_file, :invalid) }
+
+  top.sync(work_folder)  // A run that was killed may not have made its progress durable.
+  for at in stages_done..plan.stages.size {
+    for step in plan.stages[at] {
+      if steps.perform(top, step) is some(surprise) { tell(surprise) }
+    }
+
+    top.sync_all(changed_folders(plan.stages[at]))
+    top.save(progress_file, json.encode(Progress { stages_done: at + 1 }))
+  }
+
+  discard(top)
+}
+
+pub fn discard(top: io.Folder) {
+  top.remove(plan_file)  // This goes first, so that it's never found without the rest.
+  top.remove_tree(work_folder)
+}
+
+fn load<T: Json + Owned>(top: io.Folder, file: Str) -> T {
+  saved = top.read(file)
+  json.decode_saved<T>(saved) catch _ { fail top.error(file, :invalid) }
+}
+
+// The folders that gained a name come before those that lost one.
+fn changed_folders(stage: [Step]) -> List<Text> {
+  var gained = Set<Text>(), lost = Set<Text>()
+  for step in stage {
+    match step {
+      :move(from, to) => {
+        gained.add(folder_of(to))
+        lost.add(folder_of(from))
+      }
+      :remove(folder, _) => lost.add(folder_of(folder))
+    }
+  }
+
+  gained.union(lost).keys()
+}
