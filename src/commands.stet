@@ -14,13 +14,13 @@ pub table Outcome | exit_code: u8 {
   surprised       | 4
 }
 
-pub fn preview(path: Path, lists: names.Lists, lists_all: Bool) -> Outcome {
+pub fn preview(path: Path, policy: names.Policy, lists_all: Bool) -> Outcome {
   // A preview changes nothing.
   claim never uses files except [files.read, io.Folder.lock]
 
   top = io.Folder.open_to_read(path)
   _lock = top.lock(shared: true)
-  survey = Survey(path, top, lists)
+  survey = Survey(path, top, policy)
   io.write_stdout(survey.report(lists_all))
   if survey.has_work() {
     io.write_stdout(
@@ -31,7 +31,7 @@ pub fn preview(path: Path, lists: names.Lists, lists_all: Bool) -> Outcome {
   :done
 }
 
-pub fn apply(path: Path, lists: names.Lists, lists_all: Bool, given_code: Text?) -> Outcome {
+pub fn apply(path: Path, policy: names.Policy, lists_all: Bool, given_code: Text?) -> Outcome {
   // The only plan that's carried out is the one whose code was approved.
   claim before carry_out(_, plan) {
     if given_code is some(code) {
@@ -45,7 +45,7 @@ pub fn apply(path: Path, lists: names.Lists, lists_all: Bool, given_code: Text?)
 
   top = io.Folder.open_to_edit(path)
   _lock = top.lock()
-  var survey = Survey(path, top, lists)
+  var survey = Survey(path, top, policy)
   if not survey.has_work() {
     io.write_stdout(survey.report(lists_all))
     return :done
@@ -54,7 +54,7 @@ pub fn apply(path: Path, lists: names.Lists, lists_all: Bool, given_code: Text?)
   approved = given_code else ask(survey, lists_all) else return refuse("Not approved.")
 
   // The answer may have taken hours.
-  if given_code is none { survey = Survey(path, top, lists) }
+  if given_code is none { survey = Survey(path, top, policy) }
   if survey.plan.code() != approved {
     return refuse("These aren't the changes that were approved, so preview them again.")
   }

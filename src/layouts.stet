@@ -9,9 +9,10 @@ pub table Obstacle | note: Str {
   clash            | "names would clash"
   immovable        | "something in it can't be moved"
   named            | "no real files, but its name may be a place or a year"
+  too_long         | "the joined name would be too long"
 }
 
-pub type Fate = stays | kept(Obstacle) | unwrapped(verdicts.Reason) | deleted
+pub type Fate = stays | kept(Obstacle) | unwrapped(verdicts.Reason) | joined(into: Id) | deleted
 
 // `parent` and `contents` are as they'll be afterwards. What's gone has the parent that it had
 // last.
@@ -19,13 +20,14 @@ pub data Place { name: Text, parent: Id?, contents: List<Id>, fate: Fate = :stay
 
 pub type Layout { pub readonly places: SideTable<Id, Place> }
 
-pub fn Layout.new(tree: Tree, lists: names.Lists) -> Layout {
+pub fn Layout.new(tree: Tree, policy: names.Policy) -> Layout {
   places = SideTable<Id, Place>.filled_by(tree.nodes, node => {
     Place { name: node.name, parent: node.parent, contents: node.children }
   })
 
   var layout = Layout { places }
-  layout.tidy(tree, lists, tree.top(), none)
+  layout.tidy(tree, policy, tree.top(), none)
+  if policy.joins { layout.join_below(tree, policy, tree.top()) }
   layout
 }
 
@@ -38,6 +40,7 @@ pub fn Layout.path(self, id: Id) -> Text {
   match place.fate {
     :stays | :kept(_) => trees.below(@path(parent), place.name)
     :unwrapped(_) | :deleted => @path(parent)
+    :joined(into) => @path(into)
   }
 }
 
@@ -50,16 +53,16 @@ fn Layout.subfolders(self, tree: Tree, folder: Id) -> List<Id> {
 }
 
 // A Mac's zip repeats its folders below __MACOSX. There, `mirrored` is the real one for `folder`.
-fn Layout.tidy(edit self, tree: Tree, lists: names.Lists, folder: Id, mirrored: Id?) {
+fn Layout.tidy(edit self, tree: Tree, policy: names.Policy, folder: Id, mirrored: Id?) {
   if tree.nodes[folder].is_sealed() { return }
 
   for child in @subfolders(tree, folder) {
     is_mirror = tree.nodes[child].name == "__MACOSX"
-    @tidy(tree, lists, child, if is_mirror { folder } else { namesake(tree, mirrored, child) })
+    @tidy(tree, policy, child, if is_mirror { folder } else { namesake(tree, mirrored, child) })
   }
 
   // Lifting one folder can leave another alone, or end a clash.
-  while @unwrap_children(tree, lists, folder, mirrored) {}
+  while @unwrap_children(tree, policy, folder, mirrored) {}
 }
 
 fn namesake(tree: Tree, parent: Id?, folder: Id) -> Id? {
@@ -71,7 +74,7 @@ fn namesake(tree: Tree, parent: Id?, folder: Id) -> Id? {
 fn Layout.unwrap_children(
   edit self,
   tree: Tree,
-  lists: names.Lists,
+  policy: names.Policy,
   folder: Id,
   mirrored: Id?,
 ) -> Bool {
@@ -88,7 +91,7 @@ fn Layout.unwrap_children(
       mirrors_a_folder: namesake(tree, mirrored, child) is not none,
     }
 
-    match verdicts.why_needless(facts, lists) {
+    match verdicts.why_needless(facts, policy) {
       none => if facts.is_empty { @places[child].fate = :kept(:named) }
       some(reason) if contents.all(id => tree.nodes[id].can_move()) => needless[child] = reason
       some(_) => @places[child].fate = :kept(:immovable)
@@ -145,4 +148,49 @@ fn Layout.lift(edit self, tree: Tree, wrapper: Id, parent: Id, fate: Fate) {
 
 fn Layout.drop_gone(edit self, folder: Id) {
   @places[folder].contents = @places[folder].contents.filter(id => @survives(id))
+}
+
+// This comes after all the unwrapping, so that no wrapper or repeat gets into a joined name.
+fn Layout.join_below(edit self, tree: Tree, policy: names.Policy, folder: Id) {
+  if tree.nodes[folder].is_sealed() { return }
+
+  var taken = Set.of(@places[folder].contents.map(id => @name_key(id)))
+  for child in @subfolders(tree, folder) {
+    chain = @chain_from(tree, policy, child)
+    if chain.outer.is_empty() { continue }
+    if not taken.add(unicode.name_key(chain.name)) {
+      @places[child].fate = :kept(:clash)
+      continue
+    }
+
+    for outer in chain.outer { @lift(tree, outer, folder, :joined(chain.innermost)) }
+    @places[chain.innermost].name = chain.name
+  }
+
+  @drop_gone(folder)
+  for child in @subfolders(tree, folder) { @join_below(tree, policy, child) }
+}
+
+// Folders that each hold only the next, and the name that they make together.
+data Chain { outer: List<Id> = [], innermost: Id, name: Text }
+
+fn Layout.chain_from(edit self, tree: Tree, policy: names.Policy, first: Id) -> Chain {
+  var chain = Chain { innermost: first, name: tree.nodes[first].name }
+  if not can_join(tree.nodes[first], policy) { return chain }
+
+  while @real_contents(tree, chain.innermost) is [only] and can_join(tree.nodes[only], policy) {
+    chain.name = names.join(chain.name, tree.nodes[only].name) else {
+      @places[chain.innermost].fate = :kept(:too_long)
+      break
+    }
+
+    chain.outer.push(chain.innermost)
+    chain.innermost = only
+  }
+
+  chain
+}
+
+fn can_join(node: trees.Node, policy: names.Policy) -> Bool {
+  node.kind is :folder and node.shield is none and not policy.is_wrapper(node.name)
 }

@@ -11,9 +11,9 @@ fn Layout.leaves(self, tree: Tree) -> List<Text> {
   paths.sorted()
 }
 
-fn tidied(paths: [Text]) -> List<Text> {
+fn tidied(paths: [Text], joins: Bool = false) -> List<Text> {
   tree = tree_of(paths)
-  Layout(tree, names.Lists {}).leaves(tree)
+  Layout(tree, names.Policy { joins }).leaves(tree)
 }
 
 fn is_left_alone(paths: [Text]) -> Bool { tidied(paths) == paths.sorted() }
@@ -55,12 +55,15 @@ test "a shield keeps a folder, and may keep what's around it" {
     :read_only | :unreadable | :mounted => "Temp/Export/Files/a"
   }
 
-  expect Layout(tree, names.Lists {}).leaves(tree) == [expected]
+  expect Layout(tree, names.Policy {}).leaves(tree) == [expected]
 }
 
-test "every file keeps a path of its own, with its places and years" (drawn: List<Words>) {
+test "every file keeps a path of its own, with its places and years" (
+  drawn: List<Words>,
+  joins: Bool,
+) {
   tree = tree_of(paths_of(drawn))
-  layout = Layout(tree, names.Lists {})
+  layout = Layout(tree, names.Policy { joins })
   var taken = Set<Text>()
   for id: Id, node in tree.nodes {
     (before, after) = (tree.path(id), layout.path(id))
@@ -74,4 +77,23 @@ test "every file keeps a path of its own, with its places and years" (drawn: Lis
 
 test "a second pass finds nothing more" (drawn: List<Words>) {
   expect is_left_alone(tidied(paths_of(drawn)))
+}
+
+test "lone folders' names are joined when asked" {
+  paths: List<Text> = ["Kent/Export/Ash/Ash/1841/a", "Kent/Thumbs.db", "York/1841/a", "York/b"]
+  expect tidied(paths, joins: true) == ["Kent - Ash - 1841/a", "York/1841/a", "York/b"]
+}
+
+test "names aren't joined if the result is taken or too long" {
+  taken: List<Text> = ["Kent/Ash/a", "kent - ash/b"]
+  expect tidied(taken, joins: true) == taken
+
+  long = "L".repeat(248)
+  expect tidied(["{long}/1841/May/a"], joins: true) == ["{long} - 1841/May/a"]
+}
+
+test "a clash that a join ends is left for the next run" {
+  once = tidied(["Export/Kent", "Kent/Ash/a"], joins: true)
+  expect once == ["Export/Kent", "Kent - Ash/a"]
+  expect tidied(once) == ["Kent", "Kent - Ash/a"]
 }

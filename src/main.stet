@@ -15,6 +15,7 @@ data Apply {
 }
 
 data Choices {
+  join: Bool,              // join a folder and its only subfolder, as in "Kent - 1841"
   litter: List<Text>,      // also count files that match this as litter, as in '*.bak'
   wrapper: List<Wrapper>,  // also count this folder name as saying nothing
   keep: List<Text>,        // never remove or rename a folder with this name
@@ -30,15 +31,20 @@ Choices is cli.Cli {
   litter as "--litter PATTERN", wrapper as "--wrapper NAME", keep as "--keep NAME"
 }
 
-fn Choices.lists(self) -> names.Lists {
-  names.Lists { litter: @litter, wrappers: @wrapper.map(name => "{name}"), kept: @keep }
+fn Choices.policy(self) -> names.Policy {
+  names.Policy {
+    litter: @litter,
+    wrappers: @wrapper.map(name => "{name}"),
+    kept: @keep,
+    joins: @join,
+  }
 }
 
 fn run(command: Command) -> Outcome {
   match command {
-    :preview(folder, choices) => commands.preview(folder.path(), choices.lists(), choices.all)
+    :preview(folder, choices) => commands.preview(folder.path(), choices.policy(), choices.all)
     :apply(folder, Apply { approve, choices }) => {
-      commands.apply(folder.path(), choices.lists(), choices.all, approve)
+      commands.apply(folder.path(), choices.policy(), choices.all, approve)
     }
     :resume(folder) => commands.resume(folder.path())
   }

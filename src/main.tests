@@ -132,9 +132,15 @@ test "lifting a child that shares its wrapper's name loses nothing" with scenari
   })
 }
 
-test "the disk ends up as the layout says" (drawn: List<Words>) with scenarios {
+// The lines of one outline, without their notes.
+fn outline_in(report: Str, title: Str) -> List<Text> {
+  rest = report.cut_text("{title}:\n").1 else panic("the report has both outlines")
+  rest.cut_text("\n\n").0.lines().map(line => "{line.cut_text("  [").0}")
+}
+
+test "the disk ends up as the layout says" (drawn: List<Words>, joins: Bool) with scenarios {
   tree = samples.tree_of(paths_of(drawn))
-  layout = layouts.Layout(tree, names.Lists {})
+  layout = layouts.Layout(tree, names.Policy { joins })
   var expected = List<Text>()
   for id: trees.Id, node in tree.nodes {
     if node.kind is :folder or not layout.survives(id) { continue }
@@ -142,9 +148,12 @@ test "the disk ends up as the layout says" (drawn: List<Words>) with scenarios {
   }
 
   with_inbox(paths_of(drawn), () => {
-    expect run_command("apply inbox", input: "y\n").exit_code == 0
-    expect files() == expected.sorted()
-    expect run_command("preview inbox").stdout.ends_with("Nothing to change.\n")
+    applied = run_command("apply inbox --all {if joins { "--join" } else { "" }}", input: "y\n")
+    expect applied.exit_code == 0 and files() == expected.sorted()
+
+    again = run_command("preview inbox --all").stdout
+    expect outline_in(again, "Before") == outline_in(applied.stdout, "After")
+    if not joins { expect again.ends_with("Nothing to change.\n") }
   })
 }
 

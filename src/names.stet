@@ -3,6 +3,8 @@
 import glob
 import unicode
 
+pub const max_bytes = 255  // Linux's NAME_MAX
+
 const usual_litter: List<Text> = [
   ".ds_store", "._*", ".localized", "icon\r", "thumbs.db", "ehthumbs.db", "ehthumbs_vista.db",
   "desktop.ini", ".directory",
@@ -27,16 +29,21 @@ const labels: List<Text> = [
 
 const separators = ascii_set(" _-.,")
 
-// The coordinator's additions to the lists above.
-pub data Lists { litter: List<Text> = [], wrappers: List<Text> = [], kept: List<Text> = [] }
+// The coordinator's additions to the lists above, and whether lone folders' names are joined.
+pub data Policy {
+  litter: List<Text> = [],
+  wrappers: List<Text> = [],
+  kept: List<Text> = [],
+  joins: Bool = false,
+}
 
-pub fn Lists.is_litter(self, file_name: Str) -> Bool {
+pub fn Policy.is_litter(self, file_name: Str) -> Bool {
   key = unicode.fold_simple(file_name)
   usual_litter.any(pattern => glob.matches_wildcard(pattern, key))
     or @litter.any(pattern => glob.matches_wildcard(unicode.fold_simple(pattern), key))
 }
 
-pub fn Lists.is_wrapper(self, name: Str) -> Bool {
+pub fn Policy.is_wrapper(self, name: Str) -> Bool {
   if may_hold_year(name) { return false }
 
   whole = phrase(name)
@@ -45,7 +52,7 @@ pub fn Lists.is_wrapper(self, name: Str) -> Bool {
     or @wrappers.any(wrapper => phrase(wrapper) == whole or phrase(wrapper) == original)
 }
 
-pub fn Lists.is_kept(self, name: Str) -> Bool { @kept.any(kept => are_alike(kept, name)) }
+pub fn Policy.is_kept(self, name: Str) -> Bool { @kept.any(kept => are_alike(kept, name)) }
 
 pub fn is_label(name: Str) -> Bool {
   not may_hold_year(name) and labels.has(without_copy_marks(phrase(name)))
@@ -64,6 +71,17 @@ pub fn may_hold_year(name: Str) -> Bool {
 
 // Whether two names have the same words, as "St. Mary" and "st_mary" do.
 pub fn are_alike(first: Str, second: Str) -> Bool { phrase(first) == phrase(second) }
+
+// Returns none if the name would be too long for the disk.
+pub fn join(outer: Str, inner: Str) -> Text? {
+  // Both names are kept whole, and never cut to fit.
+  claim if result is some(name) { name.starts_with(outer) and name.ends_with(inner) }
+  claim if result is some(name) { name.size == outer.size + 3 + inner.size }
+  claim (result is none) == (outer.size + 3 + inner.size > 255)
+
+  name = "{outer} - {inner}"
+  if name.size <= max_bytes { name } else { none }
+}
 
 fn phrase(name: Str) -> Text {
   key = unicode.name_key(name)

@@ -8,7 +8,7 @@ test "a wrapper is known however it's spelled or numbered" {
     "Copy of Export",
     "untitled folder 2",
   )
-  expect Lists {}.is_wrapper(name)
+  expect Policy {}.is_wrapper(name)
 }
 
 test "a name that may hold a place or a year is neither a wrapper nor a label" {
@@ -26,13 +26,13 @@ test "a name that may hold a place or a year is neither a wrapper nor a label" {
     "2",
     "---",
   )
-  expect not Lists {}.is_wrapper(name) and not is_label(name)
+  expect not Policy {}.is_wrapper(name) and not is_label(name)
 }
 
 test "the coordinator can add wrappers, but not a year" {
-  lists = Lists { wrappers: ["To Send", "Disk 1", "1841"] }
-  expect lists.is_wrapper("to_send (2)") and lists.is_wrapper("Disk 1")
-  expect not lists.is_wrapper("Disk 2") and not lists.is_wrapper("1841")
+  policy = Policy { wrappers: ["To Send", "Disk 1", "1841"] }
+  expect policy.is_wrapper("to_send (2)") and policy.is_wrapper("Disk 1")
+  expect not policy.is_wrapper("Disk 2") and not policy.is_wrapper("1841")
 }
 
 test "names are alike only if all their words are" {
@@ -41,7 +41,7 @@ test "names are alike only if all their words are" {
 }
 
 test "litter is matched by its whole name" {
-  expect Lists {}.is_litter(each(".DS_Store", "THUMBS.DB", "._scan.jpg", "Icon\r"))
-  expect not Lists {}.is_litter(each("Thumbs.db.txt", "Icon", ".notes", "a.bak"))
-  expect Lists { litter: ["*.BAK"] }.is_litter("a.bak")
+  expect Policy {}.is_litter(each(".DS_Store", "THUMBS.DB", "._scan.jpg", "Icon\r"))
+  expect not Policy {}.is_litter(each("Thumbs.db.txt", "Icon", ".notes", "a.bak"))
+  expect Policy { litter: ["*.BAK"] }.is_litter("a.bak")
 }

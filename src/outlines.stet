@@ -72,6 +72,7 @@ fn Outline.note(self, id: Id) -> Text? {
     :stays => "kept: {(try @tree.nodes[id].shield).note}"
     :kept(obstacle) => "kept: {obstacle.note}"
     :unwrapped(reason) => reason.note
+    :joined(_) => "joined to the name below"
     :deleted => "litter, deleted"
   }
 }

@@ -3,7 +3,7 @@ import ./samples { tree_of }
 
 fn drawn(paths: [Text], lists_all: Bool = false) -> Text {
   tree = tree_of(paths)
-  draw(tree, Layout(tree, names.Lists {}), lists_all)
+  draw(tree, Layout(tree, names.Policy {}), lists_all)
 }
 
 test "a long folder is abridged, but never what will be deleted" {

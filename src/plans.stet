@@ -4,6 +4,7 @@ import json { Json }
 import sha256
 import unicode
 import ./layouts { Layout }
+import ./names
 import ./trees { Id, Tree, below }
 
 // This exists, in the top folder, only while a cleanup is under way.
@@ -79,7 +80,7 @@ fn take_aside_name(name: Str, edit taken: Set<Text>) -> Text {
   var number = 1
   loop {
     mark = " (unwrapped {number})"
-    aside = "{name.first_bytes(trees.max_name_bytes - mark.size)}{mark}"
+    aside = "{name.first_bytes(names.max_bytes - mark.size)}{mark}"
     if taken.add(unicode.name_key(aside)) { return aside }
     number += 1
   }

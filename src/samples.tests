@@ -14,7 +14,7 @@ pub fn tree_of(paths: [Text]) -> Tree {
 
     file = parts[parts.size - 1]
     if file.is_empty() { continue }
-    _ = tree.add(folder, file, if names.Lists {}.is_litter(file) { :litter } else { :file })
+    _ = tree.add(folder, file, if names.Policy {}.is_litter(file) { :litter } else { :file })
   }
 
   tree

@@ -19,14 +19,14 @@ Unfinished is Shown {
   }
 }
 
-pub fn scan(path: Path, top: io.Folder, lists: names.Lists) -> Tree {
+pub fn scan(path: Path, top: io.Folder, policy: names.Policy) -> Tree {
   (_, name) = io.real_path(path).cut_last('/')
-  var scanner = Scanner { path, lists, tree: Tree.new(name else "") }
+  var scanner = Scanner { path, policy, tree: Tree.new(name else "") }
   scanner.read_folder(top, scanner.tree.top())
   scanner.tree
 }
 
-type Scanner { path: Path, lists: names.Lists, tree: Tree }
+type Scanner { path: Path, policy: names.Policy, tree: Tree }
 
 fn Scanner.read_folder(edit self, folder: io.Folder, id: Id) {
   for entry in folder.list() {
@@ -48,7 +48,7 @@ fn Scanner.read_folder(edit self, folder: io.Folder, id: Id) {
 fn Scanner.kind_of(self, entry: io.Entry) -> trees.Kind {
   match entry.stat.kind {
     :folder => :folder
-    :file => if @lists.is_litter(entry.name) { :litter } else { :file }
+    :file => if @policy.is_litter(entry.name) { :litter } else { :file }
     :link => :symlink
     :pipe | :socket | :char_device | :block_device | :unknown => :special
   }
@@ -60,7 +60,7 @@ fn Scanner.shield_of(self, id: Id, folder: io.Folder, parent: io.Folder) -> tree
   if own.device != above.device or mount_of(folder) != mount_of(parent) { return :mounted }
   if not @may(id, :write) { return :read_only }
   if name.starts_with(".") { return :hidden }
-  if @lists.is_kept(name) { return :on_request }
+  if @policy.is_kept(name) { return :on_request }
   if (above.mode & ~own.mode & others_access) != 0 { :private } else { none }
 }
 

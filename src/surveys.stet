@@ -9,9 +9,9 @@ import ./trees { Id, Tree }
 
 pub data Survey { tree: Tree, layout: Layout, plan: Plan }
 
-pub fn Survey.new(path: Path, top: io.Folder, lists: names.Lists) -> Survey {
-  tree = scanner.scan(path, top, lists)
-  layout = Layout(tree, lists)
+pub fn Survey.new(path: Path, top: io.Folder, policy: names.Policy) -> Survey {
+  tree = scanner.scan(path, top, policy)
+  layout = Layout(tree, policy)
   plan = Plan(tree, layout)
   Survey { tree, layout, plan }
 }

@@ -1,8 +1,6 @@
 // A folder tree as it was found.
 import unicode
 
-pub const max_name_bytes = 255  // Linux's NAME_MAX
-
 pub type Id = index of Tree.nodes
 pub type Kind = folder | file | litter | symlink | special
 

@@ -25,7 +25,7 @@ spec fn has_year(name: Str) -> Bool {
   }
 }
 
-pub fn why_needless(folder: Facts, lists: names.Lists) -> Reason? {
+pub fn why_needless(folder: Facts, policy: names.Policy) -> Reason? {
   spec is_said_elsewhere = names.are_alike(folder.name, folder.parent_name)
     or (folder.is_empty and folder.mirrors_a_folder)
 
@@ -35,13 +35,13 @@ pub fn why_needless(folder: Facts, lists: names.Lists) -> Reason? {
   // Nor does a name that's on no list.
   claim if result is not none {
     is_said_elsewhere
-      or lists.is_wrapper(folder.name)
+      or policy.is_wrapper(folder.name)
       or (folder.is_empty and names.is_label(folder.name))
   }
 
-  claim if lists.is_wrapper(folder.name) { result is not none }
+  claim if policy.is_wrapper(folder.name) { result is not none }
 
-  is_wrapper = lists.is_wrapper(folder.name)
+  is_wrapper = policy.is_wrapper(folder.name)
   is_repeat = names.are_alike(folder.name, folder.parent_name)
   if folder.is_empty {
     says_nothing = is_wrapper or is_repeat or folder.mirrors_a_folder or names.is_label(folder.name)

@@ -7,7 +7,7 @@ fn in_durham(name: Str, is_empty: Bool = false, has_folders_beside: Bool = false
     mirrors_a_folder: false,
   }
 
-  why_needless(facts, names.Lists {})
+  why_needless(facts, names.Policy {})
 }
 
 test "a folder with real files is needless if it's a wrapper or a lone repeat" {
