@@ -33,15 +33,19 @@ pub fn Layout.new(tree: Tree, policy: names.Policy) -> Layout {
 
 pub fn Layout.survives(self, id: Id) -> Bool { @places[id].fate is :stays | :kept(_) }
 
-// The path afterwards. For what's gone, it's that of the folder that took its place.
-pub fn Layout.path(self, id: Id) -> Text {
-  place = @places[id]
-  parent = place.parent else return ""
-  match place.fate {
-    :stays | :kept(_) => trees.below(@path(parent), place.name)
-    :unwrapped(_) | :deleted => @path(parent)
-    :joined(into) => @path(into)
+// The way down from the top afterwards. For what's gone, it leads to the folder that took its
+// place.
+pub fn Layout.lineage(self, id: Id) -> List<Id> {
+  parent = @places[id].parent else return [id]
+  match @places[id].fate {
+    :stays | :kept(_) => @lineage(parent) + [id]
+    :unwrapped(_) | :deleted => @lineage(parent)
+    :joined(into) => @lineage(into)
   }
+}
+
+pub fn Layout.path(self, id: Id) -> Text {
+  @lineage(id)[1..].map(step => @places[step].name).join("/")
 }
 
 fn Layout.real_contents(self, tree: Tree, folder: Id) -> List<Id> {

@@ -4,7 +4,7 @@ import ./trees { Tree }
 
 // A path that ends in a slash is an empty folder.
 pub fn tree_of(paths: [Text]) -> Tree {
-  var tree = Tree.new("inbox")
+  var tree = Tree.new("/society/inbox")
   for path in paths {
     parts = path.split('/').list()
     var folder = tree.top()

@@ -20,8 +20,7 @@ Unfinished is Shown {
 }
 
 pub fn scan(path: Path, top: io.Folder, policy: names.Policy) -> Tree {
-  (_, name) = io.real_path(path).cut_last('/')
-  var scanner = Scanner { path, policy, tree: Tree.new(name else "") }
+  var scanner = Scanner { path, policy, tree: Tree.new(io.real_path(path)) }
   scanner.read_folder(top, scanner.tree.top())
   scanner.tree
 }
@@ -31,7 +30,7 @@ type Scanner { path: Path, policy: names.Policy, tree: Tree }
 fn Scanner.read_folder(edit self, folder: io.Folder, id: Id) {
   for entry in folder.list() {
     if entry.name == plans.work_folder { fail Unfinished { folder: folder.name } }
-    child = @tree.add(id, entry.name, @kind_of(entry))
+    child = @tree.add(id, entry.name, @kind_of(folder, entry))
     if entry.stat.kind is not :folder { continue }
     if not @may(child, :read) or not @may(child, :execute) {
       @tree.protect(child, :unreadable)
@@ -45,11 +44,11 @@ fn Scanner.read_folder(edit self, folder: io.Folder, id: Id) {
   }
 }
 
-fn Scanner.kind_of(self, entry: io.Entry) -> trees.Kind {
+fn Scanner.kind_of(self, folder: io.Folder, entry: io.Entry) -> trees.Kind {
   match entry.stat.kind {
     :folder => :folder
     :file => if @policy.is_litter(entry.name) { :litter } else { :file }
-    :link => :symlink
+    :link => :symlink(system.decode_file_name(file_details.link_target_in(folder, entry.name)))
     :pipe | :socket | :char_device | :block_device | :unknown => :special
   }
 }

@@ -1,8 +1,9 @@
 // A folder tree as it was found.
+import system
 import unicode
 
 pub type Id = index of Tree.nodes
-pub type Kind = folder | file | litter | symlink | special
+pub type Kind = folder | file | litter | symlink(target: Text) | special
 
 // What protects a folder, whatever its name.
 // - `can_move`: it may still be lifted whole.
@@ -27,11 +28,17 @@ pub data Node {
 pub fn Node.can_move(self) -> Bool { @shield?.can_move else true }
 pub fn Node.is_sealed(self) -> Bool { @shield?.is_sealed else false }
 
-// A folder comes before its children in `nodes`.
-pub type Tree { pub readonly nodes: List<Node>, by_name_key: Map<(Id, Text), List<Id>> = Map() }
+// `location` has the names in the top folder's real path.
+pub type Tree {
+  pub readonly location: List<Text>,
+  pub readonly nodes: List<Node>,
+  by_name_key: Map<(Id, Text), List<Id>> = Map(),
+}
 
-pub fn Tree.new(top_name: Str) -> Tree {
-  Tree { nodes: [Node { name: top_name, kind: :folder, parent: none }] }
+pub fn Tree.new(real_path: Str) -> Tree {
+  location = real_path.split('/').filter(name => not name.is_empty()).map(name => "{name}")
+  top = Node { name: location.last() else "", kind: :folder, parent: none }
+  Tree { location, nodes: [top] }
 }
 
 pub fn Tree.top(self) -> Id { Id.at(@nodes, 0) }
@@ -49,6 +56,17 @@ pub fn Tree.protect(edit self, folder: Id, shield: Shield) { @nodes[folder].shie
 pub fn Tree.child(self, folder: Id, name: Str) -> Id? {
   similar = try @by_name_key.get((folder, unicode.name_key(name)))
   similar.first_where(id => @nodes[id].name == name)
+}
+
+// Like `child`, for a name that was written on Windows or a Mac. It may be in another case, or in
+// Latin-1.
+pub fn Tree.child_like(self, folder: Id, name: Str) -> Id? {
+  if @child(folder, name) is some(exact) { return exact }
+  for spelling in ["{name}", Text.from_latin1(system.raw_name_bytes(name))] {
+    if @by_name_key.get((folder, unicode.name_key(spelling))) is some([only]) { return only }
+  }
+
+  none
 }
 
 // The path from the top, whose own path is empty.

@@ -1,0 +1,77 @@
+import ./names
+import ./trees
+import ./samples { Words, paths_of, tree_of }
+
+fn find(tree: Tree, path: Str) -> Id {
+  for id: Id, _ in tree.nodes {
+    if tree.path(id) == path { return id }
+  }
+
+  panic("the sample has no such path")
+}
+
+// What a link in `folder` says once the sample has been tidied, with names joined.
+fn afterwards(folder: Str, written: [u8], syntax: Syntax = :symlink) -> Text {
+  var tree = tree_of(["Ashby/Export/a", "Ashby/b", "Kent/1841/c", "York/d", "York/e"])
+  _ = tree.add(tree.top(), "shortcut", :symlink("Ashby"))
+  _ = tree.add(tree.top(), "loop", :symlink("loop/loop"))
+  holder = tree.add(find(tree, folder), "holder", :file)
+  layout = Layout(tree, names.Policy { joins: true })
+  link = Link { start: 0, written, syntax }
+  Text.from_latin1(link.adjusted(tree, layout, holder) else link.written)
+}
+
+test "a link follows what it leads to" {
+  expect afterwards("York", "../Ashby/Export/a") == "../Ashby/a"
+  expect afterwards("", "./Kent/1841/c") == "./Kent - 1841/c"
+  expect afterwards("Ashby", "Export/missing/x") == "missing/x"
+}
+
+test "a link to a folder that goes leads to the one that takes its place" {
+  expect afterwards("Ashby", "Export") == "."
+  expect afterwards("", "Kent/") == "Kent - 1841/"
+}
+
+test "a link that's lifted still leads to the same place, inside the tree or not" {
+  expect afterwards("Ashby/Export", each("a", "../Export/a")) == "a"
+  expect afterwards("Ashby/Export", "../../../maps/x") == "../../maps/x"
+  expect afterwards("Ashby/Export", "../../../../../../etc") == "../../../etc"
+}
+
+test "a link may come back in from outside, or pass through another" {
+  expect afterwards("", "../inbox/Ashby/Export/a") == "Ashby/a"
+  expect afterwards("York", "/society/inbox/Ashby/Export/a") == "/society/inbox/Ashby/a"
+  expect afterwards("", "shortcut/Export/a") == "shortcut/a"
+}
+
+test "a link that will work as it is, or never did, is left as it's written" {
+  written = each("../York//d", "/etc/hosts", "/", "missing", "../loop/Export/a")
+  expect afterwards("York", written) == written
+
+  absolute = each("/", "/.", "/etc")
+  expect afterwards("Ashby/Export", absolute) == absolute
+}
+
+test "a link from any file to anything leads there afterwards" (
+  drawn: List<Words>,
+  joins: Bool,
+  first: u8,
+  second: u8,
+) {
+  tree = tree_of(paths_of(drawn))
+  layout = Layout(tree, names.Policy { joins })
+  holder = Id.at(tree.nodes, Int(first) % tree.nodes.size)
+  target = Id.at(tree.nodes, Int(second) % tree.nodes.size)
+  if tree.nodes[holder].kind is not :file { return }
+
+  written = "./{"../".repeat(tree.path(holder).count("/"))}{tree.path(target)}"
+  link = Link { start: 0, written: written.bytes, syntax: :symlink }
+  adjusted = (link.adjusted(tree, layout, holder) else link.written).utf8_lossy()
+  var reached: Text = trees.folder_of(layout.path(holder))
+  for part in adjusted.split('/').filter(part => part is not "" | ".") {
+    expect part != ".." or not reached.is_empty()
+    reached = if part == ".." { trees.folder_of(reached) } else { trees.below(reached, part) }
+  }
+
+  expect reached == layout.path(target)
+}
