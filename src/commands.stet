@@ -2,7 +2,6 @@ import io
 import system
 import ./names
 import ./outlines
-import ./plans { Plan }
 import ./journals
 import ./surveys { Survey }
 
@@ -33,11 +32,11 @@ pub fn preview(path: Path, policy: names.Policy, lists_all: Bool) -> Outcome {
 
 pub fn apply(path: Path, policy: names.Policy, lists_all: Bool, given_code: Text?) -> Outcome {
   // The only plan that's carried out is the one whose code was approved.
-  claim before carry_out(_, plan) {
+  claim before carry_out(_, chosen) {
     if given_code is some(code) {
-      plan.code() == code
+      chosen.plan.code() == code
     } else {
-      last ask returned some(code) and plan.code() == code
+      last ask returned some(code) and chosen.plan.code() == code
     }
   }
 
@@ -59,7 +58,7 @@ pub fn apply(path: Path, policy: names.Policy, lists_all: Bool, given_code: Text
     return refuse("These aren't the changes that were approved, so preview them again.")
   }
 
-  carry_out(top, survey.plan)
+  carry_out(top, survey)
 }
 
 // Returns the plan's code if the coordinator says yes.
@@ -87,8 +86,8 @@ pub fn resume(path: Path) -> Outcome {
   :done
 }
 
-fn carry_out(top: io.Folder, plan: Plan) -> Outcome {
-  journals.begin(top, plan) catch e {
+fn carry_out(top: io.Folder, survey: Survey) -> Outcome {
+  journals.begin(top, survey) catch e {
     journals.discard(top) catch left { Log.line("unwrap-folders: {left}") }
     fail e
   }

@@ -2,8 +2,10 @@
 // finished by another.
 import io
 import json { Json }
+import ./drafts
 import ./plans { Plan, Step, work_folder }
 import ./steps { Surprise }
+import ./surveys { Survey }
 import ./trees { folder_of }
 
 const plan_file = "{work_folder}/plan.json"
@@ -13,10 +15,11 @@ data Progress { stages_done: Size }
 
 Progress is Json { is_saved = true }
 
-pub fn begin(top: io.Folder, plan: Plan) {
+pub fn begin(top: io.Folder, survey: Survey) {
   top.make_folders(work_folder, mode: 0o700)
+  drafts.write_all(top, survey.tree, survey.links.rewrites)
   top.save(progress_file, json.encode(Progress { stages_done: 0 }))
-  top.save(plan_file, json.encode(plan))  // From here on, there's something to resume.
+  top.save(plan_file, json.encode(survey.plan))  // From here on, there's something to resume.
 }
 
 pub fn is_pending(top: io.Folder) -> Bool { top.exists(plan_file) }
@@ -58,6 +61,10 @@ fn changed_folders(stage: [Step]) -> List<Text> {
       :move(from, to) => {
         gained.add(folder_of(to))
         lost.add(folder_of(from))
+      }
+      :relink(change) => {
+        gained.add(folder_of(change.path))
+        lost.add(work_folder)
       }
       :remove(folder, _) => lost.add(folder_of(folder))
     }

@@ -31,7 +31,10 @@ pub fn Layout.new(tree: Tree, policy: names.Policy) -> Layout {
   layout
 }
 
-pub fn Layout.survives(self, id: Id) -> Bool { @places[id].fate is :stays | :kept(_) }
+fn Place.survives(self) -> Bool { @fate is :stays | :kept(_) }
+
+pub fn Layout.survives(self, id: Id) -> Bool { @places[id].survives() }
+pub fn Layout.changes_nothing(self) -> Bool { @places.items.all(place => place.survives()) }
 
 // The way down from the top afterwards. For what's gone, it leads to the folder that took its
 // place.

@@ -3,6 +3,7 @@ import codec
 import json { Json }
 import sha256
 import unicode
+import ./holders { Rewrite }
 import ./layouts { Layout }
 import ./names
 import ./trees { Id, Tree, below }
@@ -10,8 +11,16 @@ import ./trees { Id, Tree, below }
 // This exists, in the top folder, only while a cleanup is under way.
 pub const work_folder = ".unwrap-folders"
 
+pub fn draft_path(number: Int) -> Text { "{work_folder}/draft-{number}" }
+
 // Paths are below the top, and as they are when the step is taken.
-pub type Step = move(from: Text, to: Text) | remove(folder: Text, litter: List<Text>)
+pub type Step =
+  | move(from: Text, to: Text)
+  | relink(Relink)
+  | remove(folder: Text, litter: List<Text>)
+
+// Puts `draft` in place of `path`. Their contents have the digests `after` and `before`.
+pub data Relink { path: Text, draft: Text, before: Text, after: Text }
 
 // No step of a stage gives a name to something after another step of it has freed that name. So a
 // stage that was cut short can be taken again from its start.
@@ -24,14 +33,21 @@ pub fn Plan.code(self) -> Text { codec.hex(sha256.sha256(json.encode(self))[..8]
 
 // Everything moves just once, straight to its new folder. The deepest folders are filled first, so
 // each still has its old path at its turn. Nothing is removed until everything has moved.
-pub fn Plan.new(tree: Tree, layout: Layout) -> Plan {
+pub fn Plan.new(tree: Tree, layout: Layout, rewrites: [Rewrite]) -> Plan {
   var planner = Planner { tree, layout }
   planner.visit(tree.top(), 0)
 
   var stages = List<List<Step>>()
   for level in reverse planner.levels { stages += [level.asides, level.lifts] }
-  stages.push(planner.removals)
+  stages += [relinks(layout, rewrites), planner.removals]
   Plan { stages: stages.filter(stage => not stage.is_empty()) }
+}
+
+fn relinks(layout: Layout, rewrites: [Rewrite]) -> List<Step> {
+  List.filled_by(rewrites.size, number => {
+    Rewrite { holder, before, after, .. } = rewrites[number]
+    Step.relink(Relink { path: layout.path(holder), draft: draft_path(number), before, after })
+  })
 }
 
 // The moves into the folders at one depth. A wrapper steps aside if its name is wanted.

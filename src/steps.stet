@@ -1,14 +1,16 @@
 // Takes a plan's steps on a disk that others may be changing.
 import io
-import ./plans { Step }
+import ./holders
+import ./plans { Relink, Step }
 import ./trees { below }
 
 // A step that was left undone because of what someone else did meanwhile.
-pub type Surprise = vanished(path: Text) | gained(folder: Text)
+pub type Surprise = vanished(path: Text) | edited(path: Text) | gained(folder: Text)
 
 pub fn Surprise.message(self) -> Text {
   match self {
     :vanished(path) => "Didn't move {path}: it's no longer there."
+    :edited(path) => "Didn't adjust the links in {path}: someone changed it meanwhile."
     :gained(folder) => "Kept {folder}: something new was put there."
   }
 }
@@ -16,6 +18,7 @@ pub fn Surprise.message(self) -> Text {
 pub fn perform(top: io.Folder, step: Step) -> Surprise? {
   match step {
     :move(from, to) => move(top, from, to)
+    :relink(change) => relink(top, change)
     :remove(folder, litter) => remove(top, folder, litter)
   }
 }
@@ -44,6 +47,28 @@ fn move(top: io.Folder, from: Str, to: Str) -> Surprise? {
 
 fn is_one_file(top: io.Folder, first: Str, second: Str) -> Bool {
   top.stat(second) is some(other) and top.stat(first) is some(one) and one.is_same_file(other)
+}
+
+// The two versions change places, so that an edit which came at the last instant can still be seen
+// in the old one, and put back.
+fn relink(top: io.Folder, change: Relink) -> Surprise? {
+  Relink { path, draft, before, after } = change
+  if digest_at(top, path) == before and not top.swap(draft, path, durable: false) {
+    top.rename(draft, path, durable: false)  // This disk can't swap.
+  }
+
+  if digest_at(top, draft) is some(swapped) and swapped != before and swapped != after {
+    // If both versions have been edited, only a person can choose between them.
+    if digest_at(top, path) != after or not top.swap(draft, path) {
+      fail top.error(draft, :changed)
+    }
+  }
+
+  if digest_at(top, path) == after { none } else { :edited(path) }
+}
+
+fn digest_at(top: io.Folder, path: Str) -> Text? {
+  holders.digest(try holders.contents_at(top, path))
 }
 
 fn remove(top: io.Folder, folder: Str, litter: [Text]) -> Surprise? {

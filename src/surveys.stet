@@ -1,25 +1,45 @@
 // A look at a folder, and the changes that are proposed for it.
 import io
+import ./holders
 import ./layouts { Layout }
 import ./names
-import ./outlines
+import ./outlines { printable }
 import ./plans { Plan }
 import ./scanner
 import ./trees { Id, Tree }
 
-pub data Survey { tree: Tree, layout: Layout, plan: Plan }
+pub data Survey { tree: Tree, layout: Layout, links: holders.Findings, plan: Plan }
 
 pub fn Survey.new(path: Path, top: io.Folder, policy: names.Policy) -> Survey {
-  tree = scanner.scan(path, top, policy)
+  var tree = scanner.scan(path, top, policy)
+  holders.spare_linked_litter(top, edit tree)
   layout = Layout(tree, policy)
-  plan = Plan(tree, layout)
-  Survey { tree, layout, plan }
+  links = holders.examine(top, tree, layout)
+  plan = Plan(tree, layout, links.rewrites)
+  Survey { tree, layout, links, plan }
 }
 
 pub fn Survey.has_work(self) -> Bool { not @plan.stages.is_empty() }
 
 pub fn Survey.report(self, lists_all: Bool) -> Text {
-  outlines.draw(@tree, @layout, lists_all) + @totals()
+  outlines.draw(@tree, @layout, lists_all) + @link_changes() + @totals()
+}
+
+fn Survey.link_changes(self) -> Text {
+  var text = ""
+  for rewrite in @links.rewrites {
+    text.add("  {printable(@layout.path(rewrite.holder))}\n")
+    for change in rewrite.edits {
+      (before, after) = (change.link.written.utf8_lossy(), change.adjusted.utf8_lossy())
+      text.add("    {printable(before)}  ->  {printable(after)}\n")
+    }
+  }
+
+  for (holder, hindrance) in @links.hindered {
+    text.add("  {printable(@layout.path(holder))}  [its links may break: {hindrance.note}]\n")
+  }
+
+  if text.is_empty() { "" } else { "Links:\n{text}\n" }
 }
 
 fn Survey.totals(self) -> Text {

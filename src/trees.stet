@@ -53,6 +53,10 @@ pub fn Tree.add(edit self, parent: Id, name: Str, kind: Kind) -> Id {
 
 pub fn Tree.protect(edit self, folder: Id, shield: Shield) { @nodes[folder].shield = shield }
 
+pub fn Tree.count_as_real(edit self, id: Id) {
+  if @nodes[id].kind is :litter { @nodes[id].kind = :file }
+}
+
 pub fn Tree.child(self, folder: Id, name: Str) -> Id? {
   similar = try @by_name_key.get((folder, unicode.name_key(name)))
   similar.first_where(id => @nodes[id].name == name)

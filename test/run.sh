@@ -23,6 +23,16 @@ echo baptisms > 'inbox/New Folder/Ashby/Ashby/Ashby'
 expect_exit 0 "$PROGRAM" preview inbox
 expect_text out 'New Folder/  [a wrapper, unwrapped]'
 
+echo map > map
+ln -s ../../map 'inbox/New Folder/outside'
+ln -s 'New Folder/Ashby/Ashby/Ashby' inbox/latest
+echo yes | expect_exit 0 "$PROGRAM" apply inbox
+expect_text out 'New Folder/Ashby/Ashby/Ashby  ->  Ashby/Ashby'
+expect_text inbox/Ashby/Ashby baptisms
+expect_text inbox/latest baptisms
+test "$(readlink inbox/outside)" = ../map
+test "$(LC_ALL=C ls -A inbox | tr '\n' ' ')" = 'Ashby latest outside '
+
 expect_exit 2 "$PROGRAM" preview missing
 expect_text err 'no such file or folder'
 
