@@ -3,6 +3,7 @@ import codec
 import file_details
 import io
 import sha256
+import ./formats { Format, Hindrance }
 import ./layouts { Layout }
 import ./links { Link }
 import ./trees { Id, Tree }
@@ -11,12 +12,6 @@ pub data Edit { link: Link, adjusted: List<u8> }
 
 // `before` and `after` are digests of the holder's contents.
 pub data Rewrite { holder: Id, edits: List<Edit>, before: Text, after: Text }
-
-// Why a holder's links can't be adjusted.
-pub table Hindrance | note: Str {
-  unreadable        | "you may not read it"
-  read_only         | "you may not change its folder"
-}
 
 pub data Findings { rewrites: List<Rewrite> = [], hindered: List<(Id, Hindrance)> = [] }
 
@@ -51,7 +46,7 @@ pub fn examine(top: io.Folder, tree: Tree, layout: Layout) -> Findings {
 fn all_in(tree: Tree) -> List<Id> {
   var found = List<Id>()
   for id: Id, node in tree.nodes {
-    if node.kind is :symlink(_) { found.push(id) }
+    if Format.for_node(node) is not none { found.push(id) }
   }
 
   found
@@ -65,7 +60,8 @@ fn links_in(top: io.Folder, tree: Tree, holder: Id) -> (List<u8>, List<Link>) {
   }
 
   contents = found else fail top.error(path, :changed)
-  (contents, [Link { start: 0, written: contents, syntax: :symlink }])
+  format = Format.for_node(tree.nodes[holder]) else panic("holders come from all_in")
+  (contents, format.links_in(contents))
 }
 
 fn rewrite_of(top: io.Folder, tree: Tree, layout: Layout, holder: Id) -> Rewrite? {

@@ -75,3 +75,17 @@ test "a link from any file to anything leads there afterwards" (
 
   expect reached == layout.path(target)
 }
+
+test "a URL keeps its spelling, and a new name in it is escaped" {
+  expect afterwards("", "%41sh&#98;y/export/A", :html_url) == "%41sh&#98;y/A"
+  expect afterwards("York", `..\Ashby\Export\a`, :html_url) == `..\Ashby\a`
+  expect afterwards("", "Kent/1841/c", each(:html_url, :text_url)) == "Kent%20-%201841/c"
+  expect afterwards("", "missing/../Ashby/Export/100%", :text_url) == "./Ashby/100%"
+}
+
+test "a name that's written in Latin-1 is found" {
+  tree = tree_of(["Tr\u{e9}guier/Export/a", "page"])
+  link = Link { start: 0, written: concat(["Tr", [0xe9], "guier/Export/a"]), syntax: :html_url }
+  expect link.adjusted(tree, Layout(tree, names.Policy {}), find(tree, "page"))
+    == concat(["Tr", [0xe9], "guier/a"])
+}

@@ -220,12 +220,52 @@ test "a file that takes a wanted name stops the run, which resumes once it's gon
 
 test "after a kill, a power cut or a disk error, the cleanup can be finished" with scenarios {
   with_inbox(["Export/Ashby/Ashby/Ashby", "Export/Export", "Export/Thumbs.db"], () => {
+    write_file("inbox/Export/i.htm", "<a href=Ashby/Ashby/Ashby>")
     command = approved()
     _ = simulate(() => run_command(command))
 
     expect run_command("resume inbox").exit_code == 0
     expect run_command(command).exit_code == 0  // The first run may not have begun.
     power_loss()
-    expect files() == ["Ashby/Ashby=Export/Ashby/Ashby/Ashby", "Export=Export/Export"]
+    expect files() == [
+      "Ashby/Ashby=Export/Ashby/Ashby/Ashby",
+      "Export=Export/Export",
+      "i.htm=<a href=Ashby/Ashby>",
+    ]
+  })
+}
+
+test "a page's links are shown and adjusted, and litter that it links to is kept" with scenarios {
+  with_inbox(["Export/a.bak", "Export/b.bak"], () => {
+    write_file("inbox/i.htm", `<a href="Export/a.bak#top">Export/a.bak</a>`)
+    write_file("inbox/j.htm", "<base href=x>")
+    applied = run_command("apply inbox --litter *.bak", input: "y\n")
+    expect outline_in(applied.stdout, "Links")
+      == ["  i.htm", "    Export/a.bak  ->  a.bak", "  j.htm"]
+    expect applied.stdout.contains("j.htm  [its links may break: it has a <base> tag]")
+    expect files()
+      == ["a.bak=Export/a.bak", `i.htm=<a href="a.bak#top">Export/a.bak</a>`, "j.htm=<base href=x>"]
+  })
+}
+
+test "a page that's edited at any moment keeps the edit" with scenarios {
+  with_inbox(["Export/a"], () => {
+    write_file("inbox/i.htm", "<a href=Export/a>")
+    command = approved()
+    operation = each(1..=250)
+    (outcome, edited) = sim.pause_at_file_operation(
+      operation,
+      1m,
+      () => run_command(command),
+      _ => {
+        was_adjusted = files().has("i.htm=<a href=a>")
+        write_file("inbox/i.htm", "corrected")
+        was_adjusted
+      },
+    )
+
+    if operation == 250 { expect edited is none }
+    if edited is not none { expect files().has("i.htm=corrected") }
+    if edited == false { expect outcome.exit_code != 0 }
   })
 }

@@ -1,0 +1,42 @@
+// The kinds of thing that hold links.
+import ./links { Link }
+import ./trees
+import ./web_links
+
+pub type Format = symlink | html | css
+
+// Why a holder's links can't be adjusted.
+pub table Hindrance | note: Str {
+  unreadable        | "you may not read it"
+  read_only         | "you may not change its folder"
+  not_plain_text    | "it's in UTF-16, or isn't text"
+  has_base          | "it has a <base> tag"
+}
+
+pub fn Format.for_node(node: trees.Node) -> Format? {
+  match node.kind {
+    :symlink(_) => :symlink
+    :file => by_extension((try node.name.cut_last('.').1).lower_ascii())
+    :folder | :litter | :special => none
+  }
+}
+
+table by_extension(extension: Str) -> Format? {
+  "html" or "htm" or "xhtml" => :html
+  "css"                      => :css
+  else                       => none
+}
+
+// The links are in order, and don't overlap.
+pub fn Format.links_in(self, contents: [u8]) -> List<Link> {
+  if contents.is_empty() { return [] }
+  if contents.has(0) { fail Hindrance.not_plain_text }
+
+  match self {
+    :symlink => [Link { start: 0, written: contents, syntax: :symlink }]
+    :html => web_links.in_html(contents)
+    :css => web_links.in_css(contents, 0, :text_url)
+  } catch web_links.HasBase {} {
+    fail Hindrance.has_base
+  }
+}

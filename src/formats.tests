@@ -1,0 +1,48 @@
+fn found(format: Format, text: Str) -> List<Text> {
+  format.links_in(text).map(link => link.written.utf8_lossy())
+}
+
+test "a page's relative links are found, without their queries and fragments" {
+  page = """
+    <A HREF=a.htm#top><img src=' b.jpg?v=2' srcset="c.jpg 1x,d.jpg, e.jpg 2x" alt="no.jpg">
+    <meta http-equiv=refresh content="0; URL=f.htm"><a href="St Mary&#39;s/g.htm#x">
+    <p style="background: url(&quot;h.png&quot;)"><style>p \{ background: URL( i.png ) \}</style>
+    """
+
+  expect found(:html, page).join(" ")
+    == "a.htm b.jpg c.jpg d.jpg e.jpg f.htm St Mary&#39;s/g.htm h.png i.png"
+}
+
+test "other addresses, comments, scripts and prose aren't relative links" {
+  page = """
+    <a href="https://example.org/a"><a href="/a"><a href="#a"><a href="mailto:a"><a href>
+    <a href="C:\\a"><!-- <a href="a"> --><script>"<a href='a'>"</script> href="a"
+    """
+
+  expect found(:html, page).is_empty()
+}
+
+test "a style sheet's links are found" {
+  expect found(:css, `@import "a.css"; @import url(b.css); /* url(no) */ p { x: url('c d.png') }`)
+    == ["a.css", "b.css", "c d.png"]
+}
+
+test "a page whose links can't be adjusted says why" {
+  expect found(:html, `<base href="x/">`) fails Hindrance.has_base
+  expect found(:html, "<\u{0}a\u{0}") fails Hindrance.not_plain_text
+}
+
+const fragments: List<Text> = [
+  "<a ", "<meta ", "<style>", "href=", "srcset=", "style=", "content=0;url=", "url(", "@import",
+  "\"", "'", ">", "<", "(", ")", "/*", "*/", "<!--", " ", ",", "\n", "a/b", "#", "&", "\\",
+]
+
+test "whatever a file holds, its links are in order and apart" (format: Format, picks: List<u8>) {
+  text = picks.map(pick => fragments[Int(pick) % fragments.size]).join("")
+  var end = 0
+  for link in format.links_in(text) {
+    expect link.start >= end and not link.written.is_empty()
+    expect text.bytes[link.start..link.end()] == link.written
+    end = link.end()
+  }
+}
