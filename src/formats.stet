@@ -1,9 +1,10 @@
 // The kinds of thing that hold links.
 import ./links { Link }
+import ./text_links
 import ./trees
 import ./web_links
 
-pub type Format = symlink | html | css
+pub type Format = symlink | html | css | markdown | gedcom
 
 // Why a holder's links can't be adjusted.
 pub table Hindrance | note: Str {
@@ -24,6 +25,8 @@ pub fn Format.for_node(node: trees.Node) -> Format? {
 table by_extension(extension: Str) -> Format? {
   "html" or "htm" or "xhtml" => :html
   "css"                      => :css
+  "md" or "markdown"         => :markdown
+  "ged"                      => :gedcom
   else                       => none
 }
 
@@ -36,6 +39,8 @@ pub fn Format.links_in(self, contents: [u8]) -> List<Link> {
     :symlink => [Link { start: 0, written: contents, syntax: :symlink }]
     :html => web_links.in_html(contents)
     :css => web_links.in_css(contents, 0, :text_url)
+    :markdown => text_links.in_markdown(contents)
+    :gedcom => text_links.in_gedcom(contents)
   } catch web_links.HasBase {} {
     fail Hindrance.has_base
   }

@@ -27,6 +27,30 @@ test "a style sheet's links are found" {
     == ["a.css", "b.css", "c d.png"]
 }
 
+test "Markdown's links are found, but not in code or footnotes" {
+  text = """
+    [one](a.md "title") ![two](<b c.jpg>) [three](d(1).md#x) <img src="e.jpg"> `[no](x)`
+    [four]: f.md
+    [^1]: See the register.
+    ```text
+    [no](x)
+    ```
+    St Mary`s [five](g.md) [no](https://example.org)
+    """
+
+  expect found(:markdown, text) == ["a.md", "b c.jpg", "d(1).md", "e.jpg", "f.md", "g.md"]
+}
+
+test "a GEDCOM file's media are found, whatever ends its lines" {
+  lines: List<Text> = [`1 FILE Export\p #1.jpg`, `1 FILE C:\p.jpg`, "1 NOTE FILE a", "2 FILE b.jpg"]
+  expect found(:gedcom, lines.join(each("\n", "\r\n", "\r"))) == [`Export\p #1.jpg`, "b.jpg"]
+}
+
+test "only GEDCOM 7 writes its paths as URLs" {
+  expect Format.gedcom.links_in("1 GEDC\r\n2 VERS 7.0\r\n1 FILE a")[0].syntax == :text_url
+  expect Format.gedcom.links_in("1 SOUR X\n2 VERS 7.0\n1 FILE a")[0].syntax == :plain
+}
+
 test "a page whose links can't be adjusted says why" {
   expect found(:html, `<base href="x/">`) fails Hindrance.has_base
   expect found(:html, "<\u{0}a\u{0}") fails Hindrance.not_plain_text
@@ -35,6 +59,7 @@ test "a page whose links can't be adjusted says why" {
 const fragments: List<Text> = [
   "<a ", "<meta ", "<style>", "href=", "srcset=", "style=", "content=0;url=", "url(", "@import",
   "\"", "'", ">", "<", "(", ")", "/*", "*/", "<!--", " ", ",", "\n", "a/b", "#", "&", "\\",
+  "](", "[a]:", "`", "```", "\n1 FILE ",
 ]
 
 test "whatever a file holds, its links are in order and apart" (format: Format, picks: List<u8>) {

@@ -10,17 +10,18 @@ pub type Syntax =
   | symlink
   | html_url  // with %20 and &amp;, and either kind of slash
   | text_url  // with %20, and a backslash before punctuation
+  | plain     // with no escapes, and either kind of slash
 
 // The path of a link, as it's written at `start` in its holder.
 pub data Link { start: Int, written: List<u8>, syntax: Syntax }
 
 pub fn Link.end(self) -> Int { @start + @written.size }
 
-// The link in the URL that runs from `start` to the end of `text`, if that's relative.
-pub fn in_url(text: [u8], start: Int, syntax: Syntax) -> List<Link> {
+// The link in the address that runs from `start` to the end of `text`, if that's relative.
+pub fn if_relative(text: [u8], start: Int, syntax: Syntax) -> List<Link> {
   url = text[start..].trim()
   var size = 0
-  while size < url.size and not ends_path(url, size) { size += 1 }
+  while size < url.size and (syntax is :plain or not ends_path(url, size)) { size += 1 }
   if not is_relative(url[..size]) { return [] }
 
   [Link { start: text.size - text[start..].trim_start().size, written: url[..size], syntax }]
@@ -98,12 +99,12 @@ fn Link.parts(self) -> List<List<u8>> {
 }
 
 fn Syntax.is_separator(self, byte: u8) -> Bool {
-  byte == '/' or (byte == '\\' and self is :html_url)
+  byte == '/' or (byte == '\\' and self is :html_url | :plain)
 }
 
 fn Syntax.decode(self, part: [u8]) -> Text {
   url = match self {
-    :symlink => return system.decode_file_name(part)
+    :symlink | :plain => return system.decode_file_name(part)
     :html_url => system.raw_name_bytes(html.unescape_attribute(system.decode_file_name(part)))
     :text_url => part.filter(byte => byte != '\\')
   }
@@ -115,7 +116,7 @@ fn Syntax.decode(self, part: [u8]) -> Text {
 fn Syntax.encode(self, name: Str) -> List<u8> {
   bytes = system.raw_name_bytes(name)
   match self {
-    :symlink => bytes
+    :symlink | :plain => bytes
     :html_url | :text_url => bytes.percent_encode().into_bytes()
   }
 }

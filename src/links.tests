@@ -89,3 +89,7 @@ test "a name that's written in Latin-1 is found" {
   expect link.adjusted(tree, Layout(tree, names.Policy {}), find(tree, "page"))
     == concat(["Tr", [0xe9], "guier/a"])
 }
+
+test "a plain path keeps its backslashes, and isn't escaped" {
+  expect afterwards("", `Kent\1841\c`, :plain) == `Kent - 1841\c`
+}

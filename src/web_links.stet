@@ -35,7 +35,7 @@ fn in_attribute(page: [u8], tag: Str, attribute: scan.Attribute) -> List<Link> {
   match name {
     "href" if tag == "base" => fail HasBase {}
     "href" | "src" | "poster" | "background" | "data" | "xlink:href" => {
-      links.in_url(text, start, :html_url)
+      links.if_relative(text, start, :html_url)
     }
     "srcset" => in_srcset(text, start)
     "style" => in_css(text, start, :html_url)
@@ -50,7 +50,7 @@ fn in_srcset(text: [u8], start: Int) -> List<Link> {
   while at < text.size {
     var end = at + (text[at..].find_in(blanks) else (text.size - at))
     if text[end - 1] == ',' { end -= 1 }
-    found += links.in_url(text[..end], at, :html_url)
+    found += links.if_relative(text[..end], at, :html_url)
     at = text.skip(end + text[end..].find_or_end(','), blanks_and_commas)
   }
 
@@ -62,7 +62,7 @@ fn in_refresh(text: [u8], start: Int) -> List<Link> {
   if text.get(start) is not some('0'..='9') { return [] }
   offset = text[start..].lower_ascii().find_bytes("url=") else return []
   (from, to) = unquoted(text, start + offset + "url=".size, ';')
-  links.in_url(text[..to], from, :html_url)
+  links.if_relative(text[..to], from, :html_url)
 }
 
 pub fn in_css(text: [u8], start: Int, syntax: Syntax) -> List<Link> {
@@ -72,7 +72,7 @@ pub fn in_css(text: [u8], start: Int, syntax: Syntax) -> List<Link> {
       at += 4 + (text[at + 2..].find_bytes("*/") else break)
     } else if address_start(text, at) is some(address) {
       (from, to) = unquoted(text, address, ')')
-      found += links.in_url(text[..to], from, syntax)
+      found += links.if_relative(text[..to], from, syntax)
       at = to
     } else {
       at += 1
