@@ -67,7 +67,10 @@ fn Scanner.shield_of(self, id: Id, folder: io.Folder, parent: io.Folder) -> tree
 fn Scanner.may(self, id: Id, access: unix.Access) -> Bool {
   path = @path.inside(@tree.path(id)) else panic("listed names make a path inside their folder")
   match FileInfo.check_access(path, access) {
-    :done | :unsupported => true
+    :done => true
+    // It can't be asked about a path longer than PATH_MAX. Any refusal then comes from the real
+    // call.
+    :unsupported | :failed(:invalid) => true
     :failed(:denied | :read_only) => false
     :failed(reason) => fail io.error(path, reason)
   }
