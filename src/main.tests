@@ -269,3 +269,11 @@ test "a page that's edited at any moment keeps the edit" with scenarios {
     if edited == false { expect outcome.exit_code != 0 }
   })
 }
+
+test "a page's many links are abridged unless all are asked for" with scenarios {
+  with_inbox(["Export/a"], () => {
+    write_file("inbox/i.md", "[a](Export/a) ".repeat(7))
+    expect run_command("preview inbox").stdout.contains("->  a\n    … 2 more links\n")
+    expect run_command("preview inbox --all").stdout.count("->  a\n") == 7
+  })
+}

@@ -3,8 +3,9 @@ import printf
 import ./layouts { Layout }
 import ./trees { Id, Tree }
 
-// A folder's other files are only counted. Those that will be deleted are always listed.
-const files_listed = 5
+// A folder's other files, and a page's other links, are only counted. Files that will be deleted
+// are always listed.
+pub const items_listed = 5
 
 type Side = before | after
 type Outline { tree: read Tree, layout: read Layout, lists_all: Bool, text: Text = "" }
@@ -53,7 +54,7 @@ fn Outline.abridged(self, contents: [Id]) -> List<Id> {
   for id in contents {
     is_plain = @tree.nodes[id].kind is not :folder and @layout.survives(id)
     if is_plain { files += 1 }
-    if @lists_all or not is_plain or files <= files_listed { shown.push(id) }
+    if @lists_all or not is_plain or files <= items_listed { shown.push(id) }
   }
 
   shown

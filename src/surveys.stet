@@ -22,16 +22,22 @@ pub fn Survey.new(path: Path, top: io.Folder, policy: names.Policy) -> Survey {
 pub fn Survey.has_work(self) -> Bool { not @plan.stages.is_empty() }
 
 pub fn Survey.report(self, lists_all: Bool) -> Text {
-  outlines.draw(@tree, @layout, lists_all) + @link_changes() + @totals()
+  outlines.draw(@tree, @layout, lists_all) + @link_changes(lists_all) + @totals()
 }
 
-fn Survey.link_changes(self) -> Text {
+fn Survey.link_changes(self, lists_all: Bool) -> Text {
   var text = ""
   for rewrite in @links.rewrites {
     text.add("  {printable(@layout.path(rewrite.holder))}\n")
-    for change in rewrite.edits {
+    listed = if lists_all { rewrite.edits.size } else { outlines.items_listed }
+    for change in rewrite.edits.first_items(listed) {
       (before, after) = (change.link.written.utf8_lossy(), change.adjusted.utf8_lossy())
       text.add("    {printable(before)}  ->  {printable(after)}\n")
+    }
+
+    unlisted = rewrite.edits.size - listed
+    if unlisted > 0 {
+      text.add("    … {unlisted.with_noun("more link", "more links")}\n")
     }
   }
 
