@@ -157,22 +157,23 @@ test "the disk ends up as the layout says" (drawn: List<Words>, joins: Bool) wit
   })
 }
 
+// Runs an approved cleanup, and calls `meddle` before each of its file operations in turn.
+fn apply_during(meddle: concurrent fn() -> Bool) -> (CommandResult, Bool?) {
+  command = approved()
+  operation = each(1..=250)
+  results = sim.pause_at_file_operation(operation, 1m, () => run_command(command), _ => meddle())
+  if operation == 250 { expect results.1 is none }  // So no operation was left out.
+  results
+}
+
 test "a folder that gains a real file at any moment isn't removed" with scenarios {
   with_inbox(["Export/Temp/Thumbs.db"], () => {
-    command = approved()
-    operation = each(1..=200)
-    (outcome, arrived) = sim.pause_at_file_operation(
-      operation,
-      1m,
-      () => run_command(command),
-      _ => {
-        is_there = main_host().edit_disk(disk => disk.is_folder("inbox/Export/Temp"))
-        if is_there { write_file("inbox/Export/Temp/late", "burials") }
-        is_there
-      },
-    )
+    (outcome, arrived) = apply_during(() => {
+      is_there = main_host().edit_disk(disk => disk.is_folder("inbox/Export/Temp"))
+      if is_there { write_file("inbox/Export/Temp/late", "burials") }
+      is_there
+    })
 
-    if operation == 200 { expect arrived is none }  // So no operation was left out.
     if arrived == true {
       expect outcome.exit_code is 1 | 4 and files().has("Export/Temp/late=burials")
     } else {
@@ -190,20 +191,12 @@ test "two runs at once take turns" with scenarios {
 
 test "a file that takes a wanted name stops the run, which resumes once it's gone" with scenarios {
   with_inbox(["Export/a"], () => {
-    command = approved()
-    operation = each(1..=200)
-    (outcome, arrived) = sim.pause_at_file_operation(
-      operation,
-      1m,
-      () => run_command(command),
-      _ => {
-        is_free = not files().has("a=Export/a")
-        if is_free { write_file("inbox/a", "late") }
-        is_free
-      },
-    )
+    (outcome, arrived) = apply_during(() => {
+      is_free = not files().has("a=Export/a")
+      if is_free { write_file("inbox/a", "late") }
+      is_free
+    })
 
-    if operation == 200 { expect arrived is none }
     if arrived == true {
       expect files().has("a=late") and files().has("Export/a=Export/a")
       if outcome.stdout.ends_with("Nothing to change.\n") { return }
@@ -251,20 +244,12 @@ test "a page's links are shown and adjusted, and litter that it links to is kept
 test "a page that's edited at any moment keeps the edit" with scenarios {
   with_inbox(["Export/a"], () => {
     write_file("inbox/i.htm", "<a href=Export/a>")
-    command = approved()
-    operation = each(1..=250)
-    (outcome, edited) = sim.pause_at_file_operation(
-      operation,
-      1m,
-      () => run_command(command),
-      _ => {
-        was_adjusted = files().has("i.htm=<a href=a>")
-        write_file("inbox/i.htm", "corrected")
-        was_adjusted
-      },
-    )
+    (outcome, edited) = apply_during(() => {
+      was_adjusted = files().has("i.htm=<a href=a>")
+      write_file("inbox/i.htm", "corrected")
+      was_adjusted
+    })
 
-    if operation == 250 { expect edited is none }
     if edited is not none { expect files().has("i.htm=corrected") }
     if edited == false { expect outcome.exit_code != 0 }
   })
@@ -275,5 +260,45 @@ test "a page's many links are abridged unless all are asked for" with scenarios 
     write_file("inbox/i.md", "[a](Export/a) ".repeat(7))
     expect run_command("preview inbox").stdout.contains("->  a\n    … 2 more links\n")
     expect run_command("preview inbox --all").stdout.count("->  a\n") == 7
+  })
+}
+
+test "a cleanup works on a disk that can't swap or refuse to replace, as NFS can't" with scenarios {
+  with_inbox(["Export/Export"], () => {
+    write_file("inbox/i.md", "[a](Export/Export)")
+    main_host().edit_disk(disk => {
+      disk.supports_swaps = false
+      disk.supports_new_renames = false
+    })
+
+    expect run_command(approved()) == done
+    expect files() == ["Export=Export/Export", "i.md=[a](Export)"]
+  })
+}
+
+test "a full disk stops the run before anything has moved" with scenarios {
+  with_inbox(parish, () => {
+    main_host().edit_disk(disk => { disk.free_bytes = 0 })
+    expect run_command(approved()).exit_code == 2 and files() == as_sent(parish)
+    expect run_command("preview inbox").exit_code == 0
+  })
+}
+
+test "a wrapper that has stepped aside stays if it gains a file" with scenarios {
+  aside = "Export (unwrapped 1)"
+  with_inbox(["Export/Export"], () => {
+    (outcome, arrived) = apply_during(() => {
+      is_there = main_host().edit_disk(disk => disk.is_folder("inbox/{aside}"))
+      if is_there { write_file("inbox/{aside}/late", "burials") }
+      is_there
+    })
+
+    if arrived == true {
+      expect files() == ["{aside}/late=burials", "Export=Export/Export"]
+      expect outcome == CommandResult {
+        exit_code: 4,
+        stderr: "Kept {aside}: something new was put there.\nDone.\n",
+      }
+    }
   })
 }

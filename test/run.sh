@@ -33,6 +33,17 @@ expect_text inbox/latest baptisms
 test "$(readlink inbox/outside)" = ../map
 test "$(LC_ALL=C ls -A inbox | tr '\n' ' ')" = 'Ashby latest outside '
 
+# A name needn't be UTF-8, a pipe is moved unopened, and a rewritten file keeps its mode.
+parish=$(printf 'Tr\351guier')
+mkdir -p "odd/$parish/Export/1841"
+mkfifo "odd/$parish/Export/1841/pipe.htm"
+printf '1 FILE %s\\Export\\1841\\pipe.htm\r\n' "$parish" > odd/tree.ged
+chmod 440 odd/tree.ged
+echo yes | expect_exit 0 "$PROGRAM" apply odd --join
+test -p "odd/$parish - 1841/pipe.htm"
+printf '1 FILE %s - 1841\\pipe.htm\r\n' "$parish" | cmp - odd/tree.ged
+test "$(stat -c %a odd/tree.ged)" = 440
+
 expect_exit 2 "$PROGRAM" preview missing
 expect_text err 'no such file or folder'
 

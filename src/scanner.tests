@@ -1,0 +1,23 @@
+import system { FakeDisk }
+
+with Fs, Disk, FileInfo, FileControl = FakeDisk.new()
+
+test "a folder's permissions can shield it" {
+  (mode, shield) = each(
+    (0o700, trees.Shield.private),
+    (0o555, trees.Shield.read_only),
+    (0o000, trees.Shield.unreadable),
+  )
+  io.make_folders("inbox/Export")
+  file_details.chmod("inbox/Export", mode)
+  tree = scan("inbox", io.Folder.open_to_read("inbox"), names.Policy {})
+  expect tree.nodes.map(node => node.shield) == [none, some(shield)]
+}
+
+test "a symbolic link is neither entered nor taken for litter" {
+  io.make_folders("inbox")
+  io.make_folders("elsewhere/Export")
+  file_details.make_symlink("../elsewhere", "inbox/Thumbs.db")
+  tree = scan("inbox", io.Folder.open_to_read("inbox"), names.Policy {})
+  expect tree.nodes.map(node => node.kind) == [:folder, :symlink("../elsewhere")]
+}
