@@ -15,3 +15,28 @@
 3. A folder that gains a real file during cleanup isn't removed.
 4. Nothing changes until I approve, and then only what I was shown.
 5. A relative link that worked before leads to the same thing afterwards, or I'm told that it may not.
+
+## Other rules
+- The folder that's named on the command line is never moved, renamed or removed.
+- Names are compared whole, ignoring case and whether words are parted by spaces or `_-.,`.
+- A wrapper's name may have "Copy", "Copy of" or a one-digit counter. Two digits in a row may be a
+  year, so `New Folder (12)` stays, and `--wrapper` refuses such a name.
+- A repeat of the name just above goes only if no other folder is beside it. So `Durham/Durham`
+  stays beside `Durham/Gateshead`.
+- A label such as `Scans` stays while it holds real files, and goes when it doesn't.
+- An empty folder is treated like one that holds only litter.
+- A folder below `__MACOSX` goes if it holds only litter and the real folder of that name exists.
+- Litter is deleted only with its folder. A file that a link leads to isn't litter.
+- Folders are never merged and files are never renamed. If lifting or joining would make two names
+  clash, even only in case, the folders stay. A clash that a join ends is left for the next run.
+- Hidden folders are lifted whole, and only their links are changed. Mounts, and folders that the
+  user may not read or change, stay in their parents and aren't changed.
+- A folder whose mode is more private than its parent's stays, so that lifting exposes nothing.
+- A wrapper whose name is wanted is first renamed, as in `Export (unwrapped 1)`. It keeps that name
+  if it gains a file.
+- A link to a folder that goes is pointed at the folder that takes its place.
+- An absolute symbolic link into the tree is adjusted too. Links kept outside the tree aren't seen.
+- A document that's unreadable, in UTF-16 or has a `<base>` tag isn't adjusted. The outline names it.
+- A document that someone edits during the run keeps their edit, and is reported. One that's open
+  for writing stops the run until it's closed and the run is resumed.
+- Two runs on one folder take turns. A tree with an unfinished cleanup in it is refused.
