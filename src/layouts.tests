@@ -45,6 +45,11 @@ test "a folder below __MACOSX goes if the real one has its name" {
   expect is_left_alone(["Ashby/a", "__MACOSX/Bolton/._a"])
 }
 
+test "a folder below __MACOSX stays if only a file, or a folder elsewhere, has its name" {
+  expect is_left_alone([each("Ashby", "Kent/Ashby/a"), "__MACOSX/Ashby/._a"])
+  expect is_left_alone([each("Kent/1841", "1841/a"), "__MACOSX/Kent/1841/._a"])
+}
+
 test "a shield keeps a folder, and may keep what's around it" {
   var tree = tree_of(["Temp/Export/Files/a"])
   shield = each(trees.Shield.all)
@@ -82,6 +87,12 @@ test "a second pass finds nothing more" (drawn: List<Words>) {
 test "lone folders' names are joined when asked" {
   paths: List<Text> = ["Kent/Export/Ash/Ash/1841/a", "Kent/Thumbs.db", "York/1841/a", "York/b"]
   expect tidied(paths, joins: true) == ["Kent - Ash - 1841/a", "York/1841/a", "York/b"]
+}
+
+test "a shielded folder is joined neither to the one above nor to the one below" {
+  var tree = tree_of(["Kent/Ash/1841/a"])
+  tree.protect(Id.at(tree.nodes, 2), each(trees.Shield.all))
+  expect Layout(tree, names.Policy { joins: true }).leaves(tree) == ["Kent/Ash/1841/a"]
 }
 
 test "names aren't joined if the result is taken or too long" {
