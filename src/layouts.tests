@@ -1,3 +1,4 @@
+import ./drawings { Drawing, Name, shielded_tree_of }
 import ./samples { Words, paths_of, tree_of }
 
 // The files and the empty folders that are left.
@@ -107,4 +108,70 @@ test "a clash that a join ends is left for the next run" {
   once = tidied(["Export/Kent", "Kent/Ash/a"], joins: true)
   expect once == ["Export/Kent", "Kent - Ash/a"]
   expect tidied(once) == ["Kent", "Kent - Ash/a"]
+}
+
+// The places and years in a path, in order, with any that's repeated at once given just once.
+fn meanings_in(path: Str) -> List<Text> {
+  apart = path.replace(" - ", "/")
+  var meanings: List<Text> = apart.split('/').filter_map(name => "{try drawings.meaning_of(name)}")
+  meanings.dedup()
+  meanings
+}
+
+// What the coordinator would complain of, once these paths have been tidied.
+fn harms(paths: [Text], joins: Bool) -> List<Text> {
+  tree = shielded_tree_of(paths)
+  layout = Layout(tree, names.Policy { joins })
+  var found = List<Text>(), taken = Set<Text>(), said = Set<Text>(), still_said = Set<Text>()
+  for id: Id, node in tree.nodes {
+    parent = node.parent else continue
+    (before, after) = (tree.path(id), layout.path(id))
+    is_in_place = after == trees.below(layout.path(parent), node.name)
+    if node.kind is :folder {
+      said.extend(meanings_in(before))
+      still_said.extend(meanings_in(after))
+    }
+
+    if layout.survives(id) and not taken.add(after) { found.push("{before} is overwritten") }
+    if node.kind is :file or node.shield is not none {
+      if not layout.survives(id) or not "/{after}".ends_with("/{node.name}") {
+        found.push("{before} is removed or renamed")
+      }
+    }
+
+    is_pinned = not node.can_move()
+      or is_sealed_in(tree, id)
+      or (node.kind is :litter and layout.survives(parent))
+    if is_pinned and not (is_in_place and layout.survives(parent)) {
+      found.push("{before} leaves its folder")
+    }
+
+    is_spent_mirror = before.contains("__MACOSX/") and not layout.survives(id)
+    meant = meanings_in(before)
+    if not is_spent_mirror and meanings_in(after).first_items(meant.size) != meant {
+      found.push("{before} becomes {after}")
+    }
+  }
+
+  found + said.difference(still_said).map(meaning => "no folder says {meaning}")
+}
+
+fn is_sealed_in(tree: Tree, id: Id) -> Bool {
+  tree.nodes[id].parent is some(parent)
+    and (tree.nodes[parent].is_sealed() or is_sealed_in(tree, parent))
+}
+
+test "no file, place, year or shielded folder is lost" (drawing: Drawing, joins: Bool) {
+  expect harms(drawing.paths(), joins) == []
+}
+
+test "nor is one lost from any three folders in a row" {
+  (outer, joins) = (each(Name.all), each(false, true))
+  for middle in Name.all {
+    for inner in Name.all {
+      for end in ["", "a"] {
+        expect harms(["{outer.text}/{middle.text}/{inner.text}/{end}"], joins) == []
+      }
+    }
+  }
 }

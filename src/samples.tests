@@ -36,11 +36,11 @@ pub type Words = List<Word> where 1 <= it.size <= 6
 // Spells each as a file's path, leaving out those that would need a file and a folder in one place.
 pub fn paths_of(drawn: [Words]) -> List<Text> {
   var paths = List<Text>()
-  for words in drawn {
-    path = words.map(word => word.text).join("/")
-    if paths.any(other => other.starts_with("{path}/") or path.starts_with("{other}/")) { continue }
-    paths.push_unique(path)
-  }
-
+  for words in drawn { add_if_it_fits(edit paths, words.map(word => word.text).join("/")) }
   paths
+}
+
+pub fn add_if_it_fits(edit paths: List<Text>, path: Str) {
+  if paths.any(other => other.starts_with("{path}/") or path.starts_with("{other}/")) { return }
+  paths.push_unique(path)
 }
