@@ -36,6 +36,9 @@
   if it gains a file.
 - A link to a folder that goes is pointed at the folder that takes its place.
 - An absolute symbolic link into the tree is adjusted too. Links kept outside the tree aren't seen.
+- A link isn't followed into another folder outside the tree, a mount or an unreadable folder. If
+  the rest of it names a folder that goes or a symbolic link, the outline says that it may break. It
+  says the same of the links inside a mount or an unreadable folder.
 - A document that's unreadable, in UTF-16 or has a `<base>` tag isn't adjusted. The outline names it.
 - A document that someone edits during the run keeps their edit, and is reported. One that's open
   for writing stops the run until it's closed and the run is resumed.

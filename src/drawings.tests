@@ -4,29 +4,31 @@ import ./samples
 import ./trees { Id, Shield, Tree }
 
 // Two names may stand in for each other only if they have the same meaning.
-pub table Name | text: Str | meaning: Str? | shield: Shield? {
-  export | "Export" | none | none
-  new_folder | "New Folder (2)" | none | none
-  scans | "Scans" | none | none
-  mirror | "__MACOSX" | none | none
-  ashby | "Ashby" | "Ashby" | none
-  ashby_upper | "ASHBY" | "Ashby" | none
-  ash | "Ash" | "Ash" | none
-  new_ashby | "New Ashby" | "New Ashby" | none
-  new_ashby_lower | "new_ashby" | "New Ashby" | none
-  ashby_export | "Ashby Export" | "Ashby Export" | none
-  year | "1841" | "1841" | none
-  later_year | "1851" | "1851" | none
-  dated | "Export 1861" | "1861" | none
-  short_year | "Export (71)" | "1871" | none
-  kept | "Download" | none | :on_request
-  private | "Upload" | none | :private
-  hidden | ".Export" | none | :hidden
-  read_only | "Output" | none | :read_only
-  mounted | "Archive" | none | :mounted
+pub table Name    | text: Str        | meaning: Str?  | shield: Shield? {
+  export          | "Export"         | none           | none
+  new_folder      | "New Folder (2)" | none           | none
+  scans           | "Scans"          | none           | none
+  mirror          | "__MACOSX"       | none           | none
+  ashby           | "Ashby"          | "Ashby"        | none
+  ashby_upper     | "ASHBY"          | "Ashby"        | none
+  ash             | "Ash"            | "Ash"          | none
+  new_ashby       | "New Ashby"      | "New Ashby"    | none
+  new_ashby_lower | "new_ashby"      | "New Ashby"    | none
+  ashby_export    | "Ashby Export"   | "Ashby Export" | none
+  year            | "1841"           | "1841"         | none
+  later_year      | "1851"           | "1851"         | none
+  dated           | "Export 1861"    | "1861"         | none
+  short_year      | "Export (71)"    | "1871"         | none
+  kept            | "Download"       | none           | :on_request
+  private         | "Upload"         | none           | :private
+  hidden          | ".Export"        | none           | :hidden
+  read_only       | "Output"         | none           | :read_only
+  mounted         | "Archive"        | none           | :mounted
 }
 
-pub fn meaning_of(text: Str) -> Str? { (try Name.all.first_where(name => name.text == text)).meaning }
+pub fn meaning_of(text: Str) -> Str? {
+  (try Name.all.first_where(name => name.text == text)).meaning
+}
 
 // Each drawing picks from only four names, so that they often repeat and clash.
 pub data Drawing { names: [Name; 4], branches: Branches }
@@ -38,10 +40,10 @@ pub type Picks = List<Pick> where 1 <= it.size <= 5
 // If it `is_mirrored`, its names are repeated as folders below __MACOSX, even one that's a file's.
 pub data Branch { picks: Picks, end: End, is_mirrored: Bool }
 
-pub table End | suffix: Str {
-  is_file | ""
-  is_empty | "/"
-  holds_file | "/a"
+pub table End  | suffix: Str {
+  is_file      | ""
+  is_empty     | "/"
+  holds_file   | "/a"
   holds_litter | "/Thumbs.db"
 }
 

@@ -12,6 +12,8 @@ pub table Hindrance | note: Str {
   read_only         | "you may not change its folder"
   not_plain_text    | "it's in UTF-16, or isn't text"
   has_base          | "it has a <base> tag"
+  goes_unseen       | "one of them leaves this folder, and may come back into it"
+  not_listed        | "what's inside it wasn't read"
 }
 
 pub fn Format.for_node(node: trees.Node) -> Format? {

@@ -6,6 +6,7 @@ import sha256
 import ./formats { Format, Hindrance }
 import ./layouts { Layout }
 import ./links { Link }
+import ./routes
 import ./trees { Id, Tree }
 
 pub data Edit { link: Link, adjusted: List<u8> }
@@ -31,13 +32,15 @@ pub fn examine(top: io.Folder, tree: Tree, layout: Layout) -> Findings {
   var findings = Findings {}
   if layout.changes_nothing() { return findings }
 
+  on_changed_ways = routes.names_on_changed_ways(tree, layout)
   for holder in all_in(tree) {
-    needed = rewrite_of(top, tree, layout, holder) catch Hindrance(hindrance) {
+    findings.add(top, tree, layout, holder, on_changed_ways) catch Hindrance(hindrance) {
       findings.hindered.push((holder, hindrance))
-      continue
     }
+  }
 
-    if needed is some(rewrite) { findings.rewrites.push(rewrite) }
+  for id: Id, node in tree.nodes {
+    if not node.was_listed() { findings.hindered.push((id, :not_listed)) }
   }
 
   findings
@@ -64,15 +67,30 @@ fn links_in(top: io.Folder, tree: Tree, holder: Id) -> (List<u8>, List<Link>) {
   (contents, format.links_in(contents))
 }
 
-fn rewrite_of(top: io.Folder, tree: Tree, layout: Layout, holder: Id) -> Rewrite? {
+fn Findings.add(
+  edit self,
+  top: io.Folder,
+  tree: Tree,
+  layout: Layout,
+  holder: Id,
+  on_changed_ways: Set<Text>,
+) {
   (contents, found) = links_in(top, tree, holder)
-  edits = found.filter_map(link => Edit { link, adjusted: try link.adjusted(tree, layout, holder) })
-  if edits.is_empty() { return none }
+  var edits = List<Edit>(), goes_unseen = false
+  for link in found {
+    route = link.route(tree, holder)
+    if route.may_come_back(on_changed_ways) { goes_unseen = true }
+    if link.adjusted(tree, layout, route) is some(adjusted) { edits.push(Edit { link, adjusted }) }
+  }
+
+  if goes_unseen { @hindered.push((holder, :goes_unseen)) }
+  if edits.is_empty() { return }
   if tree.nodes[holder].parent is some(folder) and tree.nodes[folder].shield == :read_only {
     fail Hindrance.read_only
   }
 
-  Rewrite { holder, before: digest(contents), after: digest(edited(contents, edits)), edits }
+  (before, after) = (digest(contents), digest(edited(contents, edits)))
+  @rewrites.push(Rewrite { holder, before, after, edits })
 }
 
 // The edits have to be in order, and not overlap.

@@ -49,8 +49,7 @@ pub fn Link.route(self, tree: Tree, holder: Id) -> routes.Route {
 }
 
 // What has to be written instead, or none if the link will work as it is.
-pub fn Link.adjusted(self, tree: Tree, layout: Layout, holder: Id) -> List<u8>? {
-  route = @route(tree, holder)
+pub fn Link.adjusted(self, tree: Tree, layout: Layout, route: routes.Route) -> List<u8>? {
   detour = try route.detour(tree, layout)
   before = @parts()
   var after: List<List<u8>> = detour.map(part => match part {

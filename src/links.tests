@@ -18,7 +18,7 @@ fn afterwards(folder: Str, written: [u8], syntax: Syntax = :symlink) -> Text {
   holder = tree.add(find(tree, folder), "holder", :file)
   layout = Layout(tree, names.Policy { joins: true })
   link = Link { start: 0, written, syntax }
-  Text.from_latin1(link.adjusted(tree, layout, holder) else link.written)
+  Text.from_latin1(link.adjusted(tree, layout, link.route(tree, holder)) else link.written)
 }
 
 test "a link follows what it leads to" {
@@ -66,7 +66,7 @@ test "a link from any file to anything leads there afterwards" (
 
   written = "./{"../".repeat(tree.path(holder).count("/"))}{tree.path(target)}"
   link = Link { start: 0, written: written.bytes, syntax: :symlink }
-  adjusted = (link.adjusted(tree, layout, holder) else link.written).utf8_lossy()
+  adjusted = (link.adjusted(tree, layout, link.route(tree, holder)) else link.written).utf8_lossy()
   var reached: Text = trees.folder_of(layout.path(holder))
   for part in adjusted.split('/').filter(part => part is not "" | ".") {
     expect part != ".." or not reached.is_empty()
@@ -86,7 +86,7 @@ test "a URL keeps its spelling, and a new name in it is escaped" {
 test "a name that's written in Latin-1 is found" {
   tree = tree_of(["Tr\u{e9}guier/Export/a", "page"])
   link = Link { start: 0, written: concat(["Tr", [0xe9], "guier/Export/a"]), syntax: :html_url }
-  expect link.adjusted(tree, Layout(tree, names.Policy {}), find(tree, "page"))
+  expect link.adjusted(tree, Layout(tree, names.Policy {}), link.route(tree, find(tree, "page")))
     == concat(["Tr", [0xe9], "guier/a"])
 }
 

@@ -1,9 +1,12 @@
 // These tests run the real main on a simulated machine.
+import file_details
 import sim
+import system
 import server/scenarios {
   CommandResult, check_concurrent, start_command, wait, main_host, power_loss, remove_file,
   run_command, write_file,
 }
+import ./drawings { Drawing }
 import ./layouts
 import ./trees
 import ./samples { Words, paths_of }
@@ -157,6 +160,129 @@ test "the disk ends up as the layout says" (drawn: List<Words>, joins: Bool) wit
   })
 }
 
+fn in_inbox(path: Str) -> Path { system.any_path("inbox/{path}") }
+
+fn add_symlink(path: Str, target: Str) {
+  main_host().run_function(() => {
+    file_details.make_symlink(system.any_path(target), in_inbox(path)) catch e { panic("{e}") }
+  })
+}
+
+// What a path leads to, by the disk's own reading of any links on the way.
+fn stat_of(path: Str) -> io.Stat? {
+  main_host().run_function(() => io.stat(in_inbox(path)) catch e { panic("{e}") })
+}
+
+fn names_in(folder: Str) -> List<Text> {
+  main_host().run_function(() => io.list_names(in_inbox(folder)) catch e { panic("{e}") })
+}
+
+fn set_mode(path: Str, mode: Int) {
+  main_host().run_function(() => file_details.chmod(in_inbox(path), mode) catch e { panic("{e}") })
+}
+
+// The scene gets the options that shield the folders which are kept on request.
+fn with_tree(tree: trees.Tree, scene: fn(Str)) {
+  with_inbox([], () => {
+    var options = ""
+    for id: trees.Id, node in tree.nodes {
+      path = tree.path(id)
+      if node.kind is not :folder {
+        write_file("inbox/{path}", path)
+      } else if node.shield == :mounted {
+        main_host().edit_disk(disk => disk.mount("inbox/{path}"))
+      } else if id != tree.top() {
+        main_host().edit_disk(disk => { disk.folders["inbox/{path}"] = true })
+      }
+    }
+
+    for id: trees.Id, node in tree.nodes {
+      if node.shield == :on_request { options.add(" --keep {node.name}") }
+      if node.shield == :private { set_mode(tree.path(id), 0o700) }
+      if node.shield == :read_only { set_mode(tree.path(id), 0o555) }
+    }
+
+    scene(options)
+  })
+}
+
+// A symbolic link, in one of a tree's folders, that takes these turns from there. With more, three
+// links could need more than the 40 that Linux follows in one path.
+data Wander { folder: u8, turns: [u8; 5] }
+
+data Symlink { name: Text, route: List<Text>, reached: io.Stat }
+
+// It may leave the inbox, and pass through earlier links.
+fn Wander.add_to(self, tree: trees.Tree, name: Str) -> Symlink {
+  var id = trees.Id.at(tree.nodes, Int(@folder) % tree.nodes.size)
+  while not can_be_relinked_in(tree, id) { id = tree.nodes[id].parent else panic("the top can") }
+
+  var route: List<Text> = ["."]
+  for turn in @turns {
+    here = trees.below(tree.path(id), route.join("/"))
+    if stat_of(here)?.kind != :folder { break }
+
+    listed = names_in(here)
+    ways = if listed.has("inbox") { listed } else { listed + [".."] }
+    route.push(ways[Int(turn) % ways.size])
+  }
+
+  path = trees.below(tree.path(id), name)
+  add_symlink(path, route.join("/"))
+  Symlink { name, route, reached: stat_of(path) else panic("it went by listed names") }
+}
+
+fn can_be_relinked_in(tree: trees.Tree, id: trees.Id) -> Bool {
+  node = tree.nodes[id]
+  node.kind is :folder
+    and node.shield is not some(:read_only | :mounted)
+    and (node.parent.map(parent => can_be_relinked_in(tree, parent)) else true)
+}
+
+// Everything in the inbox. A symbolic link isn't followed.
+fn entries() -> List<io.WalkEntry> {
+  main_host().run_function(() => io.walk("inbox", _ => true) catch e { panic("{e}") })
+}
+
+test "a drawn tree ends up as its outline says, and each link leads where it did" (
+  drawing: Drawing,
+  wanders: [Wander; 3],
+  joins: Bool,
+) with scenarios {
+  tree = drawings.shielded_tree_of(drawing.paths())
+  with_tree(tree, keeps => {
+    symlinks = List.filled_by(wanders.size, at => wanders[at].add_to(tree, "link {at}"))
+    sent = entries()
+    options = "--all {keeps} {if joins { "--join" } else { "" }}"
+    applied = run_command("apply inbox {options}", input: "y\n")
+    expect applied.exit_code == 0
+    expect outline_in(run_command("preview inbox {options}").stdout, "Before")
+      == outline_in(applied.stdout, "After")
+
+    left = entries()
+    for file in sent.filter(entry => entry.stat.kind is :file) {
+      is_litter = file.name.ends_with("Thumbs.db") or file.name.ends_with("._a")
+      expect is_litter or left.any(entry => entry.stat == file.stat)
+    }
+
+    var warned = Set<Text>()
+    for Symlink { name, route, reached: before } in symlinks {
+      link = left.first_where(entry => entry.name.ends_with(name)) else panic("a link was lost")
+      if applied.stdout.contains("{name}  [its links may break")
+          or route.any(part => warned.has(part)) {
+        // There's only one folder beside the inbox, and one name for a mount.
+        expect symlinks.any(other => other.route.has("data") or other.route.has("Archive"))
+        warned.add(name)
+        continue
+      }
+
+      after = stat_of(link.name) else panic("a link leads nowhere")
+      is_gone = before.kind is :folder and not left.any(entry => entry.stat.is_same_file(before))
+      expect if is_gone { after.kind is :folder } else { after.is_same_file(before) }
+    }
+  })
+}
+
 // Runs an approved cleanup, and calls `meddle` before each of its file operations in turn.
 fn apply_during(meddle: concurrent fn() -> Bool) -> (CommandResult, Bool?) {
   command = approved()
@@ -300,5 +426,39 @@ test "a wrapper that has stepped aside stays if it gains a file" with scenarios 
         stderr: "Kept {aside}: something new was put there.\nDone.\n",
       }
     }
+  })
+}
+
+test "a link that may come back in by a way that isn't seen is named" with scenarios {
+  with_inbox(["Export/a"], () => {
+    add_symlink("../latest", "inbox")
+    add_symlink("shortcut", "../latest")
+    write_file("inbox/i.md", "[a](Export/a) [a]({each("../latest", "shortcut")}/Export/a)")
+    write_file("inbox/j.md", "[a](../Export/a) [a](../maps/a) [a](missing/Export/a)")
+    expect run_command("preview inbox").stdout.contains("""
+      Links:
+        i.md
+          Export/a  ->  a
+        i.md  [its links may break: one of them leaves this folder, and may come back into it]
+
+      This
+      """)
+  })
+}
+
+test "what can't be read or changed is named, since its links may break" with scenarios {
+  with_inbox(["Ashby/a", "Bolton/a", "Export/a", "i.md"], () => {
+    write_file("inbox/York/j.md", "[a](../Export/a)")
+    main_host().edit_disk(disk => disk.mount("inbox/Ashby"))
+    for (path, mode) in [("Bolton", 0), ("York", 0o555), ("i.md", 0)] { set_mode(path, mode) }
+    expect run_command("preview inbox").stdout.contains("""
+      Links:
+        York/j.md  [its links may break: you may not change its folder]
+        i.md  [its links may break: you may not read it]
+        Ashby  [its links may break: what's inside it wasn't read]
+        Bolton  [its links may break: what's inside it wasn't read]
+
+      This
+      """)
   })
 }

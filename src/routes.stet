@@ -1,4 +1,5 @@
 // Follows a link through the tree as it is, and finds the way to the same place afterwards.
+import unicode
 import ./layouts { Layout }
 import ./trees { Id, Tree }
 
@@ -14,7 +15,13 @@ pub data Request { holder: Id, parts: List<Text>, is_absolute: Bool, is_loose: B
 // - `legs`: each ends at a symbolic link to a folder, where the next begins.
 // - `passed`: each spot on the way, with the part of the link that names it, if one does.
 // - `followed`: how many of the parts were followed. The rest are missing, or outside the tree.
-pub type Route { legs: List<Leg>, passed: Map<Spot, Int?>, pub readonly followed: Int }
+// - `unseen`: the parts that come after it has gone where the scan didn't look.
+pub type Route {
+  legs: List<Leg>,
+  passed: Map<Spot, Int?>,
+  pub readonly followed: Int,
+  unseen: List<Text> = [],
+}
 
 data Leg { from: Spot, to: Spot }
 
@@ -39,7 +46,11 @@ fn walk(tree: Tree, request: Request, edit symlinks_left: Int) -> Route {
   route.passed[start] = none
   for at, part in request.parts {
     if leg.to is :node(id) and tree.nodes[id].kind is not :folder {
-      folder = folder_behind(tree, leg.to, edit symlinks_left) else break
+      folder = folder_behind(tree, leg.to, edit symlinks_left) else {
+        route.unseen = request.parts[at..]
+        break
+      }
+
       route.legs.push(leg)
       _ = route.passed.get_or_insert(folder, none)
       leg = Leg { from: folder, to: folder }
@@ -49,7 +60,12 @@ fn walk(tree: Tree, request: Request, edit symlinks_left: Int) -> Route {
       leg.to = parent(tree, leg.to)
       _ = route.passed.get_or_insert(leg.to, none)
     } else if part is not "" | "." {
-      leg.to = child(tree, leg.to, part, request.is_loose) else break
+      leg.to = child(tree, leg.to, part, request.is_loose) else {
+        is_missing = leg.to is :node(id) and tree.nodes[id].was_listed()
+        if not is_missing { route.unseen = request.parts[at + 1..] }
+        break
+      }
+
       route.passed[leg.to] = at
     }
 
@@ -95,6 +111,23 @@ fn Route.end(self) -> Spot { @legs[@legs.size - 1].to }
 
 pub fn Route.last_node(self) -> Id? {
   if @end() is :node(id) { id } else { none }
+}
+
+// Whichever way a link comes into the tree, it can only reach something that changes through a
+// folder that goes, or through a symbolic link. These are the keys of their names.
+pub fn names_on_changed_ways(tree: Tree, layout: Layout) -> Set<Text> {
+  var keys = Set<Text>()
+  for id: Id, node in tree.nodes {
+    goes = node.kind is :folder and not layout.survives(id)
+    if goes or node.kind is :symlink(_) { keys.add(unicode.name_key(node.name)) }
+  }
+
+  keys
+}
+
+// Whether it may come back into the tree unseen, as through another name for the top, and break.
+pub fn Route.may_come_back(self, on_changed_ways: Set<Text>) -> Bool {
+  @unseen.any(part => on_changed_ways.has(unicode.name_key(part)))
 }
 
 // What takes the place of the parts that were followed. It's none if nothing on the way changes.

@@ -36,7 +36,10 @@ pub type Words = List<Word> where 1 <= it.size <= 6
 // Spells each as a file's path, leaving out those that would need a file and a folder in one place.
 pub fn paths_of(drawn: [Words]) -> List<Text> {
   var paths = List<Text>()
-  for words in drawn { add_if_it_fits(edit paths, words.map(word => word.text).join("/")) }
+  for words in drawn {
+    add_if_it_fits(edit paths, words.map(word => word.text).join("/"))
+  }
+
   paths
 }
 

@@ -27,6 +27,7 @@ pub data Node {
 
 pub fn Node.can_move(self) -> Bool { @shield?.can_move else true }
 pub fn Node.is_sealed(self) -> Bool { @shield?.is_sealed else false }
+pub fn Node.was_listed(self) -> Bool { @shield is not some(:unreadable | :mounted) }
 
 // `location` has the names in the top folder's real path.
 pub type Tree {
