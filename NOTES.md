@@ -29,6 +29,7 @@
 - Litter is deleted only with its folder. A file that a link leads to isn't litter.
 - Folders are never merged and files are never renamed. If lifting or joining would make two names
   clash, even only in case, the folders stay. A clash that a join ends is left for the next run.
+- Of two joins that would make the same name, only the first in order of name is made.
 - Hidden folders are lifted whole, and only their links are changed. Mounts, and folders that the
   user may not read or change, stay in their parents and aren't changed.
 - A folder whose mode is more private than its parent's stays, so that lifting exposes nothing.

@@ -104,6 +104,11 @@ test "names aren't joined if the result is taken or too long" {
   expect tidied(["{long}/1841/May/a"], joins: true) == ["{long} - 1841/May/a"]
 }
 
+test "of two joins that would make the same name, only the first by name is made" {
+  expect tidied(["Ashby/Scans/a", "ASHBY/Scans/b"], joins: true)
+    == ["ASHBY - Scans/b", "Ashby/Scans/a"]
+}
+
 test "a clash that a join ends is left for the next run" {
   once = tidied(["Export/Kent", "Kent/Ash/a"], joins: true)
   expect once == ["Export/Kent", "Kent - Ash/a"]

@@ -2,11 +2,10 @@
 import ./names
 import ./trees { Tree }
 
-// A path that ends in a slash is an empty folder.
+// A path that ends in a slash is an empty folder. Each folder's names are sorted, as in a scan.
 pub fn tree_of(paths: [Text]) -> Tree {
   var tree = Tree.new("/society/inbox")
-  for path in paths {
-    parts = path.split('/').list()
+  for parts in paths.map(path => path.split('/').list()).sorted() {
     var folder = tree.top()
     for name in parts[..parts.size - 1] {
       folder = tree.child(folder, name) else tree.add(folder, name, :folder)
