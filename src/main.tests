@@ -162,24 +162,23 @@ test "the disk ends up as the layout says" (drawn: List<Words>, joins: Bool) wit
 
 fn in_inbox(path: Str) -> Path { system.any_path("inbox/{path}") }
 
+fn on_host<R>(work: fn() -> R fails io.Error) -> R {
+  main_host().run_function(() => work() catch e { panic("{e}") })
+}
+
 fn add_symlink(path: Str, target: Str) {
-  main_host().run_function(() => {
-    file_details.make_symlink(system.any_path(target), in_inbox(path)) catch e { panic("{e}") }
+  on_host(() => {
+    file_details.make_symlink(system.any_path(target), in_inbox(path))
+    io.sync_parent(in_inbox(path))
   })
 }
 
 // What a path leads to, by the disk's own reading of any links on the way.
-fn stat_of(path: Str) -> io.Stat? {
-  main_host().run_function(() => io.stat(in_inbox(path)) catch e { panic("{e}") })
-}
+fn stat_of(path: Str) -> io.Stat? { on_host(() => io.stat(in_inbox(path))) }
 
-fn names_in(folder: Str) -> List<Text> {
-  main_host().run_function(() => io.list_names(in_inbox(folder)) catch e { panic("{e}") })
-}
+fn names_in(folder: Str) -> List<Text> { on_host(() => io.list_names(in_inbox(folder))) }
 
-fn set_mode(path: Str, mode: Int) {
-  main_host().run_function(() => file_details.chmod(in_inbox(path), mode) catch e { panic("{e}") })
-}
+fn set_mode(path: Str, mode: Int) { on_host(() => file_details.chmod(in_inbox(path), mode)) }
 
 // The scene gets the options that shield the folders which are kept on request.
 fn with_tree(tree: trees.Tree, scene: fn(Str)) {
@@ -240,9 +239,7 @@ fn can_be_relinked_in(tree: trees.Tree, id: trees.Id) -> Bool {
 }
 
 // Everything in the inbox. A symbolic link isn't followed.
-fn entries() -> List<io.WalkEntry> {
-  main_host().run_function(() => io.walk("inbox", _ => true) catch e { panic("{e}") })
-}
+fn entries() -> List<io.WalkEntry> { on_host(() => io.walk("inbox", _ => true)) }
 
 test "a drawn tree ends up as its outline says, and each link leads where it did" (
   drawing: Drawing,
@@ -284,11 +281,15 @@ test "a drawn tree ends up as its outline says, and each link leads where it did
 }
 
 // Runs an approved cleanup, and calls `meddle` before each of its file operations in turn.
-fn apply_during(meddle: concurrent fn() -> Bool) -> (CommandResult, Bool?) {
-  command = approved()
-  operation = each(1..=250)
+fn apply_during(
+  meddle: concurrent fn() -> Bool,
+  options: Str = "",
+  max_operations: Int = 250,
+) -> (CommandResult, Bool?) {
+  command = approved(options)
+  operation = each(1..=max_operations)
   results = sim.pause_at_file_operation(operation, 1m, () => run_command(command), _ => meddle())
-  if operation == 250 { expect results.1 is none }  // So no operation was left out.
+  if operation == max_operations { expect results.1 is none }  // So no operation was left out.
   results
 }
 
@@ -460,5 +461,88 @@ test "what can't be read or changed is named, since its links may break" with sc
 
       This
       """)
+  })
+}
+
+// With --join, a wrapper steps aside in a folder that's then joined, one link moves and both are
+// adjusted.
+fn with_joins_and_links(scene: fn()) {
+  with_inbox(["Kent/1841/Export/Export", "Kent/Thumbs.db"], () => {
+    add_symlink("latest", "Kent/1841/Export/Export")
+    add_symlink("Kent/1841/Export/back", "../../../latest")
+    scene()
+  })
+}
+
+fn expect_joined_and_relinked() {
+  expect names_in("Kent - 1841").filter(name => name is "Export" | "back").size == 2
+  for path in ["latest", "Kent - 1841/back"] {
+    expect stat_of(path) == stat_of("Kent - 1841/Export")
+  }
+}
+
+test "a file that arrives at any moment of a join is kept, with its place" with scenarios {
+  folder = each("Kent", "Kent/1841", "Kent/1841/Export")
+  with_joins_and_links(() => {
+    sent_to = stat_of(folder) else panic("the sample has it")
+    (outcome, arrived) = apply_during(() => {
+      is_there = main_host().edit_disk(disk => disk.is_folder("inbox/{folder}"))
+      if is_there { write_file("inbox/{folder}/late", "burials") }
+      is_there
+    }, "--join", 600)
+
+    if arrived == true {
+      [late] = files().filter(file => file.ends_with("/late=burials")) else panic("it was lost")
+      expect stat_of(trees.folder_of(late)) is some(found) and found.is_same_file(sent_to)
+      expect folder.split('/').all(name => late.contains(name))
+
+      // The innermost of the joined folders is renamed, with whatever it holds.
+      expect outcome.exit_code == 1
+        or outcome.exit_code == if folder == "Kent/1841" { 0 } else { 4 }
+    } else {
+      expect outcome == done and names_in("") == ["Kent - 1841", "latest"]
+    }
+
+    if outcome.exit_code == 1 {
+      expect files().filter(file => not file.ends_with("=burials"))
+        == as_sent(["Kent/1841/Export/Export", "Kent/Thumbs.db"])
+    } else {
+      expect_joined_and_relinked()
+    }
+  })
+}
+
+test "after any failure, a cleanup with joins and symbolic links can be finished" with scenarios {
+  is_nfs = each(false, true)
+  with_joins_and_links(() => {
+    main_host().edit_disk(disk => {
+      disk.supports_swaps = not is_nfs
+      disk.supports_new_renames = not is_nfs
+    })
+
+    command = approved("--join")
+    _ = simulate(() => run_command(command))
+
+    expect run_command("resume inbox").exit_code == 0
+    expect run_command(command).exit_code == 0  // The first run may not have begun.
+    power_loss()
+    expect entries().map(entry => entry.name)
+      == ["Kent - 1841", "Kent - 1841/Export", "Kent - 1841/back", "latest"]
+    expect files() == ["Kent - 1841/Export=Kent/1841/Export/Export"]
+    expect_joined_and_relinked()
+  })
+}
+
+test "a file or a folder that takes a symbolic link's place at any moment is kept" with scenarios {
+  late = each("latest", "latest/late")
+  with_inbox(["Export/a"], () => {
+    add_symlink("latest", "Export/a")
+    (_, arrived) = apply_during(() => {
+      on_host(() => io.remove("inbox/latest"))
+      write_file("inbox/{late}", "burials")
+      true
+    })
+
+    if arrived == true { expect files().has("{late}=burials") }
   })
 }

@@ -57,7 +57,9 @@ fn relink(top: io.Folder, change: Relink) -> Surprise? {
     top.rename(draft, path, durable: false)  // This disk can't swap.
   }
 
-  if digest_at(top, draft) is some(swapped) and swapped != before and swapped != after {
+  // What took the holder's place may be a folder, which has no digest.
+  swapped = digest_at(top, draft)
+  if swapped != before and swapped != after and top.exists(draft) {
     // If both versions have been edited, only a person can choose between them.
     if digest_at(top, path) != after or not top.swap(draft, path) {
       fail top.error(draft, :changed)
