@@ -16,14 +16,19 @@ pub data Rewrite { holder: Id, edits: List<Edit>, before: Text, after: Text }
 
 pub data Findings { rewrites: List<Rewrite> = [], hindered: List<(Id, Hindrance)> = [] }
 
-// A file that something links to is wanted, whatever its name.
+// A file that something links to is wanted, whatever its name, and so is what it links to.
 pub fn spare_linked_litter(top: io.Folder, edit tree: Tree) {
   if not tree.nodes.any(node => node.kind is :litter) { return }
 
-  for holder in all_in(tree) {
+  var unread = all_in(tree)
+  while unread.pop() is some(holder) {
     found = links_in(top, tree, holder).1 catch Hindrance(_) { continue }  // `examine` reports it.
     for link in found {
-      if link.route(tree, holder).last_node() is some(target) { tree.count_as_real(target) }
+      target = link.route(tree, holder).last_node() else continue
+      if tree.nodes[target].kind is not :litter { continue }
+
+      tree.count_as_real(target)
+      if Format.for_node(tree.nodes[target]) is not none { unread.push(target) }
     }
   }
 }

@@ -74,7 +74,12 @@ pub fn Link.adjusted(self, tree: Tree, layout: Layout, route: routes.Route) -> L
 fn Link.needs_dot(self, old_first: [u8], after: [List<u8>]) -> Bool {
   first = after.first() else return true
   if first == "..".bytes { return false }
-  old_first == ".".bytes or (@syntax is not :symlink and first.has(':'))
+  old_first == ".".bytes or (@syntax is not :symlink and is_misread_at_start(first))
+}
+
+// At the start of an address, a colon marks a scheme, a blank is skipped and a quote opens.
+fn is_misread_at_start(name: [u8]) -> Bool {
+  name.has(':') or name is [' ' | '\t' | '"' | '\'' | '<', ..]
 }
 
 fn Link.separator(self) -> u8 {

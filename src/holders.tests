@@ -1,0 +1,65 @@
+import system { FakeDisk }
+import ./journals
+import ./names
+import ./surveys { Survey }
+
+with Fs, Disk, FileInfo, FileControl = FakeDisk.new()
+
+// Returns the inbox once it has been tidied.
+fn tidied(files: [(Text, Text)], policy: names.Policy = names.Policy {}) -> io.Folder {
+  for (path, contents) in files { Fs.write_file("inbox/{path}", contents) }
+  top = io.Folder.open_to_edit("inbox")
+  journals.begin(top, Survey("inbox", top, policy))
+  journals.finish(top, surprise => panic("{surprise.message()}"))
+  top
+}
+
+test "litter is kept if a link leads to it from litter that's kept" {
+  top = tidied(
+    [
+      ("i.md", "[a](Export/old1.md)"),
+      ("Export/old1.md", "[b](old2.md)"),
+      ("Export/old2.md", "[a](old1.md) [c](../Temp/old.jpg)"),
+      ("Temp/old.jpg", ""),
+      ("Temp/old.txt", ""),
+    ],
+    names.Policy { litter: ["old*"] },
+  )
+  expect top.list_names() == ["i.md", "old.jpg", "old1.md", "old2.md"]
+  expect top.read_text("old2.md") == "[a](old1.md) [c](old.jpg)"
+}
+
+test "each kind of document is adjusted" {
+  (name, text) = each(
+    ("i.HTML", `<a href="@">`),
+    ("i.htm", `<img src=@>`),
+    ("i.xhtml", `<image xlink:href='@'/>`),
+    ("i.css", `p { background: url(@) }`),
+    ("i.md", "[a](@)"),
+    ("i.markdown", "[a]: @"),
+    ("i.ged", "1 FILE @"),
+  )
+  top = tidied([("Export/{name}", text.replace("@", "../Temp/a")), ("Temp/a", "")])
+  expect top.read_text(name) == text.replace("@", "a")
+}
+
+test "a name that comes to begin a link isn't misread" {
+  (holder, text, name) = each(
+    ("i.htm", `<a href="@">`, "p:1"),
+    ("i.htm", `<a href="@">`, " p1"),
+    ("i.ged", "1 FILE @", " p1"),
+    ("i.md", "[a](@)", "<p1>"),
+    ("i.htm", "<a href=@>", "'41"),
+  )
+  top = tidied([(holder, text.replace("@", "Export/{name}")), ("Export/{name}", "")])
+  expect top.read_text(holder) == text.replace("@", "./{name}")
+}
+
+test "a joined name can't end the address that it's put in" {
+  top = tidied(
+    [("i.md", "[a](Kent) <a href='Kent'>"), ("Kent/St Mary's (#1?) & 5%/a", "")],
+    names.Policy { joins: true },
+  )
+  joined = "Kent%20-%20St%20Mary%27s%20%28%231%3F%29%20%26%205%25"
+  expect top.read_text("i.md") == "[a]({joined}) <a href='{joined}'>"
+}
