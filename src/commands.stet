@@ -65,6 +65,14 @@ pub fn apply(path: Path, policy: names.Policy, lists_all: Bool, given_code: Text
 fn ask(survey: Survey, lists_all: Bool) -> Text? {
   claim if succeeds and result is some(code) { code == survey.plan.code() }
 
+  // Only "y" or "yes" approves, in either case.
+  claim if succeeds {
+    any io.read_stdin_line(_) returned line {
+      (result is not none)
+        == (line is some(answer) and answer.utf8_lossy().trim().lower_ascii() is "y" | "yes")
+    }
+  }
+
   io.write_stdout("{survey.report(lists_all)}Make these changes? [y/N] ")
   answer = try io.read_stdin_line(system.no_limit)
   if answer.utf8_lossy().trim().lower_ascii() is "y" | "yes" { survey.plan.code() } else { none }

@@ -26,6 +26,18 @@ pub fn is_pending(top: io.Folder) -> Bool { top.exists(plan_file) }
 
 // Takes the steps that are left.
 pub fn finish(top: io.Folder, tell: fn(Surprise)) {
+  // Apart from its steps, it changes only the work folder.
+  claim never uses files except [
+    files.read,
+    steps.perform,
+    discard,
+    io.Folder.save,
+    io.Folder.sync,
+    io.Folder.sync_all,
+  ]
+
+  claim before io.Folder.save(path: saved) { saved == progress_file }
+
   plan = load<Plan>(top, plan_file)
   stages_done = load<Progress>(top, progress_file).stages_done
   if stages_done > plan.stages.size { fail top.error(progress_file, :invalid) }
@@ -44,6 +56,10 @@ pub fn finish(top: io.Folder, tell: fn(Surprise)) {
 }
 
 pub fn discard(top: io.Folder) {
+  claim never uses files except [io.Folder.remove, io.Folder.remove_tree]
+  claim before io.Folder.remove(path: removed) { removed == plan_file }
+  claim before io.Folder.remove_tree(path: removed) { removed == work_folder }
+
   top.remove(plan_file)  // This goes first, so that it's never found without the rest.
   top.remove_tree(work_folder)
 }

@@ -3,6 +3,17 @@ import io
 import ./commands { Outcome }
 import ./names
 
+// Files are changed only by carrying out a plan, or by resuming one.
+claim never uses files except [
+  files.read,
+  io.Folder.open_to_edit,
+  io.Folder.lock,
+  commands.carry_out,
+  commands.resume,
+]
+
+claim never uses commands.carry_out except [commands.apply]
+
 // Collapses needless layers of folders, and removes folders that hold only system litter.
 type Command =
   | preview(folder: cli.File, Choices)  // show the outline before and after, and change nothing

@@ -46,6 +46,17 @@ fn move(top: io.Folder, from: Str, to: Str) -> Surprise? {
 }
 
 fn is_one_file(top: io.Folder, first: Str, second: Str) -> Bool {
+  claim if succeeds and result {
+    any io.Folder.stat(_, path) returned some(one) {
+      any io.Folder.stat(_, other_path) returned some(other) {
+        path == first
+          and other_path == second
+          and one.device == other.device
+          and one.inode == other.inode
+      }
+    }
+  }
+
   top.stat(second) is some(other) and top.stat(first) is some(one) and one.is_same_file(other)
 }
 
@@ -80,6 +91,7 @@ fn remove(top: io.Folder, folder: Str, litter: [Text]) -> Surprise? {
     any name in litter { path == below(folder, name) }
   }
 
+  claim before io.Folder.remove(_, _, _) { last holds_only(_, folder, litter) returned true }
   claim never uses files except [files.read, io.Folder.remove, io.Folder.remove_folder_if_empty]
 
   found = try top.stat(folder)
@@ -91,6 +103,14 @@ fn remove(top: io.Folder, folder: Str, litter: [Text]) -> Surprise? {
 }
 
 fn holds_only(top: io.Folder, folder: Str, litter: [Text]) -> Bool {
+  // A link or a folder isn't litter, whatever its name.
+  claim if succeeds {
+    any io.Folder.list(_, listed) returned entries {
+      listed == folder
+        and result == every entry in entries { entry.stat.kind is :file and litter.has(entry.name) }
+    }
+  }
+
   planned = Set.of(litter)
   top.list(folder).all(entry => entry.stat.kind is :file and planned.has(entry.name))
 }
