@@ -37,6 +37,75 @@ pub data Policy {
   joins: Bool = false,
 }
 
+spec fn is_separator(byte: u8) -> Bool { byte is ' ' | '_' | '-' | '.' | ',' }
+
+// All of a name's words, in order and in lower case, with one space between each two.
+pub spec fn wording(name: Str) -> [u8] {
+  opaque
+  unicode.name_key(name).bytes.split_where(is_separator).filter(word => word.size > 0).join(" ")
+}
+
+spec fn letters(text: [u8]) -> [u8] { text.filter(byte => not is_separator(byte)) }
+
+// Names that differ in any letter or digit, as Ash and Ashby do, never have the same wording.
+pub proof fn wording_keeps_every_letter(name: Str) {
+  claim letters(wording(name)) == letters(unicode.name_key(name))
+
+  parts = unicode.name_key(name).bytes.split_where(is_separator)
+  splitting_keeps_letters(unicode.name_key(name))
+  joining_keeps_letters(parts)
+}
+
+proof fn splitting_keeps_letters(text: [u8]) {
+  claim text.split_where(is_separator).flat_map(letters) == letters(text)
+}
+
+proof fn joining_keeps_letters(parts: [[u8]]) {
+  claim letters(parts.filter(word => word.size > 0).join(" ")) == parts.flat_map(letters)
+}
+
+// `words` is `original`, followed by nothing but marks such as " copy", " 2" and " (2)".
+spec fn is_marked(words: [u8], original: [u8]) -> Bool {
+  decreases words.size
+
+  words == original
+    or (words.ends_with(" copy") and is_marked(words[..words.size - 5], original))
+    or (words is [.., ' ', '0'..='9'] and is_marked(words[..words.size - 2], original))
+    or (words is [.., ' ', '(', '0'..='9', ')'] and is_marked(words[..words.size - 4], original))
+}
+
+spec fn is_copy_of(words: [u8], original: [u8]) -> Bool {
+  is_marked(words, original) or (words.starts_with("copy of ") and is_marked(words[8..], original))
+}
+
+pub spec fn Policy.lists_wrapper(self, words: [u8]) -> Bool {
+  opaque
+  (any listed in usual_wrappers { is_copy_of(words, listed) })
+    or any listed in @wrappers { is_copy_of(words, wording(listed)) }
+}
+
+pub spec fn lists_label(words: [u8]) -> Bool {
+  opaque
+  any listed in labels { is_copy_of(words, listed) }
+}
+
+pub spec fn is_year(text: [u8]) -> Bool { text is ['1' | '2', '0'..='9', '0'..='9', '0'..='9'] }
+
+pub spec fn has_no_year(name: [u8]) -> Bool {
+  opaque
+  every year: Text {
+    if is_year(year) { not name.contains(year) }
+  }
+}
+
+// Whoever reads `other` learns all that `name` would have told them.
+pub spec fn says_as_much(other: Str, name: Str) -> Bool {
+  opaque
+  wording(other) == wording(name) and every year: Text {
+    if is_year(year) and name.contains(year) { other.contains(year) }
+  }
+}
+
 pub fn Policy.is_litter(self, file_name: Str) -> Bool {
   key = unicode.fold_simple(file_name)
   usual_litter.any(pattern => glob.matches_wildcard(pattern, key))
@@ -44,6 +113,10 @@ pub fn Policy.is_litter(self, file_name: Str) -> Bool {
 }
 
 pub fn Policy.is_wrapper(self, name: Str) -> Bool {
+  // A wrapper's whole name is on a list, apart from the marks of a copy.
+  claim if result { @lists_wrapper(wording(name)) and has_no_year(name) }
+  claim if result { not may_hold_year(name) }
+
   if may_hold_year(name) { return false }
 
   whole = phrase(name)
@@ -55,6 +128,9 @@ pub fn Policy.is_wrapper(self, name: Str) -> Bool {
 pub fn Policy.is_kept(self, name: Str) -> Bool { @kept.any(kept => are_alike(kept, name)) }
 
 pub fn is_label(name: Str) -> Bool {
+  claim if result { lists_label(wording(name)) and has_no_year(name) }
+  claim if result { not may_hold_year(name) }
+
   not may_hold_year(name) and labels.has(without_copy_marks(phrase(name)))
 }
 
@@ -70,7 +146,43 @@ pub fn may_hold_year(name: Str) -> Bool {
 }
 
 // Whether two names have the same words, as "St. Mary" and "st_mary" do.
-pub fn are_alike(first: Str, second: Str) -> Bool { phrase(first) == phrase(second) }
+pub fn are_alike(first: Str, second: Str) -> Bool {
+  claim result == (wording(first) == wording(second))
+
+  phrase(first) == phrase(second)
+}
+
+// The years are compared by themselves, so that keeping them doesn't rest on how names are matched.
+pub fn repeats(name: Str, above: Str) -> Bool {
+  claim if result { says_as_much(above, name) }
+
+  are_alike(name, above) and has_years_of(above, name)
+}
+
+fn has_years_of(other: [u8], name: [u8]) -> Bool {
+  claim if result {
+    every year: Text {
+      if is_year(year) and name.contains(year) { other.contains(year) }
+    }
+  }
+
+  for start in 0..name.size - 3 {
+    invariant every year: Text {
+      every at in 0..start {
+        if is_year(year) and appears_at(name, year, at) { other.contains(year) }
+      }
+    }
+
+    four = name[start..start + 4]
+    prove every year: Text {
+      if is_year(year) and appears_at(name, year, start) { year.bytes == four }
+    }
+
+    if four.all(byte => byte.is_digit()) and not other.contains(four) { return false }
+  }
+
+  true
+}
 
 // Returns none if the name would be too long for the disk.
 pub fn join(outer: Str, inner: Str) -> Text? {
@@ -84,14 +196,26 @@ pub fn join(outer: Str, inner: Str) -> Text? {
 }
 
 fn phrase(name: Str) -> Text {
+  claim result == wording(name)
+
   key = unicode.name_key(name)
-  key.split_in(separators).filter(word => not word.is_empty()).join(" ")
+  words = key.bytes.split_where(byte => separators.has(byte)).filter(word => not word.is_empty())
+  words.join(" ").into_text() else panic("it was cut only at ASCII characters")
 }
 
 // Drops what file managers add to tell copies apart, as in "copy of export (2)".
 fn without_copy_marks(words: Str) -> Text {
+  claim is_copy_of(words, result)
+
   var rest = words.trim_prefix("copy of ")
-  while rest.cut_last(' ') is (before, some(last)) and is_copy_mark(last) { rest = before }
+  while rest.cut_last(' ') is (before, some(last)) and is_copy_mark(last) {
+    invariant every original: Text {
+      if is_marked(rest, original) { is_copy_of(words, original) }
+    }
+
+    rest = before
+  }
+
   rest
 }
 

@@ -42,7 +42,7 @@ pub fn why_needless(folder: Facts, policy: names.Policy) -> Reason? {
   claim if policy.is_wrapper(folder.name) { result is not none }
 
   is_wrapper = policy.is_wrapper(folder.name)
-  is_repeat = names.are_alike(folder.name, folder.parent_name)
+  is_repeat = names.repeats(folder.name, folder.parent_name)
   if folder.is_empty {
     says_nothing = is_wrapper or is_repeat or folder.mirrors_a_folder or names.is_label(folder.name)
     return if says_nothing { :only_litter } else { none }
