@@ -35,6 +35,63 @@ pub type Tree {
   pub readonly nodes: List<Node>,
   by_name_key: Map<(Id, Text), List<Id>> = Map(),
 }
+  claim @nodes.size > 0 and @nodes[0].parent is none and @nodes[0].kind is :folder
+  // Everything else is listed by a folder that comes before it, and by no other.
+  claim every id: Id {
+    if @has(id) and Int(id) > 0 {
+      @nodes[id].parent is some(parent)
+        and parent < id
+        and @nodes[parent].kind is :folder
+        and @nodes[parent].children.has(id)
+    }
+  }
+  claim every id: Id {
+    if @has(id) {
+      every child in @nodes[id].children { @has(child) and @nodes[child].parent == id }
+    }
+  }
+  claim every key, similar in @by_name_key {
+    every child in similar { @has(child) and @nodes[child].parent == key.0 }
+  }
+
+pub spec fn Tree.has(self, id: Id) -> Bool { Int(id) < @nodes.size }
+
+// It's a file, a link or the like, and isn't litter.
+pub spec fn Tree.is_real_file(self, id: Id) -> Bool {
+  @has(id) and @nodes[id].kind is not :folder | :litter
+}
+
+// `id` is `folder`, or is somewhere below it.
+pub spec fn Tree.is_within(self, id: Id, folder: Id) -> Bool {
+  decreases Int(id)
+  claim if result { @has(id) and folder <= id }
+  claim if result and folder != id {
+    @nodes[folder].kind is :folder and @depth(folder) < @depth(id)
+  }
+
+  @has(id) and (id == folder or (@nodes[id].parent is some(parent) and @is_within(parent, folder)))
+}
+
+pub spec fn Tree.depth(self, id: Id) -> Int {
+  decreases Int(id)
+  claim result >= 0
+
+  if @has(id) and @nodes[id].parent is some(parent) { @depth(parent) + 1 } else { 0 }
+}
+
+pub proof fn within_is_transitive(tree: Tree, inner: Id, middle: Id, outer: Id) {
+  about tree.is_within(inner, middle), tree.is_within(middle, outer)
+
+  decreases Int(inner)
+
+  claim if tree.is_within(inner, middle) and tree.is_within(middle, outer) {
+    tree.is_within(inner, outer)
+  }
+
+  if tree.has(inner) and tree.nodes[inner].parent is some(parent) {
+    within_is_transitive(tree, parent, middle, outer)
+  }
+}
 
 pub fn Tree.new(real_path: Str) -> Tree {
   location = real_path.split('/').filter(name => not name.is_empty()).map(name => "{name}")
@@ -45,6 +102,8 @@ pub fn Tree.new(real_path: Str) -> Tree {
 pub fn Tree.top(self) -> Id { Id.at(@nodes, 0) }
 
 pub fn Tree.add(edit self, parent: Id, name: Str, kind: Kind) -> Id {
+  require Int(parent) < @nodes.size and @nodes[parent].kind is :folder
+
   @nodes.push(Node { name, kind, parent })
   id = Id.at(@nodes, @nodes.size - 1)
   @nodes[parent].children.push(id)
@@ -59,6 +118,10 @@ pub fn Tree.count_as_real(edit self, id: Id) {
 }
 
 pub fn Tree.child(self, folder: Id, name: Str) -> Id? {
+  claim if result is some(id) {
+    @has(id) and @nodes[id].parent == folder and @nodes[id].name == name
+  }
+
   similar = try @by_name_key.get((folder, unicode.name_key(name)))
   similar.first_where(id => @nodes[id].name == name)
 }
