@@ -1,4 +1,6 @@
 // Works out, from the bottom up, where everything in a tree should end up.
+part layout_rules
+
 import unicode
 import ./names
 import ./trees { Id, Tree }
@@ -21,6 +23,26 @@ pub data Place { name: Text, parent: Id?, contents: List<Id>, fate: Fate = :stay
 pub type Layout { pub readonly places: SideTable<Id, Place> }
 
 pub fn Layout.new(tree: Tree, policy: names.Policy) -> Layout {
+  claim result.is_sound(tree, policy)
+
+  // No real file or shielded folder is removed or renamed, and nor is the top.
+  claim every id: Id {
+    if tree.is_real_file(id)
+        or (tree.has(id) and tree.nodes[id].kind is :folder and tree.nodes[id].shield is not none)
+        or Int(id) == 0 {
+      result.keeps(id) and result.places[id].name == tree.nodes[id].name
+    }
+  }
+
+  // Only litter is deleted, and only with its folder.
+  claim every id: Id {
+    if tree.has(id) and result.places[id].fate is :deleted {
+      tree.nodes[id].kind is :litter
+        and tree.nodes[id].parent is some(folder)
+        and not result.keeps(folder)
+    }
+  }
+
   places = SideTable<Id, Place>.filled_by(tree.nodes, node => {
     Place { name: node.name, parent: node.parent, contents: node.children }
   })
@@ -52,6 +74,21 @@ pub fn Layout.path(self, id: Id) -> Text {
 }
 
 fn Layout.real_contents(self, tree: Tree, folder: Id) -> List<Id> {
+  require @survives(folder)
+  claim every entry in result { @places[folder].contents.has(entry) }
+  claim every policy: names.Policy {
+    every file: Id {
+      if @is_sound(tree, policy)
+          and tree.is_real_file(file)
+          and tree.is_within(file, folder)
+          and file != folder {
+        any entry in result { tree.is_within(file, entry) }
+      }
+    }
+  } by {
+    file_is_reached(self, tree, policy, file, folder)
+  }
+
   @places[folder].contents.filter(id => tree.nodes[id].kind is not :litter)
 }
 
@@ -61,18 +98,35 @@ fn Layout.subfolders(self, tree: Tree, folder: Id) -> List<Id> {
 
 // A Mac's zip repeats its folders below __MACOSX. There, `mirrored` is the real one for `folder`.
 fn Layout.tidy(edit self, tree: Tree, policy: names.Policy, folder: Id, mirrored: Id?) {
+  proved require @is_sound(tree, policy), @joins_nothing()
+  proved require if mirrored is some(real) { tree.depth(real) < tree.depth(folder) }
+  claim @is_sound(tree, policy) and @joins_nothing()
+
   if tree.nodes[folder].is_sealed() { return }
 
   for child in @subfolders(tree, folder) {
+    invariant @is_sound(tree, policy) and @joins_nothing()
+
     is_mirror = tree.nodes[child].name == "__MACOSX"
     @tidy(tree, policy, child, if is_mirror { folder } else { namesake(tree, mirrored, child) })
   }
 
   // Lifting one folder can leave another alone, or end a clash.
-  while @unwrap_children(tree, policy, folder, mirrored) {}
+  while @unwrap_children(tree, policy, folder, mirrored) {
+    invariant @is_sound(tree, policy) and @joins_nothing()
+  }
 }
 
 fn namesake(tree: Tree, parent: Id?, folder: Id) -> Id? {
+  claim if result is some(real) {
+    tree.has(real)
+      and tree.has(folder)
+      and parent is not none
+      and tree.nodes[real].kind is :folder
+      and tree.nodes[real].parent == parent
+      and tree.nodes[real].name == tree.nodes[folder].name
+  }
+
   found = try tree.child(try parent, tree.nodes[folder].name)
   if tree.nodes[found].kind is :folder { found } else { none }
 }
@@ -85,9 +139,22 @@ fn Layout.unwrap_children(
   folder: Id,
   mirrored: Id?,
 ) -> Bool {
+  proved require @is_sound(tree, policy), @joins_nothing()
+  proved require if mirrored is some(real) { tree.depth(real) < tree.depth(folder) }
+  claim @is_sound(tree, policy) and @joins_nothing()
+
   subfolders = @subfolders(tree, folder)
   var needless = Map<Id, verdicts.Reason>()
+  prove every child in subfolders {
+    tree.is_within(child, folder) and child != folder and tree.nodes[child].kind is :folder
+  }
+
   for child in subfolders {
+    invariant @is_sound(tree, policy) and @joins_nothing()
+    invariant every id, _ in needless {
+      tree.has(id) and is_plain_folder(tree.nodes[id]) and may_go(tree, policy, id)
+    }
+
     if tree.nodes[child].shield is not none { continue }
     contents = @real_contents(tree, child)
     facts = verdicts.Facts {
@@ -98,10 +165,17 @@ fn Layout.unwrap_children(
       mirrors_a_folder: namesake(tree, mirrored, child) is not none,
     }
 
+    prove if facts.is_empty { holds_no_file(tree, child) }
+    prove if names.says_as_much(facts.parent_name, facts.name) { is_said_by(tree, child, folder) }
+    prove if facts.is_empty and namesake(tree, mirrored, child) is some(real) {
+      is_said_by(tree, child, real)
+    }
+
+    prove if verdicts.why_needless(facts, policy) is not none { may_go(tree, policy, child) }
     match verdicts.why_needless(facts, policy) {
-      none => if facts.is_empty { @places[child].fate = :kept(:named) }
+      none => if facts.is_empty { @keep(child, :named) }
       some(reason) if contents.all(id => tree.nodes[id].can_move()) => needless[child] = reason
-      some(_) => @places[child].fate = :kept(:immovable)
+      some(_) => @keep(child, :immovable)
     }
   }
 
@@ -109,10 +183,14 @@ fn Layout.unwrap_children(
 
   clashing = @clashing(tree, folder, needless.keys())
   for child, reason in needless {
+    invariant @is_sound(tree, policy) and @joins_nothing()
+
     if clashing.has(child) {
-      @places[child].fate = :kept(:clash)
+      @keep(child, :clash)
     } else {
+      spec earlier = self
       @lift(tree, child, folder, :unwrapped(reason))
+      proof lifting_is_sound(earlier, self, tree, policy, child, folder, :unwrapped(reason))
     }
   }
 
@@ -140,10 +218,28 @@ fn Layout.clashing(self, tree: Tree, folder: Id, needless: [Id]) -> Set<Id> {
 
 pub fn Layout.name_key(self, id: Id) -> Text { unicode.name_key(@places[id].name) }
 
+fn Layout.keep(edit self, folder: Id, obstacle: Obstacle) {
+  require @survives(folder)
+  claim @is_as_sound_as(old self)
+  claim @places.items.size == old @places.items.size
+  claim every id: Id {
+    if @has(id) { @places[id].name == (old self).places[id].name }
+  }
+
+  @places[folder].fate = :kept(obstacle)
+}
+
 // Empties `wrapper` into `parent`, which still lists it until `drop_gone`.
 fn Layout.lift(edit self, tree: Tree, wrapper: Id, parent: Id, fate: Fate) {
+  require @survives(wrapper) and @places[wrapper].parent == parent
+  proved require @is_linked(tree)
+  claim @is_lifted(old self, tree, wrapper, parent, fate, old @places[wrapper].contents)
+
   @places[wrapper].fate = fate
-  for id in replace(edit @places[wrapper].contents, []) {
+  contents = replace(edit @places[wrapper].contents, [])
+  for at, id in contents {
+    invariant @is_lifted(old self, tree, wrapper, parent, fate, contents[..at])
+
     if tree.nodes[id].kind is :litter {
       @places[id].fate = :deleted
     } else {
@@ -154,40 +250,75 @@ fn Layout.lift(edit self, tree: Tree, wrapper: Id, parent: Id, fate: Fate) {
 }
 
 fn Layout.drop_gone(edit self, folder: Id) {
+  claim @is_as_sound_as(old self)
+
   @places[folder].contents = @places[folder].contents.filter(id => @survives(id))
 }
 
 // This comes after all the unwrapping, so that no wrapper or repeat gets into a joined name.
 fn Layout.join_below(edit self, tree: Tree, policy: names.Policy, folder: Id) {
+  proved require @is_sound(tree, policy)
+  claim @is_sound(tree, policy)
+
   if tree.nodes[folder].is_sealed() { return }
 
   var taken = Set.of(@places[folder].contents.map(id => @name_key(id)))
   for child in @subfolders(tree, folder) {
+    invariant @is_sound(tree, policy)
+
     chain = @chain_from(tree, policy, child)
     if chain.outer.is_empty() { continue }
-    if not taken.add(unicode.name_key(chain.name)) {
-      @places[child].fate = :kept(:clash)
-      continue
+    if taken.add(unicode.name_key(chain.name)) {
+      @join(tree, policy, chain, folder)
+    } else {
+      @keep(child, :clash)
     }
-
-    for outer in chain.outer { @lift(tree, outer, folder, :joined(chain.innermost)) }
-    @places[chain.innermost].name = chain.name
   }
 
   @drop_gone(folder)
-  for child in @subfolders(tree, folder) { @join_below(tree, policy, child) }
+  for child in @subfolders(tree, folder) {
+    invariant @is_sound(tree, policy)
+
+    @join_below(tree, policy, child)
+  }
+}
+
+fn Layout.join(edit self, tree: Tree, policy: names.Policy, chain: Chain, parent: Id) {
+  require @survives(chain.innermost)
+  proved require @is_sound(tree, policy), @allows(tree, chain), not chain.outer.is_empty()
+  claim @is_sound(tree, policy)
+
+  @places[chain.innermost].name = chain.name
+  prove @is_linked(tree)
+  prove @skips_only_the_gone(tree)
+  prove @is_fair(tree, policy)
+  for outer in chain.outer {
+    invariant @is_sound(tree, policy)
+    invariant every id in chain.outer { @can_stand_for(tree, chain.innermost, id) }
+
+    spec earlier = self
+    @lift(tree, outer, parent, :joined(chain.innermost))
+    proof lifting_is_sound(earlier, self, tree, policy, outer, parent, :joined(chain.innermost))
+  }
 }
 
 // Folders that each hold only the next, and the name that they make together.
 data Chain { outer: List<Id> = [], innermost: Id, name: Text }
 
 fn Layout.chain_from(edit self, tree: Tree, policy: names.Policy, first: Id) -> Chain {
-  var chain = Chain { innermost: first, name: tree.nodes[first].name }
+  proved require @is_sound(tree, policy)
+  claim @is_sound(tree, policy)
+  claim result.outer.is_empty() or @allows(tree, result)
+
+  var chain = Chain { innermost: first, name: @places[first].name }
   if not can_join(tree.nodes[first], policy) { return chain }
 
   while @real_contents(tree, chain.innermost) is [only] and can_join(tree.nodes[only], policy) {
-    chain.name = names.join(chain.name, tree.nodes[only].name) else {
-      @places[chain.innermost].fate = :kept(:too_long)
+    invariant identical(self, old self) and @allows(tree, chain)
+
+    prove chain.innermost < only and holds_files_of(tree, only, chain.innermost)
+    chain.name = names.join(chain.name, @places[only].name) else {
+      @keep(chain.innermost, :too_long)
       break
     }
 

@@ -89,6 +89,30 @@ pub spec fn lists_label(words: [u8]) -> Bool {
   any listed in labels { is_copy_of(words, listed) }
 }
 
+pub spec fn includes(text: [u8], part: [u8]) -> Bool {
+  opaque
+
+  claim if text.starts_with(part) or text.ends_with(part) { result }
+
+  prove if text.starts_with(part) { appears_at(text, part, 0) }
+  prove if text.ends_with(part) { appears_at(text, part, text.size - part.size) }
+
+  text.contains(part)
+}
+
+pub proof fn including_is_transitive(text: [u8], part: [u8], piece: [u8]) {
+  about includes(text, part), includes(part, piece)
+  claim if includes(text, part) and includes(part, piece) { includes(text, piece) }
+
+  prove every outer in 0..=text.size {
+    every inner in 0..=part.size {
+      if appears_at(text, part, outer) and appears_at(part, piece, inner) {
+        appears_at(text, piece, outer + inner)
+      }
+    }
+  }
+}
+
 pub spec fn is_year(text: [u8]) -> Bool { text is ['1' | '2', '0'..='9', '0'..='9', '0'..='9'] }
 
 pub spec fn has_no_year(name: [u8]) -> Bool {
@@ -189,6 +213,7 @@ pub fn join(outer: Str, inner: Str) -> Text? {
   // Both names are kept whole, and never cut to fit.
   claim if result is some(name) { name.starts_with(outer) and name.ends_with(inner) }
   claim if result is some(name) { name.size == outer.size + 3 + inner.size }
+  claim if result is some(name) { includes(name, outer) and includes(name, inner) }
   claim (result is none) == (outer.size + 3 + inner.size > 255)
 
   name = "{outer} - {inner}"

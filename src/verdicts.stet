@@ -39,6 +39,15 @@ pub fn why_needless(folder: Facts, policy: names.Policy) -> Reason? {
       or (folder.is_empty and names.is_label(folder.name))
   }
 
+  // The same, without relying on the code that matches names.
+  claim if result is not none {
+    names.says_as_much(folder.parent_name, folder.name)
+      or (folder.is_empty and folder.mirrors_a_folder)
+      or (names.has_no_year(folder.name)
+        and (policy.lists_wrapper(names.wording(folder.name))
+          or (folder.is_empty and names.lists_label(names.wording(folder.name)))))
+  }
+
   claim if policy.is_wrapper(folder.name) { result is not none }
 
   is_wrapper = policy.is_wrapper(folder.name)
