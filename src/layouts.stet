@@ -1,5 +1,5 @@
 // Works out, from the bottom up, where everything in a tree should end up.
-part layout_rules
+part layout_rules, path_rules
 
 import unicode
 import ./names
@@ -61,6 +61,11 @@ pub fn Layout.changes_nothing(self) -> Bool { @places.items.all(place => place.s
 // The way down from the top afterwards. For what's gone, it leads to the folder that took its
 // place.
 pub fn Layout.lineage(self, id: Id) -> List<Id> {
+  claim result.size > 0
+  claim every folder: Id {
+    if @passes(id, folder) and @places[folder].parent is not none { result[1..].has(folder) }
+  }
+
   parent = @places[id].parent else return [id]
   match @places[id].fate {
     :stays | :kept(_) => @lineage(parent) + [id]
@@ -70,7 +75,15 @@ pub fn Layout.lineage(self, id: Id) -> List<Id> {
 }
 
 pub fn Layout.path(self, id: Id) -> Text {
-  @lineage(id)[1..].map(step => @places[step].name).join("/")
+  claim every folder: Id {
+    if @passes(id, folder) and @places[folder].parent is not none {
+      names.includes(result, @places[folder].name)
+    }
+  }
+
+  parts = @lineage(id)[1..].map(step => @places[step].name)
+  proof names.path_includes_its_parts(parts)
+  parts.join("/")
 }
 
 fn Layout.real_contents(self, tree: Tree, folder: Id) -> List<Id> {

@@ -1,5 +1,7 @@
 // What a name says. There's no list of places, so a name counts as information unless it's known
 // not to be. Names are only compared whole, since New Ashby and Ashby are different parishes.
+part name_rules
+
 import glob
 import unicode
 
@@ -35,99 +37,6 @@ pub data Policy {
   wrappers: List<Text> = [],
   kept: List<Text> = [],
   joins: Bool = false,
-}
-
-spec fn is_separator(byte: u8) -> Bool { byte is ' ' | '_' | '-' | '.' | ',' }
-
-// All of a name's words, in order and in lower case, with one space between each two.
-pub spec fn wording(name: Str) -> [u8] {
-  opaque
-  unicode.name_key(name).bytes.split_where(is_separator).filter(word => word.size > 0).join(" ")
-}
-
-spec fn letters(text: [u8]) -> [u8] { text.filter(byte => not is_separator(byte)) }
-
-// Names that differ in any letter or digit, as Ash and Ashby do, never have the same wording.
-pub proof fn wording_keeps_every_letter(name: Str) {
-  claim letters(wording(name)) == letters(unicode.name_key(name))
-
-  parts = unicode.name_key(name).bytes.split_where(is_separator)
-  splitting_keeps_letters(unicode.name_key(name))
-  joining_keeps_letters(parts)
-}
-
-proof fn splitting_keeps_letters(text: [u8]) {
-  claim text.split_where(is_separator).flat_map(letters) == letters(text)
-}
-
-proof fn joining_keeps_letters(parts: [[u8]]) {
-  claim letters(parts.filter(word => word.size > 0).join(" ")) == parts.flat_map(letters)
-}
-
-// `words` is `original`, followed by nothing but marks such as " copy", " 2" and " (2)".
-spec fn is_marked(words: [u8], original: [u8]) -> Bool {
-  decreases words.size
-
-  words == original
-    or (words.ends_with(" copy") and is_marked(words[..words.size - 5], original))
-    or (words is [.., ' ', '0'..='9'] and is_marked(words[..words.size - 2], original))
-    or (words is [.., ' ', '(', '0'..='9', ')'] and is_marked(words[..words.size - 4], original))
-}
-
-spec fn is_copy_of(words: [u8], original: [u8]) -> Bool {
-  is_marked(words, original) or (words.starts_with("copy of ") and is_marked(words[8..], original))
-}
-
-pub spec fn Policy.lists_wrapper(self, words: [u8]) -> Bool {
-  opaque
-  (any listed in usual_wrappers { is_copy_of(words, listed) })
-    or any listed in @wrappers { is_copy_of(words, wording(listed)) }
-}
-
-pub spec fn lists_label(words: [u8]) -> Bool {
-  opaque
-  any listed in labels { is_copy_of(words, listed) }
-}
-
-pub spec fn includes(text: [u8], part: [u8]) -> Bool {
-  opaque
-
-  claim if text.starts_with(part) or text.ends_with(part) { result }
-
-  prove if text.starts_with(part) { appears_at(text, part, 0) }
-  prove if text.ends_with(part) { appears_at(text, part, text.size - part.size) }
-
-  text.contains(part)
-}
-
-pub proof fn including_is_transitive(text: [u8], part: [u8], piece: [u8]) {
-  about includes(text, part), includes(part, piece)
-  claim if includes(text, part) and includes(part, piece) { includes(text, piece) }
-
-  prove every outer in 0..=text.size {
-    every inner in 0..=part.size {
-      if appears_at(text, part, outer) and appears_at(part, piece, inner) {
-        appears_at(text, piece, outer + inner)
-      }
-    }
-  }
-}
-
-pub spec fn is_year(text: [u8]) -> Bool { text is ['1' | '2', '0'..='9', '0'..='9', '0'..='9'] }
-
-pub spec fn has_no_year(name: [u8]) -> Bool {
-  opaque
-  every year: Text {
-    if is_year(year) { not name.contains(year) }
-  }
-}
-
-// Whoever reads `other` learns all that `name` would have told them.
-pub spec fn says_as_much(other: Str, name: Str) -> Bool {
-  opaque
-  wording(other) == wording(name) and every year: Text {
-    if is_year(year) and name.contains(year) { other.contains(year) }
-  }
 }
 
 pub fn Policy.is_litter(self, file_name: Str) -> Bool {
@@ -217,6 +126,7 @@ pub fn join(outer: Str, inner: Str) -> Text? {
   claim (result is none) == (outer.size + 3 + inner.size > 255)
 
   name = "{outer} - {inner}"
+  proof joining_includes_both(name, outer, " - ", inner)
   if name.size <= max_bytes { name } else { none }
 }
 

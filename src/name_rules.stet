@@ -1,0 +1,198 @@
+// What the claims mean by a year, a listed name and the same name.
+part of names
+
+spec fn is_separator(byte: u8) -> Bool { byte is ' ' | '_' | '-' | '.' | ',' }
+
+// All of a name's words, in order and in lower case, with one space between each two.
+pub spec fn wording(name: Str) -> [u8] {
+  opaque
+  unicode.name_key(name).bytes.split_where(is_separator).filter(word => word.size > 0).join(" ")
+}
+
+spec fn letters(text: [u8]) -> [u8] { text.filter(byte => not is_separator(byte)) }
+
+// `words` is `original`, followed by nothing but marks such as " copy", " 2" and " (2)".
+spec fn is_marked(words: [u8], original: [u8]) -> Bool {
+  decreases words.size
+
+  words == original
+    or (words.ends_with(" copy") and is_marked(words[..words.size - 5], original))
+    or (words is [.., ' ', '0'..='9'] and is_marked(words[..words.size - 2], original))
+    or (words is [.., ' ', '(', '0'..='9', ')'] and is_marked(words[..words.size - 4], original))
+}
+
+spec fn is_copy_of(words: [u8], original: [u8]) -> Bool {
+  is_marked(words, original) or (words.starts_with("copy of ") and is_marked(words[8..], original))
+}
+
+pub spec fn Policy.lists_wrapper(self, words: [u8]) -> Bool {
+  opaque
+  (any listed in usual_wrappers { is_copy_of(words, listed) })
+    or any listed in @wrappers { is_copy_of(words, wording(listed)) }
+}
+
+pub spec fn lists_label(words: [u8]) -> Bool {
+  opaque
+  any listed in labels { is_copy_of(words, listed) }
+}
+
+// `part` stands in `text` as a whole name. So "Kent - Ash/a" includes Ash, and "Ashby/a" doesn't.
+pub spec fn includes(text: [u8], part: [u8]) -> Bool {
+  opaque
+
+  claim if text == part { result }
+
+  prove if text == part { stands_at(text, part, 0) }
+
+  any at in 0..=text.size { stands_at(text, part, at) }
+}
+
+spec fn stands_at(text: [u8], part: [u8], at: Int) -> Bool {
+  end = at + part.size
+  appears_at(text, part, at)
+    and (at == 0 or appears_at(text, "/", at - 1) or appears_at(text, " - ", at - 3))
+    and (end == text.size or appears_at(text, "/", end) or appears_at(text, " - ", end))
+}
+
+pub spec fn is_year(text: [u8]) -> Bool { text is ['1' | '2', '0'..='9', '0'..='9', '0'..='9'] }
+
+pub spec fn has_no_year(name: [u8]) -> Bool {
+  opaque
+  every year: Text {
+    if is_year(year) { not name.contains(year) }
+  }
+}
+
+// Whoever reads `other` learns all that `name` would have told them.
+pub spec fn says_as_much(other: Str, name: Str) -> Bool {
+  opaque
+  wording(other) == wording(name) and every year: Text {
+    if is_year(year) and name.contains(year) { other.contains(year) }
+  }
+}
+
+// `text` includes `name`, though perhaps in another case or with other separators.
+pub spec fn spells(text: Str, name: Str) -> Bool {
+  opaque
+  any other: Text { says_as_much(other, name) and includes(text, other) }
+}
+
+// Names that differ in any letter or digit, as Ash and Ashby do, never have the same wording.
+pub proof fn wording_keeps_every_letter(name: Str) {
+  claim letters(wording(name)) == letters(unicode.name_key(name))
+
+  parts = unicode.name_key(name).bytes.split_where(is_separator)
+  splitting_keeps_letters(unicode.name_key(name))
+  joining_keeps_letters(parts)
+}
+
+proof fn splitting_keeps_letters(text: [u8]) {
+  claim text.split_where(is_separator).flat_map(letters) == letters(text)
+}
+
+proof fn joining_keeps_letters(parts: [[u8]]) {
+  claim letters(parts.filter(word => word.size > 0).join(" ")) == parts.flat_map(letters)
+}
+
+proof fn appears_inside(text: [u8], part: [u8], outer: Int, piece: [u8], inner: Int) {
+  claim if appears_at(text, part, outer) and appears_at(part, piece, inner) {
+    appears_at(text, piece, outer + inner)
+  }
+}
+
+pub proof fn including_is_transitive(text: [u8], part: [u8], piece: [u8]) {
+  about includes(text, part), includes(part, piece)
+  claim if includes(text, part) and includes(part, piece) { includes(text, piece) }
+
+  prove every outer in 0..=text.size {
+    every inner in 0..=part.size {
+      if stands_at(text, part, outer) and stands_at(part, piece, inner) {
+        stands_at(text, piece, outer + inner)
+      }
+    }
+  } by {
+    appears_inside(text, part, outer, piece, inner)
+    appears_inside(text, part, outer, "/", inner - 1)
+    appears_inside(text, part, outer, " - ", inner - 3)
+    appears_inside(text, part, outer, "/", inner + piece.size)
+    appears_inside(text, part, outer, " - ", inner + piece.size)
+  }
+}
+
+proof fn joining_includes_both(text: [u8], first: [u8], between: [u8], second: [u8]) {
+  require text == first + between + second, between == "/".bytes or between == " - ".bytes
+  claim includes(text, first) and includes(text, second)
+
+  prove appears_at(text, between, first.size)
+  prove stands_at(text, first, 0)
+  prove stands_at(text, second, first.size + between.size)
+}
+
+pub proof fn including_spells(text: Str, name: Text) {
+  claim if includes(text, name) { spells(text, name) }
+
+  prove says_as_much(name, name)
+}
+
+pub proof fn saying_as_much_carries_over(other: Str, name: Str) {
+  require says_as_much(other, name)
+  claim wording(other) == wording(name)
+  claim if has_no_year(other) { has_no_year(name) }
+  claim every text: Text {
+    if spells(text, other) { spells(text, name) }
+  }
+
+  prove every third: Text {
+    if says_as_much(third, other) { says_as_much(third, name) }
+  }
+}
+
+pub proof fn spelling_carries_over(part: Str, name: Str) {
+  require spells(part, name)
+  claim every text: Text {
+    if includes(text, part) { spells(text, name) }
+  }
+}
+
+pub proof fn spelling_keeps_years(name: Str, year: Text) {
+  require is_year(year), name.contains(year)
+  claim not has_no_year(name)
+  claim every text: Text {
+    if spells(text, name) { text.contains(year) }
+  }
+
+  prove every text: Text {
+    every other: Text {
+      if says_as_much(other, name) and includes(text, other) { text.contains(year) }
+    }
+  } by {
+    containing_is_transitive(text, other, year)
+  }
+}
+
+proof fn containing_is_transitive(text: [u8], part: [u8], piece: [u8]) {
+  claim if includes(text, part) and part.contains(piece) { text.contains(piece) }
+
+  prove every outer in 0..=text.size {
+    every inner in 0..=part.size {
+      if appears_at(text, part, outer) and appears_at(part, piece, inner) {
+        appears_at(text, piece, outer + inner)
+      }
+    }
+  }
+}
+
+pub proof fn path_includes_its_parts(parts: [Text]) {
+  decreases parts.size
+  claim every part in parts { includes(parts.join("/"), part) }
+
+  if parts.size > 1 {
+    path_includes_its_parts(parts[..parts.size - 1])
+    joining_includes_both(
+      parts.join("/"),
+      parts[..parts.size - 1].join("/"),
+      "/",
+      parts[parts.size - 1],
+    )
+  }
+}
