@@ -40,6 +40,7 @@ pub fn apply(path: Path, policy: names.Policy, lists_all: Bool, given_code: Text
     }
   }
 
+  claim before carry_out(_, chosen) { chosen.is_sound(policy) }
   claim never uses files except [files.read, io.Folder.open_to_edit, io.Folder.lock, carry_out]
 
   top = io.Folder.open_to_edit(path)

@@ -8,6 +8,7 @@ import ./layouts { Layout }
 import ./links { Link }
 import ./routes
 import ./trees { Id, Tree }
+import ./names
 
 pub data Edit { link: Link, adjusted: List<u8> }
 
@@ -18,12 +19,18 @@ pub data Findings { rewrites: List<Rewrite> = [], hindered: List<(Id, Hindrance)
 
 // A file that something links to is wanted, whatever its name, and so is what it links to.
 pub fn spare_linked_litter(top: io.Folder, edit tree: Tree) {
+  claim tree.marks_no_more_litter(old tree)
+
   if not tree.nodes.any(node => node.kind is :litter) { return }
 
   var unread = all_in(tree)
   while unread.pop() is some(holder) {
+    invariant tree.marks_no_more_litter(old tree)
+
     found = links_in(top, tree, holder).1 catch Hindrance(_) { continue }  // `examine` reports it.
     for link in found {
+      invariant tree.marks_no_more_litter(old tree)
+
       target = link.route(tree, holder).last_node() else continue
       if tree.nodes[target].kind is not :litter { continue }
 

@@ -14,6 +14,18 @@ pub spec fn Layout.keeps(self, id: Id) -> Bool {
   @has(id) and @places[id].fate is :stays | :kept(_)
 }
 
+// Only litter is deleted, and only with its folder.
+pub spec fn Layout.deletes_only_litter(self, tree: Tree) -> Bool {
+  every id: Id {
+    if @has(id) and @places[id].fate is :deleted {
+      tree.has(id)
+        and tree.nodes[id].kind is :litter
+        and tree.nodes[id].parent is some(folder)
+        and not @keeps(folder)
+    }
+  }
+}
+
 // Parents and contents agree, and what stays is in a folder that stays.
 spec fn Layout.is_linked(self, tree: Tree) -> Bool {
   @places.items.size == tree.nodes.size

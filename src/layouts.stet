@@ -24,6 +24,7 @@ pub type Layout { pub readonly places: SideTable<Id, Place> }
 
 pub fn Layout.new(tree: Tree, policy: names.Policy) -> Layout {
   claim result.is_sound(tree, policy)
+  claim result.deletes_only_litter(tree)
 
   // No real file or shielded folder is removed or renamed, and nor is the top.
   claim every id: Id {
@@ -31,15 +32,6 @@ pub fn Layout.new(tree: Tree, policy: names.Policy) -> Layout {
         or (tree.has(id) and tree.nodes[id].kind is :folder and tree.nodes[id].shield is not none)
         or Int(id) == 0 {
       result.keeps(id) and result.places[id].name == tree.nodes[id].name
-    }
-  }
-
-  // Only litter is deleted, and only with its folder.
-  claim every id: Id {
-    if tree.has(id) and result.places[id].fate is :deleted {
-      tree.nodes[id].kind is :litter
-        and tree.nodes[id].parent is some(folder)
-        and not result.keeps(folder)
     }
   }
 

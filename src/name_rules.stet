@@ -31,6 +31,13 @@ pub spec fn Policy.lists_wrapper(self, words: [u8]) -> Bool {
     or any listed in @wrappers { is_copy_of(words, wording(listed)) }
 }
 
+pub spec fn Policy.lists_litter(self, name: Str) -> Bool {
+  opaque
+  key = unicode.fold_simple(name)
+  (any pattern in usual_litter { glob.matches_wildcard(pattern, key) })
+    or any pattern in @litter { glob.matches_wildcard(unicode.fold_simple(pattern), key) }
+}
+
 pub spec fn lists_label(words: [u8]) -> Bool {
   opaque
   any listed in labels { is_copy_of(words, listed) }

@@ -40,6 +40,8 @@ pub data Policy {
 }
 
 pub fn Policy.is_litter(self, file_name: Str) -> Bool {
+  claim result == @lists_litter(file_name)
+
   key = unicode.fold_simple(file_name)
   usual_litter.any(pattern => glob.matches_wildcard(pattern, key))
     or @litter.any(pattern => glob.matches_wildcard(unicode.fold_simple(pattern), key))

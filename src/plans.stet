@@ -31,14 +31,43 @@ pub Plan is Json { is_saved = true }
 // Names this exact plan, so that approving it approves no other.
 pub fn Plan.code(self) -> Text { codec.hex(sha256.sha256(json.encode(self))[..8]) }
 
+// If it's a removal, it lists only litter files, all from one folder that goes.
+spec fn Step.lists_only_litter(self, tree: Tree, layout: Layout) -> Bool {
+  :remove(_, litter) = self else return true
+  any folder: Id {
+    layout.has(folder)
+      and not layout.keeps(folder)
+      and every name in litter { is_litter_in(tree, folder, name) }
+  }
+}
+
+spec fn is_litter_in(tree: Tree, folder: Id, name: Str) -> Bool {
+  any id: Id {
+    tree.has(id)
+      and tree.nodes[id].kind is :litter
+      and tree.nodes[id].parent == folder
+      and tree.nodes[id].name == name
+  }
+}
+
 // Everything moves just once, straight to its new folder. The deepest folders are filled first, so
 // each still has its old path at its turn. Nothing is removed until everything has moved.
 pub fn Plan.new(tree: Tree, layout: Layout, rewrites: [Rewrite]) -> Plan {
+  proved require layout.deletes_only_litter(tree)
+  claim every stage in result.stages {
+    every step in stage { step.lists_only_litter(tree, layout) }
+  }
+
   var planner = Planner { tree, layout }
   planner.visit(tree.top(), 0)
 
   var stages = List<List<Step>>()
-  for level in reverse planner.levels { stages += [level.asides, level.lifts] }
+  for level in reverse planner.levels {
+    invariant every stage in stages { are_moves(stage) }
+
+    stages += [level.asides, level.lifts]
+  }
+
   stages += [relinks(layout, rewrites), planner.removals]
   Plan { stages: stages.filter(stage => not stage.is_empty()) }
 }
@@ -61,10 +90,29 @@ type Planner {
   aside_names: Map<Id, Text> = Map(),
 }
 
+spec fn are_moves(steps: [Step]) -> Bool {
+  every step in steps { step is :move(_, _) }
+}
+
+spec fn Planner.is_sound(self) -> Bool {
+  @layout.deletes_only_litter(@tree)
+    and (every level in @levels { are_moves(level.asides) and are_moves(level.lifts) })
+    and every step in @removals { step.lists_only_litter(@tree, @layout) }
+}
+
+spec fn Planner.continues(self, earlier: Planner) -> Bool {
+  @is_sound() and identical(@tree, earlier.tree) and identical(@layout, earlier.layout)
+}
+
 fn Planner.visit(edit self, folder: Id, depth: Int) {
+  proved require @is_sound()
+  claim @continues(old self)
+
   @levels.grow_to(depth + 1, Level {})
   if @layout.survives(folder) { @fill(folder, depth) }
   for child in @tree.nodes[folder].children.filter(id => @tree.nodes[id].kind is :folder) {
+    invariant @continues(old self)
+
     @visit(child, depth + 1)
   }
 
@@ -72,6 +120,9 @@ fn Planner.visit(edit self, folder: Id, depth: Int) {
 }
 
 fn Planner.fill(edit self, folder: Id, depth: Int) {
+  proved require @is_sound()
+  claim @continues(old self)
+
   arrivals = @layout.places[folder].contents.filter(id => @tree.nodes[id].parent != folder)
   if arrivals.is_empty() { return }
 
@@ -103,6 +154,9 @@ fn take_aside_name(name: Str, edit taken: Set<Text>) -> Text {
 }
 
 fn Planner.remove(edit self, folder: Id) {
+  proved require @is_sound(), @layout.has(folder), not @layout.keeps(folder)
+  claim @continues(old self)
+
   (survivor, route) = @route(folder)
   litter = @tree.nodes[folder].children.filter(id => @layout.places[id].fate is :deleted)
   path = below(@layout.path(survivor), route)

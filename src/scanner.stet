@@ -20,6 +20,8 @@ Unfinished is Shown {
 }
 
 pub fn scan(path: Path, top: io.Folder, policy: names.Policy) -> Tree {
+  claim if succeeds { result.has_listed_litter(policy) }
+
   var scanner = Scanner { path, policy, tree: Tree.new(io.real_path(path)) }
   scanner.read_folder(top, scanner.tree.top())
   scanner.tree
@@ -28,7 +30,12 @@ pub fn scan(path: Path, top: io.Folder, policy: names.Policy) -> Tree {
 type Scanner { path: Path, policy: names.Policy, tree: Tree }
 
 fn Scanner.read_folder(edit self, folder: io.Folder, id: Id) {
+  proved require @tree.has_listed_litter(@policy)
+  claim @policy == old @policy and @tree.has_listed_litter(@policy)
+
   for entry in folder.list() {
+    invariant @policy == old @policy and @tree.has_listed_litter(@policy)
+
     if entry.name == plans.work_folder { fail Unfinished { folder: folder.name } }
     child = @tree.add(id, entry.name, @kind_of(folder, entry))
     if entry.stat.kind is not :folder { continue }
@@ -45,6 +52,10 @@ fn Scanner.read_folder(edit self, folder: io.Folder, id: Id) {
 }
 
 fn Scanner.kind_of(self, folder: io.Folder, entry: io.Entry) -> trees.Kind {
+  claim if succeeds {
+    (result is :litter) == (entry.stat.kind is :file and @policy.is_litter(entry.name))
+  }
+
   match entry.stat.kind {
     :folder => :folder
     :file => if @policy.is_litter(entry.name) { :litter } else { :file }

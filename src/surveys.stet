@@ -10,7 +10,21 @@ import ./trees { Id, Tree }
 
 pub data Survey { tree: Tree, layout: Layout, links: holders.Findings, plan: Plan }
 
+// The rules in path_rules.stet hold of its layout, and each file that its plan deletes is on the
+// list of litter.
+pub spec fn Survey.is_sound(self, policy: names.Policy) -> Bool {
+  @layout.is_sound(@tree, policy) and every stage in @plan.stages {
+    every step in stage {
+      if step is :remove(_, litter) {
+        every name in litter { policy.lists_litter(name) }
+      }
+    }
+  }
+}
+
 pub fn Survey.new(path: Path, top: io.Folder, policy: names.Policy) -> Survey {
+  claim if succeeds { result.is_sound(policy) }
+
   var tree = scanner.scan(path, top, policy)
   holders.spare_linked_litter(top, edit tree)
   layout = Layout(tree, policy)

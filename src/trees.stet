@@ -1,6 +1,7 @@
 // A folder tree as it was found.
 import system
 import unicode
+import ./names
 
 pub type Id = index of Tree.nodes
 pub type Kind = folder | file | litter | symlink(target: Text) | special
@@ -77,6 +78,19 @@ pub spec fn Tree.depth(self, id: Id) -> Int {
   claim result >= 0
 
   if @has(id) and @nodes[id].parent is some(parent) { @depth(parent) + 1 } else { 0 }
+}
+
+// All that's marked as litter has a name on the list.
+pub spec fn Tree.has_listed_litter(self, policy: names.Policy) -> Bool {
+  every node in @nodes {
+    if node.kind is :litter { policy.lists_litter(node.name) }
+  }
+}
+
+pub spec fn Tree.marks_no_more_litter(self, earlier: Tree) -> Bool {
+  every node in @nodes {
+    if node.kind is :litter { earlier.nodes.has(node) }
+  }
 }
 
 pub proof fn within_is_transitive(tree: Tree, inner: Id, middle: Id, outer: Id) {
