@@ -216,7 +216,6 @@ proof fn lifting_is_sound(
   claim if fate is :unwrapped(_) { later.joins_nothing() }
 
   prove later.is_linked(tree)
-  prove later.skips_only_the_gone(tree)
   prove later.is_fair(tree, policy)
 }
 

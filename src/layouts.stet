@@ -110,16 +110,12 @@ fn Layout.tidy(edit self, tree: Tree, policy: names.Policy, folder: Id, mirrored
   if tree.nodes[folder].is_sealed() { return }
 
   for child in @subfolders(tree, folder) {
-    invariant @is_sound(tree, policy) and @joins_nothing()
-
     is_mirror = tree.nodes[child].name == "__MACOSX"
     @tidy(tree, policy, child, if is_mirror { folder } else { namesake(tree, mirrored, child) })
   }
 
   // Lifting one folder can leave another alone, or end a clash.
-  while @unwrap_children(tree, policy, folder, mirrored) {
-    invariant @is_sound(tree, policy) and @joins_nothing()
-  }
+  while @unwrap_children(tree, policy, folder, mirrored) {}
 }
 
 fn namesake(tree: Tree, parent: Id?, folder: Id) -> Id? {
@@ -281,11 +277,7 @@ fn Layout.join_below(edit self, tree: Tree, policy: names.Policy, folder: Id) {
   }
 
   @drop_gone(folder)
-  for child in @subfolders(tree, folder) {
-    invariant @is_sound(tree, policy)
-
-    @join_below(tree, policy, child)
-  }
+  for child in @subfolders(tree, folder) { @join_below(tree, policy, child) }
 }
 
 fn Layout.join(edit self, tree: Tree, policy: names.Policy, chain: Chain, parent: Id) {
@@ -294,9 +286,6 @@ fn Layout.join(edit self, tree: Tree, policy: names.Policy, chain: Chain, parent
   claim @is_sound(tree, policy)
 
   @places[chain.innermost].name = chain.name
-  prove @is_linked(tree)
-  prove @skips_only_the_gone(tree)
-  prove @is_fair(tree, policy)
   for outer in chain.outer {
     invariant @is_sound(tree, policy)
     invariant every id in chain.outer { @can_stand_for(tree, chain.innermost, id) }

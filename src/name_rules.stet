@@ -101,12 +101,6 @@ proof fn joining_keeps_letters(parts: [[u8]]) {
   claim letters(parts.filter(word => word.size > 0).join(" ")) == parts.flat_map(letters)
 }
 
-proof fn appears_inside(text: [u8], part: [u8], outer: Int, piece: [u8], inner: Int) {
-  claim if appears_at(text, part, outer) and appears_at(part, piece, inner) {
-    appears_at(text, piece, outer + inner)
-  }
-}
-
 pub proof fn including_is_transitive(text: [u8], part: [u8], piece: [u8]) {
   about includes(text, part), includes(part, piece)
   claim if includes(text, part) and includes(part, piece) { includes(text, piece) }
@@ -117,28 +111,16 @@ pub proof fn including_is_transitive(text: [u8], part: [u8], piece: [u8]) {
         stands_at(text, piece, outer + inner)
       }
     }
-  } by {
-    appears_inside(text, part, outer, piece, inner)
-    appears_inside(text, part, outer, "/", inner - 1)
-    appears_inside(text, part, outer, " - ", inner - 3)
-    appears_inside(text, part, outer, "/", inner + piece.size)
-    appears_inside(text, part, outer, " - ", inner + piece.size)
   }
 }
 
 proof fn joining_includes_both(text: [u8], first: [u8], between: [u8], second: [u8]) {
   require text == first + between + second, between == "/".bytes or between == " - ".bytes
   claim includes(text, first) and includes(text, second)
-
-  prove appears_at(text, between, first.size)
-  prove stands_at(text, first, 0)
-  prove stands_at(text, second, first.size + between.size)
 }
 
 pub proof fn including_spells(text: Str, name: Text) {
   claim if includes(text, name) { spells(text, name) }
-
-  prove says_as_much(name, name)
 }
 
 pub proof fn saying_as_much_carries_over(other: Str, name: Str) {
@@ -148,17 +130,6 @@ pub proof fn saying_as_much_carries_over(other: Str, name: Str) {
   claim every text: Text {
     if spells(text, other) { spells(text, name) }
   }
-
-  prove every third: Text {
-    if says_as_much(third, other) { says_as_much(third, name) }
-  }
-}
-
-pub proof fn spelling_carries_over(part: Str, name: Str) {
-  require spells(part, name)
-  claim every text: Text {
-    if includes(text, part) { spells(text, name) }
-  }
 }
 
 pub proof fn spelling_keeps_years(name: Str, year: Text) {
@@ -166,26 +137,6 @@ pub proof fn spelling_keeps_years(name: Str, year: Text) {
   claim not has_no_year(name)
   claim every text: Text {
     if spells(text, name) { text.contains(year) }
-  }
-
-  prove every text: Text {
-    every other: Text {
-      if says_as_much(other, name) and includes(text, other) { text.contains(year) }
-    }
-  } by {
-    containing_is_transitive(text, other, year)
-  }
-}
-
-proof fn containing_is_transitive(text: [u8], part: [u8], piece: [u8]) {
-  claim if includes(text, part) and part.contains(piece) { text.contains(piece) }
-
-  prove every outer in 0..=text.size {
-    every inner in 0..=part.size {
-      if appears_at(text, part, outer) and appears_at(part, piece, inner) {
-        appears_at(text, piece, outer + inner)
-      }
-    }
   }
 }
 

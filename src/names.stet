@@ -102,16 +102,7 @@ fn has_years_of(other: [u8], name: [u8]) -> Bool {
   }
 
   for start in 0..name.size - 3 {
-    invariant every year: Text {
-      every at in 0..start {
-        if is_year(year) and appears_at(name, year, at) { other.contains(year) }
-      }
-    }
-
     four = name[start..start + 4]
-    prove every year: Text {
-      if is_year(year) and appears_at(name, year, start) { year.bytes == four }
-    }
 
     if four.all(byte => byte.is_digit()) and not other.contains(four) { return false }
   }

@@ -42,14 +42,12 @@ pub proof fn no_name_leaves_a_path(
   }
 
   name_is_kept(layout, tree, policy, folder)
-  prove not holds_no_file(tree, folder)
   prove every keeper: Id {
     if layout.keeps_name(tree, keeper, folder) and layout.path(file) returns path {
       names.spells(path, name) or names.spells(tree.nodes[0].name, name)
     }
   } by {
     way_passes(layout, tree, policy, file, keeper)
-    names.spelling_carries_over(layout.places[keeper].name, name)
   }
 }
 

@@ -111,8 +111,6 @@ fn Planner.visit(edit self, folder: Id, depth: Int) {
   @levels.grow_to(depth + 1, Level {})
   if @layout.survives(folder) { @fill(folder, depth) }
   for child in @tree.nodes[folder].children.filter(id => @tree.nodes[id].kind is :folder) {
-    invariant @continues(old self)
-
     @visit(child, depth + 1)
   }
 
