@@ -38,6 +38,11 @@ pub fn finish(top: io.Folder, tell: fn(Surprise)) {
 
   claim before io.Folder.save(path: saved) { saved == progress_file }
 
+  // No step is taken until the progress that it starts from is safe on the disk.
+  claim before steps.perform(_, _) {
+    any io.Folder.sync(_, synced) returned _ { synced == work_folder }
+  }
+
   plan = load<Plan>(top, plan_file)
   stages_done = load<Progress>(top, progress_file).stages_done
   if stages_done > plan.stages.size { fail top.error(progress_file, :invalid) }

@@ -96,6 +96,11 @@ test "a shielded folder is joined neither to the one above nor to the one below"
   expect Layout(tree, names.Policy { joins: true }).leaves(tree) == ["Kent/Ash/1841/a"]
 }
 
+test "a wrapper that had to stay isn't joined" {
+  paths: List<Text> = ["Export/Kent/a", "Kent/b"]
+  expect tidied(paths, joins: true) == paths
+}
+
 test "names aren't joined if the result is taken or too long" {
   taken: List<Text> = ["Kent/Ash/a", "kent - ash/b"]
   expect tidied(taken, joins: true) == taken

@@ -93,3 +93,15 @@ test "a name that's written in Latin-1 is found" {
 test "a plain path keeps its backslashes, and isn't escaped" {
   expect afterwards("", `Kent\1841\c`, :plain) == `Kent - 1841\c`
 }
+
+test "a symbolic link is read as the kernel reads it" {
+  expect afterwards("", "ashby/Export/a") == "ashby/Export/a"
+  expect afterwards("", "missing/../Ashby/Export/a") == "missing/../Ashby/Export/a"
+}
+
+test "a URL that could mean either of two folders is left as it's written" {
+  tree = tree_of(["ASHBY/Export/a", "Ashby/Export/a", "page"])
+  link = Link { start: 0, written: "ashby/Export/a".bytes, syntax: :html_url }
+  route = link.route(tree, find(tree, "page"))
+  expect link.adjusted(tree, Layout(tree, names.Policy {}), route) is none
+}

@@ -329,6 +329,10 @@ test "a file that takes a wanted name stops the run, which resumes once it's gon
       if outcome.stdout.ends_with("Nothing to change.\n") { return }
 
       expect outcome.exit_code == 3
+
+      // The work folder may hold drafts of private pages.
+      work_folder = on_host(() => file_details.metadata("inbox/.unwrap-folders", false))
+      expect work_folder is some(found) and (found.mode & 0o077) == 0
       expect run_command("preview inbox").stderr.contains("run resume")
       remove_file("inbox/a")
       expect run_command("resume inbox") == done
@@ -544,5 +548,34 @@ test "a file or a folder that takes a symbolic link's place at any moment is kep
     })
 
     if arrived == true { expect files().has("{late}=burials") }
+  })
+}
+
+test "a repeat with the longest name can still step aside" with scenarios {
+  long = "\u{e9}".repeat(127) + "s"
+  with_inbox(["{long}/{long}/{long}"], () => {
+    expect run_command(approved()) == done
+    expect files() == ["{long}/{long}={long}/{long}/{long}"]
+  })
+}
+
+test "resume waits for a run that's under way" with scenarios {
+  with_inbox(["Export/Export"], () => check_concurrent(approved(), "resume inbox"))
+}
+
+test "a run on a subfolder, at any moment of another, loses no file" with scenarios {
+  sent: List<Text> = ["Kent/1841/Export/Export", "Kent/1841/Export/a"]
+  with_inbox(sent, () => {
+    _ = apply_during(
+      () => run_command("apply inbox/Kent", input: "y\n").exit_code == 0,
+      "--join",
+      400,
+    )
+    found = files().filter(file => not file.starts_with(".unwrap-folders/"))
+    expect found.size == sent.size
+    for path in sent {
+      [file] = found.filter(other => other.ends_with("={path}")) else panic("it was lost")
+      expect file.cut('=').0.contains("Kent") and file.cut('=').0.contains("1841")
+    }
   })
 }

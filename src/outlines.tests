@@ -14,3 +14,8 @@ test "a long folder is abridged, but never what will be deleted" {
 }
 
 test "a name can't forge a line" { expect drawn(["a\nAfter:"]).count("\nAfter:") == 1 }
+
+test "folders are never abridged, so nothing that goes is hidden in one" {
+  paths = List.filled_by(7, page => "p{page}") + ["york/Export/Thumbs.db"]
+  expect drawn(paths).contains("Thumbs.db  [litter, deleted]")
+}

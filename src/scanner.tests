@@ -5,6 +5,9 @@ with Fs, Disk, FileInfo, FileControl = FakeDisk.new()
 test "a folder's permissions can shield it" {
   (mode, shield) = each(
     (0o700, trees.Shield.private),
+    (0o750, trees.Shield.private),
+    (0o705, trees.Shield.private),
+    (0o711, trees.Shield.private),
     (0o555, trees.Shield.read_only),
     (0o000, trees.Shield.unreadable),
   )
@@ -20,4 +23,11 @@ test "a symbolic link is neither entered nor taken for litter" {
   file_details.make_symlink("../elsewhere", "inbox/Thumbs.db")
   tree = scan("inbox", io.Folder.open_to_read("inbox"), names.Policy {})
   expect tree.nodes.map(node => node.kind) == [:folder, :symlink("../elsewhere")]
+}
+
+test "an unfinished cleanup is refused, however deep it is" {
+  io.make_folders("inbox/Export/Kent/.unwrap-folders")
+  expect scan("inbox", io.Folder.open_to_read("inbox"), names.Policy {}) fails Unfinished {
+    folder: "inbox/Export/Kent",
+  }
 }

@@ -30,6 +30,11 @@ fn move(top: io.Folder, from: Str, to: Str) -> Surprise? {
     path == from and last is_one_file(_, from, to) returned true
   }
 
+  // A power cut mustn't find the old name gone and the new one not yet saved.
+  claim before io.Folder.remove(_, _, _) {
+    last io.Folder.sync(_, synced) returned _ and synced == trees.folder_of(to)
+  }
+
   if not top.exists(from) {
     return if top.exists(to) { none } else { :vanished(from) }
   }

@@ -52,3 +52,27 @@ test "a move reports what has vanished, but not what it has moved already" {
   expect top.list_names() == ["Export", "a"]
   expect perform(top, :move("Export/b", "b")) == :vanished("Export/b")
 }
+
+// Takes the step that should turn "old" into "new", when the two files hold these instead.
+fn relink_when(page: Str, draft: Str) -> Surprise? {
+  Fs.write_file("inbox/page", page)
+  Fs.write_file("inbox/draft", draft)
+  (before, after) = (holders.digest("old"), holders.digest("new"))
+  relink(io.Folder.open_to_edit("inbox"), Relink { path: "page", draft: "draft", before, after })
+}
+
+test "an edited page isn't replaced, even on a disk that can't swap it back" {
+  Fs.supports_swaps = each(true, false)
+  expect relink_when("edited", "new") == :edited("page")
+  expect io.read_text("inbox/page") == "edited"
+}
+
+test "an edit that was swapped out just before a crash is put back" {
+  expect relink_when("new", "edited") == :edited("page")
+  expect io.read_text("inbox/page") == "edited"
+}
+
+test "if both versions of a page were edited, the run stops and keeps both" {
+  expect relink_when("later", "earlier") fails io.Error { reason: :changed, .. }
+  expect io.read_text("inbox/page") == "later" and io.read_text("inbox/draft") == "earlier"
+}
