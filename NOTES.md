@@ -26,7 +26,9 @@
 - A label such as `Scans` stays while it holds real files, and goes when it doesn't.
 - An empty folder is treated like one that holds only litter.
 - A folder below `__MACOSX` goes if it holds only litter and the real folder of that name exists.
-- Litter is deleted only with its folder. A file that a link leads to isn't litter.
+  One that only lines up with the real folder once that's been lifted is left for the next run.
+- Litter is deleted only with its folder. A file that a link leads to isn't litter. Links inside
+  litter are ignored.
 - Folders are never merged and files are never renamed. If lifting or joining would make two names
   clash, even only in case, the folders stay. A clash that a join ends is left for the next run.
 - Of two joins that would make the same name, only the first in order of name is made.
@@ -44,3 +46,4 @@
 - A document that someone edits during the run keeps their edit, and is reported. One that's open
   for writing stops the run until it's closed and the run is resumed.
 - Two runs on one folder take turns. A tree with an unfinished cleanup in it is refused.
+- `.unwrap-folders` is the program's own, and is deleted with all that's in it when a cleanup ends.
