@@ -39,7 +39,7 @@ pub type Tree {
   claim @nodes.size > 0 and @nodes[0].parent is none and @nodes[0].kind is :folder
   // Everything else is listed by a folder that comes before it, and by no other.
   claim every id: Id {
-    if @has(id) and Int(id) > 0 {
+    if 0 < Int(id) < @nodes.size {
       @nodes[id].parent is some(parent)
         and parent < id
         and @nodes[parent].kind is :folder
@@ -47,12 +47,12 @@ pub type Tree {
     }
   }
   claim every id: Id {
-    if @has(id) {
-      every child in @nodes[id].children { @has(child) and @nodes[child].parent == id }
+    if Int(id) < @nodes.size {
+      every child in @nodes[id].children { Int(child) < @nodes.size and @nodes[child].parent == id }
     }
   }
   claim every key, similar in @by_name_key {
-    every child in similar { @has(child) and @nodes[child].parent == key.0 }
+    every child in similar { Int(child) < @nodes.size and @nodes[child].parent == key.0 }
   }
 
 pub spec fn Tree.has(self, id: Id) -> Bool { Int(id) < @nodes.size }
