@@ -579,3 +579,12 @@ test "a run on a subfolder, at any moment of another, loses no file" with scenar
     }
   })
 }
+
+test "resume keeps a file that a volunteer sent in a folder named like its own" with scenarios {
+  sent: List<Text> = [".unwrap-folders/{each("burials", "draft-1841.txt", "draft-1/burials")}"]
+  with_inbox(sent, () => {
+    refused = run_command("resume inbox")
+    expect files() == as_sent(sent)
+    expect refused.exit_code == 2 and refused.stderr.contains("inbox/.unwrap-folders")
+  })
+}
