@@ -14,6 +14,10 @@ claim never uses files except [
 
 claim never uses commands.carry_out except [commands.apply]
 
+// Any folder may have gained a real file, so none is deleted along with whatever it holds.
+claim never uses io.Folder.remove_tree
+claim never uses io.remove_tree
+
 // Collapses needless layers of folders, and removes folders that hold only system litter.
 type Command =
   | preview(folder: cli.File, Choices)  // show the outline before and after, and change nothing
