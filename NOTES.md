@@ -46,4 +46,4 @@
 - A document that someone edits during the run keeps their edit, and is reported. One that's open
   for writing stops the run until it's closed and the run is resumed.
 - Two runs on one folder take turns. A tree with an unfinished cleanup in it is refused.
-- `.unwrap-folders` is the program's own, and is deleted with all that's in it when a cleanup ends.
+- `.unwrap-folders` is deleted when a cleanup ends. Anyone else's files in it have to be moved first.

@@ -1,12 +1,13 @@
 // Keeps an approved plan on the disk while it's carried out, so that a run that's cut short can be
 // finished by another.
+import file_trees
 import io
 import json { Json }
 import ./drafts
 import ./plans { Plan, Step, work_folder }
 import ./steps { Surprise }
 import ./surveys { Survey }
-import ./trees { folder_of }
+import ./trees { below, folder_of }
 
 const plan_file = "{work_folder}/plan.json"
 const progress_file = "{work_folder}/progress.json"
@@ -14,6 +15,14 @@ const progress_file = "{work_folder}/progress.json"
 data Progress { stages_done: Size }
 
 Progress is Json { is_saved = true }
+
+pub data StrayFiles { folder: Text }
+
+StrayFiles is Shown {
+  fn text(self) -> LogLine {
+    "{@folder} holds files that aren't this program's: move them out"
+  }
+}
 
 pub fn begin(top: io.Folder, survey: Survey) {
   top.make_folders(work_folder, mode: 0o700)
@@ -61,12 +70,35 @@ pub fn finish(top: io.Folder, tell: fn(Surprise)) {
 }
 
 pub fn discard(top: io.Folder) {
-  claim never uses files except [io.Folder.remove, io.Folder.remove_tree]
-  claim before io.Folder.remove(path: removed) { removed == plan_file }
-  claim before io.Folder.remove_tree(path: removed) { removed == work_folder }
+  // It deletes only files with the names that a run gives to its own.
+  claim never uses files except [
+    files.read,
+    io.Folder.remove,
+    io.Folder.remove_folder_if_empty,
+    io.Folder.sync,
+  ]
+  claim before io.Folder.remove(path: removed) {
+    removed == plan_file
+      or (last is_own(name) returned true and removed == below(work_folder, name))
+  }
+
+  // An earlier run may have removed it, and stopped before that was durable.
+  if not top.exists(work_folder) { return top.sync() }
 
   top.remove(plan_file)  // This goes first, so that it's never found without the rest.
-  top.remove_tree(work_folder)
+  for name in top.list_names(work_folder) {
+    if is_own(name) { top.remove(below(work_folder, name), durable: false) }
+  }
+
+  if not top.remove_folder_if_empty(work_folder) {
+    fail StrayFiles { folder: top.name_of(work_folder) }
+  }
+}
+
+// A save that's cut short leaves a file too.
+fn is_own(name: Str) -> Bool {
+  path = below(work_folder, name)
+  path == progress_file or plans.is_draft_path(path) or file_trees.is_unfinished(name)
 }
 
 fn load<T: Json + Owned>(top: io.Folder, file: Str) -> T {

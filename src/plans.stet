@@ -10,8 +10,13 @@ import ./trees { Id, Tree, below }
 
 // This exists, in the top folder, only while a cleanup is under way.
 pub const work_folder = ".unwrap-folders"
+const draft_prefix = "{work_folder}/draft-"
 
-pub fn draft_path(number: Int) -> Text { "{work_folder}/draft-{number}" }
+pub fn draft_path(number: Int) -> Text { "{draft_prefix}{number}" }
+
+pub fn is_draft_path(path: Str) -> Bool {
+  path.strip_prefix(draft_prefix) is some(number) and number.to_u64() is not none
+}
 
 // Paths are below the top, and as they are when the step is taken.
 pub type Step =
