@@ -1,5 +1,6 @@
 // These tests run the real main on a simulated machine.
 import file_details
+import json
 import sim
 import system
 import server/scenarios {
@@ -8,6 +9,7 @@ import server/scenarios {
 }
 import ./drawings { Drawing }
 import ./layouts
+import ./plans
 import ./trees
 import ./samples { Words, paths_of }
 
@@ -586,5 +588,20 @@ test "resume keeps a file that a volunteer sent in a folder named like its own" 
     refused = run_command("resume inbox")
     expect files() == as_sent(sent)
     expect refused.exit_code == 2 and refused.stderr.contains("inbox/.unwrap-folders")
+  })
+}
+
+// Writes a journal as a volunteer could, to send it along with their files.
+fn plant(steps: [plans.Step]) {
+  write_file("inbox/.unwrap-folders/plan.json", json.encode(plans.Plan { stages: [steps] }))
+  write_file("inbox/.unwrap-folders/progress.json", `{"stages_done": 0}`)
+}
+
+test "resume doesn't obey a plan that a volunteer sent" with scenarios {
+  with_inbox(["Ashby 1841/burials"], () => {
+    plant([:remove("Ashby 1841", ["burials"])])
+    refused = run_command("resume inbox")
+    expect files().has("Ashby 1841/burials=Ashby 1841/burials")
+    expect refused.exit_code == 1
   })
 }
