@@ -605,3 +605,24 @@ test "resume doesn't obey a plan that a volunteer sent" with scenarios {
     expect refused.exit_code == 1
   })
 }
+
+const targets: [Str; 4] = ["Ashby", "Ashby/a", "Bolton/a", "a"]
+
+data PlantedStep { moves: Bool, from: drawings.Pick, to: drawings.Pick }
+
+fn PlantedStep.step(self) -> plans.Step {
+  if @moves { :move(targets[@from], targets[@to]) } else { :remove(targets[@from], ["a"]) }
+}
+
+test "no command changes anything without a yes, whatever plan it finds" (
+  planted: List<PlantedStep>,
+) with scenarios {
+  with_inbox(["Ashby/a", "Bolton/a"], () => {
+    plant(planted.map(drawn => drawn.step()))
+    sent = files()
+    for command in ["preview", "apply", "resume"] {
+      expect run_command("{command} inbox", input: "n\n").exit_code != 0
+      expect files() == sent
+    }
+  })
+}
