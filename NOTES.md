@@ -46,4 +46,6 @@
 - A document that someone edits during the run keeps their edit, and is reported. One that's open
   for writing stops the run until it's closed and the run is resumed.
 - Two runs on one folder take turns. A tree with an unfinished cleanup in it is refused.
+- `resume` lists the steps that are left, and asks, if the cleanup is another user's or was copied
+  here. It may also ask once a disk that renumbers its files, such as FAT, has been mounted again.
 - `.unwrap-folders` is deleted when a cleanup ends. Anyone else's files in it have to be moved first.

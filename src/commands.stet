@@ -2,7 +2,8 @@ import io
 import system
 import ./names
 import ./outlines
-import ./journals
+import ./journals { Journal }
+import ./plans
 import ./surveys { Survey }
 
 pub table Outcome | exit_code: u8 {
@@ -65,18 +66,22 @@ pub fn apply(path: Path, policy: names.Policy, lists_all: Bool, given_code: Text
 // Returns the plan's code if the coordinator says yes.
 fn ask(survey: Survey, lists_all: Bool) -> Text? {
   claim if succeeds and result is some(code) { code == survey.plan.code() }
+  claim if succeeds and result is not none { last confirm returned true }
 
+  if confirm(survey.report(lists_all)) { survey.plan.code() } else { none }
+}
+
+fn confirm(changes: Str) -> Bool {
   // Only "y" or "yes" approves, in either case.
   claim if succeeds {
     any io.read_stdin_line(_) returned line {
-      (result is not none)
-        == (line is some(answer) and answer.utf8_lossy().trim().lower_ascii() is "y" | "yes")
+      result == (line is some(answer) and answer.utf8_lossy().trim().lower_ascii() is "y" | "yes")
     }
   }
 
-  io.write_stdout("{survey.report(lists_all)}Make these changes? [y/N] ")
-  answer = try io.read_stdin_line(system.no_limit)
-  if answer.utf8_lossy().trim().lower_ascii() is "y" | "yes" { survey.plan.code() } else { none }
+  io.write_stdout("{changes}Make these changes? [y/N] ")
+  answer = io.read_stdin_line(system.no_limit) else return false
+  answer.utf8_lossy().trim().lower_ascii() is "y" | "yes"
 }
 
 fn refuse(reason: Str) -> Outcome {
@@ -85,28 +90,57 @@ fn refuse(reason: Str) -> Outcome {
 }
 
 pub fn resume(path: Path) -> Outcome {
+  // It takes no step of a plan from elsewhere until the coordinator has said yes.
+  claim before finish(_, chosen) {
+    (last Journal.was_begun_here(checked, _) returned true and checked == chosen)
+      or last confirm returned true
+  }
+
+  claim never uses files except [
+    files.read,
+    io.Folder.open_to_edit,
+    io.Folder.lock,
+    journals.discard,
+    finish,
+  ]
+
   top = io.Folder.open_to_edit(path)
   _lock = top.lock()
-  if journals.is_pending(top) { return finish(top) }
+  journal = journals.pending(top) else {
+    // A run may have stopped before its first step, or after its last.
+    journals.discard(top)
+    io.print_error("No changes were half made.")
+    return :done
+  }
 
-  // A run may have stopped before its first step, or after its last.
-  journals.discard(top)
-  io.print_error("No changes were half made.")
-  :done
+  if not journal.was_begun_here(top) and not confirm(unknown_cleanup(journal)) {
+    return refuse("Not approved.")
+  }
+
+  finish(top, journal)
+}
+
+fn unknown_cleanup(journal: Journal) -> Text {
+  steps = journal.steps_left().map(step => "  {outlines.printable(step.description())}\n")
+  "This cleanup may have come from someone else, and its steps haven't been checked:\n"
+    + steps.join("")
+    + "Unless you began it, answer no and move {plans.work_folder} out of the folder.\n"
 }
 
 fn carry_out(top: io.Folder, survey: Survey) -> Outcome {
-  journals.begin(top, survey) catch e {
+  claim before finish(_, chosen) { chosen.plan == survey.plan }
+
+  journal = journals.begin(top, survey) catch e {
     journals.discard(top) catch left { Log.line("unwrap-folders: {left}") }
     fail e
   }
 
-  finish(top)
+  finish(top, journal)
 }
 
-fn finish(top: io.Folder) -> Outcome {
+fn finish(top: io.Folder, journal: Journal) -> Outcome {
   var outcome = Outcome.done
-  journals.finish(top, surprise => {
+  journal.finish(top, surprise => {
     io.print_error(outlines.printable(surprise.message()))
     outcome = :surprised
   }) catch e {

@@ -9,8 +9,8 @@ with Fs, Disk, FileInfo, FileControl = FakeDisk.new()
 fn tidied(files: [(Text, Text)], policy: names.Policy = names.Policy {}) -> io.Folder {
   for (path, contents) in files { Fs.write_file("inbox/{path}", contents) }
   top = io.Folder.open_to_edit("inbox")
-  journals.begin(top, Survey("inbox", top, policy))
-  journals.finish(top, surprise => panic("{surprise.message()}"))
+  journal = journals.begin(top, Survey("inbox", top, policy))
+  journal.finish(top, surprise => panic("{surprise.message()}"))
   top
 }
 

@@ -1,8 +1,10 @@
 // Keeps an approved plan on the disk while it's carried out, so that a run that's cut short can be
 // finished by another.
+import file_details
 import file_trees
 import io
 import json { Json }
+import unix
 import ./drafts
 import ./plans { Plan, Step, work_folder }
 import ./steps { Surprise }
@@ -12,9 +14,11 @@ import ./trees { below, folder_of }
 const plan_file = "{work_folder}/plan.json"
 const progress_file = "{work_folder}/progress.json"
 
-data Progress { stages_done: Size }
+data Progress { stages_done: Size, seal: Text? = none }
 
 Progress is Json { is_saved = true }
+
+pub type Journal { pub readonly plan: Plan, progress: Progress }
 
 pub data StrayFiles { folder: Text }
 
@@ -24,17 +28,49 @@ StrayFiles is Shown {
   }
 }
 
-pub fn begin(top: io.Folder, survey: Survey) {
+pub fn begin(top: io.Folder, survey: Survey) -> Journal {
+  claim if succeeds { result.plan == survey.plan }
+
   top.make_folders(work_folder, mode: 0o700)
   drafts.write_all(top, survey.tree, survey.links.rewrites)
-  top.save(progress_file, json.encode(Progress { stages_done: 0 }))
+  progress = Progress { stages_done: 0, seal: seal(top.subfolder(work_folder), survey.plan) }
+  top.save(progress_file, json.encode(progress))
   top.save(plan_file, json.encode(survey.plan))  // From here on, there's something to resume.
+  Journal { plan: survey.plan, progress }
 }
 
-pub fn is_pending(top: io.Folder) -> Bool { top.exists(plan_file) }
+pub fn pending(top: io.Folder) -> Journal? {
+  if not top.exists(plan_file) { return none }
+
+  (plan, progress) = (load<Plan>(top, plan_file), load<Progress>(top, progress_file))
+  if progress.stages_done > plan.stages.size { fail top.error(progress_file, :invalid) }
+  Journal { plan, progress }
+}
+
+// Whether this user began it in this very folder. Otherwise it may have come with a volunteer's
+// files.
+pub fn Journal.was_begun_here(self, top: io.Folder) -> Bool {
+  work = top.subfolder(work_folder)
+  file_details.metadata_of(work).user == Process.user() and @progress.seal == seal(work, @plan)
+}
+
+// Ties a plan to its work folder, by what the disk chooses and a copy or an archive can't set.
+fn seal(work: io.Folder, plan: Plan) -> Text {
+  created = match FileInfo.id_of(work.handle) {
+    :ok(identity) => identity.created
+    :unsupported => none
+    :failed(reason) => fail work.error("", reason)
+  }
+
+  "{plan.code()} {file_details.metadata_of(work).inode} {created else 0}"
+}
+
+pub fn Journal.steps_left(self) -> List<Step> {
+  @plan.stages[@progress.stages_done..].flat_map(stage => stage)
+}
 
 // Takes the steps that are left.
-pub fn finish(top: io.Folder, tell: fn(Surprise)) {
+pub fn Journal.finish(self, top: io.Folder, tell: fn(Surprise)) {
   // Apart from its steps, it changes only the work folder.
   claim never uses files except [
     files.read,
@@ -52,18 +88,14 @@ pub fn finish(top: io.Folder, tell: fn(Surprise)) {
     any io.Folder.sync(_, synced) returned _ { synced == work_folder }
   }
 
-  plan = load<Plan>(top, plan_file)
-  stages_done = load<Progress>(top, progress_file).stages_done
-  if stages_done > plan.stages.size { fail top.error(progress_file, :invalid) }
-
   top.sync(work_folder)  // A run that was killed may not have made its progress durable.
-  for at in stages_done..plan.stages.size {
-    for step in plan.stages[at] {
+  for at in @progress.stages_done..@plan.stages.size {
+    for step in @plan.stages[at] {
       if steps.perform(top, step) is some(surprise) { tell(surprise) }
     }
 
-    top.sync_all(changed_folders(plan.stages[at]))
-    top.save(progress_file, json.encode(Progress { stages_done: at + 1 }))
+    top.sync_all(changed_folders(@plan.stages[at]))
+    top.save(progress_file, json.encode(Progress { ..@progress, stages_done: at + 1 }))
   }
 
   discard(top)

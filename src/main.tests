@@ -12,6 +12,8 @@ import ./layouts
 import ./plans
 import ./trees
 import ./samples { Words, paths_of }
+import ./journals
+import ./surveys
 
 // Each file holds its first path, so that it can be recognized wherever it ends up.
 fn with_inbox(paths: [Text], scene: fn()) {
@@ -624,5 +626,42 @@ test "no command changes anything without a yes, whatever plan it finds" (
       expect run_command("{command} inbox", input: "n\n").exit_code != 0
       expect files() == sent
     }
+  })
+}
+
+// Leaves a cleanup that stopped before its first step.
+fn begin_cleanup() {
+  main_host().run_function(() => {
+    top = io.Folder.open_to_edit("inbox")
+    _ = journals.begin(top, surveys.Survey("inbox", top, names.Policy {}))
+  })
+}
+
+type Tampering = copied | given_away | plan_replaced
+
+test "resume shows a journal that isn't plainly its own, and finishes it on a yes" with scenarios {
+  with_inbox(["Export/Thumbs.db", "Export/a"], () => {
+    begin_cleanup()
+    match each(Tampering.all) {
+      :copied => on_host(() => {
+        io.rename("inbox/.unwrap-folders", "original")
+        io.make_folders("inbox/.unwrap-folders")
+        for name in io.list_names("original") {
+          io.copy_file("original/{name}", "inbox/.unwrap-folders/{name}")
+          io.remove("original/{name}")
+        }
+      })
+      :given_away => on_host(() => file_details.chown("inbox/.unwrap-folders", 7, none))
+      :plan_replaced => {
+        plan = plans.Plan { stages: [[:move("Export/a", "a"), :remove("Export", ["Thumbs.db"])]] }
+        write_file("inbox/.unwrap-folders/plan.json", json.encode(plan))
+      }
+    }
+
+    resumed = run_command("resume inbox", input: "y\n")
+    expect resumed.stdout.contains(
+      "  move Export/a  ->  a\n  remove Export/, and delete from it: Thumbs.db\n"
+    )
+    expect resumed.exit_code == 0 and files() == ["a=Export/a"]
   })
 }

@@ -24,6 +24,15 @@ pub type Step =
   | relink(Relink)
   | remove(folder: Text, litter: List<Text>)
 
+pub fn Step.description(self) -> Text {
+  match self {
+    :move(from, to) => "move {from}  ->  {to}"
+    :relink(change) => "replace {change.path} with {change.draft}"
+    :remove(folder, []) => "remove {folder}/"
+    :remove(folder, litter) => "remove {folder}/, and delete from it: {litter.join(", ")}"
+  }
+}
+
 // Puts `draft` in place of `path`. Their contents have the digests `after` and `before`.
 pub data Relink { path: Text, draft: Text, before: Text, after: Text }
 
