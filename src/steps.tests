@@ -76,3 +76,13 @@ test "if both versions of a page were edited, the run stops and keeps both" {
   expect relink_when("later", "earlier") fails io.Error { reason: :changed, .. }
   expect io.read_text("inbox/page") == "later" and io.read_text("inbox/draft") == "earlier"
 }
+
+test "a page that was opened for writing just as it was swapped out isn't given up" {
+  Fs.write_file("inbox/page", "new")
+  editor = io.open_to_write("inbox/draft")
+  editor.add("old")
+  (before, after) = (holders.digest("old"), holders.digest("new"))
+  change = Relink { path: "page", draft: "draft", before, after }
+  expect relink(io.Folder.open_to_edit("inbox"), change) fails io.Error { reason: :busy, .. }
+  editor.add(", corrected")
+}
