@@ -3,6 +3,7 @@ import file_details
 import json
 import sim
 import system
+import tasks
 import server/scenarios {
   CommandResult, check_concurrent, start_command, wait, main_host, power_loss, remove_file,
   run_command, write_file,
@@ -387,6 +388,23 @@ test "a page that's edited at any moment keeps the edit" with scenarios {
 
     if edited is not none { expect files().has("i.htm=corrected") }
     if edited == false { expect outcome.exit_code != 0 }
+  })
+}
+
+test "a page that's opened at any moment, and written much later, keeps the edit" with scenarios {
+  with_inbox(["Export/a"], () => {
+    write_file("inbox/i.htm", "<a href=Export/a>")
+    (_, edited) = apply_during(() => on_host(() => {
+      page = io.open_to_write("inbox/i.htm")
+      _ = tasks.sleep(2m)  // The run goes on after one minute.
+      page.add("corrected")
+      true
+    }))
+
+    expect run_command("resume inbox").exit_code is 0 | 4
+    if edited == true {
+      expect on_host(() => io.read_text("inbox/i.htm")).ends_with("corrected")
+    }
   })
 }
 
