@@ -73,6 +73,9 @@ fn relink(top: io.Folder, change: Relink) -> Surprise? {
     top.rename(draft, path, durable: false)  // This disk can't swap.
   }
 
+  // The swap refuses a file that's open for writing, but it may have been opened since that check.
+  if top.is_open_for_writing(draft) == true { fail top.error(path, :busy) }
+
   // What took the holder's place may be a folder, which has no digest.
   swapped = digest_at(top, draft)
   if swapped != before and swapped != after and top.exists(draft) {
