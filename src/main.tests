@@ -129,6 +129,14 @@ test "an approval doesn't cover a file that came after the outline" with scenari
   })
 }
 
+test "an approval doesn't cover a link that will break, and wasn't warned of" with scenarios {
+  with_inbox(["Export/a"], () => {
+    command = approved()
+    write_file("inbox/i.htm", "<base href=Export/><img src=a>")
+    expect run_command(command).exit_code == 1 and files().has("Export/a=Export/a")
+  })
+}
+
 test "lifting a child that shares its wrapper's name loses nothing" with scenarios {
   with_inbox(["Ashby/Ashby/Ashby", "Export/Export", "Export/Export (unwrapped 1)"], () => {
     expect run_command(approved()) == done
