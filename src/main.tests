@@ -137,6 +137,33 @@ test "an approval doesn't cover a link that will break, and wasn't warned of" wi
   })
 }
 
+const pages: [Str; 5] = [
+  "no links",
+  "<a href=Export/a>",
+  "<base href=Export/>",
+  "<a href=../latest/Export/a>",
+  "<\u{0}a\u{0}",
+]
+
+test "an approval holds just as long as what's said of the links is the same" with scenarios {
+  (shown, found, asks) = (each(pages), each(pages), each(false, true))
+  with_inbox(["Export/a"], () => {
+    write_file("inbox/i.htm", shown)
+    command = approved()
+    asking = start_command("apply inbox")
+    wait(1m)
+    write_file("inbox/i.htm", found)
+    asking.type_text(if asks { "y\n" } else { "n\n" })
+    answered = asking.wait_for_exit(1m)
+    expected = if shown == found { 0 } else { 1 }
+    if asks {
+      expect answered == expected
+    } else {
+      expect run_command(command).exit_code == expected
+    }
+  })
+}
+
 test "lifting a child that shares its wrapper's name loses nothing" with scenarios {
   with_inbox(["Ashby/Ashby/Ashby", "Export/Export", "Export/Export (unwrapped 1)"], () => {
     expect run_command(approved()) == done
