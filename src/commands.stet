@@ -23,9 +23,7 @@ pub fn preview(path: Path, policy: names.Policy, lists_all: Bool) -> Outcome {
   survey = Survey(path, top, policy)
   io.write_stdout(survey.report(lists_all))
   if survey.has_work() {
-    io.write_stdout(
-      "To go ahead, run apply with the same options and --approve {survey.plan.code()}\n"
-    )
+    io.write_stdout("To go ahead, run apply with the same options and --approve {survey.code()}\n")
   }
 
   :done
@@ -35,9 +33,9 @@ pub fn apply(path: Path, policy: names.Policy, lists_all: Bool, given_code: Text
   // The only plan that's carried out is the one whose code was approved.
   claim before carry_out(_, chosen) {
     if given_code is some(code) {
-      chosen.plan.code() == code
+      chosen.code() == code
     } else {
-      last ask returned some(code) and chosen.plan.code() == code
+      last ask returned some(code) and chosen.code() == code
     }
   }
 
@@ -56,7 +54,7 @@ pub fn apply(path: Path, policy: names.Policy, lists_all: Bool, given_code: Text
 
   // The answer may have taken hours.
   if given_code is none { survey = Survey(path, top, policy) }
-  if survey.plan.code() != approved {
+  if survey.code() != approved {
     return refuse("These aren't the changes that were approved, so preview them again.")
   }
 
@@ -65,10 +63,10 @@ pub fn apply(path: Path, policy: names.Policy, lists_all: Bool, given_code: Text
 
 // Returns the plan's code if the coordinator says yes.
 fn ask(survey: Survey, lists_all: Bool) -> Text? {
-  claim if succeeds and result is some(code) { code == survey.plan.code() }
+  claim if succeeds and result is some(code) { code == survey.code() }
   claim if succeeds and result is not none { last confirm returned true }
 
-  if confirm(survey.report(lists_all)) { survey.plan.code() } else { none }
+  if confirm(survey.report(lists_all)) { survey.code() } else { none }
 }
 
 fn confirm(changes: Str) -> Bool {

@@ -62,7 +62,7 @@ fn seal(work: io.Folder, plan: Plan) -> Text {
     :failed(reason) => fail work.error("", reason)
   }
 
-  "{plan.code()} {file_details.metadata_of(work).inode} {created else 0}"
+  "{plan.digest()} {file_details.metadata_of(work).inode} {created else 0}"
 }
 
 pub fn Journal.steps_left(self) -> List<Step> {

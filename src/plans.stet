@@ -1,7 +1,5 @@
 // Turns a layout into the steps that make it.
-import codec
 import json { Json }
-import sha256
 import unicode
 import ./holders { Rewrite }
 import ./layouts { Layout }
@@ -42,8 +40,7 @@ pub data Plan { stages: List<List<Step>> }
 
 pub Plan is Json { is_saved = true }
 
-// Names this exact plan, so that approving it approves no other.
-pub fn Plan.code(self) -> Text { codec.hex(sha256.sha256(json.encode(self))[..8]) }
+pub fn Plan.digest(self) -> Text { holders.digest(json.encode(self)) }
 
 // If it's a removal, it lists only litter files, all from one folder that goes.
 spec fn Step.lists_only_litter(self, tree: Tree, layout: Layout) -> Bool {

@@ -35,6 +35,9 @@ pub fn Survey.new(path: Path, top: io.Folder, policy: names.Policy) -> Survey {
 
 pub fn Survey.has_work(self) -> Bool { not @plan.stages.is_empty() }
 
+// Names this exact plan and the warnings that come with it, so that approving it approves no other.
+pub fn Survey.code(self) -> Text { holders.digest(@plan.digest() + @warnings()).first_bytes(16) }
+
 pub fn Survey.report(self, lists_all: Bool) -> Text {
   outlines.draw(@tree, @layout, lists_all) + @link_changes(lists_all) + @totals()
 }
@@ -55,11 +58,16 @@ fn Survey.link_changes(self, lists_all: Bool) -> Text {
     }
   }
 
-  for (holder, hindrance) in @links.hindered {
-    text.add("  {printable(@layout.path(holder))}  [its links may break: {hindrance.note}]\n")
-  }
-
+  text.add(@warnings())
   if text.is_empty() { "" } else { "Links:\n{text}\n" }
+}
+
+fn Survey.warnings(self) -> Text {
+  lines = @links.hindered.map(((holder, hindrance)) => {
+    "  {printable(@layout.path(holder))}  [its links may break: {hindrance.note}]\n"
+  })
+
+  lines.join("")
 }
 
 fn Survey.totals(self) -> Text {
