@@ -81,6 +81,14 @@ test "a missing folder, and a wrapper that may be a year, are refused" with scen
   })
 }
 
+test "a path after --keep is refused, since no name could match it" with scenarios {
+  with_inbox(["Export/a"], () => {
+    refused = run_command("apply inbox --keep {each("Export/", "inbox/Export")}", input: "y\n")
+    expect files() == as_sent(["Export/a"])
+    expect refused.exit_code == 2 and refused.stderr.contains("with no slash")
+  })
+}
+
 test "mounts, hidden folders and those on --keep are shielded" with scenarios {
   with_inbox([".git/tmp/a", "Export/Temp/a", "Files/a"], () => {
     main_host().edit_disk(disk => disk.mount("inbox/Export/Temp"))
