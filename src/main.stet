@@ -33,10 +33,11 @@ data Choices {
   join: Bool,              // join a folder and its only subfolder, as in "Kent - 1841"
   litter: List<Text>,      // also count files that match this as litter, as in '*.bak'
   wrapper: List<Wrapper>,  // also count this folder name as saying nothing
-  keep: List<Text>,        // never remove or rename a folder with this name
+  keep: List<Name>,        // never remove or rename a folder with this name
   all: Bool,               // list every file in the outline
 }
 
+type Name = Text where not it.has('/'), "has to be a folder's name, with no slash"
 type Wrapper = Text where not names.may_hold_year(it), "may hold a year, which is never dropped"
 
 Command is cli.Cli
@@ -50,7 +51,7 @@ fn Choices.policy(self) -> names.Policy {
   names.Policy {
     litter: @litter,
     wrappers: @wrapper.map(name => "{name}"),
-    kept: @keep,
+    kept: @keep.map(name => "{name}"),
     joins: @join,
   }
 }
