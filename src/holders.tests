@@ -63,3 +63,19 @@ test "a joined name can't end the address that it's put in" {
   joined = "Kent%20-%20St%20Mary%27s%20%28%231%3F%29%20%26%205%25"
   expect top.read_text("i.md") == "[a]({joined}) <a href='{joined}'>"
 }
+
+test "a transcription's words aren't taken for a Markdown link" {
+  text = each(
+    "[Margin]: Export of wool was banned",
+    "Baptised in 1841\n[Parish]: Export",
+    "[sic](Export/import of wool)",
+    "a](Export)",
+  )
+  expect tidied([("i.md", text), ("Export/a", "")]).read_text("i.md") == text
+}
+
+test "a Markdown link is adjusted in a quote, over two lines or after code" {
+  text = each("> [a]: @", "[a]:\n  @", "- ```\n  x\n  ```\n\n[a](@)", "`x\ny` [a](@) `z`")
+  top = tidied([("i.md", text.replace("@", "Export/a")), ("Export/a", "")])
+  expect top.read_text("i.md") == text.replace("@", "a")
+}
