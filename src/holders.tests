@@ -79,3 +79,75 @@ test "a Markdown link is adjusted in a quote, over two lines or after code" {
   top = tidied([("i.md", text.replace("@", "Export/a")), ("Export/a", "")])
   expect top.read_text("i.md") == text.replace("@", "a")
 }
+
+// In each of these pieces, @ is a link's address, and $ is the same text where it isn't a link.
+const markdown_inlines: List<Text> = [
+  "[a](@)",
+  "![a]( @#p1 )",
+  "[a](<@>)",
+  `[a](@ "see ($)")`,
+  "[a](@ 'b')",
+  "[a](@ (b))",
+  "[a\nb](\n@\n)",
+  "[![a](@)](@)",
+  "[a `]` [b]](@)",
+  `<img src="@">`,
+  "$",
+  "[sic] ($)",
+  "a]($)",
+  "\\[a]($)",
+  "[sic]($ and so on)",
+  "`[a]($)`",
+  "`` ` [a]($) ``",
+  "`a\nb`",
+  "\\`",
+  "`<img src=$>`",
+]
+
+const markdown_blocks: List<Text> = [
+  "[a]: @",
+  "[a]: <@> 'b'\n[b]: @",
+  "[a]:\n  @",
+  "[a\\]b]: @",
+  "- [a]: @",
+  "1. [a]: @",
+  "[Margin]: $ and so on",
+  "[^1]: $",
+  "```\n[a]($)\n```",
+  "````\n```\n[a]($)\n````",
+  "~~~\n~~~ a\n[a]($)\n~~~",
+  "- ```\n  [a]($)\n  ```",
+  "```\n> ```\n[a]($)\n```",
+  "> ```\n> [a]($)",
+  "- Mary`s\n- [a](@) John`s",
+  "# Mary`s\n[a](@) John`s",
+  "Mary`s [a",
+]
+
+fn picked(pieces: [Text], picks: [u8]) -> List<Text> {
+  picks.map(pick => pieces[Int(pick) % pieces.size])
+}
+
+// Expects a cleanup to change the links in `text`, and nothing else. They lead into `folder`, whose
+// name they write as `spelling`.
+fn expect_only_links_change(holder: Str, text: Str, folder: Str, spelling: Str) {
+  (before, after) = ("{spelling}/Export/a", "{spelling}/a")
+  template = text.replace("$", before)
+  top = tidied([(holder, template.replace("@", before)), ("{folder}/Export/a", "")])
+  expect top.read_text(holder) == template.replace("@", after)
+}
+
+data Paragraph { inlines: List<u8>, block: u8, is_quoted: Bool }
+
+fn Paragraph.markdown(self) -> Text {
+  words = picked(markdown_inlines, @inlines).map(piece => "so {piece} ").join("")
+  text = "{words}\n\n{picked(markdown_blocks, [@block])[0]}"
+  if @is_quoted { "> {text.replace("\n", "\n> ")}" } else { text }
+}
+
+test "in any Markdown, the links change and nothing else does" (paragraphs: List<Paragraph>) {
+  (folder, spelling) = each(("Ashby", "Ashby"), ("B&D (1", `B&amp;D%20\(1`), ("5% (a)", "5%%20(a)"))
+  text = paragraphs.map(paragraph => paragraph.markdown()).join("\n\n")
+  saved = "{each("", "\u{feff}")}{text.trim_start().replace("\n", each("\n", "\r\n", "\r"))}"
+  expect_only_links_change("i.md", saved, folder, spelling)
+}
