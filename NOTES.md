@@ -42,6 +42,9 @@
 - A link isn't followed into another folder outside the tree, a mount or an unreadable folder. If
   the rest of it names a folder that goes or a symbolic link, the outline says that it may break. It
   says the same of the links inside a mount or an unreadable folder.
+- Markdown is read as CommonMark, but indented text and a code span of several lines count as prose.
+  An address with blanks, or a definition in mid-paragraph, is adjusted only if it's a working path
+  with a slash in it.
 - A document that's unreadable, in UTF-16 or has a `<base>` tag isn't adjusted. The outline names it.
 - A document that someone edits during the run keeps their edit, and is reported. One that's open
   for writing stops the run until it's closed and the run is resumed.

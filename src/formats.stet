@@ -1,6 +1,7 @@
 // The kinds of thing that hold links.
+import ./gedcom_links
 import ./links { Link }
-import ./text_links
+import ./markdown_links
 import ./trees
 import ./web_links
 
@@ -41,8 +42,8 @@ pub fn Format.links_in(self, contents: [u8]) -> List<Link> {
     :symlink => [Link { start: 0, written: contents, syntax: :symlink }]
     :html => web_links.in_html(contents)
     :css => web_links.in_css(contents, 0, :text_url)
-    :markdown => text_links.in_markdown(contents)
-    :gedcom => text_links.in_gedcom(contents)
+    :markdown => markdown_links.find(contents)
+    :gedcom => gedcom_links.find(contents)
   } catch web_links.HasBase {} {
     fail Hindrance.has_base
   }

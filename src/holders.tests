@@ -119,6 +119,8 @@ const markdown_blocks: List<Text> = [
   "- ```\n  [a]($)\n  ```",
   "```\n> ```\n[a]($)\n```",
   "> ```\n> [a]($)",
+  "- ```\n\t[a]($)\n- [a](@)",
+  "so\n    ~~~\n[a](@)",
   "- Mary`s\n- [a](@) John`s",
   "# Mary`s\n[a](@) John`s",
   "Mary`s [a",

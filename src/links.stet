@@ -8,23 +8,31 @@ import ./trees { Id, Tree }
 // How a link's path is spelled.
 pub type Syntax =
   | symlink
-  | html_url  // with %20 and &amp;, and either kind of slash
-  | text_url  // with %20, and a backslash before punctuation
-  | plain     // with no escapes, and either kind of slash
+  | html_url      // with %20 and &amp;, and either kind of slash
+  | markdown_url  // with %20 and &amp;, and a backslash before punctuation
+  | text_url      // with %20, and a backslash before punctuation
+  | plain         // with no escapes, and either kind of slash
 
-// The path of a link, as it's written at `start` in its holder.
-pub data Link { start: Int, written: List<u8>, syntax: Syntax }
+// The path of a link, as it's written at `start` in its holder. If it `is_doubtful`, it may be
+// prose.
+pub data Link { start: Int, written: List<u8>, syntax: Syntax, is_doubtful: Bool = false }
 
 pub fn Link.end(self) -> Int { @start + @written.size }
 
 // The link in the address that runs from `start` to the end of `text`, if that's relative.
-pub fn if_relative(text: [u8], start: Int, syntax: Syntax) -> List<Link> {
+pub fn if_relative(
+  text: [u8],
+  start: Int,
+  syntax: Syntax,
+  is_doubtful: Bool = false,
+) -> List<Link> {
   url = text[start..].trim()
   var size = 0
   while size < url.size and (syntax is :plain or not ends_path(url, size)) { size += 1 }
   if not is_relative(url[..size]) { return [] }
 
-  [Link { start: text.size - text[start..].trim_start().size, written: url[..size], syntax }]
+  url_start = text.size - text[start..].trim_start().size
+  [Link { start: url_start, written: url[..size], syntax, is_doubtful }]
 }
 
 fn ends_path(url: [u8], at: Int) -> Bool {
@@ -50,6 +58,9 @@ pub fn Link.route(self, tree: Tree, holder: Id) -> routes.Route {
 
 // What has to be written instead, or none if the link will work as it is.
 pub fn Link.adjusted(self, tree: Tree, layout: Layout, route: routes.Route) -> List<u8>? {
+  // A transcription's words mustn't change just because one of them is a folder's name.
+  if @is_doubtful and (route.is_dead or not @written.has('/')) { return none }
+
   detour = try route.detour(tree, layout)
   before = @parts()
   var after: List<List<u8>> = detour.map(part => match part {
@@ -109,18 +120,22 @@ fn Syntax.is_separator(self, byte: u8) -> Bool {
 fn Syntax.decode(self, part: [u8]) -> Text {
   url = match self {
     :symlink | :plain => return system.decode_file_name(part)
-    :html_url => system.raw_name_bytes(html.unescape_attribute(system.decode_file_name(part)))
+    :html_url => without_entities(part)
+    :markdown_url => without_entities(part).filter(byte => byte != '\\')
     :text_url => part.filter(byte => byte != '\\')
   }
 
-  // A stray % stands for itself.
-  system.decode_file_name(url.percent_decode() else url)
+  system.decode_file_name(url.percent_decode_lenient())
+}
+
+fn without_entities(text: [u8]) -> List<u8> {
+  system.raw_name_bytes(html.unescape_attribute(system.decode_file_name(text)))
 }
 
 fn Syntax.encode(self, name: Str) -> List<u8> {
   bytes = system.raw_name_bytes(name)
   match self {
     :symlink | :plain => bytes
-    :html_url | :text_url => bytes.percent_encode().into_bytes()
+    :html_url | :markdown_url | :text_url => bytes.percent_encode().into_bytes()
   }
 }

@@ -15,11 +15,13 @@ pub data Request { holder: Id, parts: List<Text>, is_absolute: Bool, is_loose: B
 // - `legs`: each ends at a symbolic link to a folder, where the next begins.
 // - `passed`: each spot on the way, with the part of the link that names it, if one does.
 // - `followed`: how many of the parts were followed. The rest are missing, or outside the tree.
+// - `is_dead`: the next part names nothing in its folder.
 // - `unseen`: the parts that come after it has gone where the scan didn't look.
 pub type Route {
   legs: List<Leg>,
   passed: Map<Spot, Int?>,
   pub readonly followed: Int,
+  pub readonly is_dead: Bool = false,
   unseen: List<Text> = [],
 }
 
@@ -61,8 +63,8 @@ fn walk(tree: Tree, request: Request, edit symlinks_left: Int) -> Route {
       _ = route.passed.get_or_insert(leg.to, none)
     } else if part is not "" | "." {
       leg.to = child(tree, leg.to, part, request.is_loose) else {
-        is_missing = leg.to is :node(id) and tree.nodes[id].was_listed()
-        if not is_missing { route.unseen = request.parts[at + 1..] }
+        route.is_dead = leg.to is :node(id) and tree.nodes[id].was_listed()
+        if not route.is_dead { route.unseen = request.parts[at + 1..] }
         break
       }
 
