@@ -153,3 +153,13 @@ test "in any Markdown, the links change and nothing else does" (paragraphs: List
   saved = "{each("", "\u{feff}")}{text.trim_start().replace("\n", each("\n", "\r\n", "\r"))}"
   expect_only_links_change("i.md", saved, folder, spelling)
 }
+
+test "a page's or a style sheet's link is adjusted however it's quoted" {
+  (holder, text) = each(
+    ("i.css", `p { background: url('Mary\'s/@') }`),
+    ("i.css", `p { content: "/*"; background: url("Mary's/@") }`),
+    ("i.htm", `<meta http-equiv=refresh content="0; url = Mary's/@">`),
+  )
+  top = tidied([(holder, text.replace("@", "Export/a")), ("Mary's/Export/a", "")])
+  expect top.read_text(holder) == text.replace("@", "a")
+}
