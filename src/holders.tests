@@ -135,8 +135,12 @@ fn picked(pieces: [Text], picks: [u8]) -> List<Text> {
 fn expect_only_links_change(holder: Str, text: Str, folder: Str, spelling: Str) {
   (before, after) = ("{spelling}/Export/a", "{spelling}/a")
   template = text.replace("$", before)
-  top = tidied([(holder, template.replace("@", before)), ("{folder}/Export/a", "")])
-  expect top.read_text(holder) == template.replace("@", after)
+  top = tidied([(holder, with_address(template, before)), ("{folder}/Export/a", "")])
+  expect top.read_text(holder) == with_address(template, after)
+}
+
+fn with_address(template: Str, address: Str) -> Text {
+  template.replace("@", address).replace("{address}import", "@import")
 }
 
 data Paragraph { inlines: List<u8>, block: u8, is_quoted: Bool }
@@ -162,4 +166,51 @@ test "a page's or a style sheet's link is adjusted however it's quoted" {
   )
   top = tidied([(holder, text.replace("@", "Export/a")), ("Mary's/Export/a", "")])
   expect top.read_text(holder) == text.replace("@", "a")
+}
+
+const css_pieces: List<Text> = [
+  "p \{ background: url(@) \}",
+  `p { background: URL( "@" ) }`,
+  "p \{ src: url('@#a') \}",
+  `@import "@";`,
+  "@import url(@);",
+  "@import /* a */'@';",
+  `p { background: image-set("@" 1x, url(@) 2x, "@" type("$")); content: "$" }`,
+  `p { content: "url($)" }`,
+  `p { content: "/*" }`,
+  `p { content: '\'' }`,
+  "/* url($) ' */",
+  `.a\"b { }`,
+  "p \{ font: Mary's\n\}",
+]
+
+fn style_sheet(picks: [u8]) -> Text { picked(css_pieces, picks).join(" ") }
+
+test "in any style sheet, the links change and nothing else does" (picks: List<u8>) {
+  (folder, spelling) = each(("Ashby", "Ashby"), ("Mary's (2)", `Mary\'s\20 \(2\)`))
+  expect_only_links_change("i.css", style_sheet(picks), folder, spelling)
+}
+
+const html_pieces: List<Text> = [
+  `<a href="@">$</a>`,
+  "<img src=@ alt=$>",
+  "<object data='@'>",
+  "<td data='$'>",
+  "<q cite=@>",
+  "<img longdesc=@>",
+  "<form action=@>",
+  "<button formaction=@>",
+  `<img srcset="@ 1x, @">`,
+  `<meta http-equiv=refresh content="0; URL = '@'">`,
+  `<meta content=" 0.5,@" http-equiv=Refresh>`,
+  `<meta name=source content="1841; $">`,
+  `<p style="background: url(&#39;@&#39;)">`,
+  `<p style="font: &quot;Mary's&quot;; background: url(&quot;@&quot;)">`,
+  "<!-- <a href=$> -->",
+]
+
+test "in any page, the links change and nothing else does" (picks: List<u8>, styles: List<u8>) {
+  (folder, spelling) = each(("Ashby", "Ashby"), ("5% done", "5%%20done"))
+  page = "<style>{style_sheet(styles)}</style>{picked(html_pieces, picks).join("\n")}"
+  expect_only_links_change("i.htm", page, folder, spelling)
 }
