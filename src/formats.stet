@@ -1,9 +1,10 @@
 // The kinds of thing that hold links.
+import ./css_links
 import ./gedcom_links
+import ./html_links
 import ./links { Link }
 import ./markdown_links
 import ./trees
-import ./web_links
 
 pub type Format = symlink | html | css | markdown | gedcom
 
@@ -40,11 +41,11 @@ pub fn Format.links_in(self, contents: [u8]) -> List<Link> {
 
   match self {
     :symlink => [Link { start: 0, written: contents, syntax: :symlink }]
-    :html => web_links.in_html(contents)
-    :css => web_links.in_css(contents, 0, :text_url)
+    :html => html_links.find(contents)
+    :css => css_links.find(contents, 0, :css_url)
     :markdown => markdown_links.find(contents)
     :gedcom => gedcom_links.find(contents)
-  } catch web_links.HasBase {} {
+  } catch html_links.HasBase {} {
     fail Hindrance.has_base
   }
 }

@@ -10,7 +10,8 @@ pub type Syntax =
   | symlink
   | html_url      // with %20 and &amp;, and either kind of slash
   | markdown_url  // with %20 and &amp;, and a backslash before punctuation
-  | text_url      // with %20, and a backslash before punctuation
+  | css_url       // with %20, and a backslash before punctuation or a number in hex
+  | text_url      // with %20
   | plain         // with no escapes, and either kind of slash
 
 // The path of a link, as it's written at `start` in its holder. If it `is_doubtful`, it may be
@@ -122,7 +123,8 @@ fn Syntax.decode(self, part: [u8]) -> Text {
     :symlink | :plain => return system.decode_file_name(part)
     :html_url => without_entities(part)
     :markdown_url => without_entities(part).filter(byte => byte != '\\')
-    :text_url => part.filter(byte => byte != '\\')
+    :css_url => without_css_escapes(part)
+    :text_url => copy part
   }
 
   system.decode_file_name(url.percent_decode_lenient())
@@ -132,10 +134,27 @@ fn without_entities(text: [u8]) -> List<u8> {
   system.raw_name_bytes(html.unescape_attribute(system.decode_file_name(text)))
 }
 
+// An escape is a backslash, and then either a character, or up to six hex digits and perhaps a
+// blank.
+fn without_css_escapes(text: [u8]) -> List<u8> {
+  var plain = List<u8>()
+  for at, piece in text.split('\\').list() {
+    size = min(piece.find_where(byte => byte.to_digit(16) is none) else piece.size, 6)
+    if at > 0 and piece[..size].parse_digits(16) is some(number) {
+      plain.extend("{Char.of(u32(number)) else '\u{fffd}'}")
+      plain.extend(piece[size..].strip_prefix(" ") else piece[size..])
+    } else {
+      plain.extend(piece)
+    }
+  }
+
+  plain
+}
+
 fn Syntax.encode(self, name: Str) -> List<u8> {
   bytes = system.raw_name_bytes(name)
   match self {
     :symlink | :plain => bytes
-    :html_url | :markdown_url | :text_url => bytes.percent_encode().into_bytes()
+    :html_url | :markdown_url | :css_url | :text_url => bytes.percent_encode().into_bytes()
   }
 }

@@ -1,8 +1,8 @@
 // Finds the links in Markdown, as CommonMark defines them. What only other dialects take for a link
 // is marked as doubtful.
+import ./html_links
 import ./links { Link }
 import ./markdown_lines { Fences, Line }
-import ./web_links
 
 const blanks = ascii_set(" \t")
 const spaces = ascii_set(" \t\n")
@@ -15,7 +15,7 @@ pub fn find(file: [u8]) -> List<Link> {
 
   // One address may read both as HTML and as Markdown, or have a code span in it.
   var apart = List<Link>()
-  for link in (reader.found + web_links.in_html(reader.text)).sorted_by(other => other.start) {
+  for link in (reader.found + html_links.find(reader.text)).sorted_by(other => other.start) {
     if file[link.start..link.end()] != link.written { continue }
     if link.start >= (apart.last()?.end() else 0) { apart.push(link) }
   }
