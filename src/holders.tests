@@ -214,3 +214,8 @@ test "in any page, the links change and nothing else does" (picks: List<u8>, sty
   page = "<style>{style_sheet(styles)}</style>{picked(html_pieces, picks).join("\n")}"
   expect_only_links_change("i.htm", page, folder, spelling)
 }
+
+test "a GEDCOM path that goes on in a CONC line is adjusted" {
+  top = tidied([("i.ged", "1 FILE New Fol\n2 CONC der/a\n"), ("New Folder/a", "")])
+  expect top.read_text("i.ged") == "1 FILE a\n"
+}
