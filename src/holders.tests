@@ -219,3 +219,28 @@ test "a GEDCOM path that goes on in a CONC line is adjusted" {
   top = tidied([("i.ged", "1 FILE New Fol\n2 CONC der/a\n"), ("New Folder/a", "")])
   expect top.read_text("i.ged") == "1 FILE a\n"
 }
+
+test "a path that's broken over two lines, anywhere, leads where it did" {
+  (holder, text, gap) = each(
+    ("i.ged", "1 FILE @\n2 FORM jpg", "\n2 CONC "),
+    ("i.ged", "1 FILE @", "\r\n2 CONC "),
+    ("i.htm", `<a href="@">`, "\r\n"),
+  )
+  path = "../../Export/a"
+  at = each(1..path.size)
+  broken = text.replace("@", "{path[..at]}{gap}{path[at..]}")
+  top = tidied([("Kent/Ash/{holder}", broken), ("Export/a", "")])
+  expect top.read_text("Kent/Ash/{holder}").replace(gap, "") == text.replace("@", "../../a")
+}
+
+const gedcom_records: List<Text> = [
+  "0 HEAD\n1 FILE $",
+  "0 OBJE\n1 FILE @\n2 FORM jpg",
+  "0 INDI\n  1 OBJE\n    2  FILE @",
+  "0 NOTE $\n1 CONC $\n1 CONT FILE $",
+]
+
+test "in any GEDCOM file, the links change and nothing else does" (picks: List<u8>) {
+  file = picked(gedcom_records, picks).join("\n").replace("\n", each("\n", "\r\n", "\r"))
+  expect_only_links_change("i.ged", "{each("", "\u{feff}")}{file}", "Ashby", "Ashby")
+}
