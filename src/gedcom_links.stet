@@ -1,27 +1,34 @@
 // Finds the links in GEDCOM files.
 import ./links { Link }
 
-// Media files are named by lines such as "1 FILE scans\p1.jpg".
+// Media files are named by lines such as "1 FILE scans\p1.jpg". The header's FILE is the name of
+// the GEDCOM file itself.
 pub fn find(file: [u8]) -> List<Link> {
-  var found = List<Link>(), start = 0, follows_gedc = false, has_urls = false
+  var paths = List<Span>(), start = 0, last_tag = "", in_header = false, has_urls = false
   for line in file.split_where(byte => byte is '\r' | '\n') {
-    (tag, value) = (line.trim_start().cut(' ').1 else []).cut(' ')
-
-    // From version 7, paths are written as URLs.
-    if follows_gedc and tag == "VERS".bytes and value is some(['7', ..]) { has_urls = true }
-    if not tag.is_empty() { follows_gedc = tag == "GEDC".bytes }
-
     end = start + line.size
-    if tag == "FILE".bytes and value is some(path) {
-      found += links.if_relative(
-        file[..end],
-        end - path.size,
-        if has_urls { :text_url } else { :plain },
-      )
+    start = end + 1
+    (level, some(rest)) =
+      (line.strip_prefix("\u{feff}") else line).trim_start().cut(' ') else continue
+    (word, value) = rest.trim_start().cut(' ')
+    tag = word.utf8_lossy()
+    if tag == "CONC" {
+      if last_tag == "FILE" and not in_header { paths[paths.size - 1].end = end }
+      continue
     }
 
-    start = end + 1
+    if level == "0".bytes { in_header = tag == "HEAD" }
+    if tag == "FILE" and not in_header {
+      paths.push(Span { start: end - (value?.size else 0), end })
+    }
+
+    // From version 7, paths are written as URLs.
+    if last_tag == "GEDC" and tag == "VERS" and value is some(['7', ..]) { has_urls = true }
+    last_tag = tag
   }
 
-  found
+  syntax: links.Syntax = if has_urls { :text_url } else { :plain }
+  paths.flat_map(path => links.if_relative(file[..path.end], path.start, syntax))
 }
+
+data Span { start: Int, end: Int }

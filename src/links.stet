@@ -12,7 +12,7 @@ pub type Syntax =
   | markdown_url  // with %20 and &amp;, and a backslash before punctuation
   | css_url       // with %20, and a backslash before punctuation or a number in hex
   | text_url      // with %20
-  | plain         // with no escapes, and either kind of slash
+  | plain         // as in GEDCOM 5, with CONC lines, @@ and either kind of slash
 
 // The path of a link, as it's written at `start` in its holder. If it `is_doubtful`, it may be
 // prose.
@@ -103,10 +103,9 @@ fn Link.parts(self) -> List<List<u8>> {
   for part in @written.split_where(byte => @syntax.is_separator(byte)) {
     // A browser cancels "a/.." without looking at the disk, but the kernel goes into a.
     cancels = @syntax is not :symlink
-      and part == "..".bytes
+      and @syntax.decode(part) == ".."
       and parts.last() is some(last)
-      and last != "..".bytes
-      and last != ".".bytes
+      and @syntax.decode(last) is not ".." | "."
     if cancels { _ = parts.pop() } else { parts.push(part) }
     if parts.is_empty() { parts.push(['.']) }
   }
@@ -120,14 +119,21 @@ fn Syntax.is_separator(self, byte: u8) -> Bool {
 
 fn Syntax.decode(self, part: [u8]) -> Text {
   url = match self {
-    :symlink | :plain => return system.decode_file_name(part)
-    :html_url => without_entities(part)
+    :symlink => return system.decode_file_name(part)
+    :plain => return system.decode_file_name(without_continuations(part).replace("@@", "@"))
+    :html_url => without_entities(part).filter(byte => byte is not '\t' | '\r' | '\n')
     :markdown_url => without_entities(part).filter(byte => byte != '\\')
     :css_url => without_css_escapes(part)
     :text_url => copy part
   }
 
   system.decode_file_name(url.percent_decode_lenient())
+}
+
+// Each later line begins as "2 CONC " does.
+fn without_continuations(text: [u8]) -> List<u8> {
+  lines = text.split_where(byte => byte is '\r' | '\n')
+  lines[0] + lines[1..].flat_map(line => line.cut_bytes("CONC ").1 else [])
 }
 
 fn without_entities(text: [u8]) -> List<u8> {

@@ -94,6 +94,8 @@ test "a plain path keeps its backslashes, and isn't escaped" {
   expect afterwards("", `Kent\1841\c`, :plain) == `Kent - 1841\c`
 }
 
+test "a plain path doubles its @" { expect Syntax.plain.decode("ann@@example") == "ann@example" }
+
 test "a symbolic link is read as the kernel reads it" {
   expect afterwards("", "ashby/Export/a") == "ashby/Export/a"
   expect afterwards("", "missing/../Ashby/Export/a") == "missing/../Ashby/Export/a"
