@@ -244,3 +244,9 @@ test "in any GEDCOM file, the links change and nothing else does" (picks: List<u
   file = picked(gedcom_records, picks).join("\n").replace("\n", each("\n", "\r\n", "\r"))
   expect_only_links_change("i.ged", "{each("", "\u{feff}")}{file}", "Ashby", "Ashby")
 }
+
+test "a link that Windows wrote with a curly apostrophe is adjusted" {
+  Fs.write_file("inbox/i.ged", concat(["1 FILE Mary", [0x92], `s\Export\a`]))
+  expect tidied([("Mary\u{2019}s/Export/a", "")]).read("i.ged")
+    == concat(["1 FILE Mary", [0x92], `s\a`])
+}
