@@ -250,3 +250,10 @@ test "a link that Windows wrote with a curly apostrophe is adjusted" {
   expect tidied([("Mary\u{2019}s/Export/a", "")]).read("i.ged")
     == concat(["1 FILE Mary", [0x92], `s\a`])
 }
+
+test "whatever a link's encoding, it's adjusted or warned of" {
+  Fs.write_file("inbox/i.ged", concat(["1 FILE Tr", [u8(each(0x80..=0xff))], `guier\Export\a`]))
+  Fs.write_file("inbox/Tr\u{e9}guier/Export/a", "")
+  found = Survey("inbox", io.Folder.open_to_read("inbox"), names.Policy {}).links
+  expect found.rewrites.size + found.hindered.size == 1
+}
