@@ -153,7 +153,11 @@ fn Paragraph.markdown(self) -> Text {
 
 test "in any Markdown, the links change and nothing else does" (paragraphs: List<Paragraph>) {
   (folder, spelling) = each(("Ashby", "Ashby"), ("B&D (1", `B&amp;D%20\(1`), ("5% (a)", "5%%20(a)"))
-  text = paragraphs.map(paragraph => paragraph.markdown()).join("\n\n")
+  var text = paragraphs.map(paragraph => paragraph.markdown()).join("\n\n")
+
+  // In HTML a backslash is no escape, so there that spelling leads nowhere.
+  if spelling.has('\\') { text = text.replace(`src="@"`, `src="$"`) }
+
   saved = "{each("", "\u{feff}")}{text.trim_start().replace("\n", each("\n", "\r\n", "\r"))}"
   expect_only_links_change("i.md", saved, folder, spelling)
 }
