@@ -45,6 +45,7 @@
 - Markdown is read as CommonMark, but indented text and a code span of several lines count as prose.
   An address with blanks, or a definition in mid-paragraph, is adjusted only if it's a working path
   with a slash in it.
+- A link's names are read as UTF-8 or Windows-1252. If neither fits, the outline says it may break.
 - A document that's unreadable, in UTF-16 or has a `<base>` tag isn't adjusted. The outline names it.
 - A document that someone edits during the run keeps their edit, and is reported. One that's open
   for writing stops the run until it's closed and the run is resumed.

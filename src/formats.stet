@@ -15,6 +15,7 @@ pub table Hindrance | note: Str {
   not_plain_text    | "it's in UTF-16, or isn't text"
   has_base          | "it has a <base> tag"
   goes_unseen       | "one of them leaves this folder, and may come back into it"
+  unknown_encoding  | "one of them isn't in UTF-8, and couldn't be followed"
   not_listed        | "what's inside it wasn't read"
 }
 

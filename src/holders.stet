@@ -88,14 +88,15 @@ fn Findings.add(
   on_changed_ways: Set<Text>,
 ) {
   (contents, found) = links_in(top, tree, holder)
-  var edits = List<Edit>(), goes_unseen = false
+  var edits = List<Edit>(), doubts = List<Hindrance>()
   for link in found {
     route = link.route(tree, holder)
-    if route.may_come_back(on_changed_ways) { goes_unseen = true }
+    if route.may_come_back(on_changed_ways) { doubts.push_unique(:goes_unseen) }
+    if link.has_unknown_encoding(route) { doubts.push_unique(:unknown_encoding) }
     if link.adjusted(tree, layout, route) is some(adjusted) { edits.push(Edit { link, adjusted }) }
   }
 
-  if goes_unseen { @hindered.push((holder, :goes_unseen)) }
+  for doubt in doubts { @hindered.push((holder, doubt)) }
   if edits.is_empty() { return }
   if tree.nodes[holder].parent is some(folder) and tree.nodes[folder].shield == :read_only {
     fail Hindrance.read_only

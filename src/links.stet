@@ -57,6 +57,13 @@ pub fn Link.route(self, tree: Tree, holder: Id) -> routes.Route {
   routes.follow(tree, request)
 }
 
+// Whether it stops at a name that may only seem to be missing, as one in ANSEL would.
+pub fn Link.has_unknown_encoding(self, route: routes.Route) -> Bool {
+  route.is_dead
+    and @syntax is not :symlink
+    and system.raw_name_bytes(@syntax.decode(@parts()[route.followed])).utf8() is none
+}
+
 // What has to be written instead, or none if the link will work as it is.
 pub fn Link.adjusted(self, tree: Tree, layout: Layout, route: routes.Route) -> List<u8>? {
   // A transcription's words mustn't change just because one of them is a folder's name.
