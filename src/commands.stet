@@ -65,6 +65,7 @@ pub fn apply(path: Path, policy: names.Policy, lists_all: Bool, given_code: Text
 fn ask(survey: Survey, lists_all: Bool) -> Text? {
   claim if succeeds and result is some(code) { code == survey.code() }
   claim if succeeds and result is not none { last confirm returned true }
+  claim before confirm(shown) { last Survey.report(_, _) returned report and report == shown }
 
   if confirm(survey.report(lists_all)) { survey.code() } else { none }
 }

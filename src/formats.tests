@@ -57,9 +57,43 @@ test "a page whose links can't be adjusted says why" {
 }
 
 const fragments: List<Text> = [
-  "<a ", "<meta ", "<style>", "href=", "srcset=", "style=", "content=0;url=", "url(", "@import",
-  "\"", "'", ">", "<", "(", ")", "/*", "*/", "<!--", " ", ",", "\n", "a/b", "#", "&", "\\",
-  "](", "[a]:", "`", "```", "\n1 FILE ",
+  "<a ",
+  "<meta ",
+  "<style>",
+  "href=",
+  "srcset=",
+  "style=",
+  "content=0;url=",
+  "url(",
+  "@import",
+  "\"",
+  "'",
+  ">",
+  "<",
+  "(",
+  ")",
+  "/*",
+  "*/",
+  "<!--",
+  " ",
+  ",",
+  "\n",
+  "a/b",
+  "#",
+  "&",
+  "\\",
+  "](",
+  "[a]:",
+  "`",
+  "```",
+  "\n1 FILE ",
+  "\n2 CONC ",
+  "\n0 HEAD",
+  "[",
+  "\n- ",
+  "\r",
+  "image-set(",
+  "http-equiv=refresh ",
 ]
 
 test "whatever a file holds, its links are in order and apart" (format: Format, picks: List<u8>) {

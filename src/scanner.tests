@@ -31,3 +31,14 @@ test "an unfinished cleanup is refused, however deep it is" {
     folder: "inbox/Export/Kent",
   }
 }
+
+test "a bind mount is shielded, though it's on its parent's device" {
+  io.make_folders("inbox/Export/Temp")
+  top = io.Folder.open_to_read("inbox")
+  for mount in [1, 2] {
+    FileInfo.id_of.answer_next(:ok(unix.FileIdentity { mount, created: none }))
+  }
+
+  tree = scan("inbox", top, names.Policy {})
+  expect tree.nodes.map(node => node.shield) == [none, some(trees.Shield.mounted)]
+}

@@ -16,6 +16,8 @@ pub fn Surprise.message(self) -> Text {
 }
 
 pub fn perform(top: io.Folder, step: Step) -> Surprise? {
+  claim never uses files except [move, relink, remove]
+
   match step {
     :move(from, to) => move(top, from, to)
     :relink(change) => relink(top, change)
@@ -68,6 +70,12 @@ fn is_one_file(top: io.Folder, first: Str, second: Str) -> Bool {
 // The two versions change places, so that an edit which came at the last instant can still be seen
 // in the old one, and put back.
 fn relink(top: io.Folder, change: Relink) -> Surprise? {
+  // It deletes nothing. It overwrites only the holder, and only on a disk that can't swap.
+  claim never uses files except [files.read, io.Folder.swap, io.Folder.rename]
+  claim before io.Folder.rename(to: replaced) {
+    replaced == change.path and last io.Folder.swap returned false
+  }
+
   Relink { path, draft, before, after } = change
   if digest_at(top, path) == before and not top.swap(draft, path, durable: false) {
     top.rename(draft, path, durable: false)  // This disk can't swap.

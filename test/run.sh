@@ -44,6 +44,16 @@ test -p "odd/$parish - 1841/pipe.htm"
 printf '1 FILE %s - 1841\\pipe.htm\r\n' "$parish" | cmp - odd/tree.ged
 test "$(stat -c %a odd/tree.ged)" = 440
 
+# A page that's open stops a run. The journal can be resumed, but a copy of it has to be approved.
+mkdir -p stopped/Export
+echo '[a](Export/a)' > stopped/i.md
+echo yes | expect_exit 3 "$PROGRAM" apply stopped 3>> stopped/i.md
+cp -a stopped copied
+expect_exit 1 "$PROGRAM" resume copied < /dev/null
+expect_text out 'remove Export/'
+expect_exit 0 "$PROGRAM" resume stopped < /dev/null
+expect_text stopped/i.md '[a](a)'
+
 expect_exit 2 "$PROGRAM" preview missing
 expect_text err 'no such file or folder'
 
