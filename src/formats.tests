@@ -41,6 +41,10 @@ test "Markdown's links are found, but not in code or footnotes" {
   expect found(:markdown, text) == ["a.md", "b c.jpg", "d(1).md", "e.jpg", "f.md", "g.md"]
 }
 
+test "a fence is code however deeply it's quoted" {
+  expect found(:markdown, "> > ```\n> > [no](x)\n> > ```\n> > [one](a)") == ["a"]
+}
+
 test "a GEDCOM file's media are found, whatever ends its lines" {
   lines: List<Text> = [`1 FILE Export\p #1.jpg`, `1 FILE C:\p.jpg`, "1 NOTE FILE a", "2 FILE b.jpg"]
   expect found(:gedcom, lines.join(each("\n", "\r\n", "\r"))) == [`Export\p #1.jpg`, "b.jpg"]

@@ -39,9 +39,10 @@ fn mark_size(text: [u8]) -> Int? {
   if is_numbered { number_size + 1 } else { none }
 }
 
+// A quote's marks take no columns, so what's quoted is read as it would be by itself.
 fn width(margin: [u8]) -> Int {
   var columns = 0
-  for byte in margin {
+  for byte in margin.replace("> ", "").replace(">", "") {
     columns += if byte == '\t' { tab_width - columns % tab_width } else { 1 }
   }
 
