@@ -61,7 +61,7 @@ pub fn apply(path: Path, policy: names.Policy, lists_all: Bool, given_code: Text
   carry_out(top, survey)
 }
 
-// Returns the plan's code if the coordinator says yes.
+// Returns the survey's code if the coordinator says yes.
 fn ask(survey: Survey, lists_all: Bool) -> Text? {
   claim if succeeds and result is some(code) { code == survey.code() }
   claim if succeeds and result is not none { last confirm returned true }
@@ -128,6 +128,7 @@ fn unknown_cleanup(journal: Journal) -> Text {
 
 fn carry_out(top: io.Folder, survey: Survey) -> Outcome {
   claim before finish(_, chosen) { chosen.plan == survey.plan }
+  claim never uses files except [journals.begin, journals.discard, finish]
 
   journal = journals.begin(top, survey) catch e {
     journals.discard(top) catch left { Log.line("unwrap-folders: {left}") }

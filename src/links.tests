@@ -92,6 +92,7 @@ test "a name that's written in Latin-1 is found" {
 
 test "a plain path keeps its backslashes, and isn't escaped" {
   expect afterwards("", `Kent\1841\c`, :plain) == `Kent - 1841\c`
+  expect afterwards("", `Kent\\1841\`, :plain) == `Kent - 1841\`
 }
 
 test "a plain path doubles its @" { expect Syntax.plain.decode("ann@@example") == "ann@example" }
