@@ -7,7 +7,15 @@
 - **Should a wrapper go when other things stand beside it?** It does, unless names would clash. That
   can put two volunteers' loose files in one folder, which the outline shows and `--keep` prevents.
 - **What is a "relative link"?** It's taken to be a symbolic link, or a link in an HTML, CSS,
-  Markdown or GEDCOM file. Office files, PDFs and Windows shortcuts aren't opened.
+  Markdown or GEDCOM file. Office files, PDFs, SVG, XML and Windows shortcuts aren't opened. Paths in
+  scripts, `[[wiki links]]` and Markdown addresses with `\` for `/` aren't seen. Nothing warns of any
+  of these. It could warn of each file that mentions a folder that goes, with many false alarms.
+- **Is a file litter by its name alone?** It is, so a transcription saved as `._burials.txt` is
+  deleted with its wrapper, as the outline shows. Its contents could be checked instead.
+- **Should a wrapper stay if only its owner, group or access list makes it private?** It goes, and
+  its files may then be open to more people. Keeping it would keep most volunteers' own wrappers.
+- **Is it acceptable to lose a change that comes in the very instant of a step?** README.md lists
+  where that can happen. It could keep old versions and litter in a folder for me to empty instead.
 
 ## Rules that must always hold
 1. No real file is lost or overwritten, even if it shares its wrapper's name or the run is cut short.
@@ -34,9 +42,10 @@
 - Of two joins that would make the same name, only the first in order of name is made.
 - Hidden folders are lifted whole, and only their links are changed. Mounts, and folders that the
   user may not read or change, stay in their parents and aren't changed.
-- A folder whose mode is more private than its parent's stays, so that lifting exposes nothing.
+- A folder whose mode is more private than its parent's stays.
 - A wrapper whose name is wanted is first renamed, as in `Export (unwrapped 1)`. It keeps that name
   if it gains a file.
+- A link that led nowhere may come to lead to a file that's lifted beside it.
 - A link to a folder that goes is pointed at the folder that takes its place.
 - An absolute symbolic link into the tree is adjusted too. Links kept outside the tree aren't seen.
 - A link isn't followed into another folder outside the tree, a mount or an unreadable folder. If
@@ -49,6 +58,7 @@
 - A document that's unreadable, in UTF-16 or has a `<base>` tag isn't adjusted. The outline names it.
 - A document that someone edits during the run keeps their edit, and is reported. One that's open
   for writing stops the run until it's closed and the run is resumed.
+- An approval lapses if the steps or the warnings have changed since the outline.
 - Two runs on one folder take turns. A tree with an unfinished cleanup in it is refused.
 - `resume` lists the steps that are left, and asks, if the cleanup is another user's or was copied
   here. It may also ask once a disk that renumbers its files, such as FAT, has been mounted again.
