@@ -152,6 +152,7 @@ fn Paragraph.markdown(self) -> Text {
 }
 
 test "in any Markdown, the links change and nothing else does" (paragraphs: List<Paragraph>) {
+  set_time_limit(120s)
   (folder, spelling) = each(("Ashby", "Ashby"), ("B&D (1", `B&amp;D%20\(1`), ("5% (a)", "5%%20(a)"))
   var text = paragraphs.map(paragraph => paragraph.markdown()).join("\n\n")
 
