@@ -726,3 +726,13 @@ test "resume shows a journal that isn't plainly its own, and finishes it on a ye
     expect resumed.exit_code == 0 and files() == ["a=Export/a"]
   })
 }
+
+test "a wrapper that only the committee's group may open stays" with scenarios {
+  with_inbox(["Members/Export/a"], () => {
+    for folder in ["Members", "Members/Export"] { set_mode(folder, 0o750) }
+    on_host(() => file_details.chown("inbox/Members/Export", none, 7))
+    applied = run_command("apply inbox", input: "y\n")
+    expect files() == as_sent(["Members/Export/a"])
+    expect applied.stdout.contains("Export/  [kept: it's more private than the folder above]")
+  })
+}
