@@ -12,8 +12,6 @@
   of these. It could warn of each file that mentions a folder that goes, with many false alarms.
 - **Is a file litter by its name alone?** It is, so a transcription saved as `._burials.txt` is
   deleted with its wrapper, as the outline shows. Its contents could be checked instead.
-- **Should a wrapper stay if only its owner, group or access list makes it private?** It goes, and
-  its files may then be open to more people. Keeping it would keep most volunteers' own wrappers.
 - **Is it acceptable to lose a change that comes in the very instant of a step?** README.md lists
   where that can happen. It could keep old versions and litter in a folder for me to empty instead.
 
@@ -42,7 +40,8 @@
 - Of two joins that would make the same name, only the first in order of name is made.
 - Hidden folders are lifted whole, and only their links are changed. Mounts, and folders that the
   user may not read or change, stay in their parents and aren't changed.
-- A folder whose mode is more private than its parent's stays.
+- A folder whose mode is more private than its parent's stays. So does one that others may neither
+  list nor enter, if its group isn't its parent's.
 - A wrapper whose name is wanted is first renamed, as in `Export (unwrapped 1)`. It keeps that name
   if it gains a file.
 - A link that led nowhere may come to lead to a file that's lifted beside it.

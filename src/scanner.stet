@@ -7,8 +7,9 @@ import ./names
 import ./plans
 import ./trees { Id, Tree }
 
-// The bits that let the group and everyone else list or enter a folder.
-const others_access = 0o055
+// The bits that let a folder's group, and everyone else, list or enter it.
+const group_access = 0o050
+const others_access = 0o005
 
 // Planning afresh would strand the steps that an earlier cleanup of `folder` has left.
 pub data Unfinished { folder: Text }
@@ -71,7 +72,12 @@ fn Scanner.shield_of(self, id: Id, folder: io.Folder, parent: io.Folder) -> tree
   if not @may(id, :write) { return :read_only }
   if name.starts_with(".") { return :hidden }
   if @policy.is_kept(name) { return :on_request }
-  if (above.mode & ~own.mode & others_access) != 0 { :private } else { none }
+  if is_more_private(own, above) { :private } else { none }
+}
+
+fn is_more_private(own: unix.Metadata, above: unix.Metadata) -> Bool {
+  (above.mode & ~own.mode & (group_access | others_access)) != 0
+    or ((own.mode & others_access) == 0 and own.group != above.group)
 }
 
 // The kernel is asked, because the mode leaves out access lists and read-only disks.
