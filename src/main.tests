@@ -736,3 +736,67 @@ test "a wrapper that only the committee's group may open stays" with scenarios {
     expect applied.stdout.contains("Export/  [kept: it's more private than the folder above]")
   })
 }
+
+fn with_files(sent: [(Text, Text)], scene: fn()) {
+  with_inbox([], () => {
+    for (path, contents) in sent { write_file("inbox/{path}", contents) }
+    scene()
+  })
+}
+
+const question = "Make these changes? [y/N] "
+const mac_data = "\u{0}\u{5}\u{16}\u{7}\u{0}\u{2}\u{0}\u{0}Mac OS X"
+
+test "a transcription that's named like a Mac's litter is lifted" with scenarios {
+  sent: List<(Text, Text)> = [
+    ("Export/._a.csv", mac_data),
+    ("Export/._b.csv", ""),
+    ("Export/._burials.txt", "Smith,1841\n"),
+    ("Export/Thumbs.db", "anything\n"),
+    ("Export/a.csv", "Jones,1851\n"),
+  ]
+
+  with_files(sent, () => {
+    applied = run_command("apply inbox", input: "y\n")
+    expect files() == ["._burials.txt=Smith,1841\n", "a.csv=Jones,1851\n"]
+    expect applied.exit_code == 0 and applied.stdout == """
+      Before:
+        inbox/
+        └── Export/  [a wrapper, unwrapped]
+            ├── ._a.csv  [litter, deleted]
+            ├── ._b.csv  [litter, deleted]
+            ├── ._burials.txt
+            ├── Thumbs.db  [litter, deleted]
+            └── a.csv
+
+      After:
+        inbox/
+        ├── ._burials.txt
+        └── a.csv
+
+      This moves 2 items, removes 1 folder and deletes 3 litter files.
+      {question}
+      """
+  })
+}
+
+test "a --litter pattern goes by name alone, even for a Mac's names" with scenarios {
+  with_files([("Export/._burials.txt", "Smith,1841\n"), ("Export/a.csv", "Jones,1851\n")], () => {
+    applied = run_command("apply inbox --litter ._*", input: "y\n")
+    expect files() == ["a.csv=Jones,1851\n"]
+    expect applied.exit_code == 0 and applied.stdout == """
+      Before:
+        inbox/
+        └── Export/  [a wrapper, unwrapped]
+            ├── ._burials.txt  [litter, deleted]
+            └── a.csv
+
+      After:
+        inbox/
+        └── a.csv
+
+      This moves 1 item, removes 1 folder and deletes 1 litter file.
+      {question}
+      """
+  })
+}
