@@ -691,10 +691,10 @@ test "no command changes anything without a yes, whatever plan it finds" (
 }
 
 // Leaves a cleanup that stopped before its first step.
-fn begin_cleanup() {
+fn begin_cleanup(policy: names.Policy = names.Policy {}) {
   main_host().run_function(() => {
     top = io.Folder.open_to_edit("inbox")
-    _ = journals.begin(top, surveys.Survey("inbox", top, names.Policy {}))
+    _ = journals.begin(top, surveys.Survey("inbox", top, policy))
   })
 }
 
@@ -798,5 +798,46 @@ test "a --litter pattern goes by name alone, even for a Mac's names" with scenar
       This moves 1 item, removes 1 folder and deletes 1 litter file.
       {question}
       """
+  })
+}
+
+table Contents | text: Str                    | is_a_macs: Bool {
+  empty        | ""                           | true
+  mark_alone   | "\u{0}\u{5}\u{16}\u{7}"      | true
+  whole        | mac_data                     | true
+  cut_short    | "\u{0}\u{5}\u{16}"           | false
+  apple_single | "\u{0}\u{5}\u{16}\u{0}"      | false
+  late_mark    | "Smith\u{0}\u{5}\u{16}\u{7}" | false
+  one_letter   | "a"                          | false
+  unreadable   | mac_data                     | false
+}
+
+test "a file is deleted just if it's litter, even if it came after the approval" with scenarios {
+  (name, contents) = (each("._a.bak", "._b", "Thumbs.db"), each(Contents.all))
+  (pattern, is_late) = (each("*.BAK", "*.tmp"), each(false, true))
+  is_litter = name == "Thumbs.db" or contents.is_a_macs or (name, pattern) == ("._a.bak", "*.BAK")
+  with_files([("Export/{name}", mac_data)], () => {
+    if is_late { begin_cleanup(names.Policy { litter: [pattern] }) }
+    write_file("inbox/Export/{name}", contents.text)
+    if contents is :unreadable { set_mode("Export/{name}", 0) }
+    command = if is_late { "resume inbox" } else { "apply inbox --litter {pattern}" }
+    outcome = run_command(command, input: "y\n")
+
+    kept_at = if is_late { "Export/{name}" } else { "{name}" }
+    expect files() == if is_litter { [] } else { ["{kept_at}={contents.text}"] }
+    expect outcome.exit_code == if is_late and not is_litter { 4 } else { 0 }
+  })
+}
+
+test "a file that takes litter's place while other litter is being deleted is kept" with scenarios {
+  with_files([("Export/._a", ""), ("Export/._b", ""), ("Export/._c", "")], () => {
+    (outcome, arrived) = apply_during(() => {
+      is_under_way = not files().has("Export/._a=") and files().has("Export/._b=")
+      if is_under_way { write_file("inbox/Export/._c", "burials") }
+      is_under_way
+    })
+
+    expect files() == if arrived == true { ["Export/._c=burials"] } else { [] }
+    expect outcome.exit_code == if arrived == true { 4 } else { 0 }
   })
 }
