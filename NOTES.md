@@ -10,8 +10,6 @@
   Markdown or GEDCOM file. Office files, PDFs, SVG, XML and Windows shortcuts aren't opened. Paths in
   scripts, `[[wiki links]]` and Markdown addresses with `\` for `/` aren't seen. Nothing warns of any
   of these. It could warn of each file that mentions a folder that goes, with many false alarms.
-- **Is a file litter by its name alone?** It is, so a transcription saved as `._burials.txt` is
-  deleted with its wrapper, as the outline shows. Its contents could be checked instead.
 - **Is it acceptable to lose a change that comes in the very instant of a step?** README.md lists
   where that can happen. It could keep old versions and litter in a folder for me to empty instead.
 
@@ -21,6 +19,7 @@
 3. A folder that gains a real file during cleanup isn't removed.
 4. Nothing changes until I approve, and then only what I was shown.
 5. A relative link that worked before leads to the same thing afterwards, or I'm told that it may not.
+6. A file that isn't litter is never deleted, even if it takes a litter file's place after I approve.
 
 ## Other rules
 - The folder that's named on the command line is never moved, renamed or removed.
@@ -33,6 +32,9 @@
 - An empty folder is treated like one that holds only litter.
 - A folder below `__MACOSX` goes if it holds only litter and the real folder of that name exists.
   One that only lines up with the real folder once that's been lifted is left for the next run.
+- A file named `._*` is litter only if it's empty or begins with the bytes 00 05 16 07. One that
+  can't be read is real. The other built-in names, and `--litter` patterns, go by name alone.
+- A cleanup that an older build began doesn't record `--litter`, so its `._*` files go by contents.
 - Litter is deleted only with its folder. A file that a link leads to isn't litter. Links inside
   litter are ignored.
 - Folders are never merged and files are never renamed. If lifting or joining would make two names

@@ -84,14 +84,14 @@ pub fn Journal.finish(self, top: io.Folder, tell: fn(Surprise)) {
   claim before io.Folder.save(path: saved) { saved == progress_file }
 
   // No step is taken until the progress that it starts from is safe on the disk.
-  claim before steps.perform(_, _) {
+  claim before steps.perform(_, _, _) {
     any io.Folder.sync(_, synced) returned _ { synced == work_folder }
   }
 
   top.sync(work_folder)  // A run that was killed may not have made its progress durable.
   for at in @progress.stages_done..@plan.stages.size {
     for step in @plan.stages[at] {
-      if steps.perform(top, step) is some(surprise) { tell(surprise) }
+      if steps.perform(top, step, @plan.litter_by_name) is some(surprise) { tell(surprise) }
     }
 
     top.sync_all(changed_folders(@plan.stages[at]))

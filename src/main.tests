@@ -235,7 +235,7 @@ fn with_tree(tree: trees.Tree, scene: fn(Str)) {
     for id: trees.Id, node in tree.nodes {
       path = tree.path(id)
       if node.kind is not :folder {
-        write_file("inbox/{path}", path)
+        write_file("inbox/{path}", if node.kind is :litter { mac_data } else { path })
       } else if node.shield == :mounted {
         main_host().edit_disk(disk => disk.mount("inbox/{path}"))
       } else if id != tree.top() {

@@ -38,6 +38,11 @@ pub spec fn Policy.lists_litter(self, name: Str) -> Bool {
     or any pattern in @litter { glob.matches_wildcard(unicode.fold_simple(pattern), key) }
 }
 
+pub spec fn Policy.may_be_litter(self, name: Str) -> Bool {
+  opaque
+  @lists_litter(name) or name.starts_with("._")
+}
+
 pub spec fn lists_label(words: [u8]) -> Bool {
   opaque
   any listed in labels { is_copy_of(words, listed) }

@@ -7,8 +7,9 @@ import unicode
 
 pub const max_bytes = 255  // Linux's NAME_MAX
 
+// These are litter whatever they hold. For ._*, see mac_litter.stet.
 const usual_litter: List<Text> = [
-  ".ds_store", "._*", ".localized", "icon\r", "thumbs.db", "ehthumbs.db", "ehthumbs_vista.db",
+  ".ds_store", ".localized", "icon\r", "thumbs.db", "ehthumbs.db", "ehthumbs_vista.db",
   "desktop.ini", ".directory",
 ]
 

@@ -41,7 +41,7 @@ test "names are alike only if all their words are" {
 }
 
 test "litter is matched by its whole name" {
-  expect Policy {}.is_litter(each(".DS_Store", "THUMBS.DB", "._scan.jpg", "Icon\r"))
-  expect not Policy {}.is_litter(each("Thumbs.db.txt", "Icon", ".notes", "a.bak"))
+  expect Policy {}.is_litter(each(".DS_Store", "THUMBS.DB", "Icon\r"))
+  expect not Policy {}.is_litter(each("Thumbs.db.txt", "Icon", ".notes", "._scan.jpg", "a.bak"))
   expect Policy { litter: ["*.BAK"] }.is_litter("a.bak")
 }

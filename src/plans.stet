@@ -3,6 +3,7 @@ import json { Json }
 import unicode
 import ./holders { Rewrite }
 import ./layouts { Layout }
+import ./mac_litter
 import ./names
 import ./trees { Id, Tree, below }
 
@@ -36,9 +37,16 @@ pub data Relink { path: Text, draft: Text, before: Text, after: Text }
 
 // No step of a stage gives a name to something after another step of it has freed that name. So a
 // stage that was cut short can be taken again from its start.
-pub data Plan { stages: List<List<Step>> }
+//
+// `litter_by_name` has the names like a Mac's that a --litter pattern matches. Any other such file
+// is deleted only if it still has a Mac's contents.
+pub data Plan { stages: List<List<Step>>, litter_by_name: Set<Text> = Set() }
 
-pub Plan is Json { is_saved = true }
+// Defaults are left out so that an older build's plan keeps its digest, and so its seal.
+pub Plan is Json {
+  is_saved = true
+  omits_defaults = true
+}
 
 pub fn Plan.digest(self) -> Text { holders.digest(json.encode(self)) }
 
@@ -63,11 +71,13 @@ spec fn is_litter_in(tree: Tree, folder: Id, name: Str) -> Bool {
 
 // Everything moves just once, straight to its new folder. The deepest folders are filled first, so
 // each still has its old path at its turn. Nothing is removed until everything has moved.
-pub fn Plan.new(tree: Tree, layout: Layout, rewrites: [Rewrite]) -> Plan {
+pub fn Plan.new(tree: Tree, layout: Layout, rewrites: [Rewrite], policy: names.Policy) -> Plan {
   proved require layout.deletes_only_litter(tree)
   claim every stage in result.stages {
     every step in stage { step.lists_only_litter(tree, layout) }
   }
+
+  claim every name in result.litter_by_name { policy.lists_litter(name) }
 
   var planner = Planner { tree, layout }
   planner.visit(tree.top(), 0)
@@ -80,7 +90,15 @@ pub fn Plan.new(tree: Tree, layout: Layout, rewrites: [Rewrite]) -> Plan {
   }
 
   stages += [relinks(layout, rewrites), planner.removals]
-  Plan { stages: stages.filter(stage => not stage.is_empty()) }
+  Plan {
+    stages: stages.filter(stage => not stage.is_empty()),
+    litter_by_name: litter_by_name(planner.removals, policy),
+  }
+}
+
+fn litter_by_name(removals: [Step], policy: names.Policy) -> Set<Text> {
+  litter = removals.flat_map(step => if step is :remove(_, listed) { listed } else { [] })
+  Set.of(litter.filter(name => mac_litter.has_name(name) and policy.is_litter(name)))
 }
 
 fn relinks(layout: Layout, rewrites: [Rewrite]) -> List<Step> {

@@ -1,4 +1,5 @@
 // Trees for tests.
+import ./mac_litter
 import ./names
 import ./trees { Tree }
 
@@ -13,7 +14,8 @@ pub fn tree_of(paths: [Text]) -> Tree {
 
     file = parts[parts.size - 1]
     if file.is_empty() { continue }
-    _ = tree.add(folder, file, if names.Policy {}.is_litter(file) { :litter } else { :file })
+    is_litter = names.Policy {}.is_litter(file) or mac_litter.has_name(file)
+    _ = tree.add(folder, file, if is_litter { :litter } else { :file })
   }
 
   tree

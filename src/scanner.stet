@@ -3,6 +3,7 @@ import file_details
 import io
 import system
 import unix
+import ./mac_litter
 import ./names
 import ./plans
 import ./trees { Id, Tree }
@@ -54,12 +55,19 @@ fn Scanner.read_folder(edit self, folder: io.Folder, id: Id) {
 
 fn Scanner.kind_of(self, folder: io.Folder, entry: io.Entry) -> trees.Kind {
   claim if succeeds {
-    (result is :litter) == (entry.stat.kind is :file and @policy.is_litter(entry.name))
+    (result is :litter)
+      == (entry.stat.kind is :file
+        and (@policy.is_litter(entry.name)
+          or (entry.name.starts_with("._")
+            and mac_litter.has_contents(_, entry.name) returned true)))
   }
 
   match entry.stat.kind {
     :folder => :folder
-    :file => if @policy.is_litter(entry.name) { :litter } else { :file }
+    :file if @policy.is_litter(entry.name) => :litter
+    :file if mac_litter.has_name(entry.name) and mac_litter.has_contents(folder, entry.name) =>
+      :litter
+    :file => :file
     :link => :symlink(system.decode_file_name(file_details.link_target_in(folder, entry.name)))
     :pipe | :socket | :char_device | :block_device | :unknown => :special
   }

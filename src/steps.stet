@@ -1,6 +1,7 @@
 // Takes a plan's steps on a disk that others may be changing.
 import io
 import ./holders
+import ./mac_litter
 import ./plans { Relink, Step }
 import ./trees { below }
 
@@ -15,13 +16,13 @@ pub fn Surprise.message(self) -> Text {
   }
 }
 
-pub fn perform(top: io.Folder, step: Step) -> Surprise? {
+pub fn perform(top: io.Folder, step: Step, litter_by_name: Set<Text> = Set()) -> Surprise? {
   claim never uses files except [move, relink, remove]
 
   match step {
     :move(from, to) => move(top, from, to)
     :relink(change) => relink(top, change)
-    :remove(folder, litter) => remove(top, folder, litter)
+    :remove(folder, litter) => remove(top, folder, litter, litter_by_name)
   }
 }
 
@@ -100,11 +101,16 @@ fn digest_at(top: io.Folder, path: Str) -> Text? {
   holders.digest(try holders.contents_at(top, path))
 }
 
-fn remove(top: io.Folder, folder: Str, litter: [Text]) -> Surprise? {
-  // It deletes only the litter that was planned. The folder itself goes by rmdir, which the kernel
-  // refuses if anything has arrived, however late.
+fn remove(top: io.Folder, folder: Str, litter: [Text], by_name: Set<Text>) -> Surprise? {
+  // It deletes only the litter that was planned, and a Mac's only just after a look inside. The
+  // folder itself goes by rmdir, which the kernel refuses if anything has arrived, however late.
   claim before io.Folder.remove(_, path, _) {
-    any name in litter { path == below(folder, name) }
+    any name in litter {
+      path == below(folder, name)
+        and (not name.starts_with("._")
+          or by_name.has(name)
+          or last mac_litter.has_contents(_, path) returned true)
+    }
   }
 
   claim before io.Folder.remove(_, _, _) { last holds_only(_, folder, litter) returned true }
@@ -113,9 +119,27 @@ fn remove(top: io.Folder, folder: Str, litter: [Text]) -> Surprise? {
   found = try top.stat(folder)
   if found.kind is not :folder or not holds_only(top, folder, litter) { return :gained(folder) }
 
-  for name in litter { top.remove(below(folder, name), durable: false) }
+  for name in litter {
+    is_as_planned =
+      is_still_litter(top, folder, name, by_name) or not top.exists(below(folder, name))
+    if not is_as_planned { return :gained(folder) }
+  }
+
+  // Deleting many files takes a while, so each gets a last look.
+  for name in litter {
+    if is_still_litter(top, folder, name, by_name) {
+      top.remove(below(folder, name), durable: false)
+    }
+  }
+
   is_gone = top.remove_folder_if_empty(folder, durable: false) or not top.exists(folder)
   if is_gone { none } else { :gained(folder) }
+}
+
+fn is_still_litter(top: io.Folder, folder: Str, name: Str, by_name: Set<Text>) -> Bool {
+  not mac_litter.has_name(name)
+    or by_name.has(name)
+    or mac_litter.has_contents(top, below(folder, name))
 }
 
 fn holds_only(top: io.Folder, folder: Str, litter: [Text]) -> Bool {

@@ -86,3 +86,14 @@ test "a page that was opened for writing just as it was swapped out isn't given 
   expect relink(io.Folder.open_to_edit("inbox"), change) fails io.Error { reason: :busy, .. }
   editor.add(", corrected")
 }
+
+test "a folder keeps all its litter if some has become real, but not if some has gone" {
+  has_become_real = each(true, false)
+  Fs.write_file("inbox/Export/._a", "")
+  if has_become_real { Fs.write_file("inbox/Export/._b", "burials") }
+
+  top = io.Folder.open_to_edit("inbox")
+  surprise = perform(top, :remove("Export", ["._a", "._b"]))
+  expect surprise == if has_become_real { :gained("Export") } else { none }
+  expect top.exists("Export/._a") == has_become_real
+}

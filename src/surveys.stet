@@ -10,16 +10,18 @@ import ./trees { Id, Tree }
 
 pub data Survey { tree: Tree, layout: Layout, links: holders.Findings, plan: Plan }
 
-// The rules in path_rules.stet hold of its layout, and each file that its plan deletes is on the
-// list of litter.
+// The rules in path_rules.stet hold of its layout, and each file that its plan deletes has a
+// litter file's name. Only one on the list is deleted whatever it holds.
 pub spec fn Survey.is_sound(self, policy: names.Policy) -> Bool {
-  @layout.is_sound(@tree, policy) and every stage in @plan.stages {
-    every step in stage {
-      if step is :remove(_, litter) {
-        every name in litter { policy.lists_litter(name) }
+  @layout.is_sound(@tree, policy)
+    and (every name in @plan.litter_by_name { policy.lists_litter(name) })
+    and every stage in @plan.stages {
+      every step in stage {
+        if step is :remove(_, litter) {
+          every name in litter { policy.may_be_litter(name) }
+        }
       }
     }
-  }
 }
 
 pub fn Survey.new(path: Path, top: io.Folder, policy: names.Policy) -> Survey {
@@ -29,7 +31,7 @@ pub fn Survey.new(path: Path, top: io.Folder, policy: names.Policy) -> Survey {
   holders.spare_linked_litter(top, edit tree)
   layout = Layout(tree, policy)
   links = holders.examine(top, tree, layout)
-  plan = Plan(tree, layout, links.rewrites)
+  plan = Plan(tree, layout, links.rewrites, policy)
   Survey { tree, layout, links, plan }
 }
 

@@ -80,10 +80,10 @@ pub spec fn Tree.depth(self, id: Id) -> Int {
   if @has(id) and @nodes[id].parent is some(parent) { @depth(parent) + 1 } else { 0 }
 }
 
-// All that's marked as litter has a name on the list.
+// All that's marked as litter has a name on the list, or a Mac's.
 pub spec fn Tree.has_listed_litter(self, policy: names.Policy) -> Bool {
   every node in @nodes {
-    if node.kind is :litter { policy.lists_litter(node.name) }
+    if node.kind is :litter { policy.may_be_litter(node.name) }
   }
 }
 
