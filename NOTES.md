@@ -6,10 +6,6 @@
   gazetteer, so any name that isn't on a list is taken to be a possible place.
 - **Should a wrapper go when other things stand beside it?** It does, unless names would clash. That
   can put two volunteers' loose files in one folder, which the outline shows and `--keep` prevents.
-- **What is a "relative link"?** It's taken to be a symbolic link, or a link in an HTML, CSS,
-  Markdown or GEDCOM file. Office files, PDFs, SVG, XML and Windows shortcuts aren't opened. Paths in
-  scripts, `[[wiki links]]` and Markdown addresses with `\` for `/` aren't seen. Nothing warns of any
-  of these. It could warn of each file that mentions a folder that goes, with many false alarms.
 - **Is it acceptable to lose a change that comes in the very instant of a step?** README.md lists
   where that can happen. It could keep old versions and litter in a folder for me to empty instead.
 
@@ -20,6 +16,7 @@
 4. Nothing changes until I approve, and then only what I was shown.
 5. A relative link that worked before leads to the same thing afterwards, or I'm told that it may not.
 6. A file that isn't litter is never deleted, even if it takes a litter file's place after I approve.
+7. A warning changes no file and no step, and my approval covers it.
 
 ## Other rules
 - The folder that's named on the command line is never moved, renamed or removed.

@@ -16,6 +16,7 @@ pub table Hindrance | note: Str {
   has_base          | "it has a <base> tag"
   goes_unseen       | "one of them leaves this folder, and may come back into it"
   unknown_encoding  | "one of them isn't in UTF-8, and couldn't be followed"
+  mentions_path     | "it mentions a path that changes"
   not_listed        | "what's inside it wasn't read"
 }
 
@@ -33,6 +34,16 @@ table by_extension(extension: Str) -> Format? {
   "md" or "markdown"         => :markdown
   "ged"                      => :gedcom
   else                       => none
+}
+
+const office_endings: List<Text> = [
+  ".doc", ".docx", ".xls", ".xlsx", ".ppt", ".pptx", ".odt", ".ods", ".odp", ".pdf", ".lnk",
+]
+
+// These may hold links too, but not as text that could be searched. PDFs and shortcuts count.
+pub fn is_office_file(name: Str) -> Bool {
+  lower = name.lower_ascii()
+  office_endings.any(ending => lower.ends_with(ending))
 }
 
 // The links are in order, and don't overlap.

@@ -6,6 +6,7 @@ import sha256
 import ./formats { Format, Hindrance }
 import ./layouts { Layout }
 import ./links { Link }
+import ./mentions { ChangedPaths }
 import ./routes
 import ./trees { Id, Tree }
 import ./names
@@ -15,7 +16,11 @@ pub data Edit { link: Link, adjusted: List<u8> }
 // `before` and `after` are digests of the holder's contents.
 pub data Rewrite { holder: Id, edits: List<Edit>, before: Text, after: Text }
 
-pub data Findings { rewrites: List<Rewrite> = [], hindered: List<(Id, Hindrance)> = [] }
+pub data Findings {
+  rewrites: List<Rewrite> = [],
+  hindered: List<(Id, Hindrance)> = [],
+  office_files: Int = 0,
+}
 
 // A file that something links to is wanted, whatever its name, and so is what it links to.
 pub fn spare_linked_litter(top: io.Folder, edit tree: Tree) {
@@ -45,10 +50,24 @@ pub fn examine(top: io.Folder, tree: Tree, layout: Layout) -> Findings {
   if layout.changes_nothing() { return findings }
 
   on_changed_ways = routes.names_on_changed_ways(tree, layout)
-  for holder in all_in(tree) {
-    findings.add(top, tree, layout, holder, on_changed_ways) catch Hindrance(hindrance) {
-      findings.hindered.push((holder, hindrance))
+  changed = ChangedPaths(tree, layout)
+  for id: Id, node in tree.nodes {
+    var followed = List<Link>()
+    if Format.for_node(node) is not none {
+      findings.add(
+        top,
+        tree,
+        layout,
+        id,
+        on_changed_ways,
+        edit followed,
+      ) catch Hindrance(hindrance) {
+        findings.hindered.push((id, hindrance))
+        if hindrance is :unreadable { continue }
+      }
     }
+
+    if node.kind is :file { findings.search(top, tree, layout, id, changed, followed) }
   }
 
   for id: Id, node in tree.nodes {
@@ -86,6 +105,7 @@ fn Findings.add(
   layout: Layout,
   holder: Id,
   on_changed_ways: Set<Text>,
+  edit followed: List<Link>,
 ) {
   (contents, found) = links_in(top, tree, holder)
   var edits = List<Edit>(), doubts = List<Hindrance>()
@@ -94,6 +114,7 @@ fn Findings.add(
     if route.may_come_back(on_changed_ways) { doubts.push_unique(:goes_unseen) }
     if link.has_unknown_encoding(route) { doubts.push_unique(:unknown_encoding) }
     if link.adjusted(tree, layout, route) is some(adjusted) { edits.push(Edit { link, adjusted }) }
+    if link.is_followed(route) { followed.push(link) }
   }
 
   for doubt in doubts { @hindered.push((holder, doubt)) }
@@ -104,6 +125,29 @@ fn Findings.add(
 
   (before, after) = (digest(contents), digest(edited(contents, edits)))
   @rewrites.push(Rewrite { holder, before, after, edits })
+}
+
+// Warns of the paths in a file other than the links that were followed.
+fn Findings.search(
+  edit self,
+  top: io.Folder,
+  tree: Tree,
+  layout: Layout,
+  file: Id,
+  changed: ChangedPaths,
+  followed: [Link],
+) {
+  if formats.is_office_file(tree.nodes[file].name) {
+    @office_files += 1
+    return
+  }
+
+  is_lifted = layout.loses_a_folder_above(tree, file)
+  has_mention = changed.are_in(top.open(tree.path(file)), followed, is_lifted) catch _ {
+    return @hindered.push((file, :unreadable))  // One bad scan needn't stop the whole cleanup.
+  }
+
+  if has_mention { @hindered.push((file, :mentions_path)) }
 }
 
 // The edits have to be in order, and not overlap.

@@ -50,6 +50,11 @@ fn Place.survives(self) -> Bool { @fate is :stays | :kept(_) }
 pub fn Layout.survives(self, id: Id) -> Bool { @places[id].survives() }
 pub fn Layout.changes_nothing(self) -> Bool { @places.items.all(place => place.survives()) }
 
+pub fn Layout.loses_a_folder_above(self, tree: Tree, id: Id) -> Bool {
+  parent = tree.nodes[id].parent else return false
+  not @survives(parent) or @loses_a_folder_above(tree, parent)
+}
+
 // The way down from the top afterwards. For what's gone, it leads to the folder that took its
 // place.
 pub fn Layout.lineage(self, id: Id) -> List<Id> {

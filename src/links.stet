@@ -64,10 +64,21 @@ pub fn Link.has_unknown_encoding(self, route: routes.Route) -> Bool {
     and system.raw_name_bytes(@syntax.decode(@parts()[route.followed])).utf8() is none
 }
 
+// A transcription's words mustn't change just because one of them is a folder's name.
+fn Link.is_prose(self, route: routes.Route) -> Bool {
+  @is_doubtful and (route.is_dead or not @written.has('/'))
+}
+
+// It isn't if it's taken for prose, or if it may lead nowhere only for want of reading \ as a
+// slash.
+pub fn Link.is_followed(self, route: routes.Route) -> Bool {
+  has_unread_slash = route.is_dead and @written.has('\\') and not @syntax.is_separator('\\')
+  not @is_prose(route) and not has_unread_slash
+}
+
 // What has to be written instead, or none if the link will work as it is.
 pub fn Link.adjusted(self, tree: Tree, layout: Layout, route: routes.Route) -> List<u8>? {
-  // A transcription's words mustn't change just because one of them is a folder's name.
-  if @is_doubtful and (route.is_dead or not @written.has('/')) { return none }
+  if @is_prose(route) { return none }
 
   detour = try route.detour(tree, layout)
   before = @parts()

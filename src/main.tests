@@ -413,7 +413,7 @@ test "a page's links are shown and adjusted, and litter that it links to is kept
     write_file("inbox/j.htm", "<base href=x>")
     applied = run_command("apply inbox --litter *.bak", input: "y\n")
     expect outline_in(applied.stdout, "Links")
-      == ["  i.htm", "    Export/a.bak  ->  a.bak", "  j.htm"]
+      == ["  i.htm", "    Export/a.bak  ->  a.bak", "  a.bak", "  i.htm", "  j.htm"]
     expect applied.stdout.contains("j.htm  [its links may break: it has a <base> tag]")
     expect files()
       == ["a.bak=Export/a.bak", `i.htm=<a href="a.bak#top">Export/a.bak</a>`, "j.htm=<base href=x>"]
@@ -509,6 +509,7 @@ test "a link that may come back in by a way that isn't seen is named" with scena
       Links:
         i.md
           Export/a  ->  a
+        a  [its links may break: it mentions a path that changes]
         i.md  [its links may break: one of them leaves this folder, and may come back into it]
 
       This
@@ -523,6 +524,7 @@ test "what can't be read or changed is named, since its links may break" with sc
     for (path, mode) in [("Bolton", 0), ("York", 0o555), ("i.md", 0)] { set_mode(path, mode) }
     expect run_command("preview inbox").stdout.contains("""
       Links:
+        a  [its links may break: it mentions a path that changes]
         York/j.md  [its links may break: you may not change its folder]
         i.md  [its links may break: you may not read it]
         Ashby  [its links may break: what's inside it wasn't read]

@@ -69,7 +69,9 @@ fn Survey.warnings(self) -> Text {
     "  {printable(@layout.path(holder))}  [its links may break: {hindrance.note}]\n"
   })
 
+  if @links.office_files == 0 { return lines.join("") }
   lines.join("")
+    + "  Office files, PDFs and shortcuts, whose links may break: {@links.office_files}\n"
 }
 
 fn Survey.totals(self) -> Text {
