@@ -145,8 +145,18 @@ test "an approval doesn't cover a link that will break, and wasn't warned of" wi
   })
 }
 
-const pages: [Str; 5] = [
+test "an approval doesn't cover an index or an office file that came later" with scenarios {
+  late = each("i.csv", "i.pdf")
+  with_inbox(["Export/a", "guide.pdf"], () => {
+    command = approved()
+    write_file("inbox/{late}", "Export/a")
+    expect run_command(command).exit_code == 1 and files().has("Export/a=Export/a")
+  })
+}
+
+const pages: [Str; 6] = [
   "no links",
+  "see Export/a",
   "<a href=Export/a>",
   "<base href=Export/>",
   "<a href=../latest/Export/a>",

@@ -1,9 +1,8 @@
-import io
+import file_details
 import system { FakeDisk }
 import ./names
 import ./samples { Word, Words, paths_of }
 import ./surveys { Survey }
-import ./trees { Id }
 
 with Fs, Disk, FileInfo, FileControl = FakeDisk.new()
 
@@ -99,4 +98,76 @@ test "just the files that the rule names are warned of, in the outline's order" 
   }
 
   expect warned_in(survey) == expected
+}
+
+test "a path is found wherever a piece of its file ends" {
+  tree = samples.tree_of(["New Folder/Tr\u{e9}guier 5%"])
+  paths = ChangedPaths(tree, Layout(tree, names.Policy {}))
+  (text, is_path) = each(
+    ("see new%20FOLDER\\TR\u{c9}GUIER%205%", true),
+    ("see ../new%20folder", true),
+    ("see New Folder/Tr\u{e9}guier 5%20", false),
+    ("see New%2 Folder/Tr\u{e9}guier 5%", false),
+  )
+  size = each(1..=text.size)
+  var search = Search { paths, is_lifted: true }, is_found = false
+  for piece in text.bytes.chunks(size) { is_found = is_found or search.finds(piece) }
+  expect (is_found or search.finds([0])) == is_path
+}
+
+test "a long page's links are left out wherever they fall, and the rest is searched to its end" {
+  (ending, expected) = each(("", 0), ("Export/a", 1))
+  page = "<a href=Export/a>".repeat(5000) + ending
+  expect warned_in(survey_of([("Export/a", ""), ("i.htm", page)])).size == expected
+}
+
+test "only a zero byte among the first 1,024 stops a file being searched" {
+  (name, at) = (each("i.csv", "i.htm"), each(1023, 1024))
+  survey = survey_of([("Export/a", ""), (name, "{" ".repeat(at)}\u{0}Export/a")])
+  expect warned_in(survey).size == if at == 1024 { 1 } else { 0 }
+}
+
+test "a name that isn't UTF-8 is found by its bytes, and a name's own %20 is a blank too" {
+  name = each(concat(["Tr", [0xe9]]), concat(["p%201"]), concat([`scans\p1`]))
+  Fs.write_file("inbox/i.csv", concat(["export/", name]))
+  expect warned_in(survey_of([("Export/{system.decode_file_name(name)}", "")])) == ["i.csv"]
+}
+
+test "a page whose links can't be followed is searched whole" {
+  survey = survey_of([("Export/a", ""), ("i.htm", "<base href=x><a href=Export/a>")])
+  expect survey.links.hindered.map(found => found.1) == [:has_base, :mentions_path]
+}
+
+test "litter isn't searched, and a mention doesn't spare it" {
+  survey = survey_of([("Export/Thumbs.db", "Export/Thumbs.db"), ("i.csv", "Export/Thumbs.db")])
+  expect warned_in(survey) == ["i.csv"]
+  expect survey.plan.stages == [[:remove("Export", ["Thumbs.db"])]]
+}
+
+test "a file that can't be read is named once, unless it's an office file" {
+  for name in ["a.csv", "b.htm", "c.pdf"] {
+    Fs.write_file("inbox/{name}", "")
+    file_details.chmod("inbox/{name}", 0)
+  }
+
+  expect survey_of([("Export/a", "")]).report(lists_all: true).contains("""
+    Links:
+      a.csv  [its links may break: you may not read it]
+      b.htm  [its links may break: you may not read it]
+      Office files, PDFs and shortcuts, whose links may break: 1
+
+    This
+    """)
+}
+
+test "each kind of office file is counted in any case, but not a Mac's litter or a folder" {
+  ending = each("doc", "docx", "xls", "xlsx", "ppt", "pptx", "odt", "ods", "odp", "pdf", "lnk")
+  survey = survey_of([
+    ("Export/a", ""),
+    ("._a.{ending}", ""),
+    ("a.{ending}", "Export/a"),
+    ("b.{ending.upper_ascii()}", "Export/a"),
+    ("c.{ending}/d{ending}", "Export/a"),
+  ])
+  expect survey.links.office_files == 2 and warned_in(survey) == ["c.{ending}/d{ending}"]
 }

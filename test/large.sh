@@ -1,5 +1,6 @@
 #!/bin/bash
-# Runs the built program on a very deep tree, and on a large one that it's killed partway through.
+# Runs the built program on a very deep tree, on a long index, and on a large tree that it's killed
+# partway through.
 set -eu
 
 # The path is twice as long as PATH_MAX.
@@ -12,6 +13,14 @@ mkdir deep
 )
 echo yes | "$PROGRAM" apply deep > /dev/null
 test "$(ls -A deep)" = a
+
+mkdir -p long/Export
+touch long/Export/p1.jpg
+yes 'Smith,12/3/1841,Ashby/p1.jpg' | head -c 200000000 > long/index.csv
+test "$("$PROGRAM" preview long | grep -c 'may break')" = 0
+echo 'Jones,Export/p1.jpg' >> long/index.csv
+"$PROGRAM" preview long | grep -F 'index.csv  [its links may break: it mentions a path' > /dev/null
+rm -r long
 
 for parish in {1..500}; do
   folder="large/Export/Parish $parish/Parish $parish"
