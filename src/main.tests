@@ -1048,3 +1048,56 @@ test "a Markdown path that isn't followed as a link is warned of" with scenarios
       .contains("Links:\n  i.md  [its links may break: it mentions a path that changes]\n\n")
   })
 }
+
+test "a page's name or link can't forge a line of the outline" with scenarios {
+  sent: List<(Text, Text)> = [
+    ("Export/p1.jpg", "scan\n"),
+    ("a.html", "<a href=\"Export/p1\n.jpg\">one</a>\n"),
+    ("b\nNothing to change.html", "<base href=\"x/\"><a href=\"p2.jpg\">two</a>\n"),
+  ]
+
+  with_files(sent, () => {
+    refused = run_command("apply inbox", input: "n\n")
+    expect refused.exit_code == 1 and refused.stdout == """
+      Before:
+        inbox/
+        ├── Export/  [a wrapper, unwrapped]
+        │   └── p1.jpg
+        ├── a.html
+        └── b\u{fffd}Nothing to change.html
+
+      After:
+        inbox/
+        ├── a.html
+        ├── b\u{fffd}Nothing to change.html
+        └── p1.jpg
+
+      Links:
+        a.html
+          Export/p1\u{fffd}.jpg  ->  p1\u{fffd}.jpg
+        b\u{fffd}Nothing to change.html  [its links may break: it has a <base> tag]
+
+      This moves 1 item, removes 1 folder and deletes 0 litter files.
+      {question}
+      """
+  })
+}
+
+test "no control character in a name, a link or a sent plan is ever printed" with scenarios {
+  name = "a{each("\n", "\r", "\u{1b}", "\u{202e}")}b"
+  sent: List<(Text, Text)> = [
+    ("Export/{name}/p1", ""),
+    ("{name}.csv", "Export/{name}"),
+    ("{name}.htm", "<a href=\"Export/{name}/p1\">"),
+  ]
+
+  with_files(sent, () => {
+    outline = run_command("preview inbox").stdout
+    relink = plans.Relink { path: name, draft: name, before: "", after: "" }
+    plant([:move(name, name), :relink(relink), :remove(name, []), :remove(name, [name])])
+    steps = run_command("resume inbox").stdout
+
+    expect not outline.contains(name) and outline.count("a\u{fffd}b") == 10
+    expect not steps.contains(name) and steps.count("a\u{fffd}b") == 7
+  })
+}
