@@ -1101,3 +1101,25 @@ test "no control character in a name, a link or a sent plan is ever printed" wit
     expect not steps.contains(name) and steps.count("a\u{fffd}b") == 7
   })
 }
+
+test "resume lists just the steps that are left of a copied cleanup" with scenarios {
+  with_inbox(["Export/a"], () => {
+    write_file("inbox/i.md", "[a](Export/a)")
+    begin_cleanup()
+    on_host(() => io.rename("inbox/Export/a", "inbox/a"))
+    write_file("inbox/.unwrap-folders/progress.json", `{"stages_done": 1, "seal": "another's"}`)
+
+    expect run_command("resume inbox", input: "y\n") == CommandResult {
+      ..done,
+      stdout: """
+        This cleanup may have come from someone else, and its steps haven't been checked:
+          replace i.md with .unwrap-folders/draft-0
+          remove Export/
+        Unless you began it, answer no and move .unwrap-folders out of the folder.
+        {question}
+        """,
+    }
+
+    expect files() == ["a=Export/a", "i.md=[a](a)"]
+  })
+}
