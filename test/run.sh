@@ -54,6 +54,17 @@ expect_text out 'remove Export/'
 expect_exit 0 "$PROGRAM" resume stopped < /dev/null
 expect_text stopped/i.md '[a](a)'
 
+# So does one that's put back from a backup, which ext4 usually gives the same inode number.
+mkdir -p restored/Export
+echo '[a](Export/a)' > restored/i.md
+echo yes | expect_exit 3 "$PROGRAM" apply restored 3>> restored/i.md
+cp -a restored/.unwrap-folders backup
+sleep 0.1  # The disk's clock moves in ticks.
+rm -r restored/.unwrap-folders
+cp -a backup restored/.unwrap-folders
+expect_exit 1 "$PROGRAM" resume restored < /dev/null
+expect_text out 'may have come from someone else'
+
 expect_exit 2 "$PROGRAM" preview missing
 expect_text err 'no such file or folder'
 
