@@ -49,25 +49,20 @@ pub fn examine(top: io.Folder, tree: Tree, layout: Layout) -> Findings {
   var findings = Findings {}
   if layout.changes_nothing() { return findings }
 
-  on_changed_ways = routes.names_on_changed_ways(tree, layout)
-  changed = ChangedPaths(tree, layout)
+  changed_ways = routes.names_on_changed_ways(tree, layout)
+  changed_paths = ChangedPaths(tree, layout)
   for id: Id, node in tree.nodes {
     var followed = List<Link>()
     if Format.for_node(node) is not none {
-      findings.add(
-        top,
-        tree,
-        layout,
-        id,
-        on_changed_ways,
-        edit followed,
-      ) catch Hindrance(hindrance) {
+      findings.add(top, tree, layout, id, changed_ways, edit followed) catch Hindrance(hindrance) {
         findings.hindered.push((id, hindrance))
         if hindrance is :unreadable { continue }
       }
     }
 
-    if node.kind is :file { findings.search(top, tree, layout, id, changed, followed) }
+    if node.kind is :file {
+      findings.search(top, tree, layout, id, changed_paths, followed)
+    }
   }
 
   for id: Id, node in tree.nodes {
@@ -134,7 +129,7 @@ fn Findings.search(
   tree: Tree,
   layout: Layout,
   file: Id,
-  changed: ChangedPaths,
+  changed_paths: ChangedPaths,
   followed: [Link],
 ) {
   if formats.is_office_file(tree.nodes[file].name) {
@@ -143,8 +138,8 @@ fn Findings.search(
   }
 
   is_lifted = layout.loses_a_folder_above(tree, file)
-  has_mention = changed.are_in(top.open(tree.path(file)), followed, is_lifted) catch _ {
-    return @hindered.push((file, :unreadable))  // One bad scan needn't stop the whole cleanup.
+  has_mention = changed_paths.are_in(top.open(tree.path(file)), followed, is_lifted) catch _ {
+    return @hindered.push((file, :unreadable))  // One damaged file needn't stop the cleanup.
   }
 
   if has_mention { @hindered.push((file, :mentions_path)) }

@@ -117,7 +117,7 @@ test "a path is found wherever a piece of its file ends" {
 
 test "a long page's links are left out wherever they fall, and the rest is searched to its end" {
   (ending, expected) = each(("", 0), ("Export/a", 1))
-  page = "<a href=Export/a>".repeat(5000) + ending
+  page = " ".repeat(300_000) + "<a href=Export/a>".repeat(20_000) + ending
   expect warned_in(survey_of([("Export/a", ""), ("i.htm", page)])).size == expected
 }
 
