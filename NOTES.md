@@ -1,13 +1,7 @@
 # Notes
 
 ## Open questions
-- **Should a folder such as `Ashby 1841` go if it holds only litter?** The spec both removes such
-  folders and never drops a place or a year. It stays, and the outline says why. There's no
-  gazetteer, so any name that isn't on a list is taken to be a possible place.
-- **Should a wrapper go when other things stand beside it?** It does, unless names would clash. That
-  can put two volunteers' loose files in one folder, which the outline shows and `--keep` prevents.
-- **Is it acceptable to lose a change that comes in the very instant of a step?** README.md lists
-  where that can happen. It could keep old versions and litter in a folder for me to empty instead.
+None.
 
 ## Rules that must always hold
 1. No real file is lost or overwritten, even if it shares its wrapper's name or the run is cut short.
@@ -21,6 +15,8 @@
 ## Other rules
 - The folder that's named on the command line is never moved, renamed or removed.
 - Names are compared whole, ignoring case and whether words are parted by spaces or `_-.,`.
+- Any name that isn't on a list may be a place. So `Ashby 1841` stays, even if it holds only litter.
+- A wrapper goes even when other things stand beside it.
 - A wrapper's name may have "Copy", "Copy of" or a one-digit counter. Two digits in a row may be a
   year, so `New Folder (12)` stays, and `--wrapper` refuses such a name.
 - A repeat of the name just above goes only if no other folder is beside it. So `Durham/Durham`
@@ -43,6 +39,13 @@
   list nor enter, if its group isn't its parent's.
 - A wrapper whose name is wanted is first renamed, as in `Export (unwrapped 1)`. It keeps that name
   if it gains a file.
+- A relative link is a symbolic link, or a link in an HTML, CSS, Markdown or GEDCOM file. Any other
+  path is only warned of, by the rule in README.md.
+- That search leaves out a link even if it leads nowhere, unless it has a `\` that wasn't read as a
+  slash. It covers a Markdown address that's taken for prose, and all of a page with a `<base>` tag.
+- Of the folders that are joined, it counts those that the outline marks, and not the innermost.
+- A file gets that warning after any others that it has. One that the search can't read, for
+  whatever reason, gets "you may not read it".
 - A link that led nowhere may come to lead to a file that's lifted beside it.
 - A link to a folder that goes is pointed at the folder that takes its place.
 - An absolute symbolic link into the tree is adjusted too. Links kept outside the tree aren't seen.
