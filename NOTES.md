@@ -1,7 +1,10 @@
 # Notes
 
 ## Open questions
-None.
+- Should `Clashes:` list a pair that `--join` then gives different paths? It does for now, as in
+  `Export/Kent - 1841/a.csv  and  Kent/1841/a.csv`, since that pair is why the wrapper stays.
+- Should an approval lapse if only `Clashes:` has changed? It doesn't for now, since the same
+  changes are made, with the same warnings.
 
 ## Rules that must always hold
 1. No real file is lost or overwritten, even if it shares its wrapper's name or the run is cut short.
@@ -11,6 +14,9 @@ None.
 5. A relative link that worked before leads to the same thing afterwards, or I'm told that it may not.
 6. A file that isn't litter is never deleted, even if it takes a litter file's place after I approve.
 7. A warning changes no file and no step, and my approval covers it.
+8. A merge never deletes, overwrites or renames a real file, even when it's cut short and resumed.
+9. No plan splits a batch: real files that shared a folder still share one afterwards.
+10. Every place name and year in a file's path is still there after a merge.
 
 ## Other rules
 - The folder that's named on the command line is never moved, renamed or removed.
@@ -30,20 +36,29 @@ None.
 - A cleanup that an older build began doesn't record `--litter`, so its `._*` files go by contents.
 - Litter is deleted only with its folder. A file that a link leads to isn't litter. Links inside
   litter are ignored.
-- Folders are never merged and files are never renamed. If lifting or joining would make two names
-  clash, even only in case, the folders stay. A clash that a join ends is left for the next run.
+- Folders are merged only with `--merge`, and files are never renamed. If lifting or joining would
+  otherwise make two names clash, the folders stay. A clash that a join ends is left for the next
+  run, and so is one with litter that a merge deletes.
+- Two names clash if they differ only in case, in blanks at either end or in how an accent is
+  composed. So `St. Mary` and `st_mary` aren't namesakes, and don't merge.
+- Litter that's already there is a namesake like any other, so it can hold back a wrapper.
+- Only something directly in a folder, that can't be moved, stops it being unwrapped or merged.
+- `Clashes:` has no pairs for a wrapper that stays because something in it can't be moved.
+- Two files that can't be compared, for whatever reason, get "can't be merged".
+- A folder that receives only folders without real files is still said to have none.
 - Of two joins that would make the same name, only the first in order of name is made.
 - Hidden folders are lifted whole, and only their links are changed. Mounts, and folders that the
   user may not read or change, stay in their parents and aren't changed.
 - A folder whose mode is more private than its parent's stays. So does one that others may neither
   list nor enter, if its group isn't its parent's.
-- A wrapper whose name is wanted is first renamed, as in `Export (unwrapped 1)`. It keeps that name
-  if it gains a file.
+- A folder that goes, and whose name is wanted, is first renamed, as in `Export (unwrapped 1)`. It
+  keeps that name if it gains a file.
 - A relative link is a symbolic link, or a link in an HTML, CSS, Markdown or GEDCOM file. Any other
   path is only warned of, by the rule in README.md.
 - That search leaves out a link even if it leads nowhere, unless it has a `\` that wasn't read as a
   slash. It covers a Markdown address that's taken for prose, and all of a page with a `<base>` tag.
 - Of the folders that are joined, it counts those that the outline marks, and not the innermost.
+- If a folder is merged into one that's merged in turn, it counts as having gone into the last.
 - A file gets that warning after any others that it has. One that the search can't read, for
   whatever reason, gets "you may not read it".
 - A link that led nowhere may come to lead to a file that's lifted beside it.
