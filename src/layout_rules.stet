@@ -68,6 +68,7 @@ spec fn Layout.is_fair(self, tree: Tree, policy: names.Policy) -> Bool {
           :stays | :kept(_) => true
           :deleted => node.kind is :litter and node.parent is some(folder) and not @keeps(folder)
           :unwrapped(_) => is_plain_folder(node) and may_go(tree, policy, id)
+          :merged(_) => is_plain_folder(node)
           :joined(into) => is_plain_folder(node) and @can_stand_for(tree, into, id)
         }
     }
@@ -209,7 +210,7 @@ proof fn lifting_is_sound(
   require match fate {
     :unwrapped(_) => may_go(tree, policy, wrapper) and earlier.joins_nothing()
     :joined(into) => earlier.can_stand_for(tree, into, wrapper)
-    :stays | :kept(_) | :deleted => false
+    :stays | :kept(_) | :merged(_) | :deleted => false
   }
 
   claim later.is_sound(tree, policy)

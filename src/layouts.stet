@@ -1,5 +1,5 @@
 // Works out, from the bottom up, where everything in a tree should end up.
-part layout_rules, path_rules
+part merges, layout_rules, path_rules
 
 import unicode
 import ./names
@@ -14,7 +14,13 @@ pub table Obstacle | note: Str {
   too_long         | "the joined name would be too long"
 }
 
-pub type Fate = stays | kept(Obstacle) | unwrapped(verdicts.Reason) | joined(into: Id) | deleted
+pub type Fate =
+  | stays
+  | kept(Obstacle)
+  | unwrapped(verdicts.Reason)
+  | merged(into: Id)
+  | joined(into: Id)
+  | deleted
 
 // `parent` and `contents` are as they'll be afterwards. What's gone has the parent that it had
 // last.
@@ -67,7 +73,7 @@ pub fn Layout.lineage(self, id: Id) -> List<Id> {
   match @places[id].fate {
     :stays | :kept(_) => @lineage(parent) + [id]
     :unwrapped(_) | :deleted => @lineage(parent)
-    :joined(into) => @lineage(into)
+    :merged(into) | :joined(into) => @lineage(into)
   }
 }
 
@@ -120,7 +126,8 @@ fn Layout.tidy(edit self, tree: Tree, policy: names.Policy, folder: Id, mirrored
   }
 
   // Lifting one folder can leave another alone, or end a clash.
-  while @unwrap_children(tree, policy, folder, mirrored) {}
+  while @unwrap_children(tree, policy, folder, mirrored)
+    or (policy.merges and @merge_first(tree, policy, folder)) {}
 }
 
 fn namesake(tree: Tree, parent: Id?, folder: Id) -> Id? {
@@ -235,22 +242,23 @@ fn Layout.keep(edit self, folder: Id, obstacle: Obstacle) {
   @places[folder].fate = :kept(obstacle)
 }
 
-// Empties `wrapper` into `parent`, which still lists it until `drop_gone`.
-fn Layout.lift(edit self, tree: Tree, wrapper: Id, parent: Id, fate: Fate) {
-  require @survives(wrapper) and @places[wrapper].parent == parent
+// Empties `source` into its parent, or a folder beside it. The parent lists it until `drop_gone`.
+fn Layout.lift(edit self, tree: Tree, source: Id, target: Id, fate: Fate) {
+  require @survives(source) and @survives(target) and source != target
+  require @places[source].parent == if fate is :merged(_) { @places[target].parent } else { target }
   proved require @is_linked(tree)
-  claim @is_lifted(old self, tree, wrapper, parent, fate, old @places[wrapper].contents)
+  claim @is_lifted(old self, tree, source, target, fate, old @places[source].contents)
 
-  @places[wrapper].fate = fate
-  contents = replace(edit @places[wrapper].contents, [])
+  @places[source].fate = fate
+  contents = replace(edit @places[source].contents, [])
   for at, id in contents {
-    invariant @is_lifted(old self, tree, wrapper, parent, fate, contents[..at])
+    invariant @is_lifted(old self, tree, source, target, fate, contents[..at])
 
     if tree.nodes[id].kind is :litter {
       @places[id].fate = :deleted
     } else {
-      @places[id].parent = parent
-      @places[parent].contents.push(id)
+      @places[id].parent = target
+      @places[target].contents.push(id)
     }
   }
 }
@@ -310,9 +318,9 @@ fn Layout.chain_from(edit self, tree: Tree, policy: names.Policy, first: Id) -> 
   claim result.outer.is_empty() or @allows(tree, result)
 
   var chain = Chain { innermost: first, name: @places[first].name }
-  if not can_join(tree.nodes[first], policy) { return chain }
+  if not is_ordinary(tree.nodes[first], policy) { return chain }
 
-  while @real_contents(tree, chain.innermost) is [only] and can_join(tree.nodes[only], policy) {
+  while @real_contents(tree, chain.innermost) is [only] and is_ordinary(tree.nodes[only], policy) {
     invariant identical(self, old self) and @allows(tree, chain)
 
     prove chain.innermost < only and holds_files_of(tree, only, chain.innermost)
@@ -328,6 +336,7 @@ fn Layout.chain_from(edit self, tree: Tree, policy: names.Policy, first: Id) -> 
   chain
 }
 
-fn can_join(node: trees.Node, policy: names.Policy) -> Bool {
+// Only such a folder is joined or merged.
+fn is_ordinary(node: trees.Node, policy: names.Policy) -> Bool {
   node.kind is :folder and node.shield is none and not policy.is_wrapper(node.name)
 }

@@ -69,7 +69,7 @@ test "every file keeps a path of its own, with its places and years" (
   joins: Bool,
 ) {
   tree = tree_of(paths_of(drawn))
-  layout = Layout(tree, names.Policy { joins })
+  layout = Layout(tree, names.Policy { joins, merges: each(false, true) })
   var taken = Set<Text>()
   for id: Id, node in tree.nodes {
     (before, after) = (tree.path(id), layout.path(id))
@@ -184,4 +184,74 @@ test "nor is one lost from any three folders in a row" {
       }
     }
   }
+}
+
+const merging = names.Policy { merges: true }
+
+fn merged(paths: [Text], joins: Bool = false) -> List<Text> {
+  tree = tree_of(paths)
+  Layout(tree, names.Policy { ..merging, joins }).leaves(tree)
+}
+
+fn is_never_merged(paths: [Text]) -> Bool { merged(paths) == paths.sorted() }
+
+test "namesakes merge at any depth, and the folder that's there keeps its spelling and litter" {
+  expect merged(["Ash/1841/a", "Ash/Thumbs.db", "Export/ASH/1841/b", "Export/ASH/.DS_Store"])
+    == ["Ash/1841/a", "Ash/1841/b", "Ash/Thumbs.db"]
+  expect merged(["Tr\u{e9}/a", "Export/TRE\u{301} /b"]) == ["Tr\u{e9}/a", "Tr\u{e9}/b"]
+  expect merged(["St. Mary/a", "Export/st_mary/b"]) == ["St. Mary/a", "st_mary/b"]
+}
+
+test "one clash, however deep, keeps a whole wrapper" {
+  (present, arriving) = each(("a", "A"), ("a", "a/b"), ("a/b", "a"), ("Thumbs.db", "thumbs.db/b"))
+  expect is_never_merged(["Ash/1841/{present}", "Export/Ash/1841/{arriving}", "Export/Kent/c"])
+}
+
+test "folders don't merge if they have a wrapper's name, or a namesake beside them" {
+  expect is_never_merged(["Ash/a", "Ash/Temp/a", "Export/Ash/b", "Export/Ash/Temp/b"])
+  expect is_never_merged(["Ash/a", "Export/Ash/b", "{each("", "Export/")}ASH{each("", "/c")}"])
+  expect merged(["Ash/a", "Export/Ash/B", "Export/Ash/b"]) == ["Ash/B", "Ash/a", "Ash/b"]
+}
+
+test "a shield on either folder stops a merge, and so does one that can't leave the arriving one" {
+  var tree = tree_of(["Ash/Maps/a", "Export/Ash/Scans/1841/b"])
+  shield = each(trees.Shield.all)
+  (path, is_merged) = each(
+    ("Ash", false),
+    ("Export/Ash", false),
+    ("Export/Ash/Scans", shield.can_move),
+    ("Export/Ash/Scans/1841", true),
+    ("Ash/Maps", true),
+  )
+  tree.protect(samples.find(tree, path), shield)
+  expect Layout(tree, merging).leaves(tree)
+    == ["Ash/Maps/a", "{if is_merged { "" } else { "Export/" }}Ash/Scans/1841/b"]
+}
+
+test "of batches that clash only with each other, the first by name goes" {
+  expect merged(["temp/a", "Upload/a"]) == ["a", "temp/a"]
+  expect merged(["Download/a", "Download/b", "Export/b", "a"])
+    == ["Download/a", "Download/b", "a", "b"]
+}
+
+test "each batch is tidied before it's merged, and joined only afterwards" {
+  expect merged(["Durham/Gateshead/a", "Export/Durham/Durham/b"])
+    == ["Durham/Gateshead/a", "Durham/b"]
+  expect merged(["Kent/1841/a", "Export/Kent/1851/b"], joins: true)
+    == ["Kent/1841/a", "Kent/1851/b"]
+  expect merged(["Kent - 1841/a", "Export/Kent/1841/b"], joins: true)
+    == ["Kent - 1841/a", "Kent/1841/b"]
+}
+
+test "a clash with litter that a merge deletes is left for the next run" {
+  once = merged(["Ash/a", "Export/Ash/Thumbs.db", "Export/Ash/Temp/thumbs.db/b"])
+  expect once == ["Ash/Temp/thumbs.db/b", "Ash/a"]
+  expect merged(once) == ["Ash/a", "Ash/thumbs.db/b"]
+}
+
+test "a folder is said to have no real files until it receives one" {
+  (sent, is_real) = each(("a", true), ("1841/a", true), ("1841/", false), ("Thumbs.db", false))
+  tree = tree_of(["Ash/", "Export/Ash/{sent}"])
+  expect Layout(tree, merging).places[samples.find(tree, "Ash")].fate
+    == if is_real { :stays } else { :kept(:named) }
 }

@@ -1,14 +1,6 @@
 import ./names
 import ./trees
-import ./samples { Words, paths_of, tree_of }
-
-fn find(tree: Tree, path: Str) -> Id {
-  for id: Id, _ in tree.nodes {
-    if tree.path(id) == path { return id }
-  }
-
-  panic("the sample has no such path")
-}
+import ./samples { Words, find, paths_of, tree_of }
 
 // What a link in `folder` says once the sample has been tidied, with names joined.
 fn afterwards(folder: Str, written: [u8], syntax: Syntax = :symlink) -> Text {

@@ -32,12 +32,14 @@ const labels: List<Text> = [
 
 const separators = ascii_set(" _-.,")
 
-// The coordinator's additions to the lists above, and whether lone folders' names are joined.
+// The coordinator's additions to the lists above, whether lone folders' names are joined, and
+// whether namesake folders are merged.
 pub data Policy {
   litter: List<Text> = [],
   wrappers: List<Text> = [],
   kept: List<Text> = [],
   joins: Bool = false,
+  merges: Bool = false,
 }
 
 pub fn Policy.is_litter(self, file_name: Str) -> Bool {

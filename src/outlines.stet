@@ -73,6 +73,7 @@ fn Outline.note(self, id: Id) -> Text? {
     :stays => "kept: {(try @tree.nodes[id].shield).note}"
     :kept(obstacle) => "kept: {obstacle.note}"
     :unwrapped(reason) => reason.note
+    :merged(_) => "merged with its namesake"
     :joined(_) => "joined to the name below"
     :deleted => "litter, deleted"
   }

@@ -1,7 +1,7 @@
 // Trees for tests.
 import ./mac_litter
 import ./names
-import ./trees { Tree }
+import ./trees { Id, Tree }
 
 // A path that ends in a slash is an empty folder. Each folder's names are sorted, as in a scan.
 pub fn tree_of(paths: [Text]) -> Tree {
@@ -19,6 +19,14 @@ pub fn tree_of(paths: [Text]) -> Tree {
   }
 
   tree
+}
+
+pub fn find(tree: Tree, path: Str) -> Id {
+  for id: Id, _ in tree.nodes {
+    if tree.path(id) == path { return id }
+  }
+
+  panic("the sample has no such path")
 }
 
 // There are few names, and files have them too, so that they often repeat and clash.
