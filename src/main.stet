@@ -30,6 +30,7 @@ data Apply {
 }
 
 data Choices {
+  merge: Bool,             // merge a wrapper's folders into those that have the same names
   join: Bool,              // join a folder and its only subfolder, as in "Kent - 1841"
   litter: List<Text>,      // also count files that match this as litter, as in '*.bak'
   wrapper: List<Wrapper>,  // also count this folder name as saying nothing
@@ -53,6 +54,7 @@ fn Choices.policy(self) -> names.Policy {
     wrappers: @wrapper.map(name => "{name}"),
     kept: @keep.map(name => "{name}"),
     joins: @join,
+    merges: @merge,
   }
 }
 

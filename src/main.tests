@@ -199,9 +199,14 @@ fn outline_in(report: Str, title: Str) -> List<Text> {
   rest.cut_text("\n\n").0.lines().map(line => "{line.cut_text("  [").0}")
 }
 
+fn options_for(joins: Bool, merges: Bool) -> Text {
+  "{if joins { "--join" } else { "" }} {if merges { "--merge" } else { "" }}"
+}
+
 test "the disk ends up as the layout says" (drawn: List<Words>, joins: Bool) with scenarios {
+  merges = each(false, true)
   tree = samples.tree_of(paths_of(drawn))
-  layout = layouts.Layout(tree, names.Policy { joins })
+  layout = layouts.Layout(tree, names.Policy { joins, merges })
   var expected = List<Text>()
   for id: trees.Id, node in tree.nodes {
     if node.kind is :folder or not layout.survives(id) { continue }
@@ -209,7 +214,7 @@ test "the disk ends up as the layout says" (drawn: List<Words>, joins: Bool) wit
   }
 
   with_inbox(paths_of(drawn), () => {
-    applied = run_command("apply inbox --all {if joins { "--join" } else { "" }}", input: "y\n")
+    applied = run_command("apply inbox --all {options_for(joins, merges)}", input: "y\n")
     expect applied.exit_code == 0 and files() == expected.sorted()
 
     again = run_command("preview inbox --all").stdout
@@ -1121,5 +1126,179 @@ test "resume lists just the steps that are left of a copied cleanup" with scenar
     }
 
     expect files() == ["a=Export/a", "i.md=[a](a)"]
+  })
+}
+
+test "a later batch is merged into the folders that are there" with scenarios {
+  sent: List<(Text, Text)> = [
+    ("Elton/Baptisms/1841.csv", "Smith\n"),
+    ("Elton/Thumbs.db", "a\n"),
+    ("Elton/Scans/Thumbs.db", "b\n"),
+    ("New Folder (2)/Elton/Baptisms/1851.csv", "Jones\n"),
+    ("New Folder (2)/Elton/Scans/p1.jpg", "scan\n"),
+    ("New Folder (2)/Elton/Thumbs.db", "c\n"),
+    ("New Folder (2)/Girton/1841.csv", "Brown\n"),
+  ]
+
+  report = """
+    Before:
+      inbox/
+      ├── Elton/
+      │   ├── Baptisms/
+      │   │   └── 1841.csv
+      │   ├── Scans/  [holds no real files, removed]
+      │   │   └── Thumbs.db  [litter, deleted]
+      │   └── Thumbs.db
+      └── New Folder (2)/  [a wrapper, unwrapped]
+          ├── Elton/  [merged with its namesake]
+          │   ├── Baptisms/  [merged with its namesake]
+          │   │   └── 1851.csv
+          │   ├── Scans/
+          │   │   └── p1.jpg
+          │   └── Thumbs.db  [litter, deleted]
+          └── Girton/
+              └── 1841.csv
+
+    After:
+      inbox/
+      ├── Elton/
+      │   ├── Baptisms/
+      │   │   ├── 1841.csv
+      │   │   └── 1851.csv
+      │   ├── Scans/
+      │   │   └── p1.jpg
+      │   └── Thumbs.db
+      └── Girton/
+          └── 1841.csv
+
+    This moves 3 items, removes 4 folders and deletes 2 litter files.
+    {question}
+    """
+
+  expect_applied(sent, report, "--merge")
+}
+
+test "a folder that receives a merge may then go as a repeat" with scenarios {
+  sent: List<(Text, Text)> = [
+    ("Elton/Elton/1841.csv", "Smith\n"),
+    ("Elton/Export/Elton/1851.csv", "Jones\n"),
+    ("Upload/Elton/Elton/1861.csv", "Brown\n"),
+  ]
+
+  report = """
+    Before:
+      inbox/
+      ├── Elton/
+      │   ├── Elton/  [repeats the name above, unwrapped]
+      │   │   └── 1841.csv
+      │   └── Export/  [a wrapper, unwrapped]
+      │       └── Elton/  [merged with its namesake]
+      │           └── 1851.csv
+      └── Upload/  [a wrapper, unwrapped]
+          └── Elton/  [merged with its namesake]
+              └── Elton/  [repeats the name above, unwrapped]
+                  └── 1861.csv
+
+    After:
+      inbox/
+      └── Elton/
+          ├── 1841.csv
+          ├── 1851.csv
+          └── 1861.csv
+
+    This moves 3 items, removes 6 folders and deletes 0 litter files.
+    {question}
+    """
+
+  expect_applied(sent, report, "--merge")
+}
+
+test "names are joined after the merging" with scenarios {
+  sent: List<(Text, Text)> = [
+    ("Essex/1841/a.csv", "Smith\n"),
+    ("Kent/1841/a.csv", "Smith\n"),
+    ("Export/Essex/1851/b.csv", "Jones\n"),
+    ("Export/Kent/1841/b.csv", "Jones\n"),
+  ]
+
+  report = """
+    Before:
+      inbox/
+      ├── Essex/
+      │   └── 1841/
+      │       └── a.csv
+      ├── Export/  [a wrapper, unwrapped]
+      │   ├── Essex/  [merged with its namesake]
+      │   │   └── 1851/
+      │   │       └── b.csv
+      │   └── Kent/  [merged with its namesake]
+      │       └── 1841/  [merged with its namesake]
+      │           └── b.csv
+      └── Kent/  [joined to the name below]
+          └── 1841/
+              └── a.csv
+
+    After:
+      inbox/
+      ├── Essex/
+      │   ├── 1841/
+      │   │   └── a.csv
+      │   └── 1851/
+      │       └── b.csv
+      └── Kent - 1841/
+          ├── a.csv
+          └── b.csv
+
+    This moves 3 items, removes 5 folders and deletes 0 litter files.
+    {question}
+    """
+
+  expect_applied(sent, report, "--merge --join")
+}
+
+test "nothing is merged without --merge" with scenarios {
+  sent: List<(Text, Text)> = [("Elton/1841.csv", "Smith\n"), ("Export/Elton/1851.csv", "Jones\n")]
+
+  report = """
+    Before:
+      inbox/
+      ├── Elton/
+      │   └── 1841.csv
+      └── Export/  [kept: names would clash]
+          └── Elton/
+              └── 1851.csv
+
+    After:
+      inbox/
+      ├── Elton/
+      │   └── 1841.csv
+      └── Export/
+          └── Elton/
+              └── 1851.csv
+
+    Nothing to change.
+
+    """
+
+  expect_applied(sent, report)
+}
+
+// Scans moves into a folder that's now deeper than itself, and both receive files.
+test "a folder that's moved by one merge can receive another" with scenarios {
+  sent: List<Text> = ["Download/Files/Temp/Ash/a", "Export/Ash/Scans/b", "Upload/ASH/scans/c"]
+  with_inbox(sent, () => {
+    expect run_command(approved("--merge")) == done
+    expect files() == ["Ash/Scans/b={sent[1]}", "Ash/Scans/c={sent[2]}", "Ash/a={sent[0]}"]
+  })
+}
+
+test "the folder that's there is the one that's left, with its permissions" with scenarios {
+  with_inbox(["Ash/a", "Export/Ash/b"], () => {
+    set_mode("Ash", 0o775)
+    before = stat_of("Ash") else panic("the sample has it")
+    expect run_command(approved("--merge")) == done
+    expect stat_of("Ash") is some(after) and after.is_same_file(before)
+    expect on_host(() => file_details.metadata("inbox/Ash", false)) is some(found)
+      and (found.mode & 0o777) == 0o775
   })
 }

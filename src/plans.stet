@@ -69,8 +69,8 @@ spec fn is_litter_in(tree: Tree, folder: Id, name: Str) -> Bool {
   }
 }
 
-// Everything moves just once, straight to its new folder. The deepest folders are filled first, so
-// each still has its old path at its turn. Nothing is removed until everything has moved.
+// Everything moves just once, straight to its new folder. The deepest levels are filled first, so
+// both still have their old paths at its turn. Nothing is removed until everything has moved.
 pub fn Plan.new(tree: Tree, layout: Layout, rewrites: [Rewrite], policy: names.Policy) -> Plan {
   proved require layout.deletes_only_litter(tree)
   claim every stage in result.stages {
@@ -80,7 +80,7 @@ pub fn Plan.new(tree: Tree, layout: Layout, rewrites: [Rewrite], policy: names.P
   claim every name in result.litter_by_name { policy.lists_litter(name) }
 
   var planner = Planner { tree, layout }
-  planner.visit(tree.top(), 0)
+  planner.visit(tree.top())
 
   var stages = List<List<Step>>()
   for level in reverse planner.levels {
@@ -108,7 +108,7 @@ fn relinks(layout: Layout, rewrites: [Rewrite]) -> List<Step> {
   })
 }
 
-// The moves into the folders at one depth. A wrapper steps aside if its name is wanted.
+// The moves into the folders at one level. A folder that goes steps aside if its name is wanted.
 data Level { asides: List<Step> = [], lifts: List<Step> = [] }
 
 type Planner {
@@ -133,25 +133,27 @@ spec fn Planner.continues(self, earlier: Planner) -> Bool {
   @is_sound() and identical(@tree, earlier.tree) and identical(@layout, earlier.layout)
 }
 
-fn Planner.visit(edit self, folder: Id, depth: Int) {
+fn Planner.visit(edit self, folder: Id) {
   proved require @is_sound()
   claim @continues(old self)
 
-  @levels.grow_to(depth + 1, Level {})
-  if @layout.survives(folder) { @fill(folder, depth) }
+  if @layout.survives(folder) { @fill(folder) }
   for child in @tree.nodes[folder].children.filter(id => @tree.nodes[id].kind is :folder) {
-    @visit(child, depth + 1)
+    @visit(child)
   }
 
   if not @layout.survives(folder) { @remove(folder) }
 }
 
-fn Planner.fill(edit self, folder: Id, depth: Int) {
+fn Planner.fill(edit self, folder: Id) {
   proved require @is_sound()
   claim @continues(old self)
 
   arrivals = @layout.places[folder].contents.filter(id => @tree.nodes[id].parent != folder)
   if arrivals.is_empty() { return }
+
+  level = @level_of(folder)
+  @levels.grow_to(level + 1, Level {})
 
   path = @tree.path(folder)
   wanted = Set.of(arrivals.map(id => @layout.name_key(id)))
@@ -159,14 +161,24 @@ fn Planner.fill(edit self, folder: Id, depth: Int) {
   for child in @tree.nodes[folder].children.filter(id => wanted.has(@layout.name_key(id))) {
     name = @tree.nodes[child].name
     aside = take_aside_name(name, edit taken)
-    @levels[depth].asides.push(:move(below(path, name), below(path, aside)))
+    @levels[level].asides.push(:move(below(path, name), below(path, aside)))
     @aside_names[child] = aside
   }
 
   for id in arrivals {
-    (_, route) = @route(id)
-    @levels[depth].lifts.push(:move(below(path, route), below(path, @layout.places[id].name)))
+    // What's merged comes from outside this folder, where nothing on its way has stepped aside yet.
+    (survivor, route) = @route(id)
+    from = if survivor == folder { below(path, route) } else { @tree.path(id) }
+    @levels[level].lifts.push(:move(from, below(path, @layout.places[id].name)))
   }
+}
+
+// A folder's level is deeper than that of the one that it ends up in. Without merges, it's simply
+// how deep the folder is now.
+fn Planner.level_of(self, folder: Id) -> Int {
+  parent = @layout.places[folder].parent else return 0
+  (_, route) = @route(folder)
+  @level_of(parent) + route.split('/').count()
 }
 
 // It's a visible name, since the folder keeps it if it gains a file.
