@@ -51,7 +51,7 @@ test "a link from any file to anything leads there afterwards" (
   second: u8,
 ) {
   tree = tree_of(paths_of(drawn))
-  layout = Layout(tree, names.Policy { joins })
+  layout = Layout(tree, names.Policy { joins, merges: each(false, true) })
   holder = Id.at(tree.nodes, Int(first) % tree.nodes.size)
   target = Id.at(tree.nodes, Int(second) % tree.nodes.size)
   if tree.nodes[holder].kind is not :file { return }
@@ -99,4 +99,18 @@ test "a URL that could mean either of two folders is left as it's written" {
   link = Link { start: 0, written: "ashby/Export/a".bytes, syntax: :html_url }
   route = link.route(tree, find(tree, "page"))
   expect link.adjusted(tree, Layout(tree, names.Policy {}), route) is none
+}
+
+test "a link follows a merged folder, and keeps its spelling if the folder's name does" {
+  tree = tree_of(["Ash/a", "Export/ASH/b", "Export/St Mary/b", "Export/page", "St Mary/a"])
+  (written, expected) = each(
+    ("ASH", "Ash"),
+    ("ASH/b", "Ash/b"),
+    ("St Mary/b", "St Mary/b"),
+    ("../Export/%53t Mary/", "%53t Mary/"),
+  )
+  link = Link { start: 0, written: written.bytes, syntax: :html_url }
+  layout = Layout(tree, names.Policy { merges: true })
+  adjusted = link.adjusted(tree, layout, link.route(tree, find(tree, "Export/page")))
+  expect (adjusted else link.written) == expected.bytes
 }

@@ -1302,3 +1302,66 @@ test "the folder that's there is the one that's left, with its permissions" with
       and (found.mode & 0o777) == 0o775
   })
 }
+
+test "links follow a merge, and a folder whose spelling changes is warned of" with scenarios {
+  sent: List<(Text, Text)> = [
+    ("Elton/Scans/p1.jpg", "one\n"),
+    ("Export/Elton/Scans/p2.jpg", "two\n"),
+    (
+      "Export/Elton/page.html",
+      "<img src=\"../../Elton/Scans/p1.jpg\"><img src=\"Scans/p2.jpg\">\n",
+    ),
+    ("Export/Elton/list.csv", "Smith,Scans/p2.jpg\n"),
+    ("Girton/a.csv", "Smith\n"),
+    ("Export/GIRTON/b.csv", "Jones\n"),
+    ("Export/sent.txt", "GIRTON/b.csv\n"),
+    ("index.md", "[two](Export/Elton/Scans/p2.jpg)\n\n[parish](Export/GIRTON/)\n"),
+  ]
+
+  report = """
+    Before:
+      inbox/
+      ├── Elton/
+      │   └── Scans/
+      │       └── p1.jpg
+      ├── Export/  [a wrapper, unwrapped]
+      │   ├── Elton/  [merged with its namesake]
+      │   │   ├── Scans/  [merged with its namesake]
+      │   │   │   └── p2.jpg
+      │   │   ├── list.csv
+      │   │   └── page.html
+      │   ├── GIRTON/  [merged with its namesake]
+      │   │   └── b.csv
+      │   └── sent.txt
+      ├── Girton/
+      │   └── a.csv
+      └── index.md
+
+    After:
+      inbox/
+      ├── Elton/
+      │   ├── Scans/
+      │   │   ├── p1.jpg
+      │   │   └── p2.jpg
+      │   ├── list.csv
+      │   └── page.html
+      ├── Girton/
+      │   ├── a.csv
+      │   └── b.csv
+      ├── index.md
+      └── sent.txt
+
+    Links:
+      Elton/page.html
+        ../../Elton/Scans/p1.jpg  ->  Scans/p1.jpg
+      index.md
+        Export/Elton/Scans/p2.jpg  ->  Elton/Scans/p2.jpg
+        Export/GIRTON/  ->  Girton/
+      sent.txt  [its links may break: it mentions a path that changes]
+
+    This moves 5 items, removes 4 folders and deletes 0 litter files.
+    {question}
+    """
+
+  expect_applied(sent, report, "--merge")
+}

@@ -23,7 +23,9 @@ pub fn ChangedPaths.new(tree: Tree, layout: Layout) -> ChangedPaths {
   for node in tree.nodes {
     name = spelling(system.raw_name_bytes(node.name))
     paths.all.add(name)
-    if node.parent is some(parent) and not layout.survives(parent) {
+    if node.parent is some(parent)
+        and not layout.survives(parent)
+        and layout.exact_namesake(tree, parent) is none {
       folder = spelling(system.raw_name_bytes(tree.nodes[parent].name))
       paths.folder_sizes.add(folder.size)
       paths.inside.get_or_insert(folder, Names {}).add(name)

@@ -6,10 +6,10 @@ import ./surveys { Survey }
 
 with Fs, Disk, FileInfo, FileControl = FakeDisk.new()
 
-fn survey_of(files: [(Text, Text)], joins: Bool = false) -> Survey {
+fn survey_of(files: [(Text, Text)], joins: Bool = false, merges: Bool = false) -> Survey {
   io.make_folders("inbox")
   for (path, contents) in files { Fs.write_file("inbox/{path}", contents) }
-  Survey("inbox", io.Folder.open_to_read("inbox"), names.Policy { joins })
+  Survey("inbox", io.Folder.open_to_read("inbox"), names.Policy { joins, merges })
 }
 
 // The new paths of the files that are said to mention a path that changes.
@@ -170,4 +170,22 @@ test "each kind of office file is counted in any case, but not a Mac's litter or
     ("c.{ending}/d{ending}", "Export/a"),
   ])
   expect survey.links.office_files == 2 and warned_in(survey) == ["c.{ending}/d{ending}"]
+}
+
+test "a merged folder counts as going unless it ends up in one that keeps exactly its name" {
+  (first, last, joins, is_warned) = each(
+    ("Kent/1841/b", "Kent/1841/c", false, false),
+    ("KENT/b", "Kent/1841/c", false, false),
+    ("KENT/1841/b", "Kent/1841/c", false, true),
+    ("Kent/1841/b", "KENT/1841/c", false, true),
+    ("Kent/1841/b", "Kent/1841/c", true, true),
+    ("Kent/1841/b", "Kent/1851/c", true, false),
+  )
+  sent: List<(Text, Text)> = [
+    ("Export/Temp/i.csv", "Kent/1841/a"),
+    ("Export/Temp/Kent/1841/a", ""),
+    ("Export/{first}", ""),
+    (last, ""),
+  ]
+  expect warned_in(survey_of(sent, joins, merges: true)) == if is_warned { ["i.csv"] } else { [] }
 }

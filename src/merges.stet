@@ -7,6 +7,14 @@ pub data Pair { arriving: Id, present: Id }
 // The pairs that meet if a folder is unwrapped. Each merge comes before those inside it.
 data Meeting { merges: List<Pair> = [], clashes: List<Pair> = [] }
 
+// The folder that `id` is merged into in the end, if that stays under exactly the name `id` has.
+pub fn Layout.exact_namesake(self, tree: Tree, id: Id) -> Id? {
+  var last = id
+  while @places[last].fate is :merged(into) { last = into }
+  is_exact = last != id and @survives(last) and @places[last].name == tree.nodes[id].name
+  if is_exact { last } else { none }
+}
+
 // Unwraps the first wrapper in `folder` that can go, and returns whether there was one.
 fn Layout.merge_first(edit self, tree: Tree, policy: names.Policy, folder: Id) -> Bool {
   held_back = @places[folder].contents.filter(id => {

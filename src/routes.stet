@@ -158,7 +158,13 @@ fn Route.part_for(self, tree: Tree, layout: Layout, spot: Spot) -> Part {
     :node(id) => (layout.places[id].name, layout.places[id].name != tree.nodes[id].name)
   }
 
-  if not is_renamed and @passed.get(spot) is some(some(at)) { :as_before(at) } else { :named(name) }
+  if not is_renamed and @passed.get(spot) is some(some(at)) { return :as_before(at) }
+  for other, part in @passed {
+    namesake = if other is :node(id) { layout.exact_namesake(tree, id) } else { none }
+    if namesake is some(id) and spot == :node(id) and part is some(at) { return :as_before(at) }
+  }
+
+  :named(name)
 }
 
 // The way down from the root to what will stand for `spot` afterwards.
