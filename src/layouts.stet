@@ -26,7 +26,8 @@ pub type Fate =
 // last.
 pub data Place { name: Text, parent: Id?, contents: List<Id>, fate: Fate = :stays }
 
-pub type Layout { pub readonly places: SideTable<Id, Place> }
+// `clashes` has the pairs that hold back a wrapper or a repeat, if folders were to be merged.
+pub type Layout { pub readonly places: SideTable<Id, Place>, pub readonly clashes: List<Pair> = [] }
 
 pub fn Layout.new(tree: Tree, policy: names.Policy) -> Layout {
   claim result.is_sound(tree, policy)
@@ -47,7 +48,11 @@ pub fn Layout.new(tree: Tree, policy: names.Policy) -> Layout {
 
   var layout = Layout { places }
   layout.tidy(tree, policy, tree.top(), none)
+  clashes = if policy.merges { layout.clashes_left(tree, policy) } else { [] }
   if policy.joins { layout.join_below(tree, policy, tree.top()) }
+
+  // A join may delete the litter that was in the way.
+  layout.clashes = clashes.filter(pair => layout.places[pair.present].fate is not :deleted)
   layout
 }
 

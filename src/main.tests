@@ -1365,3 +1365,177 @@ test "links follow a merge, and a folder whose spelling changes is warned of" wi
 
   expect_applied(sent, report, "--merge")
 }
+
+test "batches go in order of name, and one that then clashes stays whole" with scenarios {
+  sent: List<(Text, Text)> = [
+    ("Download/ELTON/a.csv", "Smith\n"),
+    ("Export/Elton/b.csv", "Jones\n"),
+    ("Upload/Elton/B.csv", "Brown\n"),
+    ("Upload/Girton/c.csv", "Smith\n"),
+    ("temp/elton/d.csv", "Smith\n"),
+  ]
+
+  report = """
+    Before:
+      inbox/
+      ├── Download/  [a wrapper, unwrapped]
+      │   └── ELTON/
+      │       └── a.csv
+      ├── Export/  [a wrapper, unwrapped]
+      │   └── Elton/  [merged with its namesake]
+      │       └── b.csv
+      ├── Upload/  [kept: names would clash]
+      │   ├── Elton/
+      │   │   └── B.csv
+      │   └── Girton/
+      │       └── c.csv
+      └── temp/  [a wrapper, unwrapped]
+          └── elton/  [merged with its namesake]
+              └── d.csv
+
+    After:
+      inbox/
+      ├── ELTON/
+      │   ├── a.csv
+      │   ├── b.csv
+      │   └── d.csv
+      └── Upload/
+          ├── Elton/
+          │   └── B.csv
+          └── Girton/
+              └── c.csv
+
+    Clashes:
+      Upload/Elton/B.csv  and  ELTON/b.csv  [different contents]
+
+    This moves 3 items, removes 5 folders and deletes 0 litter files.
+    {question}
+    """
+
+  expect_applied(sent, report, "--merge")
+}
+
+test "clashes are listed even with nothing to change" with scenarios {
+  sent: List<(Text, Text)> = [
+    ("Elton/1841.csv", "Smith\n"),
+    ("Elton/1851.csv", "Jones\n"),
+    ("Elton/Maps", "none yet\n"),
+    ("Export/Elton/1841.csv", "Smith\n"),
+    ("Export/Elton/1851.csv", "Jonas\n"),
+    ("Export/Elton/1861.csv", "Brown\n"),
+    ("Export/Elton/Maps/m1.jpg", "scan\n"),
+  ]
+
+  report = """
+    Before:
+      inbox/
+      ├── Elton/
+      │   ├── 1841.csv
+      │   ├── 1851.csv
+      │   └── Maps
+      └── Export/  [kept: names would clash]
+          └── Elton/
+              ├── 1841.csv
+              ├── 1851.csv
+              ├── 1861.csv
+              └── Maps/
+                  └── m1.jpg
+
+    After:
+      inbox/
+      ├── Elton/
+      │   ├── 1841.csv
+      │   ├── 1851.csv
+      │   └── Maps
+      └── Export/
+          └── Elton/
+              ├── 1841.csv
+              ├── 1851.csv
+              ├── 1861.csv
+              └── Maps/
+                  └── m1.jpg
+
+    Clashes:
+      Export/Elton/1841.csv  and  Elton/1841.csv  [same contents]
+      Export/Elton/1851.csv  and  Elton/1851.csv  [different contents]
+      Export/Elton/Maps  and  Elton/Maps  [can't be merged]
+
+    Nothing to change.
+
+    """
+
+  expect_applied(sent, report, "--merge")
+}
+
+test "shielded folders don't merge, but one with only litter does" with scenarios {
+  sent: List<(Text, Text)> = [
+    ("Ashby/.git/HEAD", "one\n"),
+    ("Download/Ashby/.git/config", "two\n"),
+    ("Originals/a.csv", "Smith\n"),
+    ("Export/Originals/b.csv", "Jones\n"),
+    ("Girton/Thumbs.db", "a\n"),
+    ("St. Mary/a.csv", "Smith\n"),
+    ("Upload/Girton/c.csv", "Brown\n"),
+    ("Upload/st_mary/b.csv", "Jones\n"),
+  ]
+
+  report = """
+    Before:
+      inbox/
+      ├── Ashby/
+      │   └── .git/  [kept: it's a hidden folder]
+      ├── Download/  [kept: names would clash]
+      │   └── Ashby/
+      │       └── .git/  [kept: it's a hidden folder]
+      ├── Export/  [kept: names would clash]
+      │   └── Originals/  [kept: you asked to keep it]
+      │       └── b.csv
+      ├── Girton/
+      │   └── Thumbs.db
+      ├── Originals/  [kept: you asked to keep it]
+      │   └── a.csv
+      ├── St. Mary/
+      │   └── a.csv
+      └── Upload/  [a wrapper, unwrapped]
+          ├── Girton/  [merged with its namesake]
+          │   └── c.csv
+          └── st_mary/
+              └── b.csv
+
+    After:
+      inbox/
+      ├── Ashby/
+      │   └── .git/
+      ├── Download/
+      │   └── Ashby/
+      │       └── .git/
+      ├── Export/
+      │   └── Originals/
+      │       └── b.csv
+      ├── Girton/
+      │   ├── Thumbs.db
+      │   └── c.csv
+      ├── Originals/
+      │   └── a.csv
+      ├── St. Mary/
+      │   └── a.csv
+      └── st_mary/
+          └── b.csv
+
+    Clashes:
+      Download/Ashby/.git  and  Ashby/.git  [can't be merged]
+      Export/Originals  and  Originals  [can't be merged]
+
+    This moves 2 items, removes 2 folders and deletes 0 litter files.
+    {question}
+    """
+
+  expect_applied(sent, report, "--merge --keep Originals")
+}
+
+test "clashes come before links, and pages are compared before they're adjusted" with scenarios {
+  with_files([("Export/i.md", "[a](Temp/a)"), ("Temp/a", ""), ("i.md", "[a](Temp/a)")], () => {
+    expect run_command("preview inbox --merge").stdout
+      .contains("\n\nClashes:\n  Export/i.md  and  i.md  [same contents]\n\nLinks:\n  i.md\n")
+  })
+}

@@ -91,3 +91,14 @@ fn Layout.has_real_files(self, tree: Tree, folder: Id) -> Bool {
   @real_contents(tree, folder)
     .any(id => tree.nodes[id].kind is not :folder or @has_real_files(tree, id))
 }
+
+fn Layout.clashes_left(self, tree: Tree, policy: names.Policy) -> List<Pair> {
+  var pairs = List<Pair>()
+  for id: Id, _ in tree.nodes {
+    if @places[id].fate is :kept(:clash) and @places[id].parent is some(parent) {
+      pairs += @meeting(tree, policy, id, parent).clashes
+    }
+  }
+
+  pairs
+}

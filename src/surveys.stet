@@ -1,5 +1,6 @@
 // A look at a folder, and the changes that are proposed for it.
 import io
+import ./clashes { Clash }
 import ./holders
 import ./layouts { Layout }
 import ./names
@@ -8,7 +9,13 @@ import ./plans { Plan }
 import ./scanner
 import ./trees { Id, Tree }
 
-pub data Survey { tree: Tree, layout: Layout, links: holders.Findings, plan: Plan }
+pub data Survey {
+  tree: Tree,
+  layout: Layout,
+  unsettled: List<Clash>,
+  links: holders.Findings,
+  plan: Plan,
+}
 
 // The rules in path_rules.stet hold of its layout, and each file that its plan deletes has a
 // litter file's name. Only one on the list is deleted whatever it holds.
@@ -32,7 +39,7 @@ pub fn Survey.new(path: Path, top: io.Folder, policy: names.Policy) -> Survey {
   layout = Layout(tree, policy)
   links = holders.examine(top, tree, layout)
   plan = Plan(tree, layout, links.rewrites, policy)
-  Survey { tree, layout, links, plan }
+  Survey { tree, layout, unsettled: clashes.examine(top, tree, layout), links, plan }
 }
 
 pub fn Survey.has_work(self) -> Bool { not @plan.stages.is_empty() }
@@ -41,7 +48,10 @@ pub fn Survey.has_work(self) -> Bool { not @plan.stages.is_empty() }
 pub fn Survey.code(self) -> Text { holders.digest(@plan.digest() + @warnings()).first_bytes(16) }
 
 pub fn Survey.report(self, lists_all: Bool) -> Text {
-  outlines.draw(@tree, @layout, lists_all) + @link_changes(lists_all) + @totals()
+  outlines.draw(@tree, @layout, lists_all)
+    + clashes.section(@layout, @unsettled)
+    + @link_changes(lists_all)
+    + @totals()
 }
 
 fn Survey.link_changes(self, lists_all: Bool) -> Text {
