@@ -59,6 +59,29 @@ pub fn Drawing.paths(self) -> List<Text> {
   paths
 }
 
+// Parcels that mostly come in a wrapper and have the same few names, so that they often merge.
+pub data Batches { odd_name: Name, parcels: [Parcel; 8] }
+
+// Unless it `has_end`, it holds a file whose name is its own.
+pub data Parcel { wrapper: Pick, layers: [Layer?; 3], has_end: Bool, end: End }
+
+pub type Layer = ashby | ashby_upper | year | wrapper | odd
+
+pub fn Batches.paths(self) -> List<Text> {
+  wrappers = ["", "Export/", "New Folder (2)/", "temp/Files/"]
+  odd = if @odd_name is :mirror { Name.scans } else { @odd_name }
+  folders = ["Ashby", "ASHBY", "1841", "Export", odd.text]
+  var paths = List<Text>()
+  for number, parcel in @parcels {
+    inside = parcel.layers.filter_map(layer => folders[Int(try layer)])
+    stem = if inside.is_empty() { "Ashby" } else { inside.join("/") }
+    suffix = if parcel.has_end { "{parcel.end.suffix}" } else { "/p{number}" }
+    samples.add_if_it_fits(edit paths, "{wrappers[parcel.wrapper]}{stem}{suffix}")
+  }
+
+  paths
+}
+
 pub fn shielded_tree_of(paths: [Text]) -> Tree {
   plain = samples.tree_of(paths)
   var tree = copy plain

@@ -1,4 +1,4 @@
-import ./drawings { Drawing, Name, shielded_tree_of }
+import ./drawings { Batches, Drawing, Name, shielded_tree_of }
 import ./samples { Words, paths_of, tree_of }
 
 // The files and the empty folders that are left.
@@ -129,9 +129,9 @@ fn meanings_in(path: Str) -> List<Text> {
 }
 
 // What the coordinator would complain of, once these paths have been tidied.
-fn harms(paths: [Text], joins: Bool) -> List<Text> {
+fn harms(paths: [Text], joins: Bool, merges: Bool = false) -> List<Text> {
   tree = shielded_tree_of(paths)
-  layout = Layout(tree, names.Policy { joins })
+  layout = Layout(tree, names.Policy { joins, merges })
   var found = List<Text>(), taken = Set<Text>(), said = Set<Text>(), still_said = Set<Text>()
   for id: Id, node in tree.nodes {
     parent = node.parent else continue
@@ -148,6 +148,8 @@ fn harms(paths: [Text], joins: Bool) -> List<Text> {
         found.push("{before} is removed or renamed")
       }
     }
+
+    if node.kind is :file and not is_in_place { found.push("{before} leaves its batch") }
 
     is_pinned = not node.can_move()
       or is_sealed_in(tree, id)
@@ -172,7 +174,11 @@ fn is_sealed_in(tree: Tree, id: Id) -> Bool {
 }
 
 test "no file, place, year or shielded folder is lost" (drawing: Drawing, joins: Bool) {
-  expect harms(drawing.paths(), joins) == []
+  expect harms(drawing.paths(), joins, merges: each(false, true)) == []
+}
+
+test "nor is one lost, or a batch split, by merging" (batches: Batches, joins: Bool) {
+  expect harms(batches.paths(), joins, merges: true) == []
 }
 
 test "nor is one lost from any three folders in a row" {
@@ -232,6 +238,11 @@ test "of batches that clash only with each other, the first by name goes" {
   expect merged(["temp/a", "Upload/a"]) == ["a", "temp/a"]
   expect merged(["Download/a", "Download/b", "Export/b", "a"])
     == ["Download/a", "Download/b", "a", "b"]
+
+  // Download is lifted beside Export, once the litter that held it back has gone.
+  late: List<Text> = ["temp/Download/Ash/b", "temp/Download/thumbs.db/c", "temp/Thumbs.db"]
+  expect merged(late + ["Ash/a", "Export/Ash/b"])
+    == ["Ash/a", "Ash/b", "Export/Ash/b", "thumbs.db/c"]
 }
 
 test "each batch is tidied before it's merged, and joined only afterwards" {
