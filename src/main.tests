@@ -8,7 +8,7 @@ import server/scenarios {
   CommandResult, check_concurrent, start_command, wait, main_host, power_loss, remove_file,
   run_command, write_file,
 }
-import ./drawings { Drawing }
+import ./drawings { Batches, Drawing }
 import ./layouts
 import ./plans
 import ./trees
@@ -309,11 +309,20 @@ test "a drawn tree ends up as its outline says, and each link leads where it did
   wanders: [Wander; 3],
   joins: Bool,
 ) with scenarios {
-  tree = drawings.shielded_tree_of(drawing.paths())
+  expect_as_outlined(drawing.paths(), wanders, options_for(joins, merges: false))
+}
+
+test "so do batches that are merged" (batches: Batches, wanders: [Wander; 3], joins: Bool)
+    with scenarios {
+  expect_as_outlined(batches.paths(), wanders, options_for(joins, merges: true))
+}
+
+fn expect_as_outlined(paths: [Text], wanders: [Wander], chosen: Str) {
+  tree = drawings.shielded_tree_of(paths)
   with_tree(tree, keeps => {
     symlinks = List.filled_by(wanders.size, at => wanders[at].add_to(tree, "link {at}"))
     sent = entries()
-    options = "--all {keeps} {if joins { "--join" } else { "" }}"
+    options = "--all {keeps} {chosen}"
     applied = run_command("apply inbox {options}", input: "y\n")
     expect applied.exit_code == 0
     expect outline_in(run_command("preview inbox {options}").stdout, "Before")
@@ -1537,5 +1546,96 @@ test "clashes come before links, and pages are compared before they're adjusted"
   with_files([("Export/i.md", "[a](Temp/a)"), ("Temp/a", ""), ("i.md", "[a](Temp/a)")], () => {
     expect run_command("preview inbox --merge").stdout
       .contains("\n\nClashes:\n  Export/i.md  and  i.md  [same contents]\n\nLinks:\n  i.md\n")
+  })
+}
+
+test "an approval covers the merges, but not the clashes that are left" with scenarios {
+  with_inbox(["Ash/a", "Export/Ash/b", "Temp/c", "Upload/d", "d"], () => {
+    (plain, merging) = (approved(), approved("--merge"))
+    expect run_command("{plain} --merge").exit_code == 1
+
+    write_file("inbox/Ash/B", "late")
+    expect run_command(merging).exit_code == 1 and files().has("Temp/c=Temp/c")
+
+    remove_file("inbox/Ash/B")
+    write_file("inbox/d", "Upload/d")
+    expect run_command(merging) == done
+  })
+}
+
+test "a merged folder that gains a file at any moment stays, with those above it" with scenarios {
+  with_inbox(["Ash/1841/a", "Export/ASH/1841/b"], () => {
+    (outcome, arrived) = apply_during(() => {
+      is_there = main_host().edit_disk(disk => disk.is_folder("inbox/Export/ASH/1841"))
+      if is_there { write_file("inbox/Export/ASH/1841/late", "burials") }
+      is_there
+    }, "--merge", 400)
+
+    merged: List<Text> = ["Ash/1841/a=Ash/1841/a", "Ash/1841/b=Export/ASH/1841/b"]
+    late: List<Text> = ["Export/ASH/1841/late=burials"]
+    if arrived != true {
+      expect outcome == done and files() == merged and names_in("") == ["Ash"]
+    } else if outcome.exit_code == 1 {
+      expect files() == as_sent(["Ash/1841/a", "Export/ASH/1841/b"]) + late
+    } else {
+      kept = ["Export/ASH/1841", "Export/ASH", "Export"].map(
+        folder => "Kept {folder}: something new was put there.\n"
+      )
+      expect outcome == CommandResult { exit_code: 4, stderr: "{kept.join("")}Done.\n" }
+      expect files() == merged + late
+    }
+  })
+}
+
+test "a name that's taken at any moment where a merge is going isn't overwritten" with scenarios {
+  with_inbox(["Ash/a", "Export/Ash/b"], () => {
+    (outcome, arrived) = apply_during(() => {
+      is_free = not files().has("Ash/b=Export/Ash/b")
+      if is_free { write_file("inbox/Ash/b", "late") }
+      is_free
+    }, "--merge", 300)
+
+    if arrived == true {
+      expect files().has("Ash/b=late") and files().has("Export/Ash/b=Export/Ash/b")
+      if outcome.stdout.ends_with("[different contents]\n\nNothing to change.\n") { return }
+
+      expect outcome.exit_code == 3
+      remove_file("inbox/Ash/b")
+      expect run_command("resume inbox") == done
+    }
+
+    expect files() == ["Ash/a=Ash/a", "Ash/b=Export/Ash/b"]
+  })
+}
+
+// Ash is lifted and receives two batches. Its empty Scans steps aside for one that receives too.
+test "after any failure, a merge has lost nothing and can be finished" with scenarios {
+  is_nfs = each(false, true)
+  real: List<Text> = ["Download/Files/Ash/a", "Export/Ash/Scans/b", "Upload/ASH/scans/c"]
+  with_inbox(real + ["Download/Files/Ash/Scans/Thumbs.db", "Export/Ash/Thumbs.db"], () => {
+    add_symlink("Upload/ASH/latest", "scans/c")
+    main_host().edit_disk(disk => {
+      disk.supports_swaps = not is_nfs
+      disk.supports_new_renames = not is_nfs
+    })
+
+    command = approved("--merge")
+    _ = simulate(() => run_command(command))
+    for path in real {
+      expect files().any(file => file.ends_with("{path.last_bytes(2)}={path}"))
+    }
+
+    expect run_command("resume inbox").exit_code == 0
+    expect run_command(command).exit_code == 0  // The first run may not have begun.
+    power_loss()
+    expect files() == ["Ash/Scans/b={real[1]}", "Ash/Scans/c={real[2]}", "Ash/a={real[0]}"]
+    expect entries().size == 6 and stat_of("Ash/latest") == stat_of("Ash/Scans/c")
+  })
+}
+
+test "two merges at once take turns" with scenarios {
+  with_inbox(["Ash/a", "Export/Ash/b"], () => {
+    command = approved("--merge")
+    check_concurrent(command, command)
   })
 }

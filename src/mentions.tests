@@ -1,5 +1,6 @@
 import file_details
 import system { FakeDisk }
+import ./drawings { Batches }
 import ./names
 import ./samples { Word, Words, paths_of }
 import ./surveys { Survey }
@@ -8,7 +9,14 @@ with Fs, Disk, FileInfo, FileControl = FakeDisk.new()
 
 fn survey_of(files: [(Text, Text)], joins: Bool = false, merges: Bool = false) -> Survey {
   io.make_folders("inbox")
-  for (path, contents) in files { Fs.write_file("inbox/{path}", contents) }
+  for (path, contents) in files {
+    if path.ends_with("/") {
+      io.make_folders(system.any_path("inbox/{path}"))
+    } else {
+      Fs.write_file("inbox/{path}", contents)
+    }
+  }
+
   Survey("inbox", io.Folder.open_to_read("inbox"), names.Policy { joins, merges })
 }
 
@@ -36,7 +44,20 @@ test "a path from any file to another still works afterwards, or is warned of" (
   first: u8,
   second: u8,
 ) {
-  plain = survey_of(paths_of(drawn).map(path => (path, "")), joins)
+  expect_works_or_warns(paths_of(drawn), joins, false, first, second)
+}
+
+test "so does one in batches that are merged" (
+  batches: Batches,
+  joins: Bool,
+  first: u8,
+  second: u8,
+) {
+  expect_works_or_warns(batches.paths(), joins, true, first, second)
+}
+
+fn expect_works_or_warns(paths: [Text], joins: Bool, merges: Bool, first: u8, second: u8) {
+  plain = survey_of(paths.map(path => (path, "")), joins, merges)
   var files = List<Id>()
   for id: Id, node in plain.tree.nodes {
     if node.kind is :file { files.push(id) }
@@ -45,7 +66,7 @@ test "a path from any file to another still works afterwards, or is warned of" (
   if files.is_empty() { return }
   (holder, target) = (files[Int(first) % files.size], files[Int(second) % files.size])
   written = relative_path(plain.tree.path(holder), plain.tree.path(target))
-  survey = survey_of([(plain.tree.path(holder), "Smith,{written},1841")], joins)
+  survey = survey_of([(plain.tree.path(holder), "Smith,{written},1841")], joins, merges)
 
   expect survey.plan == plain.plan
   if written != relative_path(survey.layout.path(holder), survey.layout.path(target)) {
