@@ -131,8 +131,9 @@ fn Layout.tidy(edit self, tree: Tree, policy: names.Policy, folder: Id, mirrored
   }
 
   // Lifting one folder can leave another alone, or end a clash.
+  var blockers = Map<Id, Id>()
   while @unwrap_children(tree, policy, folder, mirrored)
-    or (policy.merges and @merge_first(tree, policy, folder)) {}
+    or (policy.merges and @merge_first(tree, policy, folder, edit blockers)) {}
 }
 
 fn namesake(tree: Tree, parent: Id?, folder: Id) -> Id? {

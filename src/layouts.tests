@@ -245,6 +245,11 @@ test "of batches that clash only with each other, the first by name goes" {
     == ["Ash/a", "Ash/b", "Export/Ash/b", "thumbs.db/c"]
 }
 
+test "a wrapper that was held back goes once its namesake has" {
+  expect merged(["Ash/a", "Export/Ash/b", "Export/Upload", "Upload/Ash/c"])
+    == ["Ash/a", "Ash/b", "Ash/c", "Upload"]
+}
+
 test "each batch is tidied before it's merged, and joined only afterwards" {
   expect merged(["Durham/Gateshead/a", "Export/Durham/Durham/b"])
     == ["Durham/Gateshead/a", "Durham/b"]

@@ -15,15 +15,27 @@ pub fn Layout.exact_namesake(self, tree: Tree, id: Id) -> Id? {
   if is_exact { last } else { none }
 }
 
-// Unwraps the first wrapper in `folder` that can go, and returns whether there was one.
-fn Layout.merge_first(edit self, tree: Tree, policy: names.Policy, folder: Id) -> Bool {
+// Unwraps the first wrapper in `folder` that can go, and returns whether there was one. `blockers`
+// has a namesake that each was found to clash with, so that a large batch isn't judged again and
+// again while that's still there.
+fn Layout.merge_first(
+  edit self,
+  tree: Tree,
+  policy: names.Policy,
+  folder: Id,
+  edit blockers: Map<Id, Id>,
+) -> Bool {
   held_back = @places[folder].contents.filter(id => {
     @places[id].fate is :kept(:clash) and is_wrapper(tree.nodes[id], policy)
   })
 
   for wrapper in held_back.sorted_by(id => @places[id].name) {
+    if blockers.get(wrapper) is some(blocker) and @survives(blocker) { continue }
+
     meeting = @meeting(tree, policy, wrapper, folder)
-    if meeting.clashes.is_empty() {
+    if meeting.clashes.first() is some(clash) {
+      blockers[wrapper] = clash.present
+    } else {
       @merge(tree, wrapper, folder, meeting.merges)
       return true
     }

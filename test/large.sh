@@ -1,6 +1,6 @@
 #!/bin/bash
-# Runs the built program on a very deep tree, on a long index, and on a large tree that it's killed
-# partway through.
+# Runs the built program on a very deep tree, on a long index, on many batches to merge, and on a
+# large tree that it's killed partway through.
 set -eu
 
 # The path is twice as long as PATH_MAX.
@@ -21,6 +21,19 @@ test "$("$PROGRAM" preview long | grep -c 'may break')" = 0
 echo 'Jones,Export/p1.jpg' >> long/index.csv
 "$PROGRAM" preview long | grep -F 'index.csv  [its links may break: it mentions a path' > /dev/null
 rm -r long
+
+# Half the batches clash with a large scan, one of them only in its last byte.
+mkdir -p batches/Elton batches/{Download,Export}\ \({1..9}\)/Elton
+touch batches/Elton/p{1..5000}.jpg
+truncate -s 100M batches/{.,Download\ \({1..9}\)}/Elton/map.tif
+printf x | dd of='batches/Download (9)/Elton/map.tif' bs=1 seek=$((100 * 2 ** 20 - 1)) status=none
+for batch in {1..9}; do touch "batches/Export ($batch)/Elton/$batch-"{1..500}.jpg; done
+echo yes | "$PROGRAM" apply batches --merge > report
+test "$(grep -c 'same contents' report)" = 8
+grep -qxF '  Download (9)/Elton/map.tif  and  Elton/map.tif  [different contents]' report
+test "$(ls -A batches | wc -l)" = 10
+test "$(ls -A batches/Elton | wc -l)" = 9501
+rm -r batches
 
 for parish in {1..500}; do
   folder="large/Export/Parish $parish/Parish $parish"
