@@ -26,8 +26,13 @@ pub type Fate =
 // last.
 pub data Place { name: Text, parent: Id?, contents: List<Id>, fate: Fate = :stays }
 
-// `clashes` has the pairs that hold back a wrapper or a repeat, if folders were to be merged.
-pub type Layout { pub readonly places: SideTable<Id, Place>, pub readonly clashes: List<Pair> = [] }
+// - `clashes`: the pairs that hold back a wrapper or a repeat, if folders were to be merged.
+// - `heirs`: for each folder, the one that stands for it now. That's itself if it stays.
+pub type Layout {
+  pub readonly places: SideTable<Id, Place>,
+  pub readonly clashes: List<Pair> = [],
+  heirs: ProofOnly<List<Id>>,
+}
 
 pub fn Layout.new(tree: Tree, policy: names.Policy) -> Layout {
   claim result.is_sound(tree, policy)
@@ -46,8 +51,11 @@ pub fn Layout.new(tree: Tree, policy: names.Policy) -> Layout {
     Place { name: node.name, parent: node.parent, contents: node.children }
   })
 
-  var layout = Layout { places }
+  var layout = Layout { places, heirs: proof_only(tree.ids()) }
+  prove every id: Id { layout.heir(id) == id }
+  prove layout.is_whole(tree)
   layout.tidy(tree, policy, tree.top(), none)
+  prove layout.heirs_spell_names(tree, policy)
   clashes = if policy.merges { layout.clashes_left(tree, policy) } else { [] }
   if policy.joins { layout.join_below(tree, policy, tree.top()) }
 
@@ -97,17 +105,12 @@ pub fn Layout.path(self, id: Id) -> Text {
 fn Layout.real_contents(self, tree: Tree, folder: Id) -> List<Id> {
   require @survives(folder)
   claim every entry in result { @places[folder].contents.has(entry) }
-  claim every policy: names.Policy {
-    every file: Id {
-      if @is_sound(tree, policy)
-          and tree.is_real_file(file)
-          and tree.is_within(file, folder)
-          and file != folder {
-        any entry in result { tree.is_within(file, entry) }
+  claim if @is_linked(tree) {
+    every id: Id {
+      if @keeps(id) and @places[id].parent == folder and tree.nodes[id].kind is not :litter {
+        result.has(id)
       }
     }
-  } by {
-    file_is_reached(self, tree, policy, file, folder)
   }
 
   @places[folder].contents.filter(id => tree.nodes[id].kind is not :litter)
@@ -119,21 +122,35 @@ fn Layout.subfolders(self, tree: Tree, folder: Id) -> List<Id> {
 
 // A Mac's zip repeats its folders below __MACOSX. There, `mirrored` is the real one for `folder`.
 fn Layout.tidy(edit self, tree: Tree, policy: names.Policy, folder: Id, mirrored: Id?) {
-  proved require @is_sound(tree, policy), @joins_nothing()
+  proved require @is_tidy(tree, policy), @is_untouched(tree, folder), tree.is_folder(folder)
   proved require if mirrored is some(real) { tree.depth(real) < tree.depth(folder) }
-  claim @is_sound(tree, policy) and @joins_nothing()
+  claim @is_tidied_from(old self, tree, policy, folder)
 
   if tree.nodes[folder].is_sealed() { return }
 
-  for child in @subfolders(tree, folder) {
+  children = tree.nodes[folder].children
+  prove every child in children { tree.is_within(child, folder) }
+  for at, child in children {
+    invariant @is_tidied_from(old self, tree, policy, folder)
+    invariant every later in at..children.size { @is_untouched(tree, children[later]) }
+
+    if tree.nodes[child].kind is not :folder { continue }
     is_mirror = tree.nodes[child].name == "__MACOSX"
+    spec earlier = self
     @tidy(tree, policy, child, if is_mirror { folder } else { namesake(tree, mirrored, child) })
+    prove tree.is_within(child, folder)
+    prove @moves_only_within(earlier, tree, folder)
+    prove every later in at + 1..children.size { @is_untouched(tree, children[later]) } by {
+      sibling_is_untouched(earlier, self, tree, child, children[later])
+    }
   }
 
   // Lifting one folder can leave another alone, or end a clash.
   var blockers = Map<Id, Id>()
   while @unwrap_children(tree, policy, folder, mirrored)
-    or (policy.merges and @merge_first(tree, policy, folder, edit blockers)) {}
+      or (policy.merges and @merge_first(tree, policy, folder, edit blockers)) {
+    invariant @is_tidied_from(old self, tree, policy, folder)
+  }
 }
 
 fn namesake(tree: Tree, parent: Id?, folder: Id) -> Id? {
@@ -158,39 +175,34 @@ fn Layout.unwrap_children(
   folder: Id,
   mirrored: Id?,
 ) -> Bool {
-  proved require @is_sound(tree, policy), @joins_nothing()
+  proved require @is_tidy(tree, policy), @holds_only_its_own(tree, folder), tree.is_folder(folder)
   proved require if mirrored is some(real) { tree.depth(real) < tree.depth(folder) }
-  claim @is_sound(tree, policy) and @joins_nothing()
+  claim @is_tidied_from(old self, tree, policy, folder)
 
   subfolders = @subfolders(tree, folder)
   var needless = Map<Id, verdicts.Reason>()
-  prove every child in subfolders {
-    tree.is_within(child, folder) and child != folder and tree.nodes[child].kind is :folder
-  }
-
   for child in subfolders {
-    invariant @is_sound(tree, policy) and @joins_nothing()
-    invariant every id, _ in needless {
-      tree.has(id) and is_plain_folder(tree.nodes[id]) and may_go(tree, policy, id)
-    }
+    invariant @is_tidied_from(old self, tree, policy, folder)
+    invariant @is_as_sound_as(old self)
+    invariant every id, _ in needless { @may_go_into(tree, policy, id, folder) }
 
     if tree.nodes[child].shield is not none { continue }
     contents = @real_contents(tree, child)
+    real = namesake(tree, mirrored, child)
     facts = verdicts.Facts {
       name: tree.nodes[child].name,
       parent_name: tree.nodes[folder].name,
       is_empty: contents.is_empty(),
       has_folders_beside: subfolders.size > 1,
-      mirrors_a_folder: namesake(tree, mirrored, child) is not none,
+      mirrors_a_folder: real is not none,
     }
 
-    prove if facts.is_empty { holds_no_file(tree, child) }
-    prove if names.says_as_much(facts.parent_name, facts.name) { is_said_by(tree, child, folder) }
-    prove if facts.is_empty and namesake(tree, mirrored, child) is some(real) {
-      is_said_by(tree, child, real)
+    proof namesake_may_go(self, tree, policy, child, folder)
+    proof needless_may_go(self, tree, policy, child, folder, facts.is_empty, real)
+    prove if verdicts.why_needless(facts, policy) is not none {
+      @may_go_into(tree, policy, child, folder)
     }
 
-    prove if verdicts.why_needless(facts, policy) is not none { may_go(tree, policy, child) }
     match verdicts.why_needless(facts, policy) {
       none => if facts.is_empty { @keep(child, :named) }
       some(reason) if contents.all(id => tree.nodes[id].can_move()) => needless[child] = reason
@@ -202,14 +214,15 @@ fn Layout.unwrap_children(
 
   clashing = @clashing(tree, folder, needless.keys())
   for child, reason in needless {
-    invariant @is_sound(tree, policy) and @joins_nothing()
+    invariant @is_tidied_from(old self, tree, policy, folder)
+    invariant every id, _ in needless { id == folder or @may_go_into(tree, policy, id, folder) }
 
     if clashing.has(child) {
       @keep(child, :clash)
     } else {
       spec earlier = self
       @lift(tree, child, folder, :unwrapped(reason))
-      proof lifting_is_sound(earlier, self, tree, policy, child, folder, :unwrapped(reason))
+      proof lifting_is_tidy(earlier, self, tree, policy, child, folder, :unwrapped(reason), folder)
     }
   }
 
@@ -240,10 +253,6 @@ pub fn Layout.name_key(self, id: Id) -> Text { unicode.name_key(@places[id].name
 fn Layout.keep(edit self, folder: Id, obstacle: Obstacle) {
   require @survives(folder)
   claim @is_as_sound_as(old self)
-  claim @places.items.size == old @places.items.size
-  claim every id: Id {
-    if @has(id) { @places[id].name == (old self).places[id].name }
-  }
 
   @places[folder].fate = :kept(obstacle)
 }
@@ -256,6 +265,8 @@ fn Layout.lift(edit self, tree: Tree, source: Id, target: Id, fate: Fate) {
   claim @is_lifted(old self, tree, source, target, fate, old @places[source].contents)
 
   @places[source].fate = fate
+  @heirs =
+    proof_only(@heirs.map(heir => if heir == source { heir_for(fate, target) } else { heir }))
   contents = replace(edit @places[source].contents, [])
   for at, id in contents {
     invariant @is_lifted(old self, tree, source, target, fate, contents[..at])
@@ -289,7 +300,7 @@ fn Layout.join_below(edit self, tree: Tree, policy: names.Policy, folder: Id) {
     chain = @chain_from(tree, policy, child)
     if chain.outer.is_empty() { continue }
     if taken.add(unicode.name_key(chain.name)) {
-      @join(tree, policy, chain, folder)
+      @join(tree, policy, chain)
     } else {
       @keep(child, :clash)
     }
@@ -299,19 +310,25 @@ fn Layout.join_below(edit self, tree: Tree, policy: names.Policy, folder: Id) {
   for child in @subfolders(tree, folder) { @join_below(tree, policy, child) }
 }
 
-fn Layout.join(edit self, tree: Tree, policy: names.Policy, chain: Chain, parent: Id) {
+// The innermost folder takes the place of each one around it in turn.
+fn Layout.join(edit self, tree: Tree, policy: names.Policy, chain: Chain) {
   require @survives(chain.innermost)
   proved require @is_sound(tree, policy), @allows(tree, chain), not chain.outer.is_empty()
   claim @is_sound(tree, policy)
 
+  proof names.including_spells(chain.name, @places[chain.innermost].name)
+  prove @parent(chain.innermost) == chain.outer[chain.outer.size - 1]
   @places[chain.innermost].name = chain.name
-  for outer in chain.outer {
-    invariant @is_sound(tree, policy)
-    invariant every id in chain.outer { @can_stand_for(tree, chain.innermost, id) }
+  for at, outer in reverse chain.outer {
+    invariant @is_sound(tree, policy) and @leads_to(tree, chain.outer[..at], chain.innermost)
+    invariant @keeps(chain.innermost) and @places[chain.innermost].name == chain.name
+    invariant every id in chain.outer { @is_named_in(tree, id, chain.name) }
 
+    parent = @places[outer].parent else panic("the top is never joined")
     spec earlier = self
     @lift(tree, outer, parent, :joined(chain.innermost))
-    proof lifting_is_sound(earlier, self, tree, policy, outer, parent, :joined(chain.innermost))
+    proof lifting_is_whole(earlier, self, tree, outer, parent, :joined(chain.innermost))
+    proof names.including_spells(chain.name, @places[outer].name)
   }
 }
 
@@ -328,8 +345,11 @@ fn Layout.chain_from(edit self, tree: Tree, policy: names.Policy, first: Id) -> 
 
   while @real_contents(tree, chain.innermost) is [only] and is_ordinary(tree.nodes[only], policy) {
     invariant identical(self, old self) and @allows(tree, chain)
+    invariant every id in chain.outer {
+      not @keeps(chain.innermost) or @rank(id) < @rank(chain.innermost)
+    }
 
-    prove chain.innermost < only and holds_files_of(tree, only, chain.innermost)
+    proof parent_ranks_lower(self, tree, only)
     chain.name = names.join(chain.name, @places[only].name) else {
       @keep(chain.innermost, :too_long)
       break

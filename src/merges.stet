@@ -25,18 +25,23 @@ fn Layout.merge_first(
   folder: Id,
   edit blockers: Map<Id, Id>,
 ) -> Bool {
+  proved require @is_tidy(tree, policy), @holds_only_its_own(tree, folder), tree.is_folder(folder)
+  claim @is_tidied_from(old self, tree, policy, folder)
+
   held_back = @places[folder].contents.filter(id => {
     @places[id].fate is :kept(:clash) and is_wrapper(tree.nodes[id], policy)
   })
 
   for wrapper in held_back.sorted_by(id => @places[id].name) {
+    invariant identical(self, old self)
+
     if blockers.get(wrapper) is some(blocker) and @survives(blocker) { continue }
 
     meeting = @meeting(tree, policy, wrapper, folder)
     if meeting.clashes.first() is some(clash) {
       blockers[wrapper] = clash.present
     } else {
-      @merge(tree, wrapper, folder, meeting.merges)
+      @merge(tree, policy, wrapper, folder, meeting.merges)
       return true
     }
   }
@@ -50,12 +55,17 @@ fn is_wrapper(node: trees.Node, policy: names.Policy) -> Bool {
 
 // What happens if the contents of `source` go into `target`.
 fn Layout.meeting(self, tree: Tree, policy: names.Policy, source: Id, target: Id) -> Meeting {
+  claim @may_merge_all(tree, result.merges, target)
+
   var meeting = Meeting {}
   there = @places[target].contents.filter(id => id != source).group_by(id => @name_key(id))
   for key, sent in @places[source].contents.group_by(id => @name_key(id)) {
+    invariant @may_merge_all(tree, meeting.merges, target)
+
     namesakes = there.get(key) else continue
     first = Pair { arriving: sent[0], present: namesakes[0] }
     if sent.size == 1 and namesakes.size == 1 and @can_merge(tree, policy, first) {
+      prove @places[target].contents.has(first.present)
       inside = @meeting(tree, policy, first.arriving, first.present)
       meeting.merges.push(first)
       meeting.merges += inside.merges
@@ -73,6 +83,8 @@ fn Layout.meeting(self, tree: Tree, policy: names.Policy, source: Id, target: Id
 // The names are compared as a repeat's are, so that keeping places and years doesn't rest on which
 // names clash.
 fn Layout.can_merge(self, tree: Tree, policy: names.Policy, pair: Pair) -> Bool {
+  claim if result { may_merge(tree, pair) }
+
   is_ordinary(tree.nodes[pair.arriving], policy)
     and is_ordinary(tree.nodes[pair.present], policy)
     and names.repeats(tree.nodes[pair.arriving].name, tree.nodes[pair.present].name)
@@ -80,20 +92,44 @@ fn Layout.can_merge(self, tree: Tree, policy: names.Policy, pair: Pair) -> Bool 
 }
 
 // Each arriving folder is lifted beside its namesake, and then emptied into it.
-fn Layout.merge(edit self, tree: Tree, wrapper: Id, folder: Id, pairs: [Pair]) {
+fn Layout.merge(
+  edit self,
+  tree: Tree,
+  policy: names.Policy,
+  wrapper: Id,
+  folder: Id,
+  pairs: [Pair],
+) {
+  proved require @is_tidy(tree, policy), @holds_only_its_own(tree, folder), tree.is_folder(folder)
+  proved require tree.has(wrapper) and is_wrapper(tree.nodes[wrapper], policy)
+  proved require @may_merge_all(tree, pairs, folder)
+  claim @is_tidied_from(old self, tree, policy, folder)
+
   @lift(tree, wrapper, folder, :unwrapped(:wrapper))
-  for pair in pairs {
-    @lift(tree, pair.arriving, pair.present, :merged(pair.present))
+  proof needless_may_go(old self, tree, policy, wrapper, folder, false, none)
+  proof lifting_is_tidy(old self, self, tree, policy, wrapper, folder, :unwrapped(:wrapper), folder)
+  for Pair { arriving, present } in pairs {
+    invariant @is_tidied_from(old self, tree, policy, folder)
+
+    spec earlier = self
+    prove (old self).is_below(tree, present, folder)
+    @lift(tree, arriving, present, :merged(present))
+    proof namesake_may_go(earlier, tree, policy, arriving, present)
+    proof lifting_is_tidy(earlier, self, tree, policy, arriving, present, :merged(present), folder)
   }
 
   @drop_gone(folder)
   for pair in pairs {
+    invariant @is_tidied_from(old self, tree, policy, folder)
+
     @drop_gone(pair.present)
     @note_arrivals(tree, pair.present)
   }
 }
 
 fn Layout.note_arrivals(edit self, tree: Tree, folder: Id) {
+  claim @is_as_sound_as(old self)
+
   if @places[folder].fate is :kept(:named) and @has_real_files(tree, folder) {
     @places[folder].fate = :stays
   }

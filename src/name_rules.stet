@@ -126,12 +126,19 @@ proof fn joining_includes_both(text: [u8], first: [u8], between: [u8], second: [
 
 pub proof fn including_spells(text: Str, name: Text) {
   claim if includes(text, name) { spells(text, name) }
+  claim every other: Text {
+    if includes(text, name) and spells(name, other) { spells(text, other) }
+  }
 }
 
 pub proof fn saying_as_much_carries_over(other: Str, name: Str) {
   require says_as_much(other, name)
   claim wording(other) == wording(name)
   claim if has_no_year(other) { has_no_year(name) }
+  claim every text: Text {
+    if says_as_much(text, other) { says_as_much(text, name) }
+  }
+
   claim every text: Text {
     if spells(text, other) { spells(text, name) }
   }

@@ -41,98 +41,104 @@ pub proof fn no_name_leaves_a_path(
       or (policy.lists_wrapper(names.wording(name)) and names.has_no_year(name))
   }
 
-  name_is_kept(layout, tree, policy, folder)
-  prove every keeper: Id {
-    if layout.keeps_name(tree, keeper, folder) and layout.path(file) returns path {
-      names.spells(path, name) or names.spells(tree.nodes[0].name, name)
+  way_passes(layout, tree, file, folder)
+  prove is_spent(tree, policy, folder)
+    or names.spells(layout.places[layout.heir(folder)].name, name)
+  prove every path: Text {
+    if names.includes(path, layout.places[layout.heir(folder)].name)
+        and not is_spent(tree, policy, folder) {
+      names.spells(path, name)
     }
   } by {
-    way_passes(layout, tree, policy, file, keeper)
+    names.including_spells(path, layout.places[layout.heir(folder)].name)
   }
+}
+
+// Real files that shared a folder still share one.
+pub proof fn no_batch_is_split(
+  layout: Layout,
+  tree: Tree,
+  policy: names.Policy,
+  first: Id,
+  second: Id,
+) {
+  require layout.is_sound(tree, policy), tree.is_real_file(first), tree.is_real_file(second)
+  require tree.nodes[first].parent == tree.nodes[second].parent
+  claim layout.places[first].parent is some(folder)
+    and layout.keeps(folder)
+    and layout.places[second].parent == folder
 }
 
 // Even a folder with no real files leaves its name behind, unless that says nothing.
 pub proof fn no_name_leaves_the_tree(layout: Layout, tree: Tree, policy: names.Policy, folder: Id) {
   require layout.is_sound(tree, policy)
   require tree.has(folder), tree.nodes[folder].kind is :folder
+  decreases tree.depth(folder)
 
   claim says_nothing(tree, policy, folder) or any keeper: Id {
     layout.keeps(keeper) and names.spells(layout.places[keeper].name, tree.nodes[folder].name)
   }
 
-  name_is_kept(layout, tree, policy, folder)
+  prove is_spent(tree, policy, folder) or layout.keeps_name(tree, layout.heir(folder), folder)
+  prove every other: Id {
+    if is_said_by(tree, folder, other) and holds_no_file(tree, folder) {
+      says_nothing(tree, policy, folder)
+        or any keeper: Id { layout.keeps_name(tree, keeper, folder) }
+    }
+  } by {
+    no_name_leaves_the_tree(layout, tree, policy, other)
+    names.saying_as_much_carries_over(tree.nodes[other].name, tree.nodes[folder].name)
+    prove if says_nothing(tree, policy, other) { says_nothing(tree, policy, folder) }
+    prove every keeper: Id {
+      if layout.keeps_name(tree, keeper, other) { layout.keeps_name(tree, keeper, folder) }
+    }
+  }
 }
 
 spec fn Layout.keeps_name(self, tree: Tree, keeper: Id, folder: Id) -> Bool {
   @keeps(keeper)
     and tree.has(folder)
     and names.spells(@places[keeper].name, tree.nodes[folder].name)
-    and holds_files_of(tree, keeper, folder)
 }
 
-proof fn name_is_kept(layout: Layout, tree: Tree, policy: names.Policy, folder: Id) {
-  require layout.is_sound(tree, policy), tree.has(folder), tree.nodes[folder].kind is :folder
-  decreases tree.depth(folder)
-  claim says_nothing(tree, policy, folder)
-    or any keeper: Id { layout.keeps_name(tree, keeper, folder) }
+// The first of all that `id` is heir to. It's lower for its parent, so no folder ends up in itself.
+spec fn Layout.rank(self, id: Id) -> Int { @heirs.find(id) else 0 }
 
-  if layout.places[folder].fate is :unwrapped(_) {
-    prove may_go(tree, policy, folder)
-    prove every other: Id {
-      if is_said_by(tree, folder, other) {
-        says_nothing(tree, policy, folder)
-          or any keeper: Id { layout.keeps_name(tree, keeper, folder) }
-      }
-    } by {
-      name_is_kept(layout, tree, policy, other)
-      names.saying_as_much_carries_over(tree.nodes[other].name, tree.nodes[folder].name)
-      prove if says_nothing(tree, policy, other) { says_nothing(tree, policy, folder) }
-      prove every keeper: Id {
-        if layout.keeps_name(tree, keeper, other) { layout.keeps_name(tree, keeper, folder) }
-      }
-    }
-  } else {
-    keeper = layout.joined_into(tree, policy, folder)
-    names.including_spells(layout.places[keeper].name, tree.nodes[folder].name)
-    prove layout.keeps_name(tree, keeper, folder)
-  }
-}
-
-// The folder that ends up with the name of one that stays or is joined.
-spec fn Layout.joined_into(self, tree: Tree, policy: names.Policy, folder: Id) -> Id {
-  decreases @places.items.size - Int(folder)
-  claim if @is_sound(tree, policy)
-      and @has(folder)
-      and @places[folder].fate is :stays | :kept(_) | :joined(_) {
-    @keeps(result)
-      and names.includes(@places[result].name, @places[folder].name)
-      and holds_files_of(tree, result, folder)
+proof fn parent_ranks_lower(layout: Layout, tree: Tree, id: Id) {
+  require layout.is_whole(tree)
+  claim if layout.keeps(id)
+      and tree.nodes[id].kind is not :litter
+      and layout.parent(id) is some(parent) {
+    layout.rank(parent) < layout.rank(id)
   }
 
-  if @has(folder) and @places[folder].fate is :joined(inner) and folder < inner and @has(inner) {
-    @joined_into(tree, policy, inner)
-  } else {
-    folder
+  if layout.keeps(id) and tree.nodes[id].kind is not :litter and layout.parent(id) is some(parent) {
+    prove layout.heirs[Int(id)] == id
+    first = Id.at(tree.nodes, layout.rank(id))
+    prove layout.heir(first) == id
+    prove tree.nodes[first].parent is some(above) and above < first and layout.heir(above) == parent
   }
 }
 
 // `folder` is `id`, or is above it afterwards.
 pub spec fn Layout.passes(self, id: Id, folder: Id) -> Bool {
-  decreases Int(id)
+  decreases @rank(id)
   claim if result { @has(folder) }
 
   @keeps(id)
     and (id == folder
-      or (@places[id].parent is some(parent) and parent < id and @passes(parent, folder)))
+      or (@places[id].parent is some(parent)
+        and @rank(parent) < @rank(id)
+        and @passes(parent, folder)))
 }
 
-proof fn way_passes(layout: Layout, tree: Tree, policy: names.Policy, id: Id, folder: Id) {
-  require layout.is_sound(tree, policy), layout.keeps(id), layout.keeps(folder)
-  require tree.is_within(id, folder)
+proof fn way_passes(layout: Layout, tree: Tree, id: Id, folder: Id) {
+  require layout.is_whole(tree), tree.is_within(id, folder), tree.nodes[id].kind is not :litter
   decreases Int(id)
-  claim layout.passes(id, folder)
+  claim layout.passes(layout.heir(id), layout.heir(folder))
 
-  if id != folder and layout.places[id].parent is some(parent) {
-    way_passes(layout, tree, policy, parent, folder)
+  if id != folder and tree.nodes[id].parent is some(parent) {
+    way_passes(layout, tree, parent, folder)
+    parent_ranks_lower(layout, tree, layout.heir(id))
   }
 }

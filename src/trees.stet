@@ -37,6 +37,7 @@ pub type Tree {
   by_name_key: Map<(Id, Text), List<Id>> = Map(),
 }
   claim @nodes.size > 0 and @nodes[0].parent is none and @nodes[0].kind is :folder
+  claim @nodes.size <= 1 << 32  // So each has an Id.
   // Everything else is listed by a folder that comes before it, and by no other.
   claim every id: Id {
     if 0 < Int(id) < @nodes.size {
@@ -51,11 +52,26 @@ pub type Tree {
       every child in @nodes[id].children { Int(child) < @nodes.size and @nodes[child].parent == id }
     }
   }
+  claim every node in @nodes {
+    every later in 0..node.children.size {
+      every at in 0..later { node.children[at] != node.children[later] }
+    }
+  }
   claim every key, similar in @by_name_key {
     every child in similar { Int(child) < @nodes.size and @nodes[child].parent == key.0 }
   }
 
 pub spec fn Tree.has(self, id: Id) -> Bool { Int(id) < @nodes.size }
+pub spec fn Tree.is_folder(self, id: Id) -> Bool { @has(id) and @nodes[id].kind is :folder }
+
+pub spec fn Tree.ids(self) -> [Id] {
+  claim result.size == @nodes.size
+  claim every id: Id {
+    if @has(id) { result[Int(id)] == id }
+  }
+
+  range_list(0, @nodes.size).map(at => Id.at(@nodes, at))
+}
 
 // It's a file, a link or the like, and isn't litter.
 pub spec fn Tree.is_real_file(self, id: Id) -> Bool {
@@ -104,6 +120,18 @@ pub proof fn within_is_transitive(tree: Tree, inner: Id, middle: Id, outer: Id) 
 
   if tree.has(inner) and tree.nodes[inner].parent is some(parent) {
     within_is_transitive(tree, parent, middle, outer)
+  }
+}
+
+pub proof fn one_folder_at_each_depth(tree: Tree, id: Id, first: Id, second: Id) {
+  decreases Int(id)
+
+  claim if tree.is_within(id, first) and tree.is_within(id, second) and first != second {
+    tree.depth(first) != tree.depth(second)
+  }
+
+  if tree.has(id) and tree.nodes[id].parent is some(parent) {
+    one_folder_at_each_depth(tree, parent, first, second)
   }
 }
 
