@@ -111,7 +111,7 @@ spec fn Layout.heirs_spell_names(self, tree: Tree, policy: names.Policy) -> Bool
   }
 }
 
-// No file's path needs its name. The other folder is nearer the top, so two can't each go on
+// No file's path needs this name. The other folder is nearer the top, so two can't each go on
 // account of the other.
 spec fn is_spent(tree: Tree, policy: names.Policy, folder: Id) -> Bool {
   opaque
@@ -170,16 +170,6 @@ proof fn namesake_may_go(layout: Layout, tree: Tree, policy: names.Policy, sourc
   claim if names.says_as_much(tree.nodes[target].name, tree.nodes[source].name) {
     layout.may_go_into(tree, policy, source, target)
   }
-
-  prove every id: Id {
-    if tree.is_folder(id)
-        and names.says_as_much(tree.nodes[source].name, tree.nodes[id].name)
-        and names.says_as_much(tree.nodes[target].name, tree.nodes[source].name) {
-      names.says_as_much(tree.nodes[target].name, tree.nodes[id].name)
-    }
-  } by {
-    names.saying_as_much_carries_over(tree.nodes[source].name, tree.nodes[id].name)
-  }
 }
 
 // `mirrored` is the real folder that one below __MACOSX is named after.
@@ -212,13 +202,9 @@ proof fn needless_may_go(
   claim if is_needless { layout.may_go_into(tree, policy, child, folder) }
 
   prove tree.is_within(folder, folder)
-  prove tree.is_within(child, folder) and child != folder and layout.heir(folder) == folder
   prove every id: Id {
-    if is_needless
-        and tree.is_folder(id)
-        and layout.heir(id) == child
-        and not is_spent(tree, policy, id) {
-      false
+    if is_needless and tree.is_folder(id) and layout.heir(id) == child {
+      is_spent(tree, policy, id)
     }
   } by {
     names.saying_as_much_carries_over(name, tree.nodes[id].name)
@@ -227,9 +213,6 @@ proof fn needless_may_go(
     } by {
       empty_heir_is_shared(layout, tree, file, id)
     }
-
-    prove tree.is_within(id, folder) and id != folder
-    prove if mirrored is some(real) { is_said_by(tree, id, real) }
   }
 }
 
@@ -256,7 +239,7 @@ spec fn Layout.is_untouched(self, tree: Tree, folder: Id) -> Bool {
     }
 }
 
-// Nothing has come into them from outside.
+// Nothing has come into `folder` from outside. So all that its subfolders stand for was below it.
 spec fn Layout.holds_only_its_own(self, tree: Tree, folder: Id) -> Bool {
   (every id: Id {
     if tree.is_within(@heir(id), folder) { tree.is_within(id, folder) }

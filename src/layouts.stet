@@ -52,8 +52,6 @@ pub fn Layout.new(tree: Tree, policy: names.Policy) -> Layout {
   })
 
   var layout = Layout { places, heirs: proof_only(tree.ids()) }
-  prove every id: Id { layout.heir(id) == id }
-  prove layout.is_whole(tree)
   layout.tidy(tree, policy, tree.top(), none)
   prove layout.heirs_spell_names(tree, policy)
   clashes = if policy.merges { layout.clashes_left(tree, policy) } else { [] }
@@ -131,6 +129,7 @@ fn Layout.tidy(edit self, tree: Tree, policy: names.Policy, folder: Id, mirrored
   children = tree.nodes[folder].children
   prove every child in children { tree.is_within(child, folder) }
   for at, child in children {
+    // Each batch is first tidied by itself.
     invariant @is_tidied_from(old self, tree, policy, folder)
     invariant every later in at..children.size { @is_untouched(tree, children[later]) }
 
@@ -148,9 +147,7 @@ fn Layout.tidy(edit self, tree: Tree, policy: names.Policy, folder: Id, mirrored
   // Lifting one folder can leave another alone, or end a clash.
   var blockers = Map<Id, Id>()
   while @unwrap_children(tree, policy, folder, mirrored)
-      or (policy.merges and @merge_first(tree, policy, folder, edit blockers)) {
-    invariant @is_tidied_from(old self, tree, policy, folder)
-  }
+    or (policy.merges and @merge_first(tree, policy, folder, edit blockers)) {}
 }
 
 fn namesake(tree: Tree, parent: Id?, folder: Id) -> Id? {
@@ -295,8 +292,6 @@ fn Layout.join_below(edit self, tree: Tree, policy: names.Policy, folder: Id) {
 
   var taken = Set.of(@places[folder].contents.map(id => @name_key(id)))
   for child in @subfolders(tree, folder) {
-    invariant @is_sound(tree, policy)
-
     chain = @chain_from(tree, policy, child)
     if chain.outer.is_empty() { continue }
     if taken.add(unicode.name_key(chain.name)) {
@@ -317,11 +312,9 @@ fn Layout.join(edit self, tree: Tree, policy: names.Policy, chain: Chain) {
   claim @is_sound(tree, policy)
 
   proof names.including_spells(chain.name, @places[chain.innermost].name)
-  prove @parent(chain.innermost) == chain.outer[chain.outer.size - 1]
   @places[chain.innermost].name = chain.name
   for at, outer in reverse chain.outer {
     invariant @is_sound(tree, policy) and @leads_to(tree, chain.outer[..at], chain.innermost)
-    invariant @keeps(chain.innermost) and @places[chain.innermost].name == chain.name
     invariant every id in chain.outer { @is_named_in(tree, id, chain.name) }
 
     parent = @places[outer].parent else panic("the top is never joined")

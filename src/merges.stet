@@ -33,8 +33,6 @@ fn Layout.merge_first(
   })
 
   for wrapper in held_back.sorted_by(id => @places[id].name) {
-    invariant identical(self, old self)
-
     if blockers.get(wrapper) is some(blocker) and @survives(blocker) { continue }
 
     meeting = @meeting(tree, policy, wrapper, folder)
@@ -120,8 +118,6 @@ fn Layout.merge(
 
   @drop_gone(folder)
   for pair in pairs {
-    invariant @is_tidied_from(old self, tree, policy, folder)
-
     @drop_gone(pair.present)
     @note_arrivals(tree, pair.present)
   }

@@ -19,6 +19,7 @@ pub proof fn no_year_leaves_a_path(
     path.contains(year) or tree.nodes[0].name.contains(year)
   }
 
+  // The path spells the whole name, and so has its years.
   no_name_leaves_a_path(layout, tree, policy, file, folder)
   names.spelling_keeps_years(tree.nodes[folder].name, year)
 }
@@ -44,14 +45,6 @@ pub proof fn no_name_leaves_a_path(
   way_passes(layout, tree, file, folder)
   prove is_spent(tree, policy, folder)
     or names.spells(layout.places[layout.heir(folder)].name, name)
-  prove every path: Text {
-    if names.includes(path, layout.places[layout.heir(folder)].name)
-        and not is_spent(tree, policy, folder) {
-      names.spells(path, name)
-    }
-  } by {
-    names.including_spells(path, layout.places[layout.heir(folder)].name)
-  }
 }
 
 // Real files that shared a folder still share one.
@@ -88,10 +81,6 @@ pub proof fn no_name_leaves_the_tree(layout: Layout, tree: Tree, policy: names.P
   } by {
     no_name_leaves_the_tree(layout, tree, policy, other)
     names.saying_as_much_carries_over(tree.nodes[other].name, tree.nodes[folder].name)
-    prove if says_nothing(tree, policy, other) { says_nothing(tree, policy, folder) }
-    prove every keeper: Id {
-      if layout.keeps_name(tree, keeper, other) { layout.keeps_name(tree, keeper, folder) }
-    }
   }
 }
 
@@ -110,13 +99,6 @@ proof fn parent_ranks_lower(layout: Layout, tree: Tree, id: Id) {
       and tree.nodes[id].kind is not :litter
       and layout.parent(id) is some(parent) {
     layout.rank(parent) < layout.rank(id)
-  }
-
-  if layout.keeps(id) and tree.nodes[id].kind is not :litter and layout.parent(id) is some(parent) {
-    prove layout.heirs[Int(id)] == id
-    first = Id.at(tree.nodes, layout.rank(id))
-    prove layout.heir(first) == id
-    prove tree.nodes[first].parent is some(above) and above < first and layout.heir(above) == parent
   }
 }
 
