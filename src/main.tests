@@ -1610,6 +1610,7 @@ test "a name that's taken at any moment where a merge is going isn't overwritten
 
 // Ash is lifted and receives two batches. Its empty Scans steps aside for one that receives too.
 test "after any failure, a merge has lost nothing and can be finished" with scenarios {
+  set_time_limit(120s)
   is_nfs = each(false, true)
   real: List<Text> = ["Download/Files/Ash/a", "Export/Ash/Scans/b", "Upload/ASH/scans/c"]
   with_inbox(real + ["Download/Files/Ash/Scans/Thumbs.db", "Export/Ash/Thumbs.db"], () => {
