@@ -1,10 +1,11 @@
 # Notes
 
 ## Open questions
-- Should `Clashes:` list a pair that `--join` then gives different paths? It does for now, as in
-  `Export/Kent - 1841/a.csv  and  Kent/1841/a.csv`, since that pair is why the wrapper stays.
-- Should an approval lapse if only `Clashes:` has changed? It doesn't for now, since the same
-  changes are made, with the same warnings.
+- Should `Barton (1841)/Barton` be unwrapped? The ticket on numbered downloads counts any digits, but
+  that would drop a year, against rule 2. So for now it's an ordinary folder, even if the year is
+  also higher or lower in the path.
+- Should `Barton (12)/Barton` be? It isn't for now, since two digits may be a year, as in
+  `Census (51)`. So the 10th to the 99th download of a parish have to be renumbered by hand.
 
 ## Rules that must always hold
 1. No real file is lost or overwritten, even if it shares its wrapper's name or the run is cut short.
@@ -17,6 +18,9 @@
 8. A merge never deletes, overwrites or renames a real file, even when it's cut short and resumed.
 9. No plan splits a batch: real files that shared a folder still share one afterwards.
 10. Every place name and year in a file's path is still there after a merge.
+11. A numbered download goes whole or stays whole, and none of its real files is lost, overwritten or
+    renamed.
+12. The rule for numbered downloads changes neither the outline nor the steps of a tree that has none.
 
 ## Other rules
 - The folder that's named on the command line is never moved, renamed or removed.
@@ -25,6 +29,12 @@
 - A wrapper goes even when other things stand beside it.
 - A wrapper's name may have "Copy", "Copy of" or a one-digit counter. Two digits in a row may be a
   year, so `New Folder (12)` stays, and `--wrapper` refuses such a name.
+- A numbered download is a wrapper too. Its name ends in the digits 0 to 9 in round brackets. Once
+  it's tidied, and before any joining, it holds only litter and a folder that repeats the rest of its
+  name, as in `st_mary(2)/St. Mary`.
+- It isn't one if its number has just two digits, or holds a year from 1000 to 2999, unless the inner
+  name has that too. So `Barton (100)/Barton` and `Barton 1841 (1841)/Barton 1841` are unwrapped.
+- A wrapper that's held back is never itself joined, or merged with a namesake.
 - A repeat of the name just above goes only if no other folder is beside it. So `Durham/Durham`
   stays beside `Durham/Gateshead`.
 - A label such as `Scans` stays while it holds real files, and goes when it doesn't.
@@ -44,6 +54,7 @@
 - Litter that's already there is a namesake like any other, so it can hold back a wrapper.
 - Only something directly in a folder, that can't be moved, stops it being unwrapped or merged.
 - `Clashes:` has no pairs for a wrapper that stays because something in it can't be moved.
+- `Clashes:` lists a pair even if `--join` then gives the two different paths.
 - Two files that can't be compared, for whatever reason, get "can't be merged".
 - A folder that receives only folders without real files is still said to have none.
 - Of two joins that would make the same name, only the first in order of name is made.
@@ -74,7 +85,8 @@
 - A document that's unreadable, in UTF-16 or has a `<base>` tag isn't adjusted. The outline names it.
 - A document that someone edits during the run keeps their edit, and is reported. One that's open
   for writing stops the run until it's closed and the run is resumed.
-- An approval lapses if the steps or the warnings have changed since the outline.
+- An approval lapses if the steps or the warnings have changed since the outline, but not if only
+  `Clashes:` has.
 - Two runs on one folder take turns. A tree with an unfinished cleanup in it is refused.
 - `resume` lists the steps that are left, and asks, if the cleanup is another user's or was copied
   here. It may also ask once a disk that renumbers its files, such as FAT, has been mounted again.
