@@ -97,6 +97,18 @@ pub fn repeats(name: Str, above: Str) -> Bool {
   are_alike(name, above) and has_years_of(above, name)
 }
 
+// Whether `name` is `inner` with a number in brackets, as in "Barton (1)". A number that may be a
+// year, as in "Barton (1841)" or "Census (51)", counts only if `inner` has it too.
+pub fn is_download_of(name: Str, inner: Str) -> Bool {
+  unclosed = name.strip_suffix(")") else return false
+  (rest, some(number)) = unclosed.cut_last('(') else return false
+  if number.is_empty() or not number.bytes.all(byte => byte.is_digit()) { return false }
+
+  are_alike(rest, inner)
+    and has_years_of(inner, name)
+    and (number.size != 2 or inner.bytes.split_where(byte => not byte.is_digit()).has(number))
+}
+
 fn has_years_of(other: [u8], name: [u8]) -> Bool {
   claim if result {
     every year: Text {
@@ -106,8 +118,8 @@ fn has_years_of(other: [u8], name: [u8]) -> Bool {
 
   for start in 0..name.size - 3 {
     four = name[start..start + 4]
-
-    if four.all(byte => byte.is_digit()) and not other.contains(four) { return false }
+    may_be_year = four[0] is '1' | '2' and four.all(byte => byte.is_digit())
+    if may_be_year and not other.contains(four) { return false }
   }
 
   true

@@ -40,6 +40,32 @@ test "names are alike only if all their words are" {
   expect not are_alike("Ashby", each("New Ashby", "Ashby 1841", "Ashby (2)", "Ash by"))
 }
 
+test "a download's name is the inner one, and then digits in round brackets" {
+  expect is_download_of(
+    "St. Mary{each("", " ")}({each("0", "9", "100", "0001", "3000")})",
+    "st_mary",
+  )
+  expect is_download_of("Barton (Kent) (1) (2)", "BARTON (KENT) (1)")
+  expect is_download_of("Barton ({"9".repeat(200)})", "Barton")
+}
+
+test "no other name is a download's" {
+  for end in [
+    "", " 1", " ()", " (a)", " (-1)", " (1 )", " (١)", " [1]", " 1)", " (1) ", " (1) (2)",
+  ] {
+    expect not is_download_of("Barton{end}", "Barton")
+  }
+
+  expect not is_download_of("Barton (1)", each("Great Barton", "Bart", "Barton (1)", "Barton 1"))
+}
+
+test "a number that may be a year is a download's only if the inner name has it too" {
+  year = each("01", "51", "1000", "1851", "2999", "18510330", "30031851")
+  expect not is_download_of("Census ({year})", "Census")
+  expect not is_download_of("Census 1510 ({year})", "Census 1510")
+  expect is_download_of("Census {year} ({each("1", year)})", "census_{year}")
+}
+
 test "litter is matched by its whole name" {
   expect Policy {}.is_litter(each(".DS_Store", "THUMBS.DB", "Icon\r"))
   expect not Policy {}.is_litter(each("Thumbs.db.txt", "Icon", ".notes", "._scan.jpg", "a.bak"))
