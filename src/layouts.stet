@@ -118,6 +118,20 @@ fn Layout.subfolders(self, tree: Tree, folder: Id) -> List<Id> {
   @places[folder].contents.filter(id => tree.nodes[id].kind is :folder)
 }
 
+// All that `folder` holds apart from litter, if that's one folder.
+fn Layout.lone_subfolder(self, tree: Tree, folder: Id) -> Id? {
+  [only] = @real_contents(tree, folder) else return none
+  if tree.nodes[only].kind is :folder { only } else { none }
+}
+
+// It's a wrapper by its name alone, or it's a numbered download.
+fn Layout.is_wrapper(self, tree: Tree, policy: names.Policy, folder: Id) -> Bool {
+  name = tree.nodes[folder].name
+  policy.is_wrapper(name)
+    or (@lone_subfolder(tree, folder) is some(inner)
+      and names.is_download_of(name, tree.nodes[inner].name))
+}
+
 // A Mac's zip repeats its folders below __MACOSX. There, `mirrored` is the real one for `folder`.
 fn Layout.tidy(edit self, tree: Tree, policy: names.Policy, folder: Id, mirrored: Id?) {
   proved require @is_tidy(tree, policy), @is_untouched(tree, folder), tree.is_folder(folder)
@@ -186,10 +200,12 @@ fn Layout.unwrap_children(
     if tree.nodes[child].shield is not none { continue }
     contents = @real_contents(tree, child)
     real = namesake(tree, mirrored, child)
+    inner = @lone_subfolder(tree, child)
     facts = verdicts.Facts {
       name: tree.nodes[child].name,
       parent_name: tree.nodes[folder].name,
       is_empty: contents.is_empty(),
+      lone_subfolder: if inner is some(id) { tree.nodes[id].name } else { none },
       has_folders_beside: subfolders.size > 1,
       mirrors_a_folder: real is not none,
     }
@@ -334,9 +350,9 @@ fn Layout.chain_from(edit self, tree: Tree, policy: names.Policy, first: Id) -> 
   claim result.outer.is_empty() or @allows(tree, result)
 
   var chain = Chain { innermost: first, name: @places[first].name }
-  if not is_ordinary(tree.nodes[first], policy) { return chain }
+  if not @is_ordinary(tree, policy, first) { return chain }
 
-  while @real_contents(tree, chain.innermost) is [only] and is_ordinary(tree.nodes[only], policy) {
+  while @real_contents(tree, chain.innermost) is [only] and @is_ordinary(tree, policy, only) {
     invariant identical(self, old self) and @allows(tree, chain)
     invariant every id in chain.outer {
       not @keeps(chain.innermost) or @rank(id) < @rank(chain.innermost)
@@ -356,6 +372,8 @@ fn Layout.chain_from(edit self, tree: Tree, policy: names.Policy, first: Id) -> 
 }
 
 // Only such a folder is joined or merged.
-fn is_ordinary(node: trees.Node, policy: names.Policy) -> Bool {
-  node.kind is :folder and node.shield is none and not policy.is_wrapper(node.name)
+fn Layout.is_ordinary(self, tree: Tree, policy: names.Policy, id: Id) -> Bool {
+  is_unshielded_folder(tree.nodes[id]) and not @is_wrapper(tree, policy, id)
 }
+
+fn is_unshielded_folder(node: trees.Node) -> Bool { node.kind is :folder and node.shield is none }

@@ -271,3 +271,41 @@ test "a folder is said to have no real files until it receives one" {
   expect Layout(tree, merging).places[samples.find(tree, "Ash")].fate
     == if is_real { :stays } else { :kept(:named) }
 }
+
+test "a numbered download goes with its litter, even if it has no real files" {
+  expect tidied(["Ash (1)/ASH/Thumbs.db", "Ash (1)/.DS_Store"]) == ["ASH/Thumbs.db"]
+  expect tidied(["Ash (2)/Ash (1)/Ash (1)/ash/a"]) == ["ash/a"]
+  expect tidied(["Ash (1) (2)/Ash (1)/a"]) == ["Ash (1)/a"]
+}
+
+test "a number that may be a year stays in the path" {
+  year = each("51", "1851")
+  expect is_never_merged(["Ash ({year})/Ash/a", each("Ash/b", "b")])
+  expect tidied(["Ash ({year})/Ash/a"], joins: true) == ["Ash ({year}) - Ash/a"]
+  expect tidied(["Ash {year} ({each("1", year)})/Ash {year}/a"]) == ["Ash {year}/a"]
+}
+
+test "a shield keeps a download, and so does an inner folder that can't be moved" {
+  var tree = tree_of(["Kent/Ash (1)/Ash/a"])
+  shield = each(trees.Shield.all)
+  (path, goes) = each(("Kent/Ash (1)", false), ("Kent/Ash (1)/Ash", shield.can_move))
+  tree.protect(samples.find(tree, path), shield)
+  expect Layout(tree, names.Policy { ..merging, joins: true }).leaves(tree)
+    == ["Kent/{if goes { "" } else { "Ash (1)/" }}Ash/a"]
+}
+
+test "a download that's held back isn't joined, though what's inside it is" {
+  expect tidied(["Ash (1)/Ash/1841/a", "Ash (2)/Ash/b"], joins: true)
+    == ["Ash (1)/Ash - 1841/a", "Ash (2)/Ash/b"]
+}
+
+test "a download that's held back isn't merged with a namesake, as other numbered folders are" {
+  expect is_never_merged(["Ash/a", "Ash (1)/Ash/a", "Export/Ash (1)/b"])
+  expect is_never_merged(["Ash (1)/b", "Export/Ash/a", "Export/Ash (1)/Ash/a"])
+  expect merged(["Ash (1)/a", "Export/Ash (1)/b"]) == ["Ash (1)/a", "Ash (1)/b"]
+}
+
+test "downloads and other wrappers are merged together, in order of name" {
+  expect merged(["Ash (1)/Ash/a", "Export/Ash/a"]) == ["Ash/a", "Export/Ash/a"]
+  expect merged(["York (1)/York/a", "Export/York/a"]) == ["York (1)/York/a", "York/a"]
+}

@@ -29,7 +29,9 @@ fn Layout.merge_first(
   claim @is_tidied_from(old self, tree, policy, folder)
 
   held_back = @places[folder].contents.filter(id => {
-    @places[id].fate is :kept(:clash) and is_wrapper(tree.nodes[id], policy)
+    @places[id].fate is :kept(:clash)
+      and is_unshielded_folder(tree.nodes[id])
+      and @is_wrapper(tree, policy, id)
   })
 
   for wrapper in held_back.sorted_by(id => @places[id].name) {
@@ -45,10 +47,6 @@ fn Layout.merge_first(
   }
 
   false
-}
-
-fn is_wrapper(node: trees.Node, policy: names.Policy) -> Bool {
-  node.kind is :folder and node.shield is none and policy.is_wrapper(node.name)
 }
 
 // What happens if the contents of `source` go into `target`.
@@ -83,8 +81,8 @@ fn Layout.meeting(self, tree: Tree, policy: names.Policy, source: Id, target: Id
 fn Layout.can_merge(self, tree: Tree, policy: names.Policy, pair: Pair) -> Bool {
   claim if result { may_merge(tree, pair) }
 
-  is_ordinary(tree.nodes[pair.arriving], policy)
-    and is_ordinary(tree.nodes[pair.present], policy)
+  @is_ordinary(tree, policy, pair.arriving)
+    and @is_ordinary(tree, policy, pair.present)
     and names.repeats(tree.nodes[pair.arriving].name, tree.nodes[pair.present].name)
     and @places[pair.arriving].contents.all(id => tree.nodes[id].can_move())
 }
@@ -99,7 +97,7 @@ fn Layout.merge(
   pairs: [Pair],
 ) {
   proved require @is_tidy(tree, policy), @holds_only_its_own(tree, folder), tree.is_folder(folder)
-  proved require tree.has(wrapper) and is_wrapper(tree.nodes[wrapper], policy)
+  proved require @may_go_into(tree, policy, wrapper, folder)
   proved require @may_merge_all(tree, pairs, folder)
   claim @is_tidied_from(old self, tree, policy, folder)
 

@@ -11,9 +11,14 @@ pub table Reason | note: Str {
 pub data Facts {
   name: Str,
   parent_name: Str,
-  is_empty: Bool,  // apart from litter
+  is_empty: Bool,        // apart from litter
+  lone_subfolder: Str?,  // the name of all that it holds apart from litter, if that's one folder
   has_folders_beside: Bool,
   mirrors_a_folder: Bool,  // it's below __MACOSX, and the folder that it's named after exists
+}
+
+fn Facts.is_download(self) -> Bool {
+  @lone_subfolder is some(inner) and names.is_download_of(@name, inner)
 }
 
 spec fn has_year(name: Str) -> Bool {
@@ -57,7 +62,7 @@ pub fn why_needless(folder: Facts, policy: names.Policy) -> Reason? {
     return if says_nothing { :only_litter } else { none }
   }
 
-  if is_wrapper { return :wrapper }
+  if is_wrapper or folder.is_download() { return :wrapper }
 
   // Beside Durham/Gateshead, Durham/Durham is a parish in a county, and not a repeat.
   if is_repeat and not folder.has_folders_beside { :repeat } else { none }
