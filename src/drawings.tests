@@ -11,6 +11,8 @@ pub table Name    | text: Str        | meaning: Str?  | shield: Shield? {
   mirror          | "__MACOSX"       | none           | none
   ashby           | "Ashby"          | "Ashby"        | none
   ashby_upper     | "ASHBY"          | "Ashby"        | none
+  download        | "Ashby (1)"      | "Ashby"        | none
+  ashby_dated     | "Ashby (1881)"   | "Ashby 1881"   | none
   ash             | "Ash"            | "Ash"          | none
   new_ashby       | "New Ashby"      | "New Ashby"    | none
   new_ashby_lower | "new_ashby"      | "New Ashby"    | none
@@ -68,9 +70,17 @@ pub data Parcel { wrapper: Pick, layers: [Layer?; 3], has_end: Bool, end: End }
 pub type Layer = ashby | ashby_upper | year | wrapper | odd
 
 pub fn Batches.paths(self) -> List<Text> {
-  wrappers = ["", "Export/", "New Folder (2)/", "temp/Files/"]
+  @paths_in(["", "Export/", "New Folder (2)/", "temp/Files/"], "Export")
+}
+
+// The same parcels in numbered folders, which are wrappers or not by what they hold.
+pub fn Batches.numbered_paths(self) -> List<Text> {
+  @paths_in(["", "Ashby (1)/", "ashby(2)/Ashby/", "Export/"], "Ashby (1)")
+}
+
+fn Batches.paths_in(self, wrappers: [Str; 4], inner_wrapper: Str) -> List<Text> {
   odd = if @odd_name is :mirror { Name.scans } else { @odd_name }
-  folders = ["Ashby", "ASHBY", "1841", "Export", odd.text]
+  folders = ["Ashby", "ASHBY", "1841", inner_wrapper, odd.text]
   var paths = List<Text>()
   for number, parcel in @parcels {
     inside = parcel.layers.filter_map(layer => folders[Int(try layer)])

@@ -158,9 +158,17 @@ fn harms(paths: [Text], joins: Bool, merges: Bool = false) -> List<Text> {
       found.push("{before} leaves its folder")
     }
 
+    // What goes with a download is placed in the folder above it. The name is in the one that's
+    // lifted.
+    var ways: List<Text> = [after]
+    if not layout.survives(id) and before.contains(Name.download.text) {
+      above = layout.lineage(id).last() else panic("it begins with the top")
+      ways += layout.subfolders(tree, above).map(lifted => layout.path(lifted))
+    }
+
     is_spent_mirror = before.contains("__MACOSX/") and not layout.survives(id)
     meant = meanings_in(before)
-    if not is_spent_mirror and meanings_in(after).first_items(meant.size) != meant {
+    if not is_spent_mirror and ways.all(way => meanings_in(way).first_items(meant.size) != meant) {
       found.push("{before} becomes {after}")
     }
   }
@@ -179,6 +187,10 @@ test "no file, place, year or shielded folder is lost" (drawing: Drawing, joins:
 
 test "nor is one lost, or a batch split, by merging" (batches: Batches, joins: Bool) {
   expect harms(batches.paths(), joins, merges: true) == []
+}
+
+test "nor among numbered downloads" (batches: Batches, joins: Bool) {
+  expect harms(batches.numbered_paths(), joins, merges: each(false, true)) == []
 }
 
 test "nor is one lost from any three folders in a row" {

@@ -317,6 +317,11 @@ test "so do batches that are merged" (batches: Batches, wanders: [Wander; 3], jo
   expect_as_outlined(batches.paths(), wanders, options_for(joins, merges: true))
 }
 
+test "so do numbered downloads" (batches: Batches, wanders: [Wander; 3], joins: Bool, merges: Bool)
+    with scenarios {
+  expect_as_outlined(batches.numbered_paths(), wanders, options_for(joins, merges))
+}
+
 fn expect_as_outlined(paths: [Text], wanders: [Wander], chosen: Str) {
   tree = drawings.shielded_tree_of(paths)
   with_tree(tree, keeps => {
@@ -1916,4 +1921,31 @@ test "a download on --keep stays, while the others merge with each other" with s
     """
 
   expect_applied(sent, report, "--merge --keep 'Colby (1)'")
+}
+
+test "a link to a download leads to the folder above, as a wrapper's does" with scenarios {
+  page = "[a](Ash%20(1)/Ash/a) [b](<Ash (1)/Ash>) [c](Ash%20(1))"
+  with_files([("Ash (1)/Ash/a", ""), ("i.md", page)], () => {
+    expect run_command(approved()) == done
+    expect files() == ["Ash/a=", "i.md=[a](Ash/a) [b](<Ash>) [c](.)"]
+  })
+}
+
+test "after any failure, a download has lost nothing and can be finished" with scenarios {
+  set_time_limit(120s)
+  staying: List<Text> = ["Ash (2)/Ash/a", "Ash (2)/Ash/d", "Ash/a"]
+  going: List<Text> = ["Ash (1)/Ash/b", "Ash (1)/Ash/c"]
+  with_inbox(staying + going + ["Ash (1)/Thumbs.db"], () => {
+    command = approved("--merge")
+    _ = simulate(() => run_command(command))
+    for path in staying + going {
+      expect files().any(file => file.ends_with("{path.last_bytes(2)}={path}"))
+    }
+
+    expect run_command("resume inbox").exit_code == 0
+    expect run_command(command).exit_code == 0  // The first run may not have begun.
+    power_loss()
+    expect files() == as_sent(staying) + ["Ash/b={going[0]}", "Ash/c={going[1]}"]
+    expect names_in("") == ["Ash", "Ash (2)"]
+  })
 }

@@ -1,5 +1,6 @@
 // A slow reading of the rules for merging, on folders that simply hold their contents. It shares
-// only the rule for which folders are needless with the code that it checks.
+// only the rule for which folders are needless with the code that it checks, and has its own
+// reading of numbered downloads.
 import ./drawings { Batches }
 import ./layouts { Layout }
 import ./names
@@ -23,10 +24,19 @@ fn Item.namesakes_in(self, others: [Item]) -> List<Item> {
   others.filter(other => other.id != @id and other.node.name.equals_no_case_ascii(@node.name))
 }
 
+// The drawn numbers with more than one digit are all years.
+fn Item.is_download(self) -> Bool {
+  [only] = @real() else return false
+  only.node.kind is :folder
+    and @node.name.bytes is [.., '(', '0'..='9', ')']
+    and names.are_alike(@node.name[..@node.name.size - 3], only.node.name)
+}
+
 fn Item.may_merge(self, beside: [Item]) -> Bool {
   @node.kind is :folder
     and @node.shield is none
     and not policy.is_wrapper(@node.name)
+    and not @is_download()
     and @namesakes_in(beside).is_empty()
 }
 
@@ -50,6 +60,7 @@ fn poured(source: Item, there: [Item], edit clashes: List<(Id, Id)>) -> List<Ite
 
 fn Item.why_it_goes(self, folder: Item) -> verdicts.Reason? {
   if @node.kind is not :folder or @node.shield is not none or not @can_be_emptied() { return none }
+  if @is_download() { return :wrapper }
 
   facts = verdicts.Facts {
     name: @node.name,
@@ -113,22 +124,28 @@ fn Outcome.add(edit self, tree: Tree, folder: Item, path: Str) {
   }
 }
 
-test "a layout merges what the model does, and finds the same clashes" (drawn: [Batches; 8]) {
-  for batches in drawn {
-    tree = drawings.shielded_tree_of(batches.paths())
-    var top = item_at(tree, tree.top()), expected = Outcome {}, found = Outcome {}
-    top.tidy()
-    expected.add(tree, top, "")
+fn expect_as_modeled(paths: [Text]) {
+  tree = drawings.shielded_tree_of(paths)
+  var top = item_at(tree, tree.top()), expected = Outcome {}, found = Outcome {}
+  top.tidy()
+  expected.add(tree, top, "")
 
-    layout = Layout(tree, policy)
-    for id: Id, _ in tree.nodes {
-      if layout.survives(id) { found.paths[tree.path(id)] = layout.path(id) }
-    }
-
-    for pair in layout.clashes {
-      expect found.clashes.add((tree.path(pair.arriving), tree.path(pair.present)))
-    }
-
-    expect found == expected
+  layout = Layout(tree, policy)
+  for id: Id, _ in tree.nodes {
+    if layout.survives(id) { found.paths[tree.path(id)] = layout.path(id) }
   }
+
+  for pair in layout.clashes {
+    expect found.clashes.add((tree.path(pair.arriving), tree.path(pair.present)))
+  }
+
+  expect found == expected
+}
+
+test "a layout merges what the model does, and finds the same clashes" (drawn: [Batches; 8]) {
+  for batches in drawn { expect_as_modeled(batches.paths()) }
+}
+
+test "so it does with numbered downloads" (drawn: [Batches; 8]) {
+  for batches in drawn { expect_as_modeled(batches.numbered_paths()) }
 }
