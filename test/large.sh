@@ -1,6 +1,6 @@
 #!/bin/bash
-# Runs the built program on a very deep tree, on a long index, on many batches to merge, and on a
-# large tree that it's killed partway through.
+# Runs the built program on a very deep tree, on a long index, on many batches and downloads to
+# merge, and on a large tree that it's killed partway through.
 set -eu
 
 # The path is twice as long as PATH_MAX.
@@ -34,6 +34,18 @@ grep -qxF '  Download (9)/Elton/map.tif  and  Elton/map.tif  [different contents
 test "$(ls -A batches | wc -l)" = 10
 test "$(ls -A batches/Elton | wc -l)" = 9501
 rm -r batches
+
+# Each parish has a download that merges, one that clashes, and a folder whose number is a year.
+mkdir -p downloads/P{1..200}
+for parish in P{1..200}; do
+  mkdir -p "downloads/$parish ("{1,2,1841}")/$parish"
+  touch "downloads/$parish"{/a," (1)/$parish/b"," (2)/$parish/"{a,c}," (1841)/$parish/d"}
+done
+echo yes | "$PROGRAM" apply downloads --merge > report
+test "$(grep -c 'same contents' report)" = 200
+test "$(ls -A downloads | wc -l)" = 600
+test "$(ls downloads/P{1..200}/{a,b} downloads/*\(2\)/*/{a,c} downloads/*\(1841\)/*/d | wc -l)" = 1000
+rm -r downloads
 
 for parish in {1..500}; do
   folder="large/Export/Parish $parish/Parish $parish"
