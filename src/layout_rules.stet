@@ -98,7 +98,7 @@ spec fn Layout.heirs_have_names(self, tree: Tree, policy: names.Policy) -> Bool 
     and every id: Id {
       if tree.is_folder(id) and tree.has(@heir(id)) {
         is_spent(tree, policy, id)
-          or names.says_as_much(tree.nodes[@heir(id)].name, tree.nodes[id].name)
+          or names.stands_for(tree.nodes[@heir(id)].name, tree.nodes[id].name)
       }
     }
 }
@@ -123,7 +123,7 @@ spec fn is_said_by(tree: Tree, folder: Id, other: Id) -> Bool {
   tree.has(folder)
     and tree.is_folder(other)
     and tree.depth(other) < tree.depth(folder)
-    and names.says_as_much(tree.nodes[other].name, tree.nodes[folder].name)
+    and names.stands_for(tree.nodes[other].name, tree.nodes[folder].name)
 }
 
 // Its name has no year, and is a listed wrapper, or a listed label with no real file below it.
@@ -131,9 +131,11 @@ spec fn says_nothing(tree: Tree, policy: names.Policy, folder: Id) -> Bool {
   if not tree.has(folder) { return false }
 
   name = tree.nodes[folder].name
-  names.has_no_year(name)
-    and (policy.lists_wrapper(names.wording(name))
-      or (names.lists_label(names.wording(name)) and holds_no_file(tree, folder)))
+  names.has_no_year(name) and any listed: Text {
+    names.stands_for(listed, name)
+      and (policy.lists_wrapper(names.wording(listed))
+        or (names.lists_label(names.wording(listed)) and holds_no_file(tree, folder)))
+  }
 }
 
 spec fn holds_no_file(tree: Tree, folder: Id) -> Bool {
@@ -158,8 +160,7 @@ spec fn Layout.may_go_into(self, tree: Tree, policy: names.Policy, source: Id, t
     and tree.is_folder(target)
     and every id: Id {
       if tree.is_folder(id) and @heir(id) == source {
-        is_spent(tree, policy, id)
-          or names.says_as_much(tree.nodes[target].name, tree.nodes[id].name)
+        is_spent(tree, policy, id) or names.stands_for(tree.nodes[target].name, tree.nodes[id].name)
       }
     }
 }
@@ -167,7 +168,7 @@ spec fn Layout.may_go_into(self, tree: Tree, policy: names.Policy, source: Id, t
 proof fn namesake_may_go(layout: Layout, tree: Tree, policy: names.Policy, source: Id, target: Id) {
   require layout.heirs_have_names(tree, policy)
   require tree.has(source), is_plain_folder(tree.nodes[source]), tree.is_folder(target)
-  claim if names.says_as_much(tree.nodes[target].name, tree.nodes[source].name) {
+  claim if names.stands_for(tree.nodes[target].name, tree.nodes[source].name) {
     layout.may_go_into(tree, policy, source, target)
   }
 }
@@ -207,7 +208,7 @@ proof fn needless_may_go(
       is_spent(tree, policy, id)
     }
   } by {
-    names.saying_as_much_carries_over(name, tree.nodes[id].name)
+    names.standing_for_carries_over(name, tree.nodes[id].name)
     prove every file: Id {
       if is_empty and tree.is_within(file, id) { not tree.is_real_file(file) }
     } by {
@@ -304,6 +305,7 @@ spec fn Layout.is_lifted(
   source: Id,
   target: Id,
   fate: Fate,
+  heir: Id,
   lifted: [Id],
 ) -> Bool {
   @places.items.size == earlier.places.items.size
@@ -313,8 +315,7 @@ spec fn Layout.is_lifted(
     and @has(target)
     and @places[source].contents.is_empty()
     and (every id: Id {
-      @heir(id)
-        == if earlier.heir(id) == source { heir_for(fate, target) } else { earlier.heir(id) }
+      @heir(id) == if earlier.heir(id) == source { heir } else { earlier.heir(id) }
     })
     and (every id: Id {
       @places[target].contents.has(id)
@@ -342,8 +343,15 @@ spec fn Layout.is_lifted(
     }
 }
 
-spec fn heir_for(fate: Fate, target: Id) -> Id {
-  if fate is :joined(into) { into } else { target }
+// The heir of `source` is the folder that it's emptied into, or else the only one that it held.
+spec fn Layout.can_inherit(self, tree: Tree, source: Id, target: Id, fate: Fate, heir: Id) -> Bool {
+  match fate {
+    :unwrapped(_) | :joined(_) => @parent(source) == target
+      and (heir == target
+        or (@keeps(heir) and @parent(heir) == source and @holds_at_most(tree, source, heir)))
+    :merged(_) => @parent(source) == @parent(target) and heir == target
+    :stays | :kept(_) | :deleted => false
+  }
 }
 
 proof fn lifting_is_whole(
@@ -353,20 +361,20 @@ proof fn lifting_is_whole(
   source: Id,
   target: Id,
   fate: Fate,
+  heir: Id,
 ) {
   require earlier.is_whole(tree), earlier.keeps(source), earlier.keeps(target), source != target
-  require later.is_lifted(earlier, tree, source, target, fate, earlier.places[source].contents)
-  require is_plain_folder(tree.nodes[source]), tree.is_folder(heir_for(fate, target))
-  require match fate {
-    :unwrapped(_) => earlier.parent(source) == target
-    :merged(_) => earlier.parent(source) == earlier.parent(target)
-    :joined(into) => earlier.parent(source) == target
-      and earlier.keeps(into)
-      and earlier.parent(into) == source
-      and earlier.holds_at_most(tree, source, into)
-    :stays | :kept(_) | :deleted => false
-  }
-
+  require later.is_lifted(
+    earlier,
+    tree,
+    source,
+    target,
+    fate,
+    heir,
+    earlier.places[source].contents,
+  )
+  require is_plain_folder(tree.nodes[source]), tree.is_folder(heir)
+  require earlier.can_inherit(tree, source, target, fate, heir)
   claim later.is_whole(tree)
 
   prove later.is_linked(tree)
@@ -383,20 +391,28 @@ proof fn lifting_is_tidy(
   source: Id,
   target: Id,
   fate: Fate,
+  heir: Id,
   folder: Id,
 ) {
   require earlier.is_tidy(tree, policy),
     earlier.keeps(source),
     earlier.keeps(target),
     source != target
-  require later.is_lifted(earlier, tree, source, target, fate, earlier.places[source].contents)
-  require earlier.may_go_into(tree, policy, source, target)
+  require later.is_lifted(
+    earlier,
+    tree,
+    source,
+    target,
+    fate,
+    heir,
+    earlier.places[source].contents,
+  )
+  require earlier.may_go_into(tree, policy, source, heir)
   require earlier.holds_only_its_own(tree, folder), earlier.is_below(tree, source, folder)
-  require fate is :unwrapped(_) | :merged(_)
-  require earlier.parent(source) == if fate is :merged(_) { earlier.parent(target) } else { target }
+  require earlier.can_inherit(tree, source, target, fate, heir)
   claim later.is_tidy(tree, policy) and later.moves_only_within(earlier, tree, folder)
 
-  lifting_is_whole(earlier, later, tree, source, target, fate)
+  lifting_is_whole(earlier, later, tree, source, target, fate, heir)
 }
 
 // `earlier` has become this by tidying `folder`.

@@ -126,10 +126,13 @@ fn Layout.lone_subfolder(self, tree: Tree, folder: Id) -> Id? {
 
 // It's a wrapper by its name alone, or it's a numbered download.
 fn Layout.is_wrapper(self, tree: Tree, policy: names.Policy, folder: Id) -> Bool {
-  name = tree.nodes[folder].name
-  policy.is_wrapper(name)
-    or (@lone_subfolder(tree, folder) is some(inner)
-      and names.is_download_of(name, tree.nodes[inner].name))
+  policy.is_wrapper(tree.nodes[folder].name) or @downloaded(tree, folder) is not none
+}
+
+// The folder inside `folder`, if that's a numbered download.
+fn Layout.downloaded(self, tree: Tree, folder: Id) -> Id? {
+  inner = try @lone_subfolder(tree, folder)
+  if names.is_download_of(tree.nodes[folder].name, tree.nodes[inner].name) { inner } else { none }
 }
 
 // A Mac's zip repeats its folders below __MACOSX. There, `mirrored` is the real one for `folder`.
@@ -178,6 +181,9 @@ fn namesake(tree: Tree, parent: Id?, folder: Id) -> Id? {
   if tree.nodes[found].kind is :folder { found } else { none }
 }
 
+// Why a folder goes, and the one that will stand for it: its parent, or a download's inner folder.
+data Unwrapping { reason: verdicts.Reason, heir: Id }
+
 // Returns whether any folder went.
 fn Layout.unwrap_children(
   edit self,
@@ -191,11 +197,16 @@ fn Layout.unwrap_children(
   claim @is_tidied_from(old self, tree, policy, folder)
 
   subfolders = @subfolders(tree, folder)
-  var needless = Map<Id, verdicts.Reason>()
+  var needless = Map<Id, Unwrapping>()
   for child in subfolders {
     invariant @is_tidied_from(old self, tree, policy, folder)
     invariant @is_as_sound_as(old self)
-    invariant every id, _ in needless { @may_go_into(tree, policy, id, folder) }
+    invariant every id, going in needless {
+      @may_go_into(tree, policy, id, going.heir)
+        and @parent(id) == folder
+        and id != folder
+        and (going.heir == folder or @parent(going.heir) == id)
+    }
 
     if tree.nodes[child].shield is not none { continue }
     contents = @real_contents(tree, child)
@@ -210,15 +221,20 @@ fn Layout.unwrap_children(
       mirrors_a_folder: real is not none,
     }
 
-    proof namesake_may_go(self, tree, policy, child, folder)
+    heir = @downloaded(tree, child) else folder
+    proof namesake_may_go(self, tree, policy, child, heir)
     proof needless_may_go(self, tree, policy, child, folder, facts.is_empty, real)
     prove if verdicts.why_needless(facts, policy) is not none {
-      @may_go_into(tree, policy, child, folder)
+      @may_go_into(tree, policy, child, heir)
     }
 
     match verdicts.why_needless(facts, policy) {
       none => if facts.is_empty { @keep(child, :named) }
-      some(reason) if contents.all(id => tree.nodes[id].can_move()) => needless[child] = reason
+      some(reason)
+        if contents.all(id => tree.nodes[id].can_move()) => needless[child] = Unwrapping {
+          reason,
+          heir,
+        }
       some(_) => @keep(child, :immovable)
     }
   }
@@ -226,21 +242,40 @@ fn Layout.unwrap_children(
   if needless.is_empty() { return false }
 
   clashing = @clashing(tree, folder, needless.keys())
-  for child, reason in needless {
+  prove every _, going in needless { not needless.has(going.heir) }
+  for child, going in needless {
     invariant @is_tidied_from(old self, tree, policy, folder)
-    invariant every id, _ in needless { id == folder or @may_go_into(tree, policy, id, folder) }
+    invariant every id, other in needless { @may_go_into(tree, policy, id, other.heir) }
 
     if clashing.has(child) {
       @keep(child, :clash)
     } else {
-      spec earlier = self
-      @lift(tree, child, folder, :unwrapped(reason))
-      proof lifting_is_tidy(earlier, self, tree, policy, child, folder, :unwrapped(reason), folder)
+      @unwrap(tree, policy, child, folder, going)
     }
   }
 
   @drop_gone(folder)
   needless.any((child, _) => not clashing.has(child))
+}
+
+fn Layout.unwrap(
+  edit self,
+  tree: Tree,
+  policy: names.Policy,
+  child: Id,
+  folder: Id,
+  going: Unwrapping,
+) {
+  require going.heir == folder
+    or (@lone_subfolder(tree, child) == going.heir and @survives(going.heir))
+  proved require @is_tidy(tree, policy), @holds_only_its_own(tree, folder), tree.is_folder(folder)
+  proved require @may_go_into(tree, policy, child, going.heir)
+  claim @is_tidied_from(old self, tree, policy, folder)
+  claim every id: Id { @heir(id) == (old self).heir(id) or @heir(id) == going.heir }
+
+  fate = Fate.unwrapped(going.reason)
+  @lift(tree, child, folder, fate, going.heir)
+  proof lifting_is_tidy(old self, self, tree, policy, child, folder, fate, going.heir, folder)
 }
 
 // The needless folders that hold a name which another entry of `folder` has, or would lift. Case is
@@ -271,18 +306,17 @@ fn Layout.keep(edit self, folder: Id, obstacle: Obstacle) {
 }
 
 // Empties `source` into its parent, or a folder beside it. The parent lists it until `drop_gone`.
-fn Layout.lift(edit self, tree: Tree, source: Id, target: Id, fate: Fate) {
+fn Layout.lift(edit self, tree: Tree, source: Id, target: Id, fate: Fate, heir: Id) {
   require @survives(source) and @survives(target) and source != target
   require @places[source].parent == if fate is :merged(_) { @places[target].parent } else { target }
   proved require @is_linked(tree)
-  claim @is_lifted(old self, tree, source, target, fate, old @places[source].contents)
+  claim @is_lifted(old self, tree, source, target, fate, heir, old @places[source].contents)
 
   @places[source].fate = fate
-  @heirs =
-    proof_only(@heirs.map(heir => if heir == source { heir_for(fate, target) } else { heir }))
+  @heirs = proof_only(@heirs.map(earlier => if earlier == source { heir } else { earlier }))
   contents = replace(edit @places[source].contents, [])
   for at, id in contents {
-    invariant @is_lifted(old self, tree, source, target, fate, contents[..at])
+    invariant @is_lifted(old self, tree, source, target, fate, heir, contents[..at])
 
     if tree.nodes[id].kind is :litter {
       @places[id].fate = :deleted
@@ -335,8 +369,16 @@ fn Layout.join(edit self, tree: Tree, policy: names.Policy, chain: Chain) {
 
     parent = @places[outer].parent else panic("the top is never joined")
     spec earlier = self
-    @lift(tree, outer, parent, :joined(chain.innermost))
-    proof lifting_is_whole(earlier, self, tree, outer, parent, :joined(chain.innermost))
+    @lift(tree, outer, parent, :joined(chain.innermost), chain.innermost)
+    proof lifting_is_whole(
+      earlier,
+      self,
+      tree,
+      outer,
+      parent,
+      :joined(chain.innermost),
+      chain.innermost,
+    )
     proof names.including_spells(chain.name, @places[outer].name)
   }
 }

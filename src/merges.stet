@@ -97,21 +97,33 @@ fn Layout.merge(
   pairs: [Pair],
 ) {
   proved require @is_tidy(tree, policy), @holds_only_its_own(tree, folder), tree.is_folder(folder)
-  proved require @may_go_into(tree, policy, wrapper, folder)
+  proved require tree.has(wrapper) and is_plain_folder(tree.nodes[wrapper])
+  require @places[wrapper].parent == folder and @is_wrapper(tree, policy, wrapper)
   proved require @may_merge_all(tree, pairs, folder)
   claim @is_tidied_from(old self, tree, policy, folder)
 
-  @lift(tree, wrapper, folder, :unwrapped(:wrapper))
-  proof needless_may_go(old self, tree, policy, wrapper, folder, false, none)
-  proof lifting_is_tidy(old self, self, tree, policy, wrapper, folder, :unwrapped(:wrapper), folder)
+  heir = @downloaded(tree, wrapper) else folder
+  proof namesake_may_go(self, tree, policy, wrapper, heir)
+  proof needless_may_go(self, tree, policy, wrapper, folder, false, none)
+  @unwrap(tree, policy, wrapper, folder, Unwrapping { reason: :wrapper, heir })
   for Pair { arriving, present } in pairs {
     invariant @is_tidied_from(old self, tree, policy, folder)
 
     spec earlier = self
     prove (old self).is_below(tree, present, folder)
-    @lift(tree, arriving, present, :merged(present))
+    @lift(tree, arriving, present, :merged(present), present)
     proof namesake_may_go(earlier, tree, policy, arriving, present)
-    proof lifting_is_tidy(earlier, self, tree, policy, arriving, present, :merged(present), folder)
+    proof lifting_is_tidy(
+      earlier,
+      self,
+      tree,
+      policy,
+      arriving,
+      present,
+      :merged(present),
+      present,
+      folder,
+    )
   }
 
   @drop_gone(folder)

@@ -78,15 +78,52 @@ pub spec fn has_no_year(name: [u8]) -> Bool {
 // Whoever reads `other` learns all that `name` would have told them.
 pub spec fn says_as_much(other: Str, name: Str) -> Bool {
   opaque
-  wording(other) == wording(name) and every year: Text {
+  wording(other) == wording(name) and keeps_years(other, name)
+}
+
+spec fn keeps_years(other: Str, name: Str) -> Bool {
+  every year: Text {
     if is_year(year) and name.contains(year) { other.contains(year) }
   }
 }
 
-// `text` includes `name`, though perhaps in another case or with other separators.
-pub spec fn spells(text: Str, name: Str) -> Bool {
+// `name` adds nothing to `inner` but a number in brackets, and no year is found only in that.
+pub spec fn is_numbered(name: Str, inner: Str) -> Bool {
   opaque
-  any other: Text { says_as_much(other, name) and includes(text, other) }
+  name.strip_suffix(")") is some(unclosed)
+    and unclosed.cut_last('(') is (rest, some(number))
+    and number.size > 0
+    and (every byte in number.bytes { byte is '0'..='9' })
+    and wording(rest) == wording(inner)
+    and keeps_years(inner, name)
+    and (number.size != 2 or inner.bytes.split_where(byte => not byte.is_digit()).has(number))
+}
+
+// `other` says as much as `name`, apart from the numbers of downloads.
+pub spec fn stands_for(other: Text, name: Text) -> Bool {
+  opaque
+  any steps: Steps { is_reached(other, name, steps.count) }
+}
+
+spec data Steps { count: Int }  // A bare Int would stop at 64 bits.
+
+spec fn is_reached(other: Text, name: Text, steps: Int) -> Bool {
+  decreases steps
+  claim if result { steps >= 0 and keeps_years(other, name) }
+
+  if steps <= 0 { return steps == 0 and other == name }
+
+  any between: Text {
+    is_reached(between, name, steps - 1)
+      and (says_as_much(other, between) or is_numbered(between, other))
+  }
+}
+
+// `text` includes `name`, though perhaps in another case, with other separators or without a
+// download's number.
+pub spec fn spells(text: Str, name: Text) -> Bool {
+  opaque
+  any other: Text { stands_for(other, name) and includes(text, other) }
 }
 
 // Names that differ in any letter or digit, as Ash and Ashby do, never have the same wording.
@@ -129,22 +166,66 @@ pub proof fn including_spells(text: Str, name: Text) {
   claim every other: Text {
     if includes(text, name) and spells(name, other) { spells(text, other) }
   }
+
+  one_step_stands_for(name, name)
 }
 
-pub proof fn saying_as_much_carries_over(other: Str, name: Str) {
-  require says_as_much(other, name)
-  claim wording(other) == wording(name)
-  claim if has_no_year(other) { has_no_year(name) }
-  claim every text: Text {
-    if says_as_much(text, other) { says_as_much(text, name) }
+proof fn reaching_stands_for(other: Text, name: Text, steps: Steps) {
+  claim if is_reached(other, name, steps.count) { stands_for(other, name) }
+}
+
+pub proof fn one_step_stands_for(other: Text, name: Text) {
+  about stands_for(other, name)
+  claim if other == name or says_as_much(other, name) or is_numbered(name, other) {
+    stands_for(other, name)
   }
 
+  prove is_reached(name, name, 0)
+  prove if says_as_much(other, name) or is_numbered(name, other) { is_reached(other, name, 1) }
+}
+
+proof fn steps_add_up(last: Text, middle: Text, first: Text, later: Int, earlier: Int) {
+  decreases later
+  claim if is_reached(last, middle, later) and is_reached(middle, first, earlier) {
+    is_reached(last, first, later + earlier)
+  }
+
+  if later > 0 {
+    prove every between: Text {
+      if is_reached(between, middle, later - 1) and is_reached(middle, first, earlier) {
+        is_reached(between, first, later + earlier - 1)
+      }
+    } by {
+      steps_add_up(between, middle, first, later - 1, earlier)
+    }
+  }
+}
+
+pub proof fn standing_for_is_transitive(last: Text, middle: Text, first: Text) {
+  about stands_for(last, middle), stands_for(middle, first)
+  claim if stands_for(last, middle) and stands_for(middle, first) { stands_for(last, first) }
+
+  prove every later: Steps {
+    every earlier: Steps {
+      if is_reached(last, middle, later.count) and is_reached(middle, first, earlier.count) {
+        stands_for(last, first)
+      }
+    }
+  } by {
+    steps_add_up(last, middle, first, later.count, earlier.count)
+    reaching_stands_for(last, first, Steps { count: later.count + earlier.count })
+  }
+}
+
+pub proof fn standing_for_carries_over(other: Text, name: Text) {
+  require stands_for(other, name)
+  claim if has_no_year(other) { has_no_year(name) }
   claim every text: Text {
     if spells(text, other) { spells(text, name) }
   }
 }
 
-pub proof fn spelling_keeps_years(name: Str, year: Text) {
+pub proof fn spelling_keeps_years(name: Text, year: Text) {
   require is_year(year), name.contains(year)
   claim not has_no_year(name)
   claim every text: Text {

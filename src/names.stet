@@ -100,6 +100,8 @@ pub fn repeats(name: Str, above: Str) -> Bool {
 // Whether `name` is `inner` with a number in brackets, as in "Barton (1)". A number that may be a
 // year, as in "Barton (1841)" or "Census (51)", counts only if `inner` has it too.
 pub fn is_download_of(name: Str, inner: Str) -> Bool {
+  claim if result { is_numbered(name, inner) }
+
   unclosed = name.strip_suffix(")") else return false
   (rest, some(number)) = unclosed.cut_last('(') else return false
   if number.is_empty() or not number.bytes.all(byte => byte.is_digit()) { return false }

@@ -24,7 +24,8 @@ pub proof fn no_year_leaves_a_path(
   names.spelling_keeps_years(tree.nodes[folder].name, year)
 }
 
-// So is the whole of each such name, unless it's on the list of wrappers.
+// So is the whole of each such name, apart from a download's number, unless it's on the list of
+// wrappers.
 pub proof fn no_name_leaves_a_path(
   layout: Layout,
   tree: Tree,
@@ -39,7 +40,9 @@ pub proof fn no_name_leaves_a_path(
   claim if layout.path(file) returns path {
     names.spells(path, name)
       or names.spells(tree.nodes[0].name, name)
-      or (policy.lists_wrapper(names.wording(name)) and names.has_no_year(name))
+      or (names.has_no_year(name) and any listed: Text {
+        names.stands_for(listed, name) and policy.lists_wrapper(names.wording(listed))
+      })
   }
 
   way_passes(layout, tree, file, folder)
@@ -80,7 +83,7 @@ pub proof fn no_name_leaves_the_tree(layout: Layout, tree: Tree, policy: names.P
     }
   } by {
     no_name_leaves_the_tree(layout, tree, policy, other)
-    names.saying_as_much_carries_over(tree.nodes[other].name, tree.nodes[folder].name)
+    names.standing_for_carries_over(tree.nodes[other].name, tree.nodes[folder].name)
   }
 }
 

@@ -31,10 +31,13 @@ spec fn has_year(name: Str) -> Bool {
 }
 
 pub fn why_needless(folder: Facts, policy: names.Policy) -> Reason? {
+  spec is_said_inside =
+    folder.lone_subfolder is some(inner) and names.is_numbered(folder.name, inner)
   spec is_said_elsewhere = names.are_alike(folder.name, folder.parent_name)
     or (folder.is_empty and folder.mirrors_a_folder)
+    or is_said_inside
 
-  // Whatever is on the lists, a year never goes unless another folder has the same name.
+  // Whatever is on the lists, a year never goes unless another folder has the same name and years.
   claim if has_year(folder.name) and not is_said_elsewhere { result is none }
 
   // Nor does a name that's on no list.
@@ -48,6 +51,7 @@ pub fn why_needless(folder: Facts, policy: names.Policy) -> Reason? {
   claim if result is not none {
     names.says_as_much(folder.parent_name, folder.name)
       or (folder.is_empty and folder.mirrors_a_folder)
+      or is_said_inside
       or (names.has_no_year(folder.name)
         and (policy.lists_wrapper(names.wording(folder.name))
           or (folder.is_empty and names.lists_label(names.wording(folder.name)))))
