@@ -306,6 +306,7 @@ fn Layout.keep(edit self, folder: Id, obstacle: Obstacle) {
 }
 
 // Empties `source` into its parent, or a folder beside it. The parent lists it until `drop_gone`.
+// `heir` stands for it from now on.
 fn Layout.lift(edit self, tree: Tree, source: Id, target: Id, fate: Fate, heir: Id) {
   require @survives(source) and @survives(target) and source != target
   require @places[source].parent == if fate is :merged(_) { @places[target].parent } else { target }

@@ -166,12 +166,6 @@ pub proof fn including_spells(text: Str, name: Text) {
   claim every other: Text {
     if includes(text, name) and spells(name, other) { spells(text, other) }
   }
-
-  one_step_stands_for(name, name)
-}
-
-proof fn reaching_stands_for(other: Text, name: Text, steps: Steps) {
-  claim if is_reached(other, name, steps.count) { stands_for(other, name) }
 }
 
 pub proof fn one_step_stands_for(other: Text, name: Text) {
@@ -180,7 +174,6 @@ pub proof fn one_step_stands_for(other: Text, name: Text) {
     stands_for(other, name)
   }
 
-  prove is_reached(name, name, 0)
   prove if says_as_much(other, name) or is_numbered(name, other) { is_reached(other, name, 1) }
 }
 
@@ -213,7 +206,6 @@ pub proof fn standing_for_is_transitive(last: Text, middle: Text, first: Text) {
     }
   } by {
     steps_add_up(last, middle, first, later.count, earlier.count)
-    reaching_stands_for(last, first, Steps { count: later.count + earlier.count })
   }
 }
 

@@ -83,7 +83,6 @@ pub proof fn no_name_leaves_the_tree(layout: Layout, tree: Tree, policy: names.P
     }
   } by {
     no_name_leaves_the_tree(layout, tree, policy, other)
-    names.standing_for_carries_over(tree.nodes[other].name, tree.nodes[folder].name)
   }
 }
 
