@@ -5,7 +5,8 @@
   that would drop a year, against rule 2. So for now it's an ordinary folder, even if the year is
   also higher or lower in the path.
 - Should `Barton (12)/Barton` be? It isn't for now, since two digits may be a year, as in
-  `Census (51)`. So the 10th to the 99th download of a parish have to be renumbered by hand.
+  `Census (51)`. So the 10th to the 99th download of a parish have to be renumbered by hand, as in
+  `Barton (012)`.
 
 ## Rules that must always hold
 1. No real file is lost or overwritten, even if it shares its wrapper's name or the run is cut short.

@@ -42,7 +42,7 @@ test "names are alike only if all their words are" {
 
 test "a download's name is the inner one, and then digits in round brackets" {
   expect is_download_of(
-    "St. Mary{each("", " ")}({each("0", "9", "100", "0001", "3000")})",
+    "St. Mary{each("", " ")}({each("0", "9", "012", "100", "0001", "3000")})",
     "st_mary",
   )
   expect is_download_of("Barton (Kent) (1) (2)", "BARTON (KENT) (1)")
