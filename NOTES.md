@@ -21,7 +21,7 @@
 10. Every place name and year in a file's path is still there after a merge.
 11. A numbered download goes whole or stays whole, and none of its real files is lost, overwritten or
     renamed.
-12. The rule for numbered downloads changes neither the outline nor the steps of a tree that has none.
+12. The rule for numbered downloads changes neither the outline nor the steps of a tree with none.
 
 ## Other rules
 - The folder that's named on the command line is never moved, renamed or removed.

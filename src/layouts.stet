@@ -230,11 +230,9 @@ fn Layout.unwrap_children(
 
     match verdicts.why_needless(facts, policy) {
       none => if facts.is_empty { @keep(child, :named) }
-      some(reason)
-        if contents.all(id => tree.nodes[id].can_move()) => needless[child] = Unwrapping {
-          reason,
-          heir,
-        }
+      some(reason) if contents.all(id => tree.nodes[id].can_move()) => {
+        needless[child] = Unwrapping { reason, heir }
+      }
       some(_) => @keep(child, :immovable)
     }
   }
