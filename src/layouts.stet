@@ -256,6 +256,7 @@ fn Layout.unwrap_children(
   needless.any((child, _) => not clashing.has(child))
 }
 
+// allow(slow-guard): lifting goes through the same contents anyway
 fn Layout.unwrap(
   edit self,
   tree: Tree,
