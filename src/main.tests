@@ -1949,3 +1949,26 @@ test "after any failure, a download has lost nothing and can be finished" with s
     expect names_in("") == ["Ash", "Ash (2)"]
   })
 }
+
+const unfinished = "is unfinished: run resume on it first\n"
+
+test "a folder inside an unfinished cleanup is refused, and its linked litter is kept"
+    with scenarios {
+  with_files(
+    [("Ashby/i.html", "<img src=Export/Scans/p.bak>"), ("Ashby/Export/Scans/p.bak", "")],
+    () => {
+      begin_cleanup(names.Policy { litter: ["*.bak"] })
+      on_host(() => io.rename("inbox/Ashby/Export/Scans", "inbox/Ashby/Scans"))
+      stopped = files()
+      expect run_command("apply inbox/Ashby --litter *.bak", input: "y\n") == CommandResult {
+        exit_code: 2,
+        stderr: "unwrap-folders: a cleanup of \"/here/inbox\" {unfinished}",
+      }
+
+      expect files() == stopped
+
+      expect run_command("resume inbox") == done
+      expect files() == ["Ashby/Scans/p.bak=", "Ashby/i.html=<img src=Scans/p.bak>"]
+    },
+  )
+}
