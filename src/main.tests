@@ -722,10 +722,10 @@ test "no command changes anything without a yes, whatever plan it finds" (
 }
 
 // Leaves a cleanup that stopped before its first step.
-fn begin_cleanup(policy: names.Policy = names.Policy {}) {
+fn begin_cleanup(policy: names.Policy = names.Policy {}, folder: Path = "inbox") {
   main_host().run_function(() => {
-    top = io.Folder.open_to_edit("inbox")
-    _ = journals.begin(top, surveys.Survey("inbox", top, policy))
+    top = io.Folder.open_to_edit(folder)
+    _ = journals.begin(top, surveys.Survey(folder, top, policy))
   })
 }
 
@@ -1971,4 +1971,77 @@ test "a folder inside an unfinished cleanup is refused, and its linked litter is
       expect files() == ["Ashby/Scans/p.bak=", "Ashby/i.html=<img src=Scans/p.bak>"]
     },
   )
+}
+
+test "a folder is refused just if a cleanup above it is unfinished, however it's reached"
+    with scenarios {
+  (begun, is_above) = each(("inbox", true), ("inbox/Kent", true), ("inbox/Ken", false))
+  reached = each("inbox/Kent/Ash", "/here/inbox/Kent/Ash/", "inbox/Ken/../Kent/./Ash/.", "latest")
+  command = each("preview", "apply")
+  with_inbox(["Ken/Export/a", "Kent/Ash/Export/a"], () => {
+    add_symlink("../latest", "inbox/Kent/Ash")
+    begin_cleanup(folder: system.any_path(begun))
+    stopped = files()
+    ran = run_command("{command} {reached}", input: "y\n")
+    if is_above {
+      expect ran == CommandResult {
+        exit_code: 2,
+        stderr: "unwrap-folders: a cleanup of \"/here/{begun}\" {unfinished}",
+      }
+
+      expect files() == stopped
+    } else {
+      expect ran.exit_code == 0 and ran.stdout.contains("Export/  [a wrapper, unwrapped]")
+    }
+  })
+}
+
+test "a cleanup that begins above while I'm asked stops me, even if it moves my folder"
+    with scenarios {
+  with_inbox(["Export/Ashby/Temp/a"], () => {
+    asking = start_command("apply inbox/Export/Ashby")
+    wait(1m)
+    begin_cleanup()
+    if each(false, true) {
+      on_host(() => io.rename("inbox/Export/Ashby", "inbox/Ashby"))
+    }
+
+    stopped = files()
+    asking.type_text("y\n")
+    expect asking.wait_for_exit(1m) == 2 and files() == stopped
+    expect asking.stderr().ends_with("\"/here/inbox\" {unfinished}")
+  })
+}
+
+test "whenever a cleanup begins above or below a run, nothing inside it then changes"
+    with scenarios {
+  other = each(".", "inbox/Kent")
+  with_inbox(["Kent/Export/a"], () => {
+    (outcome, began) = apply_during(() => {
+      begin_cleanup(folder: system.any_path(other)) catch _ { return false }
+      write_file("inbox/Kent/was over", "{stat_of("Kent/Export") is none}")
+      true
+    })
+
+    if began != true {
+      expect outcome == done
+    } else if files().has("Kent/was over=true") {
+      expect outcome == done and files().has("Kent/a=Kent/Export/a")
+    } else {
+      expect files().has("Kent/Export/a=Kent/Export/a")
+      expect outcome.exit_code == 2 and outcome.stderr.ends_with(unfinished)
+      expect not names_in("").has(plans.work_folder)
+    }
+  })
+}
+
+test "a folder above that I may not look into doesn't stop me, or hide one above it"
+    with scenarios {
+  is_begun = each(false, true)
+  with_inbox(["Kent/Ash/Export/a"], () => {
+    if is_begun { begin_cleanup() }
+    main_host().edit_disk(disk => { disk.denied = ["inbox/Kent/.unwrap-folders"] })
+    expect run_command("apply inbox/Kent/Ash", input: "y\n").exit_code
+      == if is_begun { 2 } else { 0 }
+  })
 }
