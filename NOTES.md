@@ -22,6 +22,7 @@
 11. A numbered download goes whole or stays whole, and none of its real files is lost, overwritten or
     renamed.
 12. The rule for numbered downloads changes neither the outline nor the steps of a tree with none.
+13. No new cleanup changes anything inside an unfinished one.
 
 ## Other rules
 - The folder that's named on the command line is never moved, renamed or removed.
@@ -88,7 +89,9 @@
   for writing stops the run until it's closed and the run is resumed.
 - An approval lapses if the steps or the warnings have changed since the outline, but not if only
   `Clashes:` has.
-- Two runs on one folder take turns. A tree with an unfinished cleanup in it is refused.
+- Two runs on one folder take turns. A folder with an unfinished cleanup in it or above it is
+  refused, unless that's in a folder that the user may not look into. Anything named
+  `.unwrap-folders` counts. Two runs that start at once, one inside the other, may both be refused.
 - `resume` lists the steps that are left, and asks, if the cleanup is another user's or was copied
   here. It may also ask once a disk that renumbers its files, such as FAT, has been mounted again.
 - `.unwrap-folders` is deleted when a cleanup ends. Anyone else's files in it have to be moved first.

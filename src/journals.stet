@@ -6,6 +6,7 @@ import io
 import json { Json }
 import unix
 import ./drafts
+import ./overlaps
 import ./plans { Plan, Step, work_folder }
 import ./steps { Surprise }
 import ./surveys { Survey }
@@ -31,7 +32,18 @@ StrayFiles is Shown {
 pub fn begin(top: io.Folder, survey: Survey) -> Journal {
   claim if succeeds { result.plan == survey.plan }
 
+  // No cleanup begins without a look for another, above and below.
+  claim before io.Folder.save(_, _, _) {
+    overlaps.check_above(top) returned _ and overlaps.check_below(top, _) returned _
+  }
+
+  // Each run makes its work folder first, so of two that start at once, one sees the other.
+  claim before overlaps.check_above(_) { io.Folder.make_folders(top, work_folder) returned _ }
+  claim before overlaps.check_below(_, _) { io.Folder.make_folders(top, work_folder) returned _ }
+
   top.make_folders(work_folder, mode: 0o700)
+  overlaps.check_above(top)
+  overlaps.check_below(top, survey.tree)
   drafts.write_all(top, survey.tree, survey.links.rewrites)
   progress = Progress { stages_done: 0, seal: seal(top.subfolder(work_folder), survey.plan) }
   top.save(progress_file, json.encode(progress))

@@ -10,6 +10,7 @@ import server/scenarios {
 }
 import ./drawings { Batches, Drawing }
 import ./layouts
+import ./overlaps
 import ./plans
 import ./trees
 import ./samples { Words, paths_of }
@@ -723,9 +724,17 @@ test "no command changes anything without a yes, whatever plan it finds" (
 
 // Leaves a cleanup that stopped before its first step.
 fn begin_cleanup(policy: names.Policy = names.Policy {}, folder: Path = "inbox") {
-  main_host().run_function(() => {
+  expect can_begin_cleanup(policy, folder)
+}
+
+fn can_begin_cleanup(policy: names.Policy, folder: Path) -> Bool {
+  on_host(() => {
     top = io.Folder.open_to_edit(folder)
-    _ = journals.begin(top, surveys.Survey(folder, top, policy))
+    _ = journals.begin(top, surveys.Survey(folder, top, policy)) catch overlaps.Unfinished(_) {
+      return false
+    }
+
+    true
   })
 }
 
@@ -1962,7 +1971,7 @@ test "a folder inside an unfinished cleanup is refused, and its linked litter is
       stopped = files()
       expect run_command("apply inbox/Ashby --litter *.bak", input: "y\n") == CommandResult {
         exit_code: 2,
-        stderr: "unwrap-folders: a cleanup of \"/here/inbox\" {unfinished}",
+        stderr: "unwrap-folders: a cleanup of /here/inbox {unfinished}",
       }
 
       expect files() == stopped
@@ -1986,7 +1995,7 @@ test "a folder is refused just if a cleanup above it is unfinished, however it's
     if is_above {
       expect ran == CommandResult {
         exit_code: 2,
-        stderr: "unwrap-folders: a cleanup of \"/here/{begun}\" {unfinished}",
+        stderr: "unwrap-folders: a cleanup of /here/{begun} {unfinished}",
       }
 
       expect files() == stopped
@@ -2009,7 +2018,7 @@ test "a cleanup that begins above while I'm asked stops me, even if it moves my 
     stopped = files()
     asking.type_text("y\n")
     expect asking.wait_for_exit(1m) == 2 and files() == stopped
-    expect asking.stderr().ends_with("\"/here/inbox\" {unfinished}")
+    expect asking.stderr().ends_with("/here/inbox {unfinished}")
   })
 }
 
@@ -2018,7 +2027,7 @@ test "whenever a cleanup begins above or below a run, nothing inside it then cha
   other = each(".", "inbox/Kent")
   with_inbox(["Kent/Export/a"], () => {
     (outcome, began) = apply_during(() => {
-      begin_cleanup(folder: system.any_path(other)) catch _ { return false }
+      if not can_begin_cleanup(names.Policy {}, system.any_path(other)) { return false }
       write_file("inbox/Kent/was over", "{stat_of("Kent/Export") is none}")
       true
     })

@@ -5,6 +5,7 @@ import system
 import unix
 import ./mac_litter
 import ./names
+import ./overlaps { Unfinished }
 import ./plans
 import ./trees { Id, Tree }
 
@@ -12,18 +13,10 @@ import ./trees { Id, Tree }
 const group_access = 0o050
 const others_access = 0o005
 
-// Planning afresh would strand the steps that an earlier cleanup of `folder` has left.
-pub data Unfinished { folder: Text }
-
-Unfinished is Shown {
-  fn text(self) -> LogLine {
-    "a cleanup of {@folder} is unfinished: run resume on it first"
-  }
-}
-
 pub fn scan(path: Path, top: io.Folder, policy: names.Policy) -> Tree {
   claim if succeeds { result.has_listed_litter(policy) }
 
+  overlaps.check_above(top)
   var scanner = Scanner { path, policy, tree: Tree.new(io.real_path(path)) }
   scanner.read_folder(top, scanner.tree.top())
   scanner.tree

@@ -1,0 +1,47 @@
+// Keeps a new cleanup out of one that's unfinished, since it would strand the steps that are left.
+import io
+import system
+import unix
+import ./plans { work_folder }
+import ./trees { Id, Tree, below }
+
+pub data Unfinished { folder: Text }
+
+Unfinished is Shown {
+  fn text(self) -> LogLine {
+    "a cleanup of {@folder} is unfinished: run resume on it first"
+  }
+}
+
+// Fails if a folder above `top` has a work folder that this user can see.
+pub fn check_above(top: io.Folder) {
+  var folder: Text = location_of(top).trim_suffix("/")
+  while not folder.is_empty() {
+    folder = trees.folder_of(folder)
+    is_unfinished = io.exists(
+      system.any_path("{folder}/{work_folder}")
+    ) catch io.Error { reason: :denied, .. } {
+      false
+    }
+
+    if is_unfinished {
+      fail Unfinished { folder: if folder.is_empty() { "/" } else { folder } }
+    }
+  }
+}
+
+// Fails if a folder below `top` has gained a work folder since the scan.
+pub fn check_below(top: io.Folder, tree: Tree) {
+  for id: Id, node in tree.nodes {
+    if id == tree.top() or node.kind is not :folder or not node.was_listed() { continue }
+
+    folder = tree.path(id)
+    if top.exists(below(folder, work_folder)) { fail Unfinished { folder: top.name_of(folder) } }
+  }
+}
+
+// The open folder is asked, because a cleanup above may have moved it since it was opened.
+fn location_of(top: io.Folder) -> Text {
+  if FileInfo.real_path_of(top.handle) is :ok(location) { return location }
+  io.real_path(system.any_path(top.name))
+}
