@@ -2054,3 +2054,88 @@ test "a folder above that I may not look into doesn't stop me, or hide one above
       == if is_begun { 2 } else { 0 }
   })
 }
+
+test "a link with an escaped slash is adjusted, and protects its file" with scenarios {
+  sent: List<(Text, Text)> = [
+    ("Export/old.bak", "x\n"),
+    ("Export/p.bak", "x\n"),
+    ("Export/p.jpg", "x\n"),
+    ("a.css", "p\{background:url(Export\\2f p.jpg)\}\n"),
+    ("b.html", "<a href=\"Export&#x2F;p.bak\">p</a> <img src=\"Export&sol;p.jpg\">\n"),
+    ("c.md", "![a](Export&#47;p.jpg)\n"),
+  ]
+
+  with_files(sent, () => {
+    applied = run_command("apply inbox --litter *.bak", input: "y\n")
+    expect applied.exit_code == 0 and applied.stdout == """
+      Before:
+        inbox/
+        ├── Export/  [a wrapper, unwrapped]
+        │   ├── old.bak  [litter, deleted]
+        │   ├── p.bak
+        │   └── p.jpg
+        ├── a.css
+        ├── b.html
+        └── c.md
+
+      After:
+        inbox/
+        ├── a.css
+        ├── b.html
+        ├── c.md
+        ├── p.bak
+        └── p.jpg
+
+      Links:
+        a.css
+          Export\\2f p.jpg  ->  p.jpg
+        b.html
+          Export&#x2F;p.bak  ->  p.bak
+          Export&sol;p.jpg  ->  p.jpg
+        c.md
+          Export&#47;p.jpg  ->  p.jpg
+
+      This moves 2 items, removes 1 folder and deletes 1 litter file.
+      {question}
+      """
+    expect files().has("p.bak=x\n")
+    expect files().has("a.css=p\{background:url(p.jpg)\}\n")
+    expect files().has("b.html=<a href=\"p.bak\">p</a> <img src=\"p.jpg\">\n")
+    expect files().has("c.md=![a](p.jpg)\n")
+  })
+}
+
+test "an escaped slash may follow two dots, but %2F isn't a slash" with scenarios {
+  sent: List<(Text, Text)> = [
+    ("Export/i.html", "<img src=\"..&#x2F;logo.png\">\n"),
+    ("j.html", "<a href=\"Export%2Fi.html\">i</a>\n"),
+    ("logo.png", "x\n"),
+  ]
+
+  with_files(sent, () => {
+    applied = run_command("apply inbox", input: "y\n")
+    expect applied.exit_code == 0 and applied.stdout == """
+      Before:
+        inbox/
+        ├── Export/  [a wrapper, unwrapped]
+        │   └── i.html
+        ├── j.html
+        └── logo.png
+
+      After:
+        inbox/
+        ├── i.html
+        ├── j.html
+        └── logo.png
+
+      Links:
+        i.html
+          ..&#x2F;logo.png  ->  logo.png
+
+      This moves 1 item, removes 1 folder and deletes 0 litter files.
+      {question}
+      """
+    expect files().has("i.html=<img src=\"logo.png\">\n")
+    expect files().has("j.html=<a href=\"Export%2Fi.html\">i</a>\n")
+  })
+}
