@@ -13,7 +13,8 @@
 2. A place name or a year found only in a folder's name is never dropped from the path.
 3. A folder that gains a real file during cleanup isn't removed.
 4. Nothing changes until I approve, and then only what I was shown.
-5. A relative link that worked before leads to the same thing afterwards, or I'm told that it may not.
+5. A relative link that worked before leads to the same thing afterwards, as its own format reads it,
+   or I'm told that it may not.
 6. A file that isn't litter is never deleted, even if it takes a litter file's place after I approve.
 7. A warning changes no file and no step, and my approval covers it.
 8. A merge never deletes, overwrites or renames a real file, even when it's cut short and resumed.
@@ -83,6 +84,9 @@
 - Markdown is read as CommonMark, but indented text and a code span of several lines count as prose.
   An address with blanks, or a definition in mid-paragraph, is adjusted only if it's a working path
   with a slash in it.
+- An escape means what its format says, wherever it stands in a link, so it can be a slash, a colon
+  or the `#` that ends the path. `%2F` isn't a slash. A backslash is one, except in Markdown and
+  GEDCOM 7. An escaped slash keeps its spelling if the name after it does.
 - A link's names are read as UTF-8 or Windows-1252. If neither fits, the outline says it may break.
 - A document that's unreadable, in UTF-16 or has a `<base>` tag isn't adjusted. The outline names it.
 - A document that someone edits during the run keeps their edit, and is reported. One that's open

@@ -1,4 +1,5 @@
 // Finds the links in a style sheet, or in a page's style attribute.
+import ./escapes
 import ./links { Link, Syntax }
 
 const blanks = ascii_set(" \t\r\n\u{c}")
@@ -41,7 +42,7 @@ fn ends_with_word(css: [u8], word: Str) -> Bool {
 }
 
 // `next` is past whatever closes it.
-pub data Value { start: Int, end: Int, next: Int }
+data Value { start: Int, end: Int, next: Int }
 
 fn url_at(css: [u8], at: Int) -> Value? {
   if not css[at..].first_items(4).equals_no_case_ascii("url(") { return none }
@@ -51,7 +52,7 @@ fn url_at(css: [u8], at: Int) -> Value? {
   Value { ..quoted, next: value_until(css, quoted.next, ")").next }
 }
 
-pub fn string_at(text: [u8], at: Int) -> Value? {
+fn string_at(text: [u8], at: Int) -> Value? {
   quote = try quotes.first_where(mark => text[at..].starts_with(mark))
   value_until(text, at + quote.size, quote)
 }
@@ -61,7 +62,7 @@ fn value_until(css: [u8], start: Int, close: Str) -> Value {
   var end = start
   while end < css.size and css[end] is not '\r' | '\n' {
     if css[end..].starts_with(close) { return Value { start, end, next: end + close.size } }
-    end += if css[end..] is ['\\', _, ..] { 2 } else { 1 }
+    end += if css[end] == '\\' { escapes.css_escape(css[end..]).1 } else { 1 }
   }
 
   Value { start, end, next: end }

@@ -1,4 +1,5 @@
 // Finds the links in GEDCOM files.
+import ./escapes { Span }
 import ./links { Link }
 
 // Media files are named by lines such as "1 FILE scans\p1.jpg". The header's FILE is the name of
@@ -30,5 +31,3 @@ pub fn find(file: [u8]) -> List<Link> {
   syntax: links.Syntax = if has_urls { :text_url } else { :plain }
   paths.flat_map(path => links.if_relative(file[..path.end], path.start, syntax))
 }
-
-data Span { start: Int, end: Int }

@@ -225,6 +225,12 @@ test "a GEDCOM path that goes on in a CONC line is adjusted" {
   expect top.read_text("i.ged") == "1 FILE a\n"
 }
 
+test "GEDCOM 7 doubles only an @ that begins a path" {
+  file = "1 GEDC\n2 VERS 7.0\n1 FILE @@a/Export/p\n1 FILE Export/@b\n"
+  top = tidied([("i.ged", file), ("@a/Export/p", ""), ("Export/@b", "")])
+  expect top.read_text("i.ged") == "1 GEDC\n2 VERS 7.0\n1 FILE @@a/p\n1 FILE ./@b\n"
+}
+
 test "a path that's broken over two lines, anywhere, leads where it did" {
   (holder, text, gap) = each(
     ("i.ged", "1 FILE @\n2 FORM jpg", "\n2 CONC "),

@@ -1,6 +1,7 @@
 // Finds the links in HTML. It works on bytes, so that old pages keep their encoding.
 import html/scan
 import ./css_links
+import ./escapes { Span, Unescaped }
 import ./links { Link }
 
 const blanks = ascii_set(" \t\r\n\u{c}")
@@ -47,35 +48,50 @@ fn in_tag(page: [u8], tag: Str, attributes: [scan.Attribute]) -> List<Link> {
     match name {
       "href" if tag == "base" => fail HasBase {}
       "data" if tag == "object" => links.if_relative(text, start, :html_url)
-      "srcset" => in_srcset(text, start)
+      "srcset" => in_value(text, start, :html_url, srcset_addresses)
       "style" => css_links.find(text, start, :html_url)
-      "content" if is_refresh => in_refresh(text, start)
+      "content" if is_refresh => in_value(text, start, :html_url, value => [refresh_address(value)])
       else => if url_attributes.has(name) { links.if_relative(text, start, :html_url) } else { [] }
     }
   })
 }
 
+// The links in a value that runs from `start` to the end of `text`. Its entities are read before
+// its addresses are looked for.
+fn in_value(
+  text: [u8],
+  start: Int,
+  syntax: links.Syntax,
+  addresses_in: fn([u8]) -> List<Span>,
+) -> List<Link> {
+  value = Unescaped(text[start..], [:entities])
+  addresses_in(value.text).flat_map(address => {
+    written = value.source_of(address)
+    links.if_relative(text[..start + written.end], start + written.start, syntax)
+  })
+}
+
 // As in "small.jpg 1x, large.jpg 2x".
-fn in_srcset(text: [u8], start: Int) -> List<Link> {
-  var found = List<Link>(), at = text.skip(start, blanks_and_commas)
-  while at < text.size {
-    var end = at + (text[at..].find_in(blanks) else (text.size - at))
-    if text[end - 1] == ',' { end -= 1 }
-    found += links.if_relative(text[..end], at, :html_url)
-    at = text.skip(end + text[end..].find_or_end(','), blanks_and_commas)
+fn srcset_addresses(value: [u8]) -> List<Span> {
+  var found = List<Span>(), at = value.skip(0, blanks_and_commas)
+  while at < value.size {
+    var end = at + (value[at..].find_in(blanks) else (value.size - at))
+    if value[end - 1] == ',' { end -= 1 }
+    found.push(Span { start: at, end })
+    at = value.skip(end + value[end..].find_or_end(','), blanks_and_commas)
   }
 
   found
 }
 
 // As in "0; url=index.html", where the "url=" may be left out.
-fn in_refresh(text: [u8], start: Int) -> List<Link> {
-  var at = text.skip(text.skip(text.skip(start, blanks), delay), after_delay)
-  if text[at..].first_items(3).equals_no_case_ascii("url") {
-    sign = text.skip(at + 3, blanks)
-    if text.get(sign) == '=' { at = text.skip(sign + 1, blanks) }
+fn refresh_address(value: [u8]) -> Span {
+  var at = value.skip(value.skip(value.skip(0, blanks), delay), after_delay)
+  if value[at..].first_items(3).equals_no_case_ascii("url") {
+    sign = value.skip(at + 3, blanks)
+    if value.get(sign) == '=' { at = value.skip(sign + 1, blanks) }
   }
 
-  quoted = css_links.string_at(text, at) else return links.if_relative(text, at, :html_url)
-  links.if_relative(text[..quoted.end], quoted.start, :html_url)
+  if value[at..] is not ['"' | '\'', ..] { return Span { start: at, end: value.size } }
+  Span { start: at + 1, end: at + 1 + value[at + 1..].find_or_end(value[at]) }
 }

@@ -1,18 +1,23 @@
 // Reads and rewrites one link.
-import html
 import system
+import ./escapes { Escaping, Span, Unescaped }
 import ./layouts { Layout }
 import ./routes
 import ./trees { Id, Tree }
 
-// How a link's path is spelled.
-pub type Syntax =
-  | symlink
-  | html_url      // with %20 and &amp;, and either kind of slash
-  | markdown_url  // with %20 and &amp;, and a backslash before punctuation
-  | css_url       // with %20, and a backslash before punctuation or a number in hex
-  | text_url      // with %20
-  | plain         // as in GEDCOM 5, with CONC lines, @@ and either kind of slash
+// How a link's path is spelled. Its escapes are read first, so one can stand for a slash. A URL's
+// names may then have %20, and %2F, which isn't a slash.
+pub table Syntax | escapings: [Escaping]            | is_url: Bool | slashes: AsciiSet {
+  symlink        | []                               | false        | "/"
+  html_url       | [:entities, :url_breaks]         | true         | either_slash
+  markdown_url   | [:markdown]                      | true         | "/"
+  css_url        | [:css, :url_breaks]              | true         | either_slash
+  text_url       | [:continuations, :first_at_sign] | true         | "/"           // as in GEDCOM 7
+  plain          | [:continuations, :at_signs]      | false        | either_slash  // as in GEDCOM 5
+}
+
+const either_slash = ascii_set("/\\")
+const query_or_fragment = ascii_set("?#")
 
 // The path of a link, as it's written at `start` in its holder. If it `is_doubtful`, it may be
 // prose.
@@ -27,29 +32,33 @@ pub fn if_relative(
   syntax: Syntax,
   is_doubtful: Bool = false,
 ) -> List<Link> {
-  url = text[start..].trim()
-  var size = 0
-  while size < url.size and (syntax is :plain or not ends_path(url, size)) { size += 1 }
-  if not is_relative(url[..size]) { return [] }
+  written = text[start..]
+  address = Unescaped(written, syntax.escapings)
 
-  url_start = text.size - text[start..].trim_start().size
-  [Link { start: url_start, written: url[..size], syntax, is_doubtful }]
-}
+  // Blanks at either end don't count, unless Markdown has escaped them.
+  padded = if syntax is :markdown_url { written } else { address.text[..] }
+  first = padded.size - padded.trim_start().size
+  var path = address.text[first..address.text.size - (padded.size - first - padded.trim().size)]
+  if syntax.is_url {
+    path = path[..path.find_in(query_or_fragment) else path.size]
+  }
 
-fn ends_path(url: [u8], at: Int) -> Bool {
-  url[at] == '?' or (url[at] == '#' and not url[..at].ends_with("&"))
+  if not is_relative(path) { return [] }
+
+  span = address.source_of(Span { start: first, end: first + path.size })
+  [Link { start: start + span.start, written: written[span.start..span.end], syntax, is_doubtful }]
 }
 
 // A colon in the first part marks a scheme or a drive.
 fn is_relative(path: [u8]) -> Bool {
-  first = path[..path.find_where(byte => byte is '/' | '\\') else path.size]
+  first = path[..path.find_in(either_slash) else path.size]
   not first.is_empty() and not first.has(':')
 }
 
 pub fn Link.route(self, tree: Tree, holder: Id) -> routes.Route {
   request = routes.Request {
     holder,
-    parts: @parts().map(part => @syntax.decode(part)),
+    parts: @segments().map(segment => @syntax.decode(segment)),
     is_absolute: @written.starts_with("/"),
     is_loose: @syntax is not :symlink,
   }
@@ -61,18 +70,18 @@ pub fn Link.route(self, tree: Tree, holder: Id) -> routes.Route {
 pub fn Link.has_unknown_encoding(self, route: routes.Route) -> Bool {
   route.is_dead
     and @syntax is not :symlink
-    and system.raw_name_bytes(@syntax.decode(@parts()[route.followed])).utf8() is none
+    and system.raw_name_bytes(@syntax.decode(@segments()[route.followed])).utf8() is none
 }
 
 // A transcription's words mustn't change just because one of them is a folder's name.
 fn Link.is_prose(self, route: routes.Route) -> Bool {
-  @is_doubtful and (route.is_dead or not @written.has('/'))
+  @is_doubtful and (route.is_dead or not @unescaped().text.has('/'))
 }
 
 // It isn't if it's taken for prose, or if it may lead nowhere only for want of reading \ as a
 // slash.
 pub fn Link.is_followed(self, route: routes.Route) -> Bool {
-  has_unread_slash = route.is_dead and @written.has('\\') and not @syntax.is_separator('\\')
+  has_unread_slash = route.is_dead and @written.has('\\') and @syntax is not :html_url | :plain
   not @is_prose(route) and not has_unread_slash
 }
 
@@ -81,104 +90,97 @@ pub fn Link.adjusted(self, tree: Tree, layout: Layout, route: routes.Route) -> L
   if @is_prose(route) { return none }
 
   detour = try route.detour(tree, layout)
-  before = @parts()
-  var after: List<List<u8>> = detour.map(part => match part {
-    :up => copy "..".bytes
+  before = @segments()
+  var after: List<Segment> = detour.map(part => match part {
+    :up => Segment("..")
     :as_before(at) => before[at]
-    :named(name) => @syntax.encode(name)
+    :named(name) => Segment(@syntax.encode(name))
   })
 
   after.extend(before[route.followed..])
-  if before[0].is_empty() {
-    after.insert(0, [])
+  if before[0].text.is_empty() {
+    after.insert(0, before[0])
   } else if @needs_dot(before[0], after) {
-    after.insert(0, ['.'])
+    after.insert(0, Segment("."))
   }
 
-  if route.followed == before.size and before[before.size - 1].is_empty() { after.push([]) }
+  last = before[before.size - 1]
+  if route.followed == before.size and last.text.is_empty() { after.push(last) }
 
-  written = after.join([@separator()])
-  if written == @written { none } else { written }
+  written =
+    joined(after, before.first_where(segment => segment.slash.size == 1)?.slash else "/".bytes)
+  if Unescaped(written, @syntax.escapings).text == @unescaped().text { none } else { written }
 }
 
-fn Link.needs_dot(self, old_first: [u8], after: [List<u8>]) -> Bool {
+fn Link.needs_dot(self, old_first: Segment, after: [Segment]) -> Bool {
   first = after.first() else return true
-  if first == "..".bytes { return false }
-  old_first == ".".bytes or (@syntax is not :symlink and is_misread_at_start(first))
+  if first.text == "..".bytes { return false }
+  old_first.text == ".".bytes or (first != old_first and @syntax.misreads_at_start(first.text))
 }
 
 // At the start of an address, a colon marks a scheme, a blank is skipped and a quote opens.
-fn is_misread_at_start(name: [u8]) -> Bool {
-  name.has(':') or name is [' ' | '\t' | '"' | '\'' | '<', ..]
+fn Syntax.misreads_at_start(self, name: [u8]) -> Bool {
+  if self is :symlink { return false }
+  name.has(':')
+    or name is [' ' | '\t' | '"' | '\'' | '<', ..]
+    or (self is :text_url and name.starts_with("@"))
 }
 
-fn Link.separator(self) -> u8 {
-  @written.first_where(byte => @syntax.is_separator(byte)) else '/'
-}
+fn Link.unescaped(self) -> Unescaped { Unescaped(@written, @syntax.escapings) }
 
-fn Link.parts(self) -> List<List<u8>> {
-  var parts = List<List<u8>>()
-  for part in @written.split_where(byte => @syntax.is_separator(byte)) {
+// A part of a link between slashes, and the slash before it, if any, as they're written. In `text`,
+// its escapes have been read.
+data Segment { slash: List<u8> = [], written: List<u8>, text: List<u8> }
+
+fn Segment.new(written: [u8]) -> Segment { Segment { written, text: written } }
+
+fn Link.segments(self) -> List<Segment> {
+  path = @unescaped()
+  var segments = List<Segment>(), start = 0, slash = Span { start: 0, end: 0 }
+  for text in path.text.split_where(byte => @syntax.slashes.has(byte)) {
+    end = start + text.size
+    next_slash = path.source_of(Span { start: end, end: end + 1 })
+    segment = Segment {
+      slash: @written[slash.start..slash.end],
+      written: @written[slash.end..next_slash.start],
+      text,
+    }
+
     // A browser cancels "a/.." without looking at the disk, but the kernel goes into a.
     cancels = @syntax is not :symlink
-      and @syntax.decode(part) == ".."
-      and parts.last() is some(last)
+      and @syntax.decode(segment) == ".."
+      and segments.last() is some(last)
       and @syntax.decode(last) is not ".." | "."
-    if cancels { _ = parts.pop() } else { parts.push(part) }
-    if parts.is_empty() { parts.push(['.']) }
+    if cancels { _ = segments.pop() } else { segments.push(segment) }
+    if segments.is_empty() { segments.push(Segment(".")) }
+    start = end + 1
+    slash = next_slash
   }
 
-  parts
+  segments
 }
 
-fn Syntax.is_separator(self, byte: u8) -> Bool {
-  byte == '/' or (byte == '\\' and self is :html_url | :plain)
-}
-
-fn Syntax.decode(self, part: [u8]) -> Text {
-  url = match self {
-    :symlink => return system.decode_file_name(part)
-    :plain => return system.decode_file_name(without_continuations(part).replace("@@", "@"))
-    :html_url => without_entities(part).filter(byte => byte is not '\t' | '\r' | '\n')
-    :markdown_url => without_entities(part).filter(byte => byte != '\\')
-    :css_url => without_css_escapes(part)
-    :text_url => copy part
-  }
-
-  system.decode_file_name(url.percent_decode_lenient())
-}
-
-// Each later line begins as "2 CONC " does.
-fn without_continuations(text: [u8]) -> List<u8> {
-  lines = text.split_where(byte => byte is '\r' | '\n')
-  lines[0] + lines[1..].flat_map(line => line.cut_bytes("CONC ").1 else [])
-}
-
-fn without_entities(text: [u8]) -> List<u8> {
-  system.raw_name_bytes(html.unescape_attribute(system.decode_file_name(text)))
-}
-
-// An escape is a backslash, and then either a character, or up to six hex digits and perhaps a
-// blank.
-fn without_css_escapes(text: [u8]) -> List<u8> {
-  var plain = List<u8>()
-  for at, piece in text.split('\\').list() {
-    size = min(piece.find_where(byte => byte.to_digit(16) is none) else piece.size, 6)
-    if at > 0 and piece[..size].parse_digits(16) is some(number) {
-      plain.extend("{Char.of(u32(number)) else '\u{fffd}'}")
-      plain.extend(piece[size..].strip_prefix(" ") else piece[size..])
-    } else {
-      plain.extend(piece)
+// An escaped slash stays with the name that it came before, since another could be read as more of
+// the escape.
+fn joined(segments: [Segment], plain_slash: [u8]) -> List<u8> {
+  var written = List<u8>()
+  for at, segment in segments {
+    if at > 0 {
+      written.extend(if segment.slash.size > 1 { segment.slash[..] } else { plain_slash })
     }
+
+    written.extend(segment.written)
   }
 
-  plain
+  written
+}
+
+fn Syntax.decode(self, segment: Segment) -> Text {
+  if not @is_url { return system.decode_file_name(segment.text) }
+  system.decode_file_name(segment.text.percent_decode_lenient())
 }
 
 fn Syntax.encode(self, name: Str) -> List<u8> {
   bytes = system.raw_name_bytes(name)
-  match self {
-    :symlink | :plain => bytes
-    :html_url | :markdown_url | :css_url | :text_url => bytes.percent_encode().into_bytes()
-  }
+  if @is_url { bytes.percent_encode().into_bytes() } else { bytes }
 }

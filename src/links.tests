@@ -75,6 +75,25 @@ test "a URL keeps its spelling, and a new name in it is escaped" {
   expect afterwards("", "missing/../Ashby/Export/100%", :text_url) == "./Ashby/100%"
 }
 
+test "an escaped slash stays only before the name that it was written before" {
+  expect afterwards("", "Ashby&#47Export&#x2F;a", :html_url) == "Ashby&#x2F;a"
+  expect afterwards("", `Ashby\2f Export/a`, :css_url) == "Ashby/a"
+  expect afterwards("", `Ashby/Export\2fmissing`, :css_url) == `Ashby\2fmissing`
+}
+
+test "an escaped backslash is a slash to a browser, but Markdown makes it part of a name" {
+  expect afterwards("", `Ashby\\Export\5c a`, :css_url) == `Ashby\5c a`
+  expect afterwards("", "Ashby/Export&bsol;a", :html_url) == "Ashby&bsol;a"
+
+  written = each(`Ashby\\Export/a`, "Ashby&#92;Export/a", `Ash\by/Export/a`)
+  expect afterwards("", written, :markdown_url) == written
+}
+
+test "Markdown has fewer entities than HTML" {
+  written = each("Ashby&#47Export/a", "Ashby&#00000047;Export/a", `Ashby\&sol;Export/a`)
+  expect afterwards("", written, :markdown_url) == written
+}
+
 test "a name that's written in Latin-1 is found" {
   tree = tree_of(["Tr\u{e9}guier/Export/a", "page"])
   link = Link { start: 0, written: concat(["Tr", [0xe9], "guier/Export/a"]), syntax: :html_url }
@@ -87,7 +106,9 @@ test "a plain path keeps its backslashes, and isn't escaped" {
   expect afterwards("", `Kent\\1841\`, :plain) == `Kent - 1841\`
 }
 
-test "a plain path doubles its @" { expect Syntax.plain.decode("ann@@example") == "ann@example" }
+test "a plain path doubles its @" {
+  expect Unescaped("ann@@example", Syntax.plain.escapings).text == "ann@example".bytes
+}
 
 test "a symbolic link is read as the kernel reads it" {
   expect afterwards("", "ashby/Export/a") == "ashby/Export/a"
