@@ -2139,3 +2139,44 @@ test "an escaped slash may follow two dots, but %2F isn't a slash" with scenario
     expect files().has("j.html=<a href=\"Export%2Fi.html\">i</a>\n")
   })
 }
+
+test "a CSS escape in a style attribute is read as CSS reads it" with scenarios {
+  sent: List<(Text, Text)> = [
+    ("Export/img/page 1.jpg", "x\n"),
+    ("Export/j.html", "<p style=\"background:url(img/page\\ 1.jpg)\">\n"),
+    ("New Folder/p.jpg", "x\n"),
+    ("i.html", "<p style=\"background:url(New\\ Folder/p.jpg)\">\n"),
+  ]
+
+  with_files(sent, () => {
+    applied = run_command("apply inbox", input: "y\n")
+    expect applied.exit_code == 0 and applied.stdout == """
+      Before:
+        inbox/
+        ├── Export/  [a wrapper, unwrapped]
+        │   ├── img/
+        │   │   └── page 1.jpg
+        │   └── j.html
+        ├── New Folder/  [a wrapper, unwrapped]
+        │   └── p.jpg
+        └── i.html
+
+      After:
+        inbox/
+        ├── i.html
+        ├── img/
+        │   └── page 1.jpg
+        ├── j.html
+        └── p.jpg
+
+      Links:
+        i.html
+          New\\ Folder/p.jpg  ->  p.jpg
+
+      This moves 3 items, removes 2 folders and deletes 0 litter files.
+      {question}
+      """
+    expect files().has("i.html=<p style=\"background:url(p.jpg)\">\n")
+    expect files().has("j.html=<p style=\"background:url(img/page\\ 1.jpg)\">\n")
+  })
+}
