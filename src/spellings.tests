@@ -46,6 +46,8 @@ fn Language.written(self, text: Str, picks: [u8; 16]) -> Text {
 }
 
 fn Language.reading(self, written: Str) -> Text {
+  if self is :gedcom { return written.replace("\n2 CONC ", "") }  // Such a line may be empty.
+
   var escapes = List<(Text, Char)>(), text = "", at = 0
   for code in u8(9)..127 {
     escapes += @ways_to_write(Char(code)).map(way => (way, Char(code)))
