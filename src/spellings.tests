@@ -122,3 +122,40 @@ test "however a link is escaped, it's adjusted and protects its file as a plain 
   expect litter_left().first() == case.spared.map(path => "{path}") and litter_left().size <= 1
   if case.after == case.before { expect adjusted == written }
 }
+
+// Pieces of CSS with an address at @, and some that only look as if they had one.
+const styles: List<Text> = [
+  "background: url(@);",
+  `background: URL( "@" );`,
+  "background: image-set('@' 1x);",
+  `content: "url(@)";`,
+  "/* url(@) */",
+  "background: url(&quot;@&quot;);",
+]
+
+// Where a page has CSS in which entities are read.
+table Embedding | name: Str | opening: Str   | closing: Str {
+  attribute     | "i.htm"   | `<p style="`   | `">`
+  in_markdown   | "i.md"    | `<p style="`   | `">`
+  in_xhtml      | "i.xhtml" | "<style>"      | "</style>"
+  in_svg        | "i.htm"   | "<svg><style>" | "</style></svg>"
+}
+
+test "once its entities are read, CSS in a page is adjusted as a style sheet is" (
+  embedding: Embedding,
+  case: Case,
+  css_picks: [u8; 16],
+  html_picks: [u8; 16],
+) {
+  address = Language.css.written(case.before, css_picks).replace("\r\n", " ")
+  css = each(styles).replace("@", address)
+  (sheet, spared) = (tidied(case.folder, "i.css", css), litter_left())
+  io.remove_tree("inbox")
+
+  written = "{embedding.opening}{Language.html.written(css, html_picks)}{embedding.closing}"
+  page = tidied(case.folder, embedding.name, written)
+  adjusted = page.trim_prefix(embedding.opening).trim_suffix(embedding.closing)
+  expect Language.css.reading(Language.html.reading(adjusted)) == Language.css.reading(sheet)
+  expect litter_left() == spared
+  if sheet == css { expect page == written }
+}
