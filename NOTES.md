@@ -87,6 +87,8 @@
 - An escape means what its format says, wherever it stands in a link, so it can be a slash, a colon
   or the `#` that ends the path. `%2F` isn't a slash. A backslash is one, except in Markdown and
   GEDCOM 7. An escaped slash keeps its spelling if the name after it does.
+- CSS in a `style` attribute is read as a style sheet, once its entities are. So is a `<style>`
+  element in XHTML or SVG, unless it has a CDATA section.
 - A link's names are read as UTF-8 or Windows-1252. If neither fits, the outline says it may break.
 - A document that's unreadable, in UTF-16 or has a `<base>` tag isn't adjusted. The outline names it.
 - A document that someone edits during the run keeps their edit, and is reported. One that's open

@@ -1,15 +1,19 @@
-// Finds the links in a style sheet, or in a page's style attribute.
-import ./escapes
-import ./links { Link, Syntax }
+// Finds the links in CSS.
+import ./escapes { Span }
+import ./links { Link }
 
 const blanks = ascii_set(" \t\r\n\u{c}")
 
-// In an attribute, a quote may be written as an entity.
-const quotes: List<Text> = ["\"", "'", "&quot;", "&apos;", "&#34;", "&#39;", "&#039;", "&#x27;"]
+// The style sheet runs from `start` to the end of `text`.
+pub fn find(text: [u8], start: Int) -> List<Link> {
+  addresses(text[start..]).flat_map(address => {
+    links.if_relative(text[..start + address.end], start + address.start, :css_url)
+  })
+}
 
-pub fn find(css: [u8], start: Int, syntax: Syntax) -> List<Link> {
+pub fn addresses(css: [u8]) -> List<Span> {
   // A string is an address after @import, or if the innermost open parenthesis is an image-set's.
-  var found = List<Link>(), at = start, follows_import = false, in_image_set = List<Bool>()
+  var found = List<Span>(), at = 0, follows_import = false, in_image_set = List<Bool>()
   while at < css.size {
     if css[at..].starts_with("/*") {
       at += 4 + (css[at + 2..].find_bytes("*/") else break)
@@ -19,10 +23,7 @@ pub fn find(css: [u8], start: Int, syntax: Syntax) -> List<Link> {
     url = url_at(css, at)
     if (url else string_at(css, at)) is some(value) {
       is_address = url is not none or follows_import or in_image_set.last() == true
-      if is_address {
-        found += links.if_relative(css[..value.end], value.start, syntax)
-      }
-
+      if is_address { found.push(Span { start: value.start, end: value.end }) }
       follows_import = false
       at = value.next
       continue
@@ -48,20 +49,20 @@ fn url_at(css: [u8], at: Int) -> Value? {
   if not css[at..].first_items(4).equals_no_case_ascii("url(") { return none }
 
   start = css.skip(at + 4, blanks)
-  quoted = string_at(css, start) else return value_until(css, start, ")")
-  Value { ..quoted, next: value_until(css, quoted.next, ")").next }
+  quoted = string_at(css, start) else return value_until(css, start, ')')
+  Value { ..quoted, next: value_until(css, quoted.next, ')').next }
 }
 
-fn string_at(text: [u8], at: Int) -> Value? {
-  quote = try quotes.first_where(mark => text[at..].starts_with(mark))
-  value_until(text, at + quote.size, quote)
+fn string_at(css: [u8], at: Int) -> Value? {
+  quote = try css.get(at)
+  if quote is '"' | '\'' { value_until(css, at + 1, quote) } else { none }
 }
 
 // One that isn't closed ends with its line.
-fn value_until(css: [u8], start: Int, close: Str) -> Value {
+fn value_until(css: [u8], start: Int, close: u8) -> Value {
   var end = start
   while end < css.size and css[end] is not '\r' | '\n' {
-    if css[end..].starts_with(close) { return Value { start, end, next: end + close.size } }
+    if css[end] == close { return Value { start, end, next: end + 1 } }
     end += if css[end] == '\\' { escapes.css_escape(css[end..]).1 } else { 1 }
   }
 

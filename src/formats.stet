@@ -6,7 +6,7 @@ import ./links { Link }
 import ./markdown_links
 import ./trees
 
-pub type Format = symlink | html | css | markdown | gedcom
+pub type Format = symlink | html | xhtml | css | markdown | gedcom
 
 // Why a holder's links can't be adjusted.
 pub table Hindrance | note: Str {
@@ -29,11 +29,12 @@ pub fn Format.for_node(node: trees.Node) -> Format? {
 }
 
 table by_extension(extension: Str) -> Format? {
-  "html" or "htm" or "xhtml" => :html
-  "css"                      => :css
-  "md" or "markdown"         => :markdown
-  "ged"                      => :gedcom
-  else                       => none
+  "html" or "htm"    => :html
+  "xhtml"            => :xhtml
+  "css"              => :css
+  "md" or "markdown" => :markdown
+  "ged"              => :gedcom
+  else               => none
 }
 
 const office_endings: List<Text> = [
@@ -54,7 +55,8 @@ pub fn Format.links_in(self, contents: [u8]) -> List<Link> {
   match self {
     :symlink => [Link { start: 0, written: contents, syntax: :symlink }]
     :html => html_links.find(contents)
-    :css => css_links.find(contents, 0, :css_url)
+    :xhtml => html_links.find(contents, is_xhtml: true)
+    :css => css_links.find(contents, 0)
     :markdown => markdown_links.find(contents)
     :gedcom => gedcom_links.find(contents)
   } catch html_links.HasBase {} {

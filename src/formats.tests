@@ -27,6 +27,14 @@ test "a style sheet's links are found" {
     == ["a.css", "b.css", "c d.png"]
 }
 
+test "a style element has entities only in XHTML and SVG, outside CDATA" {
+  css = "url(&quot;a&quot;)"
+  expect found(:xhtml, "<style>{css}</style>") == ["a"]
+  expect found(:xhtml, "<style>/*<![CDATA[*/{css}/*]]>*/</style>") == ["&quot;a&quot;"]
+  expect found(:html, "<svg><style>{css}</style></svg><svg/><style>{css}</style>")
+    == ["a", "&quot;a&quot;"]
+}
+
 test "Markdown's links are found, but not in code or footnotes" {
   text = """
     [one](a.md "title") ![two](<b c.jpg>) [three](d(1).md#x) <img src="e.jpg"> `[no](x)`

@@ -16,12 +16,15 @@ const url_attributes: List<Text> = [
 // The page has a <base href>, so its links don't start from its own folder.
 pub data HasBase {}
 
-pub fn find(page: [u8]) -> List<Link> {
-  var found = List<Link>(), attributes = List<scan.Attribute>(), at = 0
+pub fn find(page: [u8], is_xhtml: Bool = false) -> List<Link> {
+  var found = List<Link>(), attributes = List<scan.Attribute>(), at = 0, in_svg = false
   while at < page.size {
     match scan.markup_at(page, at) {
       :comment => at = scan.comment(page, at).end
-      :text | :end_tag | :empty_end_tag => at = scan.text_end(page, at)
+      :text | :end_tag | :empty_end_tag => {
+        if scan.is_end_tag(page, at, "svg") { in_svg = false }
+        at = scan.text_end(page, at)
+      }
       :start_tag => {
         tag = scan.tag(page, at + 1, edit attributes) else break
         name = page[at + 1..tag.name_end].utf8_lossy().lower_ascii()
@@ -29,12 +32,21 @@ pub fn find(page: [u8]) -> List<Link> {
 
         is_raw = name is "script" | "style" | "textarea" | "title" and not tag.is_self_closing
         at = if is_raw { scan.raw_text_end(page, tag.end, name) } else { tag.end }
-        if name == "style" { found += css_links.find(page[..at], tag.end, :css_url) }
+        if name == "svg" and not tag.is_self_closing { in_svg = true }
+        if name == "style" {
+          found += in_style_element(page[..at], tag.end, is_xhtml or in_svg)
+        }
       }
     }
   }
 
   found
+}
+
+// Only XML has entities there, and not in a CDATA section.
+fn in_style_element(text: [u8], start: Int, is_xml: Bool) -> List<Link> {
+  if not is_xml or text[start..].contains("<![CDATA[") { return css_links.find(text, start) }
+  in_value(text, start, :style_url, css_links.addresses)
 }
 
 fn in_tag(page: [u8], tag: Str, attributes: [scan.Attribute]) -> List<Link> {
@@ -49,7 +61,7 @@ fn in_tag(page: [u8], tag: Str, attributes: [scan.Attribute]) -> List<Link> {
       "href" if tag == "base" => fail HasBase {}
       "data" if tag == "object" => links.if_relative(text, start, :html_url)
       "srcset" => in_value(text, start, :html_url, srcset_addresses)
-      "style" => css_links.find(text, start, :html_url)
+      "style" => in_value(text, start, :style_url, css_links.addresses)
       "content" if is_refresh => in_value(text, start, :html_url, value => [refresh_address(value)])
       else => if url_attributes.has(name) { links.if_relative(text, start, :html_url) } else { [] }
     }

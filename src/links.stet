@@ -7,13 +7,16 @@ import ./trees { Id, Tree }
 
 // How a link's path is spelled. Its escapes are read first, so one can stand for a slash. A URL's
 // names may then have %20, and %2F, which isn't a slash.
+// - `style_url`: CSS inside a page, as in a style attribute.
+// - `text_url` and `plain`: as in GEDCOM 7 and GEDCOM 5.
 pub table Syntax | escapings: [Escaping]            | is_url: Bool | slashes: AsciiSet {
   symlink        | []                               | false        | "/"
   html_url       | [:entities, :url_breaks]         | true         | either_slash
   markdown_url   | [:markdown]                      | true         | "/"
   css_url        | [:css, :url_breaks]              | true         | either_slash
-  text_url       | [:continuations, :first_at_sign] | true         | "/"           // as in GEDCOM 7
-  plain          | [:continuations, :at_signs]      | false        | either_slash  // as in GEDCOM 5
+  style_url      | [:entities, :css, :url_breaks]   | true         | either_slash
+  text_url       | [:continuations, :first_at_sign] | true         | "/"
+  plain          | [:continuations, :at_signs]      | false        | either_slash
 }
 
 const either_slash = ascii_set("/\\")
