@@ -268,3 +268,17 @@ test "whatever a link's encoding, it's adjusted or warned of" {
   found = Survey("inbox", io.Folder.open_to_read("inbox"), names.Policy {}).links
   expect found.rewrites.size + found.hindered.size == 1
 }
+
+test "a GEDCOM link in Windows-1252 stays so when it's joined or merged" {
+  Fs.write_file("inbox/i.ged", concat([
+    "0 HEAD\n1 CHAR ANSI\n0 OBJE\n1 FILE M",
+    [0xfc],
+    `nster\1841\p1`,
+    "\n1 FILE Export/K",
+    [0xd6],
+    "LN/b",
+  ]))
+  sent: List<(Text, Text)> = [("Münster/1841/p1", ""), ("Köln/a", ""), ("Export/KÖLN/b", "")]
+  expect Text.from_latin1(tidied(sent, names.Policy { joins: true, merges: true }).read("i.ged"))
+    == "0 HEAD\n1 CHAR ANSI\n0 OBJE\n1 FILE Münster - 1841\\p1\n1 FILE Köln/b"
+}

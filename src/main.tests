@@ -2180,3 +2180,74 @@ test "a CSS escape in a style attribute is read as CSS reads it" with scenarios 
     expect files().has("j.html=<p style=\"background:url(img/page\\ 1.jpg)\">\n")
   })
 }
+
+test "a GEDCOM link's @ stays doubled in a joined name" with scenarios {
+  sent: List<(Text, Text)> = [
+    ("a@b/1841/p.jpg", "x\n"),
+    (
+      "t.ged",
+      "0 HEAD\n1 GEDC\n2 VERS 5.5.1\n1 CHAR UTF-8\n0 @M1@ OBJE\n1 FILE a@@b/1841/p.jpg\n0 TRLR\n",
+    ),
+  ]
+
+  with_files(sent, () => {
+    applied = run_command("apply inbox --join", input: "y\n")
+    expect applied.exit_code == 0 and applied.stdout == """
+      Before:
+        inbox/
+        ├── a@b/  [joined to the name below]
+        │   └── 1841/
+        │       └── p.jpg
+        └── t.ged
+
+      After:
+        inbox/
+        ├── a@b - 1841/
+        │   └── p.jpg
+        └── t.ged
+
+      Links:
+        t.ged
+          a@@b/1841/p.jpg  ->  a@@b - 1841/p.jpg
+
+      This moves 1 item, removes 1 folder and deletes 0 litter files.
+      {question}
+      """
+    expect files().has(
+      "t.ged=0 HEAD\n1 GEDC\n2 VERS 5.5.1\n1 CHAR UTF-8\n0 @M1@ OBJE\n1 FILE a@@b - 1841/p.jpg\n0 TRLR\n"
+    )
+  })
+}
+
+test "a GEDCOM link whose encoding can't spell a new name is warned of" with scenarios {
+  sent: List<(Text, Text)> = [
+    ("Hesse/Münden/p.jpg", "x\n"),
+    ("t.ged", "0 HEAD\n1 GEDC\n2 VERS 5.5.1\n1 CHAR ANSEL\n0 @M1@ OBJE\n1 FILE Hesse\n0 TRLR\n"),
+  ]
+
+  with_files(sent, () => {
+    applied = run_command("apply inbox --join", input: "y\n")
+    expect applied.exit_code == 0 and applied.stdout == """
+      Before:
+        inbox/
+        ├── Hesse/  [joined to the name below]
+        │   └── Münden/
+        │       └── p.jpg
+        └── t.ged
+
+      After:
+        inbox/
+        ├── Hesse - Münden/
+        │   └── p.jpg
+        └── t.ged
+
+      Links:
+        t.ged  [its links may break: its encoding can't spell a new name]
+
+      This moves 1 item, removes 1 folder and deletes 0 litter files.
+      {question}
+      """
+    expect files()
+      .has("t.ged=0 HEAD\n1 GEDC\n2 VERS 5.5.1\n1 CHAR ANSEL\n0 @M1@ OBJE\n1 FILE Hesse\n0 TRLR\n")
+  })
+}
