@@ -90,6 +90,8 @@
 - CSS in a `style` attribute is read as a style sheet, once its entities are. So is a `<style>`
   element in XHTML or SVG, unless it has a CDATA section.
 - A link's names are read as UTF-8 or Windows-1252. If neither fits, the outline says it may break.
+- A GEDCOM 5 link that names a folder by the very bytes on the disk, which aren't UTF-8, gets a new
+  name's own bytes too. No other can spell a name that isn't UTF-8, and none a line break or a `\`.
 - A document that's unreadable, in UTF-16 or has a `<base>` tag isn't adjusted. The outline names it.
 - A document that someone edits during the run keeps their edit, and is reported. One that's open
   for writing stops the run until it's closed and the run is resumed.

@@ -16,6 +16,7 @@ pub table Hindrance | note: Str {
   has_base          | "it has a <base> tag"
   goes_unseen       | "one of them leaves this folder, and may come back into it"
   unknown_encoding  | "one of them isn't in UTF-8, and couldn't be followed"
+  unspellable       | "its encoding can't spell a new name"
   mentions_path     | "it mentions a path that changes"
   not_listed        | "what's inside it wasn't read"
 }

@@ -1,4 +1,5 @@
 // Finds the links in GEDCOM files.
+import ./encodings { Encoding }
 import ./escapes { Span }
 import ./links { Link }
 
@@ -6,6 +7,7 @@ import ./links { Link }
 // the GEDCOM file itself.
 pub fn find(file: [u8]) -> List<Link> {
   var paths = List<Span>(), start = 0, last_tag = "", in_header = false, has_urls = false
+  var declared = Encoding.utf8
   for line in file.split_where(byte => byte is '\r' | '\n') {
     end = start + line.size
     start = end + 1
@@ -23,11 +25,23 @@ pub fn find(file: [u8]) -> List<Link> {
       paths.push(Span { start: end - (value?.size else 0), end })
     }
 
+    if tag == "CHAR" and in_header {
+      declared = encoding_named((value else []).utf8_lossy().trim().upper_ascii())
+    }
+
     // From version 7, paths are written as URLs.
     if last_tag == "GEDC" and tag == "VERS" and value is some(['7', ..]) { has_urls = true }
     last_tag = tag
   }
 
   syntax: links.Syntax = if has_urls { :text_url } else { :plain }
-  paths.flat_map(path => links.if_relative(file[..path.end], path.start, syntax))
+  paths
+    .flat_map(path => links.if_relative(file[..path.end], path.start, syntax))
+    .map(link => Link { ..link, declared })
+}
+
+table encoding_named(name: Str) -> Encoding {
+  "ANSI"  => :windows_1252
+  "UTF-8" => :utf8
+  else    => :ascii
 }

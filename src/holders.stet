@@ -108,8 +108,13 @@ fn Findings.add(
     route = link.route(tree, holder)
     if route.may_come_back(on_changed_ways) { doubts.push_unique(:goes_unseen) }
     if link.has_unknown_encoding(route) { doubts.push_unique(:unknown_encoding) }
-    if link.adjusted(tree, layout, route) is some(adjusted) { edits.push(Edit { link, adjusted }) }
     if link.is_followed(route) { followed.push(link) }
+    needed = link.adjusted(tree, layout, route) catch links.Unspellable {} {
+      doubts.push_unique(:unspellable)
+      continue
+    }
+
+    if needed is some(adjusted) { edits.push(Edit { link, adjusted }) }
   }
 
   for doubt in doubts { @hindered.push((holder, doubt)) }

@@ -282,3 +282,22 @@ test "a GEDCOM link in Windows-1252 stays so when it's joined or merged" {
   expect Text.from_latin1(tidied(sent, names.Policy { joins: true, merges: true }).read("i.ged"))
     == "0 HEAD\n1 CHAR ANSI\n0 OBJE\n1 FILE Münster - 1841\\p1\n1 FILE Köln/b"
 }
+
+// Each character of `link` and of the result is a byte. It's none if the link is left.
+fn joined_in_ansi(link: Str, folders: Str) -> Text? {
+  start = "0 HEAD\n1 CHAR ANSI\n0 OBJE\n1 FILE "
+  Fs.write_file("inbox/i.ged", concat([start, link.char_list().map(char => u8(Int(char)))]))
+  top = tidied([("{folders}/a", "")], names.Policy { joins: true })
+  after = Text.from_latin1(top.read("i.ged")[start.size..])
+  if after == link { none } else { after }
+}
+
+test "Windows-1252 is written for a link that was read so, whatever else it could be read as" {
+  expect joined_in_ansi("MÃ¼nster", "MÃ¼nster/Köln") == "MÃ¼nster - Köln"
+}
+
+test "an accent that a Mac wrote apart is composed only for a link that wasn't ASCII" {
+  (link, outer, expected) =
+    each(("Köln", "Ko\u{308}ln", some("Köln - Düren")), ("Ash", "Ash", none))
+  expect joined_in_ansi(link, "{outer}/Du\u{308}ren") == expected.map(text => "{text}")
+}

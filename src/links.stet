@@ -1,5 +1,7 @@
 // Reads and rewrites one link.
 import system
+import unicode
+import ./encodings { Encoding }
 import ./escapes { Escaping, Span, Unescaped }
 import ./layouts { Layout }
 import ./routes
@@ -20,11 +22,21 @@ pub table Syntax | escapings: [Escaping]            | is_url: Bool | slashes: As
 }
 
 const either_slash = ascii_set("/\\")
+const ends_plain_name = ascii_set("\\\r\n")
 const query_or_fragment = ascii_set("?#")
 
 // The path of a link, as it's written at `start` in its holder. If it `is_doubtful`, it may be
-// prose.
-pub data Link { start: Int, written: List<u8>, syntax: Syntax, is_doubtful: Bool = false }
+// prose. `declared` is the encoding that a GEDCOM file's header gives.
+pub data Link {
+  start: Int,
+  written: List<u8>,
+  syntax: Syntax,
+  is_doubtful: Bool = false,
+  declared: Encoding = :utf8,
+}
+
+// A link needs a new name that can't be written in it.
+pub data Unspellable {}
 
 pub fn Link.end(self) -> Int { @start + @written.size }
 
@@ -97,7 +109,7 @@ pub fn Link.adjusted(self, tree: Tree, layout: Layout, route: routes.Route) -> L
   var after: List<Segment> = detour.map(part => match part {
     :up => Segment("..")
     :as_before(at) => before[at]
-    :named(name) => Segment(@syntax.encode(name))
+    :named(name) => Segment(@spell(name, tree, route) else fail Unspellable {})
   })
 
   after.extend(before[route.followed..])
@@ -183,7 +195,35 @@ fn Syntax.decode(self, segment: Segment) -> Text {
   system.decode_file_name(segment.text.percent_decode_lenient())
 }
 
-fn Syntax.encode(self, name: Str) -> List<u8> {
-  bytes = system.raw_name_bytes(name)
-  if @is_url { bytes.percent_encode().into_bytes() } else { bytes }
+// How a new name is written in this link, if it can be.
+fn Link.spell(self, name: Str, tree: Tree, route: routes.Route) -> List<u8>? {
+  if @syntax is :symlink { return system.raw_name_bytes(name) }
+  if @syntax.is_url {
+    return system.raw_name_bytes(name).percent_encode().into_bytes()
+  }
+
+  if name.find_in(ends_plain_name) is not none { return none }
+
+  doubled = name.replace("@", "@@")
+  if @written.is_ascii() { return @declared.spell(doubled) }
+
+  // A Mac writes an accent apart from its letter, and the old link was matched regardless.
+  encoding = @encoding_read(tree, route)
+  encoding.spell(if encoding is :windows_1252 { unicode.nfc(doubled) } else { doubled })
+}
+
+// The encoding in which a link that isn't ASCII was found to name what's on the disk.
+fn Link.encoding_read(self, tree: Tree, route: routes.Route) -> Encoding {
+  (segments, found) = (@segments(), route.names_found(tree))
+  was_decoded = found.any(((at, name)) => {
+    unicode.name_key(@syntax.decode(segments[at])) != unicode.name_key(name)
+  })
+
+  if was_decoded { return :windows_1252 }
+  if @unescaped().text.utf8() is not none { return :utf8 }
+  if found.any(((_, name)) => Encoding.utf8.spell(name) is none) {
+    :as_on_disk
+  } else {
+    :windows_1252
+  }
 }

@@ -115,6 +115,13 @@ pub fn Route.last_node(self) -> Id? {
   if @end() is :node(id) { id } else { none }
 }
 
+// The name on the disk of each thing in the tree that a part names, with that part's position.
+pub fn Route.names_found(self, tree: Tree) -> List<(Int, Text)> {
+  @passed.filter_map((spot, at) => {
+    if spot is :node(id) { (try at, tree.nodes[id].name) } else { none }
+  })
+}
+
 // Whichever way a link comes into the tree, it can only reach something that changes through a
 // folder that goes, or through a symbolic link. These are the keys of their names.
 pub fn names_on_changed_ways(tree: Tree, layout: Layout) -> Set<Text> {

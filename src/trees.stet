@@ -1,6 +1,7 @@
 // A folder tree as it was found.
 import system
 import unicode
+import ./encodings
 import ./names
 
 pub type Id = index of Tree.nodes
@@ -172,24 +173,11 @@ pub fn Tree.child(self, folder: Id, name: Str) -> Id? {
 // Windows-1252.
 pub fn Tree.child_like(self, folder: Id, name: Str) -> Id? {
   if @child(folder, name) is some(exact) { return exact }
-  for spelling in ["{name}", from_windows_1252(system.raw_name_bytes(name))] {
+  for spelling in ["{name}", encodings.from_windows_1252(system.raw_name_bytes(name))] {
     if @by_name_key.get((folder, unicode.name_key(spelling))) is some([only]) { return only }
   }
 
   none
-}
-
-// It's Latin-1, but for the bytes from 0x80 to 0x9f.
-const windows_extras: List<Char> =
-  "€\u{81}‚ƒ„…†‡ˆ‰Š‹Œ\u{8d}Ž\u{8f}\u{90}‘’“”•–—˜™š›œ\u{9d}žŸ".char_list()
-
-fn from_windows_1252(bytes: [u8]) -> Text {
-  var text = ""
-  for byte in bytes {
-    text.push_char(if 0x80 <= byte <= 0x9f { windows_extras[byte - 0x80] } else { Char(byte) })
-  }
-
-  text
 }
 
 // The path from the top, whose own path is empty.
