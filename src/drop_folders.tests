@@ -3,9 +3,13 @@ import file_details
 import io
 import system { FakeDisk }
 import unix { FakeProcess }
+import ./drawings { Batches, Drawing }
 import ./journals
 import ./names
+import ./plans { Step }
+import ./steps
 import ./surveys { Survey }
+import ./trees { below, folder_of }
 
 const coordinator = 1000
 const volunteer = 1001
@@ -40,4 +44,120 @@ test "a shared drop folder with another user's file in it stays whole" {
   send(uploads + ["Export/a"], theirs: ["Uploads", "Uploads/b.csv"], sticky: ["Uploads"])
   expect tidy().contains("Uploads/  [kept: something in it can't be moved]")
   expect paths_left() == ["Uploads"] + uploads + ["a"]
+}
+
+// Linux's rule for taking a name out of its folder, which the simulated disk doesn't enforce. The
+// coordinator is in every folder's group.
+fn may_unlink(path: Str) -> Bool {
+  (folder, entry) = (metadata_at(folder_of(path)), metadata_at(path))
+  may_write(folder_of(path))
+    and ((folder.mode & 0o1000) == 0 or folder.user == coordinator or entry.user == coordinator)
+}
+
+fn may_write(folder: Str) -> Bool { (metadata_at(folder).mode & 0o220) == 0o220 }
+
+fn metadata_at(path: Str) -> unix.Metadata {
+  found = file_details.metadata(system.any_path(below("inbox", path)), follow: false)
+  found else panic("a step names something that isn't there")
+}
+
+fn is_allowed(step: Step) -> Bool {
+  match step {
+    :move(from, to) => may_unlink(from) and may_write(folder_of(to))
+    :relink(change) => may_unlink(change.path)
+    :remove(folder, litter) =>
+      may_unlink(folder) and litter.all(name => may_unlink(below(folder, name)))
+  }
+}
+
+// Takes a plan's steps, and returns those that Linux would have refused when their turn came.
+fn forbidden_steps(survey: Survey) -> List<Text> {
+  var forbidden = List<Text>()
+  if not survey.has_work() { return forbidden }
+
+  _ = journals.begin(inbox(), survey)
+  for step in survey.plan.stages.flat_map(stage => stage) {
+    if not is_allowed(step) { forbidden.push(step.description()) }
+    expect steps.perform(inbox(), step) is none
+  }
+
+  forbidden
+}
+
+// Whether root, or anyone else, may ignore the sticky bit is up to this capability.
+fn set_privilege(is_privileged: Bool) {
+  capabilities = if is_privileged { "0000000000000008" } else { "000001fffffffff7" }
+  Fs.write_file("/proc/self/status", "Name:\tmain\nCapEff:\t{capabilities}\n")
+}
+
+table Rights | owner: Int  | folder_mode: Int {
+  own        | coordinator | 0o775
+  own_drop   | coordinator | 0o1777
+  shared     | volunteer   | 0o775
+  drop       | volunteer   | 0o1777
+  group_drop | volunteer   | 0o1775
+}
+
+// A page and a symbolic link, each beside one of the tree's paths, lead to a third.
+data Sharing { rights: [Rights; 11], beside: [u8; 2], target: u8, joins: Bool, merges: Bool }
+
+fn Sharing.send(self, paths: [Text]) {
+  io.make_folders("inbox")
+  for path in paths {
+    io.make_folders(system.any_path("inbox/{folder_of(path)}"))
+    if not path.ends_with("/") { Fs.write_file("inbox/{path}", "") }
+  }
+
+  if not paths.is_empty() {
+    [page, symlink] =
+      @beside.map(pick => folder_of(paths[Int(pick) % paths.size])) else panic("there are two")
+    target = paths[Int(@target) % paths.size]
+    Fs.write_file("inbox/{below(page, "i.md")}", "[a](<{way_up(page)}{target}>)")
+    file_details.make_symlink(
+      system.any_path("{way_up(symlink)}{target}"),
+      system.any_path("inbox/{below(symlink, "latest")}"),
+    )
+  }
+
+  for at, path in paths_left() + [""] {
+    rights = @rights[at % @rights.size]
+    mode = if metadata_at(path).kind is :folder { some(rights.folder_mode) } else { none }
+    file_details.set_metadata(inbox(), path, mode: mode, user: rights.owner)
+  }
+
+  Fs.user = coordinator
+}
+
+fn way_up(folder: Str) -> Text { "../".repeat(below(folder, "a").count("/")) }
+
+fn Sharing.expect_just_what_is_allowed(self, paths: [Text]) {
+  @send(paths)
+  policy = names.Policy { joins: @joins, merges: @merges }
+  set_privilege(true)
+  unhindered = Survey("inbox", inbox(), policy)
+  set_privilege(false)
+  survey = Survey("inbox", inbox(), policy)
+  if survey.plan == unhindered.plan or each(true, false) {
+    expect forbidden_steps(survey) == []
+  } else {
+    expect forbidden_steps(unhindered) != []  // So nothing was held back for no reason.
+  }
+}
+
+test "a plan has no step that the owners forbid, and leaves out no other" (
+  drawing: Drawing,
+  sharing: Sharing,
+) {
+  sharing.expect_just_what_is_allowed(drawing.paths())
+}
+
+test "nor has a plan for batches or downloads" (batches: Batches, sharing: Sharing) {
+  sharing.expect_just_what_is_allowed(each(batches.paths(), batches.numbered_paths()))
+}
+
+test "nor has a plan, whichever folder is read-only" {
+  send(["Export/Ash/Temp/a", "Export/Ash/i.md", "Kent/1841/a", "i.md"], theirs: [], sticky: [])
+  folder = each("", "Export", "Export/Ash", "Export/Ash/Temp", "Kent", "Kent/1841")
+  file_details.set_metadata(inbox(), folder, mode: 0o555)
+  expect forbidden_steps(Survey("inbox", inbox(), names.Policy { joins: true })) == []
 }
