@@ -24,6 +24,7 @@
     renamed.
 12. The rule for numbered downloads changes neither the outline nor the steps of a tree with none.
 13. No new cleanup changes anything inside an unfinished one.
+14. No plan has a step that the modes and owners already forbid.
 
 ## Other rules
 - The folder that's named on the command line is never moved, renamed or removed.
@@ -62,7 +63,13 @@
 - A folder that receives only folders without real files is still said to have none.
 - Of two joins that would make the same name, only the first in order of name is made.
 - Hidden folders are lifted whole, and only their links are changed. Mounts, and folders that the
-  user may not read or change, stay in their parents and aren't changed.
+  user may not read or change, stay in their parents and aren't changed. If the user may not change
+  FOLDER itself, the outline says so, and nothing is planned.
+- A folder that the sticky bit stops the user removing is neither unwrapped nor joined, and is marked
+  `you may not remove it`. It's still tidied inside, and can receive a merge. Litter that can't be
+  deleted counts as something that can't be moved.
+- Whether a page or a symbolic link may be replaced is judged in the folder where it ends up.
+- The sticky bit forbids nothing to a user with CAP_FOWNER, or to root if /proc doesn't say.
 - A folder whose mode is more private than its parent's stays. So does one that others may neither
   list nor enter, if its group isn't its parent's.
 - A folder that goes, and whose name is wanted, is first renamed, as in `Export (unwrapped 1)`. It

@@ -8,6 +8,7 @@ import ./journals
 import ./names
 import ./plans { Step }
 import ./steps
+import ./sticky
 import ./surveys { Survey }
 import ./trees { below, folder_of }
 
@@ -21,14 +22,14 @@ fn inbox() -> io.Folder { io.Folder.open_to_edit("inbox") }
 fn paths_left() -> List<Text> { inbox().walk("", _ => true).map(entry => entry.name) }
 
 // Everything is the coordinator's, apart from `theirs`. Each file holds a link to Export/a.
-fn send(files: [Text], theirs: [Text], sticky: [Text], mode: Int = 0o1777) {
+fn send(files: [Text], theirs: [Text], drops: [Text], mode: Int = 0o1777) {
   for path in files { Fs.write_file("inbox/{path}", "[a](Export/a)") }
   for path in paths_left() + [""] {
     owner = if theirs.has(path) { volunteer } else { coordinator }
     file_details.set_metadata(inbox(), path, user: owner)
   }
 
-  for path in sticky { file_details.set_metadata(inbox(), path, mode: mode) }
+  for path in drops { file_details.set_metadata(inbox(), path, mode: mode) }
   Fs.user = coordinator
 }
 
@@ -41,9 +42,79 @@ fn tidy(policy: names.Policy = names.Policy {}) -> Text {
 
 test "a shared drop folder with another user's file in it stays whole" {
   uploads: List<Text> = ["Uploads/a.csv", "Uploads/b.csv", "Uploads/c.csv"]
-  send(uploads + ["Export/a"], theirs: ["Uploads", "Uploads/b.csv"], sticky: ["Uploads"])
+  send(uploads + ["Export/a"], theirs: ["Uploads", "Uploads/b.csv"], drops: ["Uploads"])
   expect tidy().contains("Uploads/  [kept: something in it can't be moved]")
   expect paths_left() == ["Uploads"] + uploads + ["a"]
+}
+
+test "a folder that I may not remove, or whose litter I may not delete, stays with its reason" {
+  send(
+    ["Export/a", "Kent/1841/a", "Temp/Thumbs.db", "York/1841/a", "York/Thumbs.db"],
+    theirs: ["", "Export", "Kent", "Temp", "Temp/Thumbs.db", "York", "York/Thumbs.db"],
+    drops: ["", "Temp", "York"],
+  )
+  (sent, outline) = (paths_left(), tidy(names.Policy { joins: true }))
+  expect paths_left() == sent
+  for name in ["Export", "Kent"] {
+    expect outline.contains("{name}/  [kept: you may not remove it]")
+  }
+
+  for name in ["Temp", "York"] {
+    expect outline.contains("{name}/  [kept: something in it can't be moved]")
+  }
+}
+
+test "a folder that I may not remove can still be tidied, and receive a merge" {
+  send(["Ash/Temp/a", "Export/Ash/b"], theirs: ["", "Ash", "Ash/Temp/a", "Export/Ash/b"], drops: [
+    "",
+  ])
+  _ = tidy(names.Policy { merges: true })
+  expect paths_left() == ["Ash", "Ash/a", "Ash/b"]
+}
+
+test "a page that I may not replace where it ends up is left, and warned of" {
+  send(["Export/a", "Temp/j.md", "i.md", "k.md"], theirs: ["", "Temp/j.md", "i.md"], drops: [""])
+  Fs.write_file("inbox/Temp/j.md", "[a](../Export/a)")
+  outline = tidy()
+  for page in ["i.md", "j.md"] {
+    expect outline.contains("  {page}  [its links may break: you may not replace it]\n")
+  }
+
+  expect ["i.md", "j.md", "k.md"].map(page => inbox().read_text(page))
+    == ["[a](Export/a)", "[a](../Export/a)", "[a](a)"]
+}
+
+test "another user's page in my own drop folder is adjusted, unless anyone could have put it there" {
+  (mode, expected) = each((0o1775, "[a](a)"), (0o1777, "[a](Export/a)"))
+  send(["Export/a", "i.md"], theirs: ["i.md"], drops: [""], mode: mode)
+  expect tidy().contains("i.md  [its links may break: you may not replace it]") == (mode == 0o1777)
+  expect inbox().read_text("i.md") == expected
+}
+
+test "a page in a folder like /tmp is warned of just if no draft of it can be made" {
+  (owner, folder_owner) = (each(0, coordinator, volunteer), each(coordinator, volunteer))
+  send(["Drop/i.md"], theirs: [], drops: ["Drop"])
+  Fs.user = 0
+  if each(false, true) { file_details.make_hard_link("inbox/Drop/i.md", "inbox/copy") }
+  file_details.chown("inbox/Drop", folder_owner, none)
+  file_details.set_metadata(inbox(), "Drop", mode: 0o755)
+  file_details.chown("inbox/Drop/i.md", owner, none)
+  file_details.set_metadata(inbox(), "Drop", mode: 0o1777)
+  Fs.user = coordinator
+
+  may_replace = sticky.may_replace(inbox(), "Drop/i.md", destination: "")
+  inbox().stage("Drop/i.md", "", at: "draft") catch _ {
+    expect not may_replace
+    return
+  }
+
+  expect may_replace
+}
+
+test "root is taken to be privileged if the system doesn't say" {
+  send(["Uploads/a"], theirs: ["Uploads", "Uploads/a"], drops: ["Uploads"])
+  Process.own_user = 0
+  expect Survey("inbox", inbox(), names.Policy {}).has_work()
 }
 
 // Linux's rule for taking a name out of its folder, which the simulated disk doesn't enforce. The
@@ -54,7 +125,10 @@ fn may_unlink(path: Str) -> Bool {
     and ((folder.mode & 0o1000) == 0 or folder.user == coordinator or entry.user == coordinator)
 }
 
-fn may_write(folder: Str) -> Bool { (metadata_at(folder).mode & 0o220) == 0o220 }
+fn may_write(folder: Str) -> Bool {
+  found = metadata_at(folder)
+  (found.mode & if found.user == coordinator { 0o200 } else { 0o020 }) != 0
+}
 
 fn metadata_at(path: Str) -> unix.Metadata {
   found = file_details.metadata(system.any_path(below("inbox", path)), follow: false)
@@ -156,7 +230,7 @@ test "nor has a plan for batches or downloads" (batches: Batches, sharing: Shari
 }
 
 test "nor has a plan, whichever folder is read-only" {
-  send(["Export/Ash/Temp/a", "Export/Ash/i.md", "Kent/1841/a", "i.md"], theirs: [], sticky: [])
+  send(["Export/Ash/Temp/a", "Export/Ash/i.md", "Kent/1841/a", "i.md"], theirs: [], drops: [])
   folder = each("", "Export", "Export/Ash", "Export/Ash/Temp", "Kent", "Kent/1841")
   file_details.set_metadata(inbox(), folder, mode: 0o555)
   expect forbidden_steps(Survey("inbox", inbox(), names.Policy { joins: true })) == []

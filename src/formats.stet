@@ -12,6 +12,7 @@ pub type Format = symlink | html | xhtml | css | markdown | gedcom
 pub table Hindrance | note: Str {
   unreadable        | "you may not read it"
   read_only         | "you may not change its folder"
+  not_replaceable   | "you may not replace it"
   not_plain_text    | "it's in UTF-16, or isn't text"
   has_base          | "it has a <base> tag"
   goes_unseen       | "one of them leaves this folder, and may come back into it"

@@ -8,6 +8,7 @@ import ./layouts { Layout }
 import ./links { Link }
 import ./mentions { ChangedPaths }
 import ./routes
+import ./sticky
 import ./trees { Id, Tree }
 import ./names
 
@@ -121,6 +122,12 @@ fn Findings.add(
   if edits.is_empty() { return }
   if tree.nodes[holder].parent is some(folder) and tree.nodes[folder].shield == :read_only {
     fail Hindrance.read_only
+  }
+
+  // It's replaced after it has moved.
+  destination = layout.places[holder].parent else panic("the top holds no links")
+  if not sticky.may_replace(top, tree.path(holder), tree.path(destination)) {
+    fail Hindrance.not_replaceable
   }
 
   (before, after) = (digest(contents), digest(edited(contents, edits)))

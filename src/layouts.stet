@@ -10,6 +10,7 @@ import ./verdicts
 pub table Obstacle | note: Str {
   clash            | "names would clash"
   immovable        | "something in it can't be moved"
+  pinned           | "you may not remove it"
   named            | "no real files, but its name may be a place or a year"
   too_long         | "the joined name would be too long"
 }
@@ -230,10 +231,10 @@ fn Layout.unwrap_children(
 
     match verdicts.why_needless(facts, policy) {
       none => if facts.is_empty { @keep(child, :named) }
-      some(reason) if contents.all(id => tree.nodes[id].can_move()) => {
-        needless[child] = Unwrapping { reason, heir }
+      some(reason) => match @obstacle_to_removing(tree, child) {
+        none => needless[child] = Unwrapping { reason, heir }
+        some(obstacle) => @keep(child, obstacle)
       }
-      some(_) => @keep(child, :immovable)
     }
   }
 
@@ -254,6 +255,12 @@ fn Layout.unwrap_children(
 
   @drop_gone(folder)
   needless.any((child, _) => not clashing.has(child))
+}
+
+// A folder can go only if all that it holds can be taken out, even its litter, and then it too.
+fn Layout.obstacle_to_removing(self, tree: Tree, folder: Id) -> Obstacle? {
+  if not @places[folder].contents.all(id => tree.nodes[id].can_move()) { return :immovable }
+  if tree.nodes[folder].is_pinned { :pinned } else { none }
 }
 
 // allow(slow-guard): lifting goes through the same contents anyway
@@ -398,6 +405,11 @@ fn Layout.chain_from(edit self, tree: Tree, policy: names.Policy, first: Id) -> 
     invariant identical(self, old self) and @allows(tree, chain)
     invariant every id in chain.outer {
       not @keeps(chain.innermost) or @rank(id) < @rank(chain.innermost)
+    }
+
+    if @obstacle_to_removing(tree, chain.innermost) is some(obstacle) {
+      @keep(chain.innermost, obstacle)
+      break
     }
 
     proof parent_ranks_lower(self, tree, only)

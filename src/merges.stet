@@ -84,7 +84,7 @@ fn Layout.can_merge(self, tree: Tree, policy: names.Policy, pair: Pair) -> Bool 
   @is_ordinary(tree, policy, pair.arriving)
     and @is_ordinary(tree, policy, pair.present)
     and names.repeats(tree.nodes[pair.arriving].name, tree.nodes[pair.present].name)
-    and @places[pair.arriving].contents.all(id => tree.nodes[id].can_move())
+    and @obstacle_to_removing(tree, pair.arriving) is none
 }
 
 // Each arriving folder is lifted beside its namesake, and then emptied into it.

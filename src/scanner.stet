@@ -7,6 +7,7 @@ import ./mac_litter
 import ./names
 import ./overlaps { Unfinished }
 import ./plans
+import ./sticky
 import ./trees { Id, Tree }
 
 // The bits that let a folder's group, and everyone else, list or enter it.
@@ -18,7 +19,9 @@ pub fn scan(path: Path, top: io.Folder, policy: names.Policy) -> Tree {
 
   overlaps.check_above(top)
   var scanner = Scanner { path, policy, tree: Tree.new(io.real_path(path)) }
-  scanner.read_folder(top, scanner.tree.top())
+  id = scanner.tree.top()
+  if not scanner.may(id, :write) { scanner.tree.protect(id, :read_only) }
+  scanner.read_folder(top, id)
   scanner.tree
 }
 
@@ -28,11 +31,13 @@ fn Scanner.read_folder(edit self, folder: io.Folder, id: Id) {
   proved require @tree.has_listed_litter(@policy)
   claim @policy == old @policy and @tree.has_listed_litter(@policy)
 
+  is_restricted = sticky.restricts(file_details.metadata_of(folder))
   for entry in folder.list() {
     invariant @policy == old @policy and @tree.has_listed_litter(@policy)
 
     if entry.name == plans.work_folder { fail Unfinished { folder: folder.name } }
     child = @tree.add(id, entry.name, @kind_of(folder, entry))
+    if is_restricted and sticky.is_anothers(folder, entry.name) { @tree.pin(child) }
     if entry.stat.kind is not :folder { continue }
     if not @may(child, :read) or not @may(child, :execute) {
       @tree.protect(child, :unreadable)
@@ -83,7 +88,8 @@ fn is_more_private(own: unix.Metadata, above: unix.Metadata) -> Bool {
 
 // The kernel is asked, because the mode leaves out access lists and read-only disks.
 fn Scanner.may(self, id: Id, access: unix.Access) -> Bool {
-  path = @path.inside(@tree.path(id)) else panic("listed names make a path inside their folder")
+  found = if id == @tree.top() { some(@path) } else { @path.inside(@tree.path(id)) }
+  path = found else panic("listed names make a path inside their folder")
   match FileInfo.check_access(path, access) {
     :done => true
     // It can't be asked about a path longer than PATH_MAX. Any refusal then comes from the real

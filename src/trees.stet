@@ -19,15 +19,17 @@ pub table Shield | can_move: Bool | is_sealed: Bool | note: Str {
   mounted        | false          | true            | "another disk is mounted here"
 }
 
+// If it `is_pinned`, its folder's sticky bit stops this user moving or removing it.
 pub data Node {
   name: Text,
   kind: Kind,
   parent: Id?,
   children: List<Id> = [],
   shield: Shield? = none,
+  is_pinned: Bool = false,
 }
 
-pub fn Node.can_move(self) -> Bool { @shield?.can_move else true }
+pub fn Node.can_move(self) -> Bool { not @is_pinned and (@shield?.can_move else true) }
 pub fn Node.is_sealed(self) -> Bool { @shield?.is_sealed else false }
 pub fn Node.was_listed(self) -> Bool { @shield is not some(:unreadable | :mounted) }
 
@@ -155,6 +157,8 @@ pub fn Tree.add(edit self, parent: Id, name: Str, kind: Kind) -> Id {
 }
 
 pub fn Tree.protect(edit self, folder: Id, shield: Shield) { @nodes[folder].shield = shield }
+
+pub fn Tree.pin(edit self, id: Id) { @nodes[id].is_pinned = true }
 
 pub fn Tree.count_as_real(edit self, id: Id) {
   if @nodes[id].kind is :litter { @nodes[id].kind = :file }
