@@ -1,12 +1,7 @@
 # Notes
 
 ## Open questions
-- Should `Barton (1841)/Barton` be unwrapped? The ticket on numbered downloads counts any digits, but
-  that would drop a year, against rule 2. So for now it's an ordinary folder, even if the year is
-  also higher or lower in the path.
-- Should `Barton (12)/Barton` be? It isn't for now, since two digits may be a year, as in
-  `Census (51)`. So the 10th to the 99th download of a parish have to be renumbered by hand, as in
-  `Barton (012)`.
+None.
 
 ## Rules that must always hold
 1. No real file is lost or overwritten, even if it shares its wrapper's name or the run is cut short.
@@ -39,8 +34,8 @@
 - It isn't one if its number has just two digits, or holds a year from 1000 to 2999, unless the inner
   name has that too. So `Barton (100)/Barton` and `Barton 1841 (1841)/Barton 1841` are unwrapped.
 - A wrapper that's held back is never itself joined, or merged with a namesake.
-- A repeat of the name just above goes only if no other folder is beside it. So `Durham/Durham`
-  stays beside `Durham/Gateshead`.
+- A repeat of the name just above goes if no other folder is beside it, or if it's empty but for
+  litter. So `Durham/Durham` stays beside `Durham/Gateshead` only if it holds something else.
 - A label such as `Scans` stays while it holds real files, and goes when it doesn't.
 - An empty folder is treated like one that holds only litter.
 - A folder below `__MACOSX` goes if it holds only litter and the real folder of that name exists.

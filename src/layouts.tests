@@ -25,6 +25,11 @@ test "wrappers and repeats collapse from the bottom up" {
   expect is_left_alone(["Durham/Durham/a", "Durham/Gateshead/b", "York/1841/York/c"])
 }
 
+test "a repeat with no real files goes, even beside another folder" {
+  expect tidied(["Durham/Durham/{each("", "Thumbs.db")}", "Durham/Gateshead/a"])
+    == ["Durham/Gateshead/a"]
+}
+
 test "a child may share its wrapper's name" {
   expect tidied(["Export/Export", "Export/a"]) == ["Export", "a"]
   expect tidied(["Ashby/Ashby/Ashby"]) == ["Ashby/Ashby"]
