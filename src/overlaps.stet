@@ -18,16 +18,15 @@ pub fn check_above(top: io.Folder) {
   var folder: Text = location_of(top).trim_suffix("/")
   while not folder.is_empty() {
     folder = trees.folder_of(folder)
-    is_unfinished = io.exists(
-      system.any_path("{folder}/{work_folder}")
-    ) catch io.Error { reason: :denied, .. } {
-      false
-    }
-
-    if is_unfinished {
+    if has_work_folder(folder) {
       fail Unfinished { folder: if folder.is_empty() { "/" } else { folder } }
     }
   }
+}
+
+fn has_work_folder(folder: Str) -> Bool {
+  path = system.any_path("{folder}/{work_folder}")
+  io.exists(path) catch io.Error { reason: :denied, .. } { false }
 }
 
 // Fails if a folder below `top` has gained a work folder since the scan.
