@@ -4,22 +4,20 @@
 None.
 
 ## Rules that must always hold
-1. No real file is lost or overwritten, even if it shares its wrapper's name or the run is cut short.
-2. A place name or a year found only in a folder's name is never dropped from the path.
+1. No real file is lost, overwritten or renamed, by unwrapping, joining or merging. That holds even
+   if it shares its wrapper's name, if it takes a litter file's place after I approve, or if the run
+   is cut short and resumed.
+2. A place name or a year found only in a folder's name is never dropped from the path. Every one
+   that was in a file's path is still there, even after a merge.
 3. A folder that gains a real file during cleanup isn't removed.
-4. Nothing changes until I approve, and then only what I was shown.
+4. Nothing changes until I approve, and then only what I was shown. My approval covers the warnings
+   too, though a warning changes no file and no step.
 5. A relative link that worked before leads to the same thing afterwards, as its own format reads it,
    or I'm told that it may not.
-6. A file that isn't litter is never deleted, even if it takes a litter file's place after I approve.
-7. A warning changes no file and no step, and my approval covers it.
-8. A merge never deletes, overwrites or renames a real file, even when it's cut short and resumed.
-9. No plan splits a batch: real files that shared a folder still share one afterwards.
-10. Every place name and year in a file's path is still there after a merge.
-11. A numbered download goes whole or stays whole, and none of its real files is lost, overwritten or
-    renamed.
-12. The rule for numbered downloads changes neither the outline nor the steps of a tree with none.
-13. No new cleanup changes anything inside an unfinished one.
-14. No plan has a step that the modes and owners already forbid.
+6. No plan splits a batch: real files that shared a folder still share one afterwards, and a numbered
+   download goes whole or stays whole.
+7. No new cleanup changes anything inside an unfinished one.
+8. No plan has a step that the modes and owners already forbid.
 
 ## Other rules
 - The folder that's named on the command line is never moved, renamed or removed.
