@@ -796,49 +796,50 @@ test "a transcription that's named like a Mac's litter is lifted" with scenarios
     ("Export/a.csv", "Jones,1851\n"),
   ]
 
-  with_files(sent, () => {
-    applied = run_command("apply inbox", input: "y\n")
-    expect files() == ["._burials.txt=Smith,1841\n", "a.csv=Jones,1851\n"]
-    expect applied.exit_code == 0 and applied.stdout == """
-      Before:
-        inbox/
-        └── Export/  [a wrapper, unwrapped]
-            ├── ._a.csv  [litter, deleted]
-            ├── ._b.csv  [litter, deleted]
-            ├── ._burials.txt
-            ├── Thumbs.db  [litter, deleted]
-            └── a.csv
+  report = """
+    Before:
+      inbox/
+      └── Export/  [a wrapper, unwrapped]
+          ├── ._a.csv  [litter, deleted]
+          ├── ._b.csv  [litter, deleted]
+          ├── ._burials.txt
+          ├── Thumbs.db  [litter, deleted]
+          └── a.csv
 
-      After:
-        inbox/
-        ├── ._burials.txt
-        └── a.csv
+    After:
+      inbox/
+      ├── ._burials.txt
+      └── a.csv
 
-      This moves 2 items, removes 1 folder and deletes 3 litter files.
-      {question}
-      """
-  })
+    This moves 2 items, removes 1 folder and deletes 3 litter files.
+    {question}
+    """
+
+  expect_applied(sent, report, leaving: ["._burials.txt=Smith,1841\n", "a.csv=Jones,1851\n"])
 }
 
 test "a --litter pattern goes by name alone, even for a Mac's names" with scenarios {
-  with_files([("Export/._burials.txt", "Smith,1841\n"), ("Export/a.csv", "Jones,1851\n")], () => {
-    applied = run_command("apply inbox --litter ._*", input: "y\n")
-    expect files() == ["a.csv=Jones,1851\n"]
-    expect applied.exit_code == 0 and applied.stdout == """
-      Before:
-        inbox/
-        └── Export/  [a wrapper, unwrapped]
-            ├── ._burials.txt  [litter, deleted]
-            └── a.csv
+  sent: List<(Text, Text)> = [
+    ("Export/._burials.txt", "Smith,1841\n"),
+    ("Export/a.csv", "Jones,1851\n"),
+  ]
 
-      After:
-        inbox/
-        └── a.csv
+  report = """
+    Before:
+      inbox/
+      └── Export/  [a wrapper, unwrapped]
+          ├── ._burials.txt  [litter, deleted]
+          └── a.csv
 
-      This moves 1 item, removes 1 folder and deletes 1 litter file.
-      {question}
-      """
-  })
+    After:
+      inbox/
+      └── a.csv
+
+    This moves 1 item, removes 1 folder and deletes 1 litter file.
+    {question}
+    """
+
+  expect_applied(sent, report, "--litter ._*", leaving: ["a.csv=Jones,1851\n"])
 }
 
 table Contents | text: Str                    | is_a_macs: Bool {
@@ -882,10 +883,17 @@ test "a file that takes litter's place while other litter is being deleted is ke
   })
 }
 
-fn expect_applied(sent: [(Text, Text)], report: Str, options: Str = "") {
+// Expects apply to print `report` and succeed on a yes. `leaving` is what `files` then gives.
+fn expect_applied(
+  sent: [(Text, Text)],
+  report: Str,
+  options: Str = "",
+  leaving: List<Text>? = none,
+) {
   with_files(sent, () => {
     applied = run_command("apply inbox {options}", input: "y\n")
     expect applied.stdout == report and applied.exit_code == 0
+    if leaving is some(expected) { expect files() == expected }
   })
 }
 
@@ -2065,44 +2073,45 @@ test "a link with an escaped slash is adjusted, and protects its file" with scen
     ("c.md", "![a](Export&#47;p.jpg)\n"),
   ]
 
-  with_files(sent, () => {
-    applied = run_command("apply inbox --litter *.bak", input: "y\n")
-    expect applied.exit_code == 0 and applied.stdout == """
-      Before:
-        inbox/
-        ├── Export/  [a wrapper, unwrapped]
-        │   ├── old.bak  [litter, deleted]
-        │   ├── p.bak
-        │   └── p.jpg
-        ├── a.css
-        ├── b.html
-        └── c.md
+  report = """
+    Before:
+      inbox/
+      ├── Export/  [a wrapper, unwrapped]
+      │   ├── old.bak  [litter, deleted]
+      │   ├── p.bak
+      │   └── p.jpg
+      ├── a.css
+      ├── b.html
+      └── c.md
 
-      After:
-        inbox/
-        ├── a.css
-        ├── b.html
-        ├── c.md
-        ├── p.bak
-        └── p.jpg
+    After:
+      inbox/
+      ├── a.css
+      ├── b.html
+      ├── c.md
+      ├── p.bak
+      └── p.jpg
 
-      Links:
-        a.css
-          Export\\2f p.jpg  ->  p.jpg
-        b.html
-          Export&#x2F;p.bak  ->  p.bak
-          Export&sol;p.jpg  ->  p.jpg
-        c.md
-          Export&#47;p.jpg  ->  p.jpg
+    Links:
+      a.css
+        Export\\2f p.jpg  ->  p.jpg
+      b.html
+        Export&#x2F;p.bak  ->  p.bak
+        Export&sol;p.jpg  ->  p.jpg
+      c.md
+        Export&#47;p.jpg  ->  p.jpg
 
-      This moves 2 items, removes 1 folder and deletes 1 litter file.
-      {question}
-      """
-    expect files().has("p.bak=x\n")
-    expect files().has("a.css=p\{background:url(p.jpg)\}\n")
-    expect files().has("b.html=<a href=\"p.bak\">p</a> <img src=\"p.jpg\">\n")
-    expect files().has("c.md=![a](p.jpg)\n")
-  })
+    This moves 2 items, removes 1 folder and deletes 1 litter file.
+    {question}
+    """
+
+  expect_applied(sent, report, "--litter *.bak", leaving: [
+    "a.css=p\{background:url(p.jpg)\}\n",
+    "b.html=<a href=\"p.bak\">p</a> <img src=\"p.jpg\">\n",
+    "c.md=![a](p.jpg)\n",
+    "p.bak=x\n",
+    "p.jpg=x\n",
+  ])
 }
 
 test "an escaped slash may follow two dots, but %2F isn't a slash" with scenarios {
@@ -2112,32 +2121,33 @@ test "an escaped slash may follow two dots, but %2F isn't a slash" with scenario
     ("logo.png", "x\n"),
   ]
 
-  with_files(sent, () => {
-    applied = run_command("apply inbox", input: "y\n")
-    expect applied.exit_code == 0 and applied.stdout == """
-      Before:
-        inbox/
-        ├── Export/  [a wrapper, unwrapped]
-        │   └── i.html
-        ├── j.html
-        └── logo.png
+  report = """
+    Before:
+      inbox/
+      ├── Export/  [a wrapper, unwrapped]
+      │   └── i.html
+      ├── j.html
+      └── logo.png
 
-      After:
-        inbox/
-        ├── i.html
-        ├── j.html
-        └── logo.png
+    After:
+      inbox/
+      ├── i.html
+      ├── j.html
+      └── logo.png
 
-      Links:
-        i.html
-          ..&#x2F;logo.png  ->  logo.png
+    Links:
+      i.html
+        ..&#x2F;logo.png  ->  logo.png
 
-      This moves 1 item, removes 1 folder and deletes 0 litter files.
-      {question}
-      """
-    expect files().has("i.html=<img src=\"logo.png\">\n")
-    expect files().has("j.html=<a href=\"Export%2Fi.html\">i</a>\n")
-  })
+    This moves 1 item, removes 1 folder and deletes 0 litter files.
+    {question}
+    """
+
+  expect_applied(sent, report, leaving: [
+    "i.html=<img src=\"logo.png\">\n",
+    "j.html=<a href=\"Export%2Fi.html\">i</a>\n",
+    "logo.png=x\n",
+  ])
 }
 
 test "a CSS escape in a style attribute is read as CSS reads it" with scenarios {
@@ -2148,37 +2158,39 @@ test "a CSS escape in a style attribute is read as CSS reads it" with scenarios 
     ("i.html", "<p style=\"background:url(New\\ Folder/p.jpg)\">\n"),
   ]
 
-  with_files(sent, () => {
-    applied = run_command("apply inbox", input: "y\n")
-    expect applied.exit_code == 0 and applied.stdout == """
-      Before:
-        inbox/
-        ├── Export/  [a wrapper, unwrapped]
-        │   ├── img/
-        │   │   └── page 1.jpg
-        │   └── j.html
-        ├── New Folder/  [a wrapper, unwrapped]
-        │   └── p.jpg
-        └── i.html
+  report = """
+    Before:
+      inbox/
+      ├── Export/  [a wrapper, unwrapped]
+      │   ├── img/
+      │   │   └── page 1.jpg
+      │   └── j.html
+      ├── New Folder/  [a wrapper, unwrapped]
+      │   └── p.jpg
+      └── i.html
 
-      After:
-        inbox/
-        ├── i.html
-        ├── img/
-        │   └── page 1.jpg
-        ├── j.html
-        └── p.jpg
+    After:
+      inbox/
+      ├── i.html
+      ├── img/
+      │   └── page 1.jpg
+      ├── j.html
+      └── p.jpg
 
-      Links:
-        i.html
-          New\\ Folder/p.jpg  ->  p.jpg
+    Links:
+      i.html
+        New\\ Folder/p.jpg  ->  p.jpg
 
-      This moves 3 items, removes 2 folders and deletes 0 litter files.
-      {question}
-      """
-    expect files().has("i.html=<p style=\"background:url(p.jpg)\">\n")
-    expect files().has("j.html=<p style=\"background:url(img/page\\ 1.jpg)\">\n")
-  })
+    This moves 3 items, removes 2 folders and deletes 0 litter files.
+    {question}
+    """
+
+  expect_applied(sent, report, leaving: [
+    "i.html=<p style=\"background:url(p.jpg)\">\n",
+    "img/page 1.jpg=x\n",
+    "j.html=<p style=\"background:url(img/page\\ 1.jpg)\">\n",
+    "p.jpg=x\n",
+  ])
 }
 
 test "a GEDCOM link's @ stays doubled in a joined name" with scenarios {
@@ -2190,33 +2202,32 @@ test "a GEDCOM link's @ stays doubled in a joined name" with scenarios {
     ),
   ]
 
-  with_files(sent, () => {
-    applied = run_command("apply inbox --join", input: "y\n")
-    expect applied.exit_code == 0 and applied.stdout == """
-      Before:
-        inbox/
-        ├── a@b/  [joined to the name below]
-        │   └── 1841/
-        │       └── p.jpg
-        └── t.ged
+  report = """
+    Before:
+      inbox/
+      ├── a@b/  [joined to the name below]
+      │   └── 1841/
+      │       └── p.jpg
+      └── t.ged
 
-      After:
-        inbox/
-        ├── a@b - 1841/
-        │   └── p.jpg
-        └── t.ged
+    After:
+      inbox/
+      ├── a@b - 1841/
+      │   └── p.jpg
+      └── t.ged
 
-      Links:
-        t.ged
-          a@@b/1841/p.jpg  ->  a@@b - 1841/p.jpg
+    Links:
+      t.ged
+        a@@b/1841/p.jpg  ->  a@@b - 1841/p.jpg
 
-      This moves 1 item, removes 1 folder and deletes 0 litter files.
-      {question}
-      """
-    expect files().has(
-      "t.ged=0 HEAD\n1 GEDC\n2 VERS 5.5.1\n1 CHAR UTF-8\n0 @M1@ OBJE\n1 FILE a@@b - 1841/p.jpg\n0 TRLR\n"
-    )
-  })
+    This moves 1 item, removes 1 folder and deletes 0 litter files.
+    {question}
+    """
+
+  expect_applied(sent, report, "--join", leaving: [
+    "a@b - 1841/p.jpg=x\n",
+    "t.ged=0 HEAD\n1 GEDC\n2 VERS 5.5.1\n1 CHAR UTF-8\n0 @M1@ OBJE\n1 FILE a@@b - 1841/p.jpg\n0 TRLR\n",
+  ])
 }
 
 test "a GEDCOM link whose encoding can't spell a new name is warned of" with scenarios {
@@ -2225,29 +2236,29 @@ test "a GEDCOM link whose encoding can't spell a new name is warned of" with sce
     ("t.ged", "0 HEAD\n1 GEDC\n2 VERS 5.5.1\n1 CHAR ANSEL\n0 @M1@ OBJE\n1 FILE Hesse\n0 TRLR\n"),
   ]
 
-  with_files(sent, () => {
-    applied = run_command("apply inbox --join", input: "y\n")
-    expect applied.exit_code == 0 and applied.stdout == """
-      Before:
-        inbox/
-        ├── Hesse/  [joined to the name below]
-        │   └── Münden/
-        │       └── p.jpg
-        └── t.ged
+  report = """
+    Before:
+      inbox/
+      ├── Hesse/  [joined to the name below]
+      │   └── Münden/
+      │       └── p.jpg
+      └── t.ged
 
-      After:
-        inbox/
-        ├── Hesse - Münden/
-        │   └── p.jpg
-        └── t.ged
+    After:
+      inbox/
+      ├── Hesse - Münden/
+      │   └── p.jpg
+      └── t.ged
 
-      Links:
-        t.ged  [its links may break: its encoding can't spell a new name]
+    Links:
+      t.ged  [its links may break: its encoding can't spell a new name]
 
-      This moves 1 item, removes 1 folder and deletes 0 litter files.
-      {question}
-      """
-    expect files()
-      .has("t.ged=0 HEAD\n1 GEDC\n2 VERS 5.5.1\n1 CHAR ANSEL\n0 @M1@ OBJE\n1 FILE Hesse\n0 TRLR\n")
-  })
+    This moves 1 item, removes 1 folder and deletes 0 litter files.
+    {question}
+    """
+
+  expect_applied(sent, report, "--join", leaving: [
+    "Hesse - Münden/p.jpg=x\n",
+    "t.ged=0 HEAD\n1 GEDC\n2 VERS 5.5.1\n1 CHAR ANSEL\n0 @M1@ OBJE\n1 FILE Hesse\n0 TRLR\n",
+  ])
 }
