@@ -371,13 +371,24 @@ fn apply_during(
   results
 }
 
+// Puts a file named "late" in the folder if that's still there, and returns whether it was.
+fn add_late_file(folder: Str) -> Bool {
+  is_there = main_host().edit_disk(disk => disk.is_folder("inbox/{folder}"))
+  if is_there { write_file("inbox/{folder}/late", "burials") }
+  is_there
+}
+
+// Puts a file at `path` unless the one from `source` has been moved there, and returns whether it
+// did.
+fn take_name(path: Str, source: Str) -> Bool {
+  is_free = not files().has("{path}={source}")
+  if is_free { write_file("inbox/{path}", "late") }
+  is_free
+}
+
 test "a folder that gains a real file at any moment isn't removed" with scenarios {
   with_inbox(["Export/Temp/Thumbs.db"], () => {
-    (outcome, arrived) = apply_during(() => {
-      is_there = main_host().edit_disk(disk => disk.is_folder("inbox/Export/Temp"))
-      if is_there { write_file("inbox/Export/Temp/late", "burials") }
-      is_there
-    })
+    (outcome, arrived) = apply_during(() => add_late_file("Export/Temp"))
 
     if arrived == true {
       expect outcome.exit_code is 1 | 4 and files().has("Export/Temp/late=burials")
@@ -396,11 +407,7 @@ test "two runs at once take turns" with scenarios {
 
 test "a file that takes a wanted name stops the run, which resumes once it's gone" with scenarios {
   with_inbox(["Export/a"], () => {
-    (outcome, arrived) = apply_during(() => {
-      is_free = not files().has("a=Export/a")
-      if is_free { write_file("inbox/a", "late") }
-      is_free
-    })
+    (outcome, arrived) = apply_during(() => take_name("a", source: "Export/a"))
 
     if arrived == true {
       expect files().has("a=late") and files().has("Export/a=Export/a")
@@ -420,15 +427,26 @@ test "a file that takes a wanted name stops the run, which resumes once it's gon
   })
 }
 
+// Does what a coordinator would once `command` has failed, and then cuts the power.
+fn finish_after_failure(command: Str) {
+  expect run_command("resume inbox").exit_code == 0
+  expect run_command(command).exit_code == 0  // The first run may not have begun.
+  power_loss()
+}
+
+// Each has to be somewhere, under its own name of one letter.
+fn expect_none_lost(paths: [Text]) {
+  for path in paths {
+    expect files().any(file => file.ends_with("{path.last_bytes(2)}={path}"))
+  }
+}
+
 test "after a kill, a power cut or a disk error, the cleanup can be finished" with scenarios {
   with_inbox(["Export/Ashby/Ashby/Ashby", "Export/Export", "Export/Thumbs.db"], () => {
     write_file("inbox/Export/i.htm", "<a href=Ashby/Ashby/Ashby>")
     command = approved()
     _ = simulate(() => run_command(command))
-
-    expect run_command("resume inbox").exit_code == 0
-    expect run_command(command).exit_code == 0  // The first run may not have begun.
-    power_loss()
+    finish_after_failure(command)
     expect files() == [
       "Ashby/Ashby=Export/Ashby/Ashby/Ashby",
       "Export=Export/Export",
@@ -489,14 +507,18 @@ test "a page's many links are abridged unless all are asked for" with scenarios 
   })
 }
 
+// From now on, the disk can't swap two files, or refuse to replace one.
+fn act_as_nfs() {
+  main_host().edit_disk(disk => {
+    disk.supports_swaps = false
+    disk.supports_new_renames = false
+  })
+}
+
 test "a cleanup works on a disk that can't swap or refuse to replace, as NFS can't" with scenarios {
   with_inbox(["Export/Export"], () => {
     write_file("inbox/i.md", "[a](Export/Export)")
-    main_host().edit_disk(disk => {
-      disk.supports_swaps = false
-      disk.supports_new_renames = false
-    })
-
+    act_as_nfs()
     expect run_command(approved()) == done
     expect files() == ["Export=Export/Export", "i.md=[a](Export)"]
   })
@@ -513,11 +535,7 @@ test "a full disk stops the run before anything has moved" with scenarios {
 test "a wrapper that has stepped aside stays if it gains a file" with scenarios {
   aside = "Export (unwrapped 1)"
   with_inbox(["Export/Export"], () => {
-    (outcome, arrived) = apply_during(() => {
-      is_there = main_host().edit_disk(disk => disk.is_folder("inbox/{aside}"))
-      if is_there { write_file("inbox/{aside}/late", "burials") }
-      is_there
-    })
+    (outcome, arrived) = apply_during(() => add_late_file(aside))
 
     if arrived == true {
       expect files() == ["{aside}/late=burials", "Export=Export/Export"]
@@ -586,11 +604,7 @@ test "a file that arrives at any moment of a join is kept, with its place" with 
   folder = each("Kent", "Kent/1841", "Kent/1841/Export")
   with_joins_and_links(() => {
     sent_to = stat_of(folder) else panic("the sample has it")
-    (outcome, arrived) = apply_during(() => {
-      is_there = main_host().edit_disk(disk => disk.is_folder("inbox/{folder}"))
-      if is_there { write_file("inbox/{folder}/late", "burials") }
-      is_there
-    }, "--join", 600)
+    (outcome, arrived) = apply_during(() => add_late_file(folder), "--join", 600)
 
     if arrived == true {
       [late] = files().filter(file => file.ends_with("/late=burials")) else panic("it was lost")
@@ -616,17 +630,10 @@ test "a file that arrives at any moment of a join is kept, with its place" with 
 test "after any failure, a cleanup with joins and symbolic links can be finished" with scenarios {
   is_nfs = each(false, true)
   with_joins_and_links(() => {
-    main_host().edit_disk(disk => {
-      disk.supports_swaps = not is_nfs
-      disk.supports_new_renames = not is_nfs
-    })
-
+    if is_nfs { act_as_nfs() }
     command = approved("--join")
     _ = simulate(() => run_command(command))
-
-    expect run_command("resume inbox").exit_code == 0
-    expect run_command(command).exit_code == 0  // The first run may not have begun.
-    power_loss()
+    finish_after_failure(command)
     expect entries().map(entry => entry.name)
       == ["Kent - 1841", "Kent - 1841/Export", "Kent - 1841/back", "latest"]
     expect files() == ["Kent - 1841/Export=Kent/1841/Export/Export"]
@@ -1587,11 +1594,7 @@ test "an approval covers the merges, but not the clashes that are left" with sce
 
 test "a merged folder that gains a file at any moment stays, with those above it" with scenarios {
   with_inbox(["Ash/1841/a", "Export/ASH/1841/b"], () => {
-    (outcome, arrived) = apply_during(() => {
-      is_there = main_host().edit_disk(disk => disk.is_folder("inbox/Export/ASH/1841"))
-      if is_there { write_file("inbox/Export/ASH/1841/late", "burials") }
-      is_there
-    }, "--merge", 400)
+    (outcome, arrived) = apply_during(() => add_late_file("Export/ASH/1841"), "--merge", 400)
 
     merged: List<Text> = ["Ash/1841/a=Ash/1841/a", "Ash/1841/b=Export/ASH/1841/b"]
     late: List<Text> = ["Export/ASH/1841/late=burials"]
@@ -1611,11 +1614,8 @@ test "a merged folder that gains a file at any moment stays, with those above it
 
 test "a name that's taken at any moment where a merge is going isn't overwritten" with scenarios {
   with_inbox(["Ash/a", "Export/Ash/b"], () => {
-    (outcome, arrived) = apply_during(() => {
-      is_free = not files().has("Ash/b=Export/Ash/b")
-      if is_free { write_file("inbox/Ash/b", "late") }
-      is_free
-    }, "--merge", 300)
+    (outcome, arrived) =
+      apply_during(() => take_name("Ash/b", source: "Export/Ash/b"), "--merge", 300)
 
     if arrived == true {
       expect files().has("Ash/b=late") and files().has("Export/Ash/b=Export/Ash/b")
@@ -1637,20 +1637,11 @@ test "after any failure, a merge has lost nothing and can be finished" with scen
   real: List<Text> = ["Download/Files/Ash/a", "Export/Ash/Scans/b", "Upload/ASH/scans/c"]
   with_inbox(real + ["Download/Files/Ash/Scans/Thumbs.db", "Export/Ash/Thumbs.db"], () => {
     add_symlink("Upload/ASH/latest", "scans/c")
-    main_host().edit_disk(disk => {
-      disk.supports_swaps = not is_nfs
-      disk.supports_new_renames = not is_nfs
-    })
-
+    if is_nfs { act_as_nfs() }
     command = approved("--merge")
     _ = simulate(() => run_command(command))
-    for path in real {
-      expect files().any(file => file.ends_with("{path.last_bytes(2)}={path}"))
-    }
-
-    expect run_command("resume inbox").exit_code == 0
-    expect run_command(command).exit_code == 0  // The first run may not have begun.
-    power_loss()
+    expect_none_lost(real)
+    finish_after_failure(command)
     expect files() == ["Ash/Scans/b={real[1]}", "Ash/Scans/c={real[2]}", "Ash/a={real[0]}"]
     expect entries().size == 6 and stat_of("Ash/latest") == stat_of("Ash/Scans/c")
   })
@@ -1955,13 +1946,8 @@ test "after any failure, a download has lost nothing and can be finished" with s
   with_inbox(staying + going + ["Ash (1)/Thumbs.db"], () => {
     command = approved("--merge")
     _ = simulate(() => run_command(command))
-    for path in staying + going {
-      expect files().any(file => file.ends_with("{path.last_bytes(2)}={path}"))
-    }
-
-    expect run_command("resume inbox").exit_code == 0
-    expect run_command(command).exit_code == 0  // The first run may not have begun.
-    power_loss()
+    expect_none_lost(staying + going)
+    finish_after_failure(command)
     expect files() == as_sent(staying) + ["Ash/b={going[0]}", "Ash/c={going[1]}"]
     expect names_in("") == ["Ash", "Ash (2)"]
   })
