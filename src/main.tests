@@ -8,12 +8,10 @@ import server/scenarios {
   CommandResult, check_concurrent, main_host, power_loss, remove_file, run_command, start_command,
   wait, write_file,
 }
-import ./drawings { Batches, Drawing }
+import ./drawings
 import ./journals
-import ./layouts
 import ./overlaps
 import ./plans
-import ./samples { Words, paths_of }
 import ./surveys
 import ./trees
 
@@ -62,17 +60,6 @@ test "a path after --keep is refused, since no name could match it" with scenari
   })
 }
 
-test "mounts, hidden folders and those on --keep are shielded" with scenarios {
-  with_inbox([".git/tmp/a", "Export/Temp/a", "Files/a"], () => {
-    main_host().edit_disk(disk => disk.mount("inbox/Export/Temp"))
-    shown = run_command("preview inbox --keep files").stdout
-    expect shown.contains(".git/  [kept: it's a hidden folder]")
-    expect shown.contains("Export/  [kept: something in it can't be moved]")
-    expect shown.contains("Temp/  [kept: another disk is mounted here]")
-    expect shown.contains("Files/  [kept: you asked to keep it]")
-  })
-}
-
 // The command that makes the changes which a preview shows now.
 pub fn approved(options: Str = "") -> Text {
   (_, code) = run_command("preview inbox {options}").stdout.cut_text("--approve ")
@@ -81,54 +68,19 @@ pub fn approved(options: Str = "") -> Text {
 
 pub const done = CommandResult { stderr: "Done.\n" }
 
-test "lifting a child that shares its wrapper's name loses nothing" with scenarios {
-  with_inbox(["Ashby/Ashby/Ashby", "Export/Export", "Export/Export (unwrapped 1)"], () => {
-    expect run_command(approved()) == done
-    expect files() == [
-      "Ashby/Ashby=Ashby/Ashby/Ashby",
-      "Export (unwrapped 1)=Export/Export (unwrapped 1)",
-      "Export=Export/Export",
-    ]
-  })
-}
-
 // The lines of one outline, without their notes.
-fn outline_in(report: Str, title: Str) -> List<Text> {
+pub fn outline_in(report: Str, title: Str) -> List<Text> {
   rest = report.cut_text("{title}:\n").1 else panic("the report has both outlines")
   rest.cut_text("\n\n").0.lines().map(line => "{line.cut_text("  [").0}")
 }
 
-fn options_for(joins: Bool, merges: Bool) -> Text {
-  "{if joins { "--join" } else { "" }} {if merges { "--merge" } else { "" }}"
-}
-
-test "the disk ends up as the layout says" (drawn: List<Words>, joins: Bool) with scenarios {
-  merges = each(false, true)
-  tree = samples.tree_of(paths_of(drawn))
-  layout = layouts.Layout(tree, names.Policy { joins, merges })
-  var expected = List<Text>()
-  for id: trees.Id, node in tree.nodes {
-    if node.kind is :folder or not layout.survives(id) { continue }
-    expected.push("{layout.path(id)}={tree.path(id)}")
-  }
-
-  with_inbox(paths_of(drawn), () => {
-    applied = run_command("apply inbox --all {options_for(joins, merges)}", input: "y\n")
-    expect applied.exit_code == 0 and files() == expected.sorted()
-
-    again = run_command("preview inbox --all").stdout
-    expect outline_in(again, "Before") == outline_in(applied.stdout, "After")
-    if not joins { expect again.ends_with("Nothing to change.\n") }
-  })
-}
-
 fn in_inbox(path: Str) -> Path { system.any_path("inbox/{path}") }
 
-fn on_host<R>(work: fn() -> R fails io.Error) -> R {
+pub fn on_host<R>(work: fn() -> R fails io.Error) -> R {
   main_host().run_function(() => work() catch e { panic("{e}") })
 }
 
-fn add_symlink(path: Str, target: Str) {
+pub fn add_symlink(path: Str, target: Str) {
   on_host(() => {
     file_details.make_symlink(system.any_path(target), in_inbox(path))
     io.sync_parent(in_inbox(path))
@@ -136,125 +88,14 @@ fn add_symlink(path: Str, target: Str) {
 }
 
 // What a path leads to, by the disk's own reading of any links on the way.
-fn stat_of(path: Str) -> io.Stat? { on_host(() => io.stat(in_inbox(path))) }
+pub fn stat_of(path: Str) -> io.Stat? { on_host(() => io.stat(in_inbox(path))) }
 
-fn names_in(folder: Str) -> List<Text> { on_host(() => io.list_names(in_inbox(folder))) }
+pub fn names_in(folder: Str) -> List<Text> { on_host(() => io.list_names(in_inbox(folder))) }
 
-fn set_mode(path: Str, mode: Int) { on_host(() => file_details.chmod(in_inbox(path), mode)) }
-
-// The scene gets the options that shield the folders which are kept on request.
-fn with_tree(tree: trees.Tree, scene: fn(Str)) {
-  with_inbox([], () => {
-    var options = ""
-    for id: trees.Id, node in tree.nodes {
-      path = tree.path(id)
-      if node.kind is not :folder {
-        write_file("inbox/{path}", if node.kind is :litter { mac_data } else { path })
-      } else if node.shield == :mounted {
-        main_host().edit_disk(disk => disk.mount("inbox/{path}"))
-      } else if id != tree.top() {
-        main_host().edit_disk(disk => { disk.folders["inbox/{path}"] = true })
-      }
-    }
-
-    for id: trees.Id, node in tree.nodes {
-      if node.shield == :on_request { options.add(" --keep {node.name}") }
-      if node.shield == :private { set_mode(tree.path(id), 0o700) }
-      if node.shield == :read_only { set_mode(tree.path(id), 0o555) }
-    }
-
-    scene(options)
-  })
-}
-
-// A symbolic link, in one of a tree's folders, that takes these turns from there. With more, three
-// links could need more than the 40 that Linux follows in one path.
-data Wander { folder: u8, turns: [u8; 5] }
-
-data Symlink { name: Text, route: List<Text>, reached: io.Stat }
-
-// It may leave the inbox, and pass through earlier links.
-fn Wander.add_to(self, tree: trees.Tree, name: Str) -> Symlink {
-  var id = trees.Id.at(tree.nodes, Int(@folder) % tree.nodes.size)
-  while not can_be_relinked_in(tree, id) { id = tree.nodes[id].parent else panic("the top can") }
-
-  var route: List<Text> = ["."]
-  for turn in @turns {
-    here = trees.below(tree.path(id), route.join("/"))
-    if stat_of(here)?.kind != :folder { break }
-
-    listed = names_in(here)
-    ways = if listed.has("inbox") { listed } else { listed + [".."] }
-    route.push(ways[Int(turn) % ways.size])
-  }
-
-  path = trees.below(tree.path(id), name)
-  add_symlink(path, route.join("/"))
-  Symlink { name, route, reached: stat_of(path) else panic("it went by listed names") }
-}
-
-fn can_be_relinked_in(tree: trees.Tree, id: trees.Id) -> Bool {
-  node = tree.nodes[id]
-  node.kind is :folder
-    and node.shield is not some(:read_only | :mounted)
-    and (node.parent.map(parent => can_be_relinked_in(tree, parent)) else true)
-}
+pub fn set_mode(path: Str, mode: Int) { on_host(() => file_details.chmod(in_inbox(path), mode)) }
 
 // Everything in the inbox. A symbolic link isn't followed.
-fn entries() -> List<io.WalkEntry> { on_host(() => io.walk("inbox", _ => true)) }
-
-test "a drawn tree ends up as its outline says, and each link leads where it did" (
-  drawing: Drawing,
-  wanders: [Wander; 3],
-  joins: Bool,
-) with scenarios {
-  expect_as_outlined(drawing.paths(), wanders, options_for(joins, merges: false))
-}
-
-test "so do batches that are merged" (batches: Batches, wanders: [Wander; 3], joins: Bool)
-    with scenarios {
-  expect_as_outlined(batches.paths(), wanders, options_for(joins, merges: true))
-}
-
-test "so do numbered downloads" (batches: Batches, wanders: [Wander; 3], joins: Bool, merges: Bool)
-    with scenarios {
-  expect_as_outlined(batches.numbered_paths(), wanders, options_for(joins, merges))
-}
-
-fn expect_as_outlined(paths: [Text], wanders: [Wander], chosen: Str) {
-  tree = drawings.shielded_tree_of(paths)
-  with_tree(tree, keeps => {
-    symlinks = List.filled_by(wanders.size, at => wanders[at].add_to(tree, "link {at}"))
-    sent = entries()
-    options = "--all {keeps} {chosen}"
-    applied = run_command("apply inbox {options}", input: "y\n")
-    expect applied.exit_code == 0
-    expect outline_in(run_command("preview inbox {options}").stdout, "Before")
-      == outline_in(applied.stdout, "After")
-
-    left = entries()
-    for file in sent.filter(entry => entry.stat.kind is :file) {
-      is_litter = file.name.ends_with("Thumbs.db") or file.name.ends_with("._a")
-      expect is_litter or left.any(entry => entry.stat == file.stat)
-    }
-
-    var warned = Set<Text>()
-    for Symlink { name, route, reached: before } in symlinks {
-      link = left.first_where(entry => entry.name.ends_with(name)) else panic("a link was lost")
-      if applied.stdout.contains("{name}  [its links may break")
-          or route.any(part => warned.has(part)) {
-        // There's only one folder beside the inbox, and one name for a mount.
-        expect symlinks.any(other => other.route.has("data") or other.route.has("Archive"))
-        warned.add(name)
-        continue
-      }
-
-      after = stat_of(link.name) else panic("a link leads nowhere")
-      is_gone = before.kind is :folder and not left.any(entry => entry.stat.is_same_file(before))
-      expect if is_gone { after.kind is :folder } else { after.is_same_file(before) }
-    }
-  })
-}
+pub fn entries() -> List<io.WalkEntry> { on_host(() => io.walk("inbox", _ => true)) }
 
 // Runs an approved cleanup, and calls `meddle` before each of its file operations in turn.
 fn apply_during(
@@ -406,19 +247,10 @@ test "a page's many links are abridged unless all are asked for" with scenarios 
 }
 
 // From now on, the disk can't swap two files, or refuse to replace one.
-fn act_as_nfs() {
+pub fn act_as_nfs() {
   main_host().edit_disk(disk => {
     disk.supports_swaps = false
     disk.supports_new_renames = false
-  })
-}
-
-test "a cleanup works on a disk that can't swap or refuse to replace, as NFS can't" with scenarios {
-  with_inbox(["Export/Export"], () => {
-    write_file("inbox/i.md", "[a](Export/Export)")
-    act_as_nfs()
-    expect run_command(approved()) == done
-    expect files() == ["Export=Export/Export", "i.md=[a](Export)"]
   })
 }
 
@@ -553,14 +385,6 @@ test "a file or a folder that takes a symbolic link's place at any moment is kep
   })
 }
 
-test "a repeat with the longest name can still step aside" with scenarios {
-  long = "\u{e9}".repeat(127) + "s"
-  with_inbox(["{long}/{long}/{long}"], () => {
-    expect run_command(approved()) == done
-    expect files() == ["{long}/{long}={long}/{long}/{long}"]
-  })
-}
-
 test "resume waits for a run that's under way" with scenarios {
   with_inbox(["Export/Export"], () => check_concurrent(approved(), "resume inbox"))
 }
@@ -672,16 +496,6 @@ test "resume shows a journal that isn't plainly its own, and finishes it on a ye
   })
 }
 
-test "a wrapper that only the committee's group may open stays" with scenarios {
-  with_inbox(["Members/Export/a"], () => {
-    for folder in ["Members", "Members/Export"] { set_mode(folder, 0o750) }
-    on_host(() => file_details.chown("inbox/Members/Export", none, 7))
-    applied = run_command("apply inbox", input: "y\n")
-    expect files() == as_sent(["Members/Export/a"])
-    expect applied.stdout.contains("Export/  [kept: it's more private than the folder above]")
-  })
-}
-
 pub fn with_files(sent: [(Text, Text)], scene: fn()) {
   with_inbox([], () => {
     for (path, contents) in sent { write_file("inbox/{path}", contents) }
@@ -691,7 +505,7 @@ pub fn with_files(sent: [(Text, Text)], scene: fn()) {
 
 pub const question = "Make these changes? [y/N] "
 
-const mac_data = "\u{0}\u{5}\u{16}\u{7}\u{0}\u{2}\u{0}\u{0}Mac OS X"
+pub const mac_data = "\u{0}\u{5}\u{16}\u{7}\u{0}\u{2}\u{0}\u{0}Mac OS X"
 
 test "a transcription that's named like a Mac's litter is lifted" with scenarios {
   sent: List<(Text, Text)> = [
