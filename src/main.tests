@@ -5,10 +5,9 @@ import sim
 import system
 import tasks
 import server/scenarios {
-  CommandResult, check_concurrent, main_host, power_loss, remove_file, run_command, start_command,
-  wait, write_file,
+  CommandResult, check_concurrent, main_host, remove_file, run_command, start_command, wait,
+  write_file,
 }
-import ./drawings
 import ./journals
 import ./overlaps
 import ./plans
@@ -166,34 +165,6 @@ test "a file that takes a wanted name stops the run, which resumes once it's gon
   })
 }
 
-// Does what a coordinator would once `command` has failed, and then cuts the power.
-fn finish_after_failure(command: Str) {
-  expect run_command("resume inbox").exit_code == 0
-  expect run_command(command).exit_code == 0  // The first run may not have begun.
-  power_loss()
-}
-
-// Each has to be somewhere, under its own name of one letter.
-fn expect_none_lost(paths: [Text]) {
-  for path in paths {
-    expect files().any(file => file.ends_with("{path.last_bytes(2)}={path}"))
-  }
-}
-
-test "after a kill, a power cut or a disk error, the cleanup can be finished" with scenarios {
-  with_inbox(["Export/Ashby/Ashby/Ashby", "Export/Export", "Export/Thumbs.db"], () => {
-    write_file("inbox/Export/i.htm", "<a href=Ashby/Ashby/Ashby>")
-    command = approved()
-    _ = simulate(() => run_command(command))
-    finish_after_failure(command)
-    expect files() == [
-      "Ashby/Ashby=Export/Ashby/Ashby/Ashby",
-      "Export=Export/Export",
-      "i.htm=<a href=Ashby/Ashby>",
-    ]
-  })
-}
-
 test "a page's links are shown and adjusted, and litter that it links to is kept" with scenarios {
   with_inbox(["Export/a.bak", "Export/b.bak"], () => {
     write_file("inbox/i.htm", `<a href="Export/a.bak#top">Export/a.bak</a>`)
@@ -254,14 +225,6 @@ pub fn act_as_nfs() {
   })
 }
 
-test "a full disk stops the run before anything has moved" with scenarios {
-  with_inbox(parish, () => {
-    main_host().edit_disk(disk => { disk.free_bytes = 0 })
-    expect run_command(approved()).exit_code == 2 and files() == as_sent(parish)
-    expect run_command("preview inbox").exit_code == 0
-  })
-}
-
 test "a wrapper that has stepped aside stays if it gains a file" with scenarios {
   aside = "Export (unwrapped 1)"
   with_inbox(["Export/Export"], () => {
@@ -315,7 +278,7 @@ test "what can't be read or changed is named, since its links may break" with sc
 
 // With --join, a wrapper steps aside in a folder that's then joined, one link moves and both are
 // adjusted.
-fn with_joins_and_links(scene: fn()) {
+pub fn with_joins_and_links(scene: fn()) {
   with_inbox(["Kent/1841/Export/Export", "Kent/Thumbs.db"], () => {
     add_symlink("latest", "Kent/1841/Export/Export")
     add_symlink("Kent/1841/Export/back", "../../../latest")
@@ -323,7 +286,7 @@ fn with_joins_and_links(scene: fn()) {
   })
 }
 
-fn expect_joined_and_relinked() {
+pub fn expect_joined_and_relinked() {
   expect names_in("Kent - 1841").filter(name => name is "Export" | "back").size == 2
   for path in ["latest", "Kent - 1841/back"] {
     expect stat_of(path) == stat_of("Kent - 1841/Export")
@@ -354,20 +317,6 @@ test "a file that arrives at any moment of a join is kept, with its place" with 
     } else {
       expect_joined_and_relinked()
     }
-  })
-}
-
-test "after any failure, a cleanup with joins and symbolic links can be finished" with scenarios {
-  is_nfs = each(false, true)
-  with_joins_and_links(() => {
-    if is_nfs { act_as_nfs() }
-    command = approved("--join")
-    _ = simulate(() => run_command(command))
-    finish_after_failure(command)
-    expect entries().map(entry => entry.name)
-      == ["Kent - 1841", "Kent - 1841/Export", "Kent - 1841/back", "latest"]
-    expect files() == ["Kent - 1841/Export=Kent/1841/Export/Export"]
-    expect_joined_and_relinked()
   })
 }
 
@@ -406,53 +355,14 @@ test "a run on a subfolder, at any moment of another, loses no file" with scenar
   })
 }
 
-test "resume keeps a file that a volunteer sent in a folder named like its own" with scenarios {
-  sent: List<Text> = [".unwrap-folders/{each("burials", "draft-1841.txt", "draft-1/burials")}"]
-  with_inbox(sent, () => {
-    refused = run_command("resume inbox")
-    expect files() == as_sent(sent)
-    expect refused.exit_code == 2 and refused.stderr.contains("inbox/.unwrap-folders")
-  })
-}
-
 // Writes a journal as a volunteer could, to send it along with their files.
 pub fn plant(steps: [plans.Step]) {
   write_file("inbox/.unwrap-folders/plan.json", json.encode(plans.Plan { stages: [steps] }))
   write_file("inbox/.unwrap-folders/progress.json", `{"stages_done": 0}`)
 }
 
-test "resume doesn't obey a plan that a volunteer sent" with scenarios {
-  with_inbox(["Ashby 1841/burials"], () => {
-    plant([:remove("Ashby 1841", ["burials"])])
-    refused = run_command("resume inbox")
-    expect files().has("Ashby 1841/burials=Ashby 1841/burials")
-    expect refused.exit_code == 1
-  })
-}
-
-const targets: [Str; 4] = ["Ashby", "Ashby/a", "Bolton/a", "a"]
-
-data PlantedStep { moves: Bool, from: drawings.Pick, to: drawings.Pick }
-
-fn PlantedStep.step(self) -> plans.Step {
-  if @moves { :move(targets[@from], targets[@to]) } else { :remove(targets[@from], ["a"]) }
-}
-
-test "no command changes anything without a yes, whatever plan it finds" (
-  planted: List<PlantedStep>,
-) with scenarios {
-  with_inbox(["Ashby/a", "Bolton/a"], () => {
-    plant(planted.map(drawn => drawn.step()))
-    sent = files()
-    for command in ["preview", "apply", "resume"] {
-      expect run_command("{command} inbox", input: "n\n").exit_code != 0
-      expect files() == sent
-    }
-  })
-}
-
 // Leaves a cleanup that stopped before its first step.
-fn begin_cleanup(policy: names.Policy = names.Policy {}, folder: Path = "inbox") {
+pub fn begin_cleanup(policy: names.Policy = names.Policy {}, folder: Path = "inbox") {
   expect can_begin_cleanup(policy, folder)
 }
 
@@ -464,35 +374,6 @@ fn can_begin_cleanup(policy: names.Policy, folder: Path) -> Bool {
     }
 
     true
-  })
-}
-
-type Tampering = copied | given_away | plan_replaced
-
-test "resume shows a journal that isn't plainly its own, and finishes it on a yes" with scenarios {
-  with_inbox(["Export/Thumbs.db", "Export/a"], () => {
-    begin_cleanup()
-    match each(Tampering.all) {
-      :copied => on_host(() => {
-        io.rename("inbox/.unwrap-folders", "original")
-        io.make_folders("inbox/.unwrap-folders")
-        for name in io.list_names("original") {
-          io.copy_file("original/{name}", "inbox/.unwrap-folders/{name}")
-          io.remove("original/{name}")
-        }
-      })
-      :given_away => on_host(() => file_details.chown("inbox/.unwrap-folders", 7, none))
-      :plan_replaced => {
-        plan = plans.Plan { stages: [[:move("Export/a", "a"), :remove("Export", ["Thumbs.db"])]] }
-        write_file("inbox/.unwrap-folders/plan.json", json.encode(plan))
-      }
-    }
-
-    resumed = run_command("resume inbox", input: "y\n")
-    expect resumed.stdout.contains(
-      "  move Export/a  ->  a\n  remove Export/, and delete from it: Thumbs.db\n"
-    )
-    expect resumed.exit_code == 0 and files() == ["a=Export/a"]
   })
 }
 
@@ -802,28 +683,6 @@ test "a Markdown path that isn't followed as a link is warned of" with scenarios
   with_files([("Export/p1.jpg", "scan"), ("i.md", text)], () => {
     expect run_command("preview inbox").stdout
       .contains("Links:\n  i.md  [its links may break: it mentions a path that changes]\n\n")
-  })
-}
-
-test "resume lists just the steps that are left of a copied cleanup" with scenarios {
-  with_inbox(["Export/a"], () => {
-    write_file("inbox/i.md", "[a](Export/a)")
-    begin_cleanup()
-    on_host(() => io.rename("inbox/Export/a", "inbox/a"))
-    write_file("inbox/.unwrap-folders/progress.json", `{"stages_done": 1, "seal": "another's"}`)
-
-    expect run_command("resume inbox", input: "y\n") == CommandResult {
-      ..done,
-      stdout: """
-        This cleanup may have come from someone else, and its steps haven't been checked:
-          replace i.md with .unwrap-folders/draft-0
-          remove Export/
-        Unless you began it, answer no and move .unwrap-folders out of the folder.
-        {question}
-        """,
-    }
-
-    expect files() == ["a=Export/a", "i.md=[a](a)"]
   })
 }
 
@@ -1276,23 +1135,6 @@ test "a name that's taken at any moment where a merge is going isn't overwritten
   })
 }
 
-// Ash is lifted and receives two batches. Its empty Scans steps aside for one that receives too.
-test "after any failure, a merge has lost nothing and can be finished" with scenarios {
-  set_time_limit(120s)
-  is_nfs = each(false, true)
-  real: List<Text> = ["Download/Files/Ash/a", "Export/Ash/Scans/b", "Upload/ASH/scans/c"]
-  with_inbox(real + ["Download/Files/Ash/Scans/Thumbs.db", "Export/Ash/Thumbs.db"], () => {
-    add_symlink("Upload/ASH/latest", "scans/c")
-    if is_nfs { act_as_nfs() }
-    command = approved("--merge")
-    _ = simulate(() => run_command(command))
-    expect_none_lost(real)
-    finish_after_failure(command)
-    expect files() == ["Ash/Scans/b={real[1]}", "Ash/Scans/c={real[2]}", "Ash/a={real[0]}"]
-    expect entries().size == 6 and stat_of("Ash/latest") == stat_of("Ash/Scans/c")
-  })
-}
-
 test "two merges at once take turns" with scenarios {
   with_inbox(["Ash/a", "Export/Ash/b"], () => {
     command = approved("--merge")
@@ -1582,20 +1424,6 @@ test "a link to a download leads to the folder above, as a wrapper's does" with 
   with_files([("Ash (1)/Ash/a", ""), ("i.md", page)], () => {
     expect run_command(approved()) == done
     expect files() == ["Ash/a=", "i.md=[a](Ash/a) [b](<Ash>) [c](.)"]
-  })
-}
-
-test "after any failure, a download has lost nothing and can be finished" with scenarios {
-  set_time_limit(120s)
-  staying: List<Text> = ["Ash (2)/Ash/a", "Ash (2)/Ash/d", "Ash/a"]
-  going: List<Text> = ["Ash (1)/Ash/b", "Ash (1)/Ash/c"]
-  with_inbox(staying + going + ["Ash (1)/Thumbs.db"], () => {
-    command = approved("--merge")
-    _ = simulate(() => run_command(command))
-    expect_none_lost(staying + going)
-    finish_after_failure(command)
-    expect files() == as_sent(staying) + ["Ash/b={going[0]}", "Ash/c={going[1]}"]
-    expect names_in("") == ["Ash", "Ash (2)"]
   })
 }
 
