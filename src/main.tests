@@ -1,4 +1,5 @@
-// These tests run the real main on a simulated machine.
+// The helpers that the tests in scenes/ share. Those run the real main on a simulated machine, and
+// each file of them has one subject.
 import file_details
 import json
 import sim
@@ -9,6 +10,8 @@ import ./overlaps
 import ./plans
 import ./surveys
 
+// Setting a scene.
+
 // Each file holds its first path, so that it can be recognized wherever it ends up.
 pub fn with_inbox(paths: [Text], scene: fn()) {
   scenarios.run(main, autostart: false, () => {
@@ -18,61 +21,18 @@ pub fn with_inbox(paths: [Text], scene: fn()) {
   })
 }
 
-// Every file, as "path=contents".
-pub fn files() -> List<Text> {
-  found = main_host().edit_disk(disk => disk.files.map((path, bytes) => {
-    "{path.trim_prefix("inbox/")}={bytes.utf8_lossy()}"
-  }))
-
-  found.sorted()
-}
-
-pub fn as_sent(paths: [Text]) -> List<Text> { paths.map(path => "{path}={path}").sorted() }
-
-pub const parish: List<Text> = [
-  "Bolton 1851/Thumbs.db",
-  "New Folder/.DS_Store",
-  "New Folder/Ashby/Ashby/baptisms.txt",
-  "New Folder/Scans/Thumbs.db",
-]
-
-test "a missing folder, and a wrapper that may be a year, are refused" with scenarios {
+pub fn with_files(sent: [(Text, Text)], scene: fn()) {
   with_inbox([], () => {
-    expect run_command("preview x")
-      == CommandResult { exit_code: 2, stderr: "unwrap-folders: \"x\": no such file or folder\n" }
-
-    refused = run_command("preview inbox --wrapper 'Export 1841'")
-    expect refused.exit_code == 2 and refused.stderr.contains("may hold a year")
+    for (path, contents) in sent { write_file("inbox/{path}", contents) }
+    scene()
   })
 }
-
-test "a path after --keep is refused, since no name could match it" with scenarios {
-  with_inbox(["Export/a"], () => {
-    refused = run_command("apply inbox --keep {each("Export/", "inbox/Export")}", input: "y\n")
-    expect files() == as_sent(["Export/a"])
-    expect refused.exit_code == 2 and refused.stderr.contains("with no slash")
-  })
-}
-
-// The command that makes the changes which a preview shows now.
-pub fn approved(options: Str = "") -> Text {
-  (_, code) = run_command("preview inbox {options}").stdout.cut_text("--approve ")
-  "apply inbox {options} --approve {(code else panic("there's nothing to approve")).trim()}"
-}
-
-pub const done = CommandResult { stderr: "Done.\n" }
-
-// The lines of one outline, without their notes.
-pub fn outline_in(report: Str, title: Str) -> List<Text> {
-  rest = report.cut_text("{title}:\n").1 else panic("the report has both outlines")
-  rest.cut_text("\n\n").0.lines().map(line => "{line.cut_text("  [").0}")
-}
-
-fn in_inbox(path: Str) -> Path { system.any_path("inbox/{path}") }
 
 pub fn on_host<R>(work: fn() -> R fails io.Error) -> R {
   main_host().run_function(() => work() catch e { panic("{e}") })
 }
+
+fn in_inbox(path: Str) -> Path { system.any_path("inbox/{path}") }
 
 pub fn add_symlink(path: Str, target: Str) {
   on_host(() => {
@@ -81,28 +41,7 @@ pub fn add_symlink(path: Str, target: Str) {
   })
 }
 
-// What a path leads to, by the disk's own reading of any links on the way.
-pub fn stat_of(path: Str) -> io.Stat? { on_host(() => io.stat(in_inbox(path))) }
-
-pub fn names_in(folder: Str) -> List<Text> { on_host(() => io.list_names(in_inbox(folder))) }
-
 pub fn set_mode(path: Str, mode: Int) { on_host(() => file_details.chmod(in_inbox(path), mode)) }
-
-// Everything in the inbox. A symbolic link isn't followed.
-pub fn entries() -> List<io.WalkEntry> { on_host(() => io.walk("inbox", _ => true)) }
-
-// Runs an approved cleanup, and calls `meddle` before each of its file operations in turn.
-pub fn apply_during(
-  meddle: concurrent fn() -> Bool,
-  options: Str = "",
-  max_operations: Int = 250,
-) -> (CommandResult, Bool?) {
-  command = approved(options)
-  operation = each(1..=max_operations)
-  results = sim.pause_at_file_operation(operation, 1m, () => run_command(command), _ => meddle())
-  if operation == max_operations { expect results.1 is none }  // So no operation was left out.
-  results
-}
 
 // From now on, the disk can't swap two files, or refuse to replace one.
 pub fn act_as_nfs() {
@@ -110,23 +49,6 @@ pub fn act_as_nfs() {
     disk.supports_swaps = false
     disk.supports_new_renames = false
   })
-}
-
-// With --join, a wrapper steps aside in a folder that's then joined, one link moves and both are
-// adjusted.
-pub fn with_joins_and_links(scene: fn()) {
-  with_inbox(["Kent/1841/Export/Export", "Kent/Thumbs.db"], () => {
-    add_symlink("latest", "Kent/1841/Export/Export")
-    add_symlink("Kent/1841/Export/back", "../../../latest")
-    scene()
-  })
-}
-
-pub fn expect_joined_and_relinked() {
-  expect names_in("Kent - 1841").filter(name => name is "Export" | "back").size == 2
-  for path in ["latest", "Kent - 1841/back"] {
-    expect stat_of(path) == stat_of("Kent - 1841/Export")
-  }
 }
 
 // Writes a journal as a volunteer could, to send it along with their files.
@@ -151,16 +73,43 @@ pub fn can_begin_cleanup(policy: names.Policy, folder: Path) -> Bool {
   })
 }
 
-pub fn with_files(sent: [(Text, Text)], scene: fn()) {
-  with_inbox([], () => {
-    for (path, contents) in sent { write_file("inbox/{path}", contents) }
-    scene()
-  })
+// Looking at the inbox.
+
+// Every file, as "path=contents".
+pub fn files() -> List<Text> {
+  found = main_host().edit_disk(disk => disk.files.map((path, bytes) => {
+    "{path.trim_prefix("inbox/")}={bytes.utf8_lossy()}"
+  }))
+
+  found.sorted()
 }
 
+pub fn as_sent(paths: [Text]) -> List<Text> { paths.map(path => "{path}={path}").sorted() }
+
+// Everything in the inbox. A symbolic link isn't followed.
+pub fn entries() -> List<io.WalkEntry> { on_host(() => io.walk("inbox", _ => true)) }
+
+pub fn names_in(folder: Str) -> List<Text> { on_host(() => io.list_names(in_inbox(folder))) }
+
+// What a path leads to, by the disk's own reading of any links on the way.
+pub fn stat_of(path: Str) -> io.Stat? { on_host(() => io.stat(in_inbox(path))) }
+
+// Running the commands.
+
+pub const done = CommandResult { stderr: "Done.\n" }
 pub const question = "Make these changes? [y/N] "
 
-pub const mac_data = "\u{0}\u{5}\u{16}\u{7}\u{0}\u{2}\u{0}\u{0}Mac OS X"
+// The command that makes the changes which a preview shows now.
+pub fn approved(options: Str = "") -> Text {
+  (_, code) = run_command("preview inbox {options}").stdout.cut_text("--approve ")
+  "apply inbox {options} --approve {(code else panic("there's nothing to approve")).trim()}"
+}
+
+// The lines of one outline, without their notes.
+pub fn outline_in(report: Str, title: Str) -> List<Text> {
+  rest = report.cut_text("{title}:\n").1 else panic("the report has both outlines")
+  rest.cut_text("\n\n").0.lines().map(line => "{line.cut_text("  [").0}")
+}
 
 // Expects apply to print `report` and succeed on a yes. `leaving` is what `files` then gives.
 pub fn expect_applied(
@@ -174,4 +123,45 @@ pub fn expect_applied(
     expect applied.stdout == report and applied.exit_code == 0
     if leaving is some(expected) { expect files() == expected }
   })
+}
+
+// Runs an approved cleanup, and calls `meddle` before each of its file operations in turn.
+pub fn apply_during(
+  meddle: concurrent fn() -> Bool,
+  options: Str = "",
+  max_operations: Int = 250,
+) -> (CommandResult, Bool?) {
+  command = approved(options)
+  operation = each(1..=max_operations)
+  results = sim.pause_at_file_operation(operation, 1m, () => run_command(command), _ => meddle())
+  if operation == max_operations { expect results.1 is none }  // So no operation was left out.
+  results
+}
+
+// Samples that several subjects use.
+
+pub const mac_data = "\u{0}\u{5}\u{16}\u{7}\u{0}\u{2}\u{0}\u{0}Mac OS X"
+
+pub const parish: List<Text> = [
+  "Bolton 1851/Thumbs.db",
+  "New Folder/.DS_Store",
+  "New Folder/Ashby/Ashby/baptisms.txt",
+  "New Folder/Scans/Thumbs.db",
+]
+
+// With --join, a wrapper steps aside in a folder that's then joined, one link moves and both are
+// adjusted.
+pub fn with_joins_and_links(scene: fn()) {
+  with_inbox(["Kent/1841/Export/Export", "Kent/Thumbs.db"], () => {
+    add_symlink("latest", "Kent/1841/Export/Export")
+    add_symlink("Kent/1841/Export/back", "../../../latest")
+    scene()
+  })
+}
+
+pub fn expect_joined_and_relinked() {
+  expect names_in("Kent - 1841").filter(name => name is "Export" | "back").size == 2
+  for path in ["latest", "Kent - 1841/back"] {
+    expect stat_of(path) == stat_of("Kent - 1841/Export")
+  }
 }
