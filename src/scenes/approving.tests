@@ -1,5 +1,5 @@
 // What the coordinator is shown, and what an approval does and doesn't cover.
-import server/scenarios { remove_file, run_command, start_command, wait, write_file }
+import server/scenarios { CommandResult, remove_file, run_command, start_command, wait, write_file }
 import ../main { approved, as_sent, done, files, parish, plant, question, with_files, with_inbox }
 import ../plans
 
@@ -31,6 +31,90 @@ test "a preview shows both outlines, and changes nothing" with scenarios {
   })
 }
 
+test "an outline lists five files and five links, unless all are asked for" with scenarios {
+  index = List.filled_by(7, at => "[{at + 1}](to_send/p{at + 1}.jpg)\n").join("")
+  scans: List<(Text, Text)> = List.filled_by(7, at => ("to_send/p{at + 1}.jpg", "scan\n"))
+
+  abridged = """
+    Before:
+      inbox/
+      ├── index.md
+      └── to_send/  [a wrapper, unwrapped]
+          ├── p1.jpg
+          ├── p2.jpg
+          ├── p3.jpg
+          ├── p4.jpg
+          ├── p5.jpg
+          └── … 2 more files
+
+    After:
+      inbox/
+      ├── index.md
+      ├── p1.jpg
+      ├── p2.jpg
+      ├── p3.jpg
+      ├── p4.jpg
+      └── … 3 more files
+
+    Links:
+      index.md
+        to_send/p1.jpg  ->  p1.jpg
+        to_send/p2.jpg  ->  p2.jpg
+        to_send/p3.jpg  ->  p3.jpg
+        to_send/p4.jpg  ->  p4.jpg
+        to_send/p5.jpg  ->  p5.jpg
+        … 2 more links
+
+    This moves 7 items, removes 1 folder and deletes 0 litter files.
+    {question}
+    """
+
+  whole = """
+    Before:
+      inbox/
+      ├── index.md
+      └── to_send/  [a wrapper, unwrapped]
+          ├── p1.jpg
+          ├── p2.jpg
+          ├── p3.jpg
+          ├── p4.jpg
+          ├── p5.jpg
+          ├── p6.jpg
+          └── p7.jpg
+
+    After:
+      inbox/
+      ├── index.md
+      ├── p1.jpg
+      ├── p2.jpg
+      ├── p3.jpg
+      ├── p4.jpg
+      ├── p5.jpg
+      ├── p6.jpg
+      └── p7.jpg
+
+    Links:
+      index.md
+        to_send/p1.jpg  ->  p1.jpg
+        to_send/p2.jpg  ->  p2.jpg
+        to_send/p3.jpg  ->  p3.jpg
+        to_send/p4.jpg  ->  p4.jpg
+        to_send/p5.jpg  ->  p5.jpg
+        to_send/p6.jpg  ->  p6.jpg
+        to_send/p7.jpg  ->  p7.jpg
+
+    This moves 7 items, removes 1 folder and deletes 0 litter files.
+    {question}
+    """
+
+  with_files(scans + [("index.md", index)], () => {
+    refused = run_command("apply inbox --wrapper 'To Send'", input: "n\n")
+    expect refused.exit_code == 1 and refused.stdout == abridged
+    expect run_command("apply inbox --wrapper 'To Send' --all", input: "YES\n")
+      == CommandResult { ..done, stdout: whole }
+  })
+}
+
 test "only a yes makes the changes" with scenarios {
   with_inbox(parish, () => {
     for answer in ["", "\n", "n\n", "yesterday\n"] {
@@ -44,6 +128,61 @@ test "only a yes makes the changes" with scenarios {
       "Bolton 1851/Thumbs.db=Bolton 1851/Thumbs.db",
     ]
     expect run_command("apply inbox").stdout.ends_with("Nothing to change.\n")
+  })
+}
+
+test "a preview gives the code that earlier builds gave, and only that code approves"
+    with scenarios {
+  sent: List<(Text, Text)> = [
+    ("Ashby/1841/a.csv", "Smith\n"),
+    ("__MACOSX/Ashby/1841/._a.csv", ""),
+    ("Bolton 1851/Thumbs.db", "x\n"),
+    ("Durham/Durham/b.csv", "Jones\n"),
+    ("Durham/Gateshead/c.csv", "Brown\n"),
+  ]
+
+  report = """
+    Before:
+      inbox/
+      ├── Ashby/
+      │   └── 1841/
+      │       └── a.csv
+      ├── Bolton 1851/  [kept: no real files, but its name may be a place or a year]
+      │   └── Thumbs.db
+      ├── Durham/
+      │   ├── Durham/
+      │   │   └── b.csv
+      │   └── Gateshead/
+      │       └── c.csv
+      └── __MACOSX/  [holds no real files, removed]
+          └── Ashby/  [holds no real files, removed]
+              └── 1841/  [holds no real files, removed]
+                  └── ._a.csv  [litter, deleted]
+
+    After:
+      inbox/
+      ├── Ashby/
+      │   └── 1841/
+      │       └── a.csv
+      ├── Bolton 1851/
+      │   └── Thumbs.db
+      └── Durham/
+          ├── Durham/
+          │   └── b.csv
+          └── Gateshead/
+              └── c.csv
+
+    This moves 0 items, removes 3 folders and deletes 1 litter file.
+    To go ahead, run apply with the same options and --approve 912a48b233df3b39
+
+    """
+
+  with_files(sent, () => {
+    expect run_command("preview inbox") == CommandResult { stdout: report }
+
+    refused = run_command("apply inbox --approve 0000000000000000", input: "y\n")
+    expect refused.exit_code == 1 and refused.stdout == "" and refused.stderr.contains("approved")
+    expect run_command("apply inbox --approve 912a48b233df3b39") == done
   })
 }
 

@@ -217,6 +217,49 @@ test "downloads are merged, but one with a clash stays whole" with scenarios {
   expect_applied(sent, report, "--merge")
 }
 
+test "a download whose number may be a year isn't merged, but one with three digits is"
+    with scenarios {
+  sent: List<(Text, Text)> = [
+    ("Barton/a.csv", "Smith\n"),
+    ("Barton (012)/Barton/b.csv", "Jones\n"),
+    ("Barton (1841)/Barton/c.csv", "Brown\n"),
+    ("Barton (51)/Barton/d.csv", "Green\n"),
+  ]
+
+  report = """
+    Before:
+      inbox/
+      ├── Barton/
+      │   └── a.csv
+      ├── Barton (012)/  [a wrapper, unwrapped]
+      │   └── Barton/  [merged with its namesake]
+      │       └── b.csv
+      ├── Barton (1841)/
+      │   └── Barton/
+      │       └── c.csv
+      └── Barton (51)/
+          └── Barton/
+              └── d.csv
+
+    After:
+      inbox/
+      ├── Barton/
+      │   ├── a.csv
+      │   └── b.csv
+      ├── Barton (1841)/
+      │   └── Barton/
+      │       └── c.csv
+      └── Barton (51)/
+          └── Barton/
+              └── d.csv
+
+    This moves 1 item, removes 2 folders and deletes 0 litter files.
+    {question}
+    """
+
+  expect_applied(sent, report, "--merge")
+}
+
 test "a download that's named on the command line stays" with scenarios {
   with_inbox(["Barton (2)/Barton/a.csv", "Barton (2)/Barton/c.csv"], () => {
     sent = files()

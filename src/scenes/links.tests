@@ -153,6 +153,55 @@ test "a CSS escape in a style attribute is read as CSS reads it" with scenarios 
   ])
 }
 
+test "each format writes a joined name in its own way" with scenarios {
+  sent: List<(Text, Text)> = [
+    ("_Kent/1841/p.jpg", "scan\n"),
+    ("a.md", "![p](\\_Kent/1841/p.jpg)\n"),
+    ("b.ged", "0 HEAD\n1 GEDC\n2 VERS 7.0\n0 @M1@ OBJE\n1 FILE _Kent/1841/p.jpg\n0 TRLR\n"),
+    (
+      "c.ged",
+      "0 HEAD\n1 GEDC\n2 VERS 5.5.1\n0 @M1@ OBJE\n1 FILE \n2 CONC _Kent\\1841\\p.jpg\n0 TRLR\n",
+    ),
+    ("d.html", "<base href=\"x/\"><img src=\"../_Kent/1841/p.jpg\">\n"),
+  ]
+
+  report = """
+    Before:
+      inbox/
+      ├── _Kent/  [joined to the name below]
+      │   └── 1841/
+      │       └── p.jpg
+      ├── a.md
+      ├── b.ged
+      ├── c.ged
+      └── d.html
+
+    After:
+      inbox/
+      ├── _Kent - 1841/
+      │   └── p.jpg
+      ├── a.md
+      ├── b.ged
+      ├── c.ged
+      └── d.html
+
+    Links:
+      a.md
+        \\_Kent/1841/p.jpg  ->  _Kent%20-%201841/p.jpg
+      b.ged
+        _Kent/1841/p.jpg  ->  _Kent%20-%201841/p.jpg
+      c.ged
+        _Kent\\1841\\p.jpg  ->  _Kent - 1841\\p.jpg
+      d.html  [its links may break: it has a <base> tag]
+      d.html  [its links may break: it mentions a path that changes]
+
+    This moves 1 item, removes 1 folder and deletes 0 litter files.
+    {question}
+    """
+
+  expect_applied(sent, report, "--join")
+}
+
 test "a GEDCOM link's @ stays doubled in a joined name" with scenarios {
   sent: List<(Text, Text)> = [
     ("a@b/1841/p.jpg", "x\n"),

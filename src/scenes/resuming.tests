@@ -7,7 +7,7 @@ import ../drawings
 import ../main {
   act_as_nfs, add_symlink, approved, as_sent, begin_cleanup, done, entries,
   expect_joined_and_relinked, files, names_in, on_host, parish, plant, question, stat_of,
-  with_inbox, with_joins_and_links,
+  with_files, with_inbox, with_joins_and_links,
 }
 import ../plans
 
@@ -179,5 +179,32 @@ test "resume lists just the steps that are left of a copied cleanup" with scenar
     }
 
     expect files() == ["a=Export/a", "i.md=[a](a)"]
+  })
+}
+
+test "resume reads a journal as earlier builds wrote it, and takes the steps that are left"
+    with scenarios {
+  plan = `{"stages":[[{"move":["Export/a.csv","a.csv"]}],[{"move":["Temp/b.csv","b.csv"]}],`
+    + `[{"remove":["Export",["Thumbs.db"]]},{"remove":["Temp",[]]}]]}`
+  sent: List<(Text, Text)> = [
+    (".unwrap-folders/plan.json", plan),
+    (".unwrap-folders/progress.json", `{"stages_done":1}`),
+    ("a.csv", "Smith\n"),
+    ("Export/Thumbs.db", "x\n"),
+    ("Temp/b.csv", "Jones\n"),
+  ]
+
+  steps = """
+    This cleanup may have come from someone else, and its steps haven't been checked:
+      move Temp/b.csv  ->  b.csv
+      remove Export/, and delete from it: Thumbs.db
+      remove Temp/
+    Unless you began it, answer no and move .unwrap-folders out of the folder.
+    {question}
+    """
+
+  with_files(sent, () => {
+    expect run_command("resume inbox", input: "y\n") == CommandResult { ..done, stdout: steps }
+    expect files() == ["a.csv=Smith\n", "b.csv=Jones\n"]
   })
 }
