@@ -1,6 +1,7 @@
 // Finds the links in CSS.
-import ./escapes { Span }
+import ./escapes
 import ./links { Link }
+import ./spans { Enclosed, Span }
 
 const blanks = ascii_set(" \t\r\n\u{c}")
 
@@ -42,29 +43,26 @@ fn ends_with_word(css: [u8], word: Str) -> Bool {
   css.last_items(word.size).equals_no_case_ascii(word)
 }
 
-// `next` is past whatever closes it.
-data Value { start: Int, end: Int, next: Int }
-
-fn url_at(css: [u8], at: Int) -> Value? {
+fn url_at(css: [u8], at: Int) -> Enclosed? {
   if not css[at..].first_items(4).equals_no_case_ascii("url(") { return none }
 
   start = css.skip(at + 4, blanks)
   quoted = string_at(css, start) else return value_until(css, start, ')')
-  Value { ..quoted, next: value_until(css, quoted.next, ')').next }
+  Enclosed { ..quoted, next: value_until(css, quoted.next, ')').next }
 }
 
-fn string_at(css: [u8], at: Int) -> Value? {
+fn string_at(css: [u8], at: Int) -> Enclosed? {
   quote = try css.get(at)
   if quote is '"' | '\'' { value_until(css, at + 1, quote) } else { none }
 }
 
 // One that isn't closed ends with its line.
-fn value_until(css: [u8], start: Int, close: u8) -> Value {
+fn value_until(css: [u8], start: Int, close: u8) -> Enclosed {
   var end = start
   while end < css.size and css[end] is not '\r' | '\n' {
-    if css[end] == close { return Value { start, end, next: end + 1 } }
+    if css[end] == close { return Enclosed { start, end, next: end + 1 } }
     end += if css[end] == '\\' { escapes.css_escape(css[end..]).1 } else { 1 }
   }
 
-  Value { start, end, next: end }
+  Enclosed { start, end, next: end }
 }

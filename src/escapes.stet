@@ -1,5 +1,6 @@
 // Reads the escapes in a text, and keeps track of where each part of it was written.
 import html
+import ./spans { Span }
 
 // A kind of escape, and the bytes that one may begin with.
 pub table Escaping | openers: AsciiSet {
@@ -11,8 +12,6 @@ pub table Escaping | openers: AsciiSet {
   at_signs         | "@"                  // GEDCOM 5 doubles each,
   first_at_sign    | "@"                  // and GEDCOM 7 only one that begins a value.
 }
-
-pub data Span { start: Int, end: Int }
 
 // `layers` has the escapes of each kind, in the order in which they were read.
 pub type Unescaped { pub readonly text: List<u8>, layers: List<List<Escape>> }

@@ -1,7 +1,7 @@
 // Finds the links in GEDCOM files.
 import ./encodings { Encoding }
-import ./escapes { Span }
 import ./links { Link }
+import ./spans { Span }
 
 // Media files are named by lines such as "1 FILE scans\p1.jpg". The header's FILE is the name of
 // the GEDCOM file itself.

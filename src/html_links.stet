@@ -1,8 +1,9 @@
 // Finds the links in HTML. It works on bytes, so that old pages keep their encoding.
 import html/scan
 import ./css_links
-import ./escapes { Span, Unescaped }
+import ./escapes { Unescaped }
 import ./links { Link }
+import ./spans { Span }
 
 const blanks = ascii_set(" \t\r\n\u{c}")
 const blanks_and_commas = ascii_set(", \t\r\n\u{c}")

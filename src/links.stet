@@ -2,9 +2,10 @@
 import system
 import unicode
 import ./encodings { Encoding }
-import ./escapes { Escaping, Span, Unescaped }
+import ./escapes { Escaping, Unescaped }
 import ./layouts { Layout }
 import ./routes
+import ./spans { Span }
 import ./trees { Id, Tree }
 
 // How a link's path is spelled. Its escapes are read first, so one can stand for a slash. A URL's

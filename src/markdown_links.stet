@@ -3,6 +3,7 @@
 import ./html_links
 import ./links { Link }
 import ./markdown_lines { Fences, Line }
+import ./spans { Enclosed }
 
 const blanks = ascii_set(" \t")
 const spaces = ascii_set(" \t\n")
@@ -152,17 +153,14 @@ fn delimited_end(block: [u8], start: Int, close: u8) -> Int? {
   none
 }
 
-// `next` is past its closing >, if it has one.
-data Address { start: Int, end: Int, next: Int }
-
-fn strict_address(block: [u8], start: Int) -> Address? {
+fn strict_address(block: [u8], start: Int) -> Enclosed? {
   if block.get(start) == '<' {
     next = try delimited_end(block, start, '>')
-    return Address { start: start + 1, end: next - 1, next }
+    return Enclosed { start: start + 1, end: next - 1, next }
   }
 
   end = try balanced_end(block, start, rest => spaces.has(rest[0]))
-  Address { start, end, next: end }
+  Enclosed { start, end, next: end }
 }
 
 // Other dialects allow blanks in an address, and a picture's size after it, as in " =100x".
