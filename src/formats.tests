@@ -59,8 +59,8 @@ test "a GEDCOM file's media are found, whatever ends its lines" {
 }
 
 test "only GEDCOM 7 writes its paths as URLs" {
-  expect Format.gedcom.links_in("1 GEDC\r\n2 VERS 7.0\r\n1 FILE a")[0].syntax == :text_url
-  expect Format.gedcom.links_in("1 SOUR X\n2 VERS 7.0\n1 FILE a")[0].syntax == :plain
+  expect Format.gedcom.links_in("1 GEDC\r\n2 VERS 7.0\r\n1 FILE a")[0].syntax == :gedcom_7_url
+  expect Format.gedcom.links_in("1 SOUR X\n2 VERS 7.0\n1 FILE a")[0].syntax == :gedcom_5_path(:utf8)
 }
 
 test "a page whose links can't be adjusted says why" {

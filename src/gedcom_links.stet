@@ -2,6 +2,7 @@
 import ./encodings { Encoding }
 import ./links { Link }
 import ./spans { Span }
+import ./syntaxes { Syntax }
 
 // Media files are named by lines such as "1 FILE scans\p1.jpg". The header's FILE is the name of
 // the GEDCOM file itself.
@@ -34,10 +35,8 @@ pub fn find(file: [u8]) -> List<Link> {
     last_tag = tag
   }
 
-  syntax: links.Syntax = if has_urls { :text_url } else { :plain }
-  paths
-    .flat_map(path => links.if_relative(file[..path.end], path.start, syntax))
-    .map(link => Link { ..link, declared })
+  syntax: Syntax = if has_urls { :gedcom_7_url } else { :gedcom_5_path(declared) }
+  paths.flat_map(path => links.if_relative(file[..path.end], path.start, syntax))
 }
 
 table encoding_named(name: Str) -> Encoding {

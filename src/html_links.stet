@@ -4,6 +4,7 @@ import ./css_links
 import ./escapes { Unescaped }
 import ./links { Link }
 import ./spans { Span }
+import ./syntaxes { Syntax }
 
 const blanks = ascii_set(" \t\r\n\u{c}")
 const blanks_and_commas = ascii_set(", \t\r\n\u{c}")
@@ -74,7 +75,7 @@ fn in_tag(page: [u8], tag: Str, attributes: [scan.Attribute]) -> List<Link> {
 fn in_value(
   text: [u8],
   start: Int,
-  syntax: links.Syntax,
+  syntax: Syntax,
   addresses_in: fn([u8]) -> List<Span>,
 ) -> List<Link> {
   value = Unescaped(text[start..], [:entities])

@@ -1,40 +1,20 @@
-// Reads and rewrites one link.
+// Reads and rewrites one link, by its format's rules in syntaxes.stet.
 import system
 import unicode
 import ./encodings { Encoding }
-import ./escapes { Escaping, Unescaped }
+import ./escapes { Unescaped }
 import ./layouts { Layout }
 import ./routes
 import ./spans { Span }
+import ./syntaxes { Naming, Rules, Syntax, either_slash }
 import ./trees { Id, Tree }
 
-// How a link's path is spelled. Its escapes are read first, so one can stand for a slash. A URL's
-// names may then have %20, and %2F, which isn't a slash.
-// - `style_url`: CSS inside a page, as in a style attribute.
-// - `text_url` and `plain`: as in GEDCOM 7 and GEDCOM 5.
-pub table Syntax | escapings: [Escaping]            | is_url: Bool | slashes: AsciiSet {
-  symlink        | []                               | false        | "/"
-  html_url       | [:entities, :url_breaks]         | true         | either_slash
-  markdown_url   | [:markdown]                      | true         | "/"
-  css_url        | [:css, :url_breaks]              | true         | either_slash
-  style_url      | [:entities, :css, :url_breaks]   | true         | either_slash
-  text_url       | [:continuations, :first_at_sign] | true         | "/"
-  plain          | [:continuations, :at_signs]      | false        | either_slash
-}
-
-const either_slash = ascii_set("/\\")
 const ends_plain_name = ascii_set("\\\r\n")
 const query_or_fragment = ascii_set("?#")
 
 // The path of a link, as it's written at `start` in its holder. If it `is_doubtful`, it may be
-// prose. `declared` is the encoding that a GEDCOM file's header gives.
-pub data Link {
-  start: Int,
-  written: List<u8>,
-  syntax: Syntax,
-  is_doubtful: Bool = false,
-  declared: Encoding = :utf8,
-}
+// prose.
+pub data Link { start: Int, written: List<u8>, syntax: Syntax, is_doubtful: Bool = false }
 
 // A link needs a new name that can't be written in it.
 pub data Unspellable {}
@@ -48,14 +28,14 @@ pub fn if_relative(
   syntax: Syntax,
   is_doubtful: Bool = false,
 ) -> List<Link> {
-  written = text[start..]
-  address = Unescaped(written, syntax.escapings)
+  (written, rules) = (text[start..], syntax.rules())
+  address = Unescaped(written, rules.escapings)
 
   // Blanks at either end don't count, unless Markdown has escaped them.
   padded = if syntax is :markdown_url { written } else { address.text[..] }
   first = padded.size - padded.trim_start().size
   var path = address.text[first..address.text.size - (padded.size - first - padded.trim().size)]
-  if syntax.is_url {
+  if rules.naming is :url {
     path = path[..path.find_in(query_or_fragment) else path.size]
   }
 
@@ -72,11 +52,12 @@ fn is_relative(path: [u8]) -> Bool {
 }
 
 pub fn Link.route(self, tree: Tree, holder: Id) -> routes.Route {
+  rules = @syntax.rules()
   request = routes.Request {
     holder,
-    parts: @segments().map(segment => @syntax.decode(segment)),
+    parts: @segments().map(segment => segment.name(rules.naming)),
     is_absolute: @written.starts_with("/"),
-    is_loose: @syntax is not :symlink,
+    is_loose: not rules.is_read_by_kernel,
   }
 
   routes.follow(tree, request)
@@ -84,9 +65,10 @@ pub fn Link.route(self, tree: Tree, holder: Id) -> routes.Route {
 
 // Whether it stops at a name that may only seem to be missing, as one in ANSEL would.
 pub fn Link.has_unknown_encoding(self, route: routes.Route) -> Bool {
+  rules = @syntax.rules()
   route.is_dead
-    and @syntax is not :symlink
-    and system.raw_name_bytes(@syntax.decode(@segments()[route.followed])).utf8() is none
+    and not rules.is_read_by_kernel
+    and system.raw_name_bytes(@segments()[route.followed].name(rules.naming)).utf8() is none
 }
 
 // A transcription's words mustn't change just because one of them is a folder's name.
@@ -97,7 +79,8 @@ fn Link.is_prose(self, route: routes.Route) -> Bool {
 // It isn't if it's taken for prose, or if it may lead nowhere only for want of reading \ as a
 // slash.
 pub fn Link.is_followed(self, route: routes.Route) -> Bool {
-  has_unread_slash = route.is_dead and @written.has('\\') and @syntax is not :html_url | :plain
+  has_unread_slash =
+    route.is_dead and @written.has('\\') and @syntax.rules().backslash is not :slash
   not @is_prose(route) and not has_unread_slash
 }
 
@@ -125,24 +108,26 @@ pub fn Link.adjusted(self, tree: Tree, layout: Layout, route: routes.Route) -> L
 
   written =
     joined(after, before.first_where(segment => segment.slash.size == 1)?.slash else "/".bytes)
-  if Unescaped(written, @syntax.escapings).text == @unescaped().text { none } else { written }
+  if Unescaped(written, @syntax.rules().escapings).text == @unescaped().text {
+    none
+  } else {
+    written
+  }
 }
 
 fn Link.needs_dot(self, old_first: Segment, after: [Segment]) -> Bool {
   first = after.first() else return true
   if first.text == "..".bytes { return false }
-  old_first.text == ".".bytes or (first != old_first and @syntax.misreads_at_start(first.text))
+  old_first.text == ".".bytes
+    or (first != old_first and is_misread_at_start(first.text, @syntax.rules()))
 }
 
-// At the start of an address, a colon marks a scheme, a blank is skipped and a quote opens.
-fn Syntax.misreads_at_start(self, name: [u8]) -> Bool {
-  if self is :symlink { return false }
-  name.has(':')
-    or name is [' ' | '\t' | '"' | '\'' | '<', ..]
-    or (self is :text_url and name.starts_with("@"))
+fn is_misread_at_start(name: [u8], rules: Rules) -> Bool {
+  (name.has(':') and not rules.is_read_by_kernel)
+    or (name.first() is some(first) and rules.misread_at_start.has(first))
 }
 
-fn Link.unescaped(self) -> Unescaped { Unescaped(@written, @syntax.escapings) }
+fn Link.unescaped(self) -> Unescaped { Unescaped(@written, @syntax.rules().escapings) }
 
 // A part of a link between slashes, and the slash before it, if any, as they're written. In `text`,
 // its escapes have been read.
@@ -150,10 +135,18 @@ data Segment { slash: List<u8> = [], written: List<u8>, text: List<u8> }
 
 fn Segment.new(written: [u8]) -> Segment { Segment { written, text: written } }
 
+fn Segment.name(self, naming: Naming) -> Text {
+  match naming {
+    :url => system.decode_file_name(@text.percent_decode_lenient())
+    :raw_bytes | :gedcom_5(_) => system.decode_file_name(@text)
+  }
+}
+
 fn Link.segments(self) -> List<Segment> {
-  path = @unescaped()
+  (path, rules) = (@unescaped(), @syntax.rules())
+  slashes = rules.backslash.slashes
   var segments = List<Segment>(), start = 0, slash = Span { start: 0, end: 0 }
-  for text in path.text.split_where(byte => @syntax.slashes.has(byte)) {
+  for text in path.text.split_where(byte => slashes.has(byte)) {
     end = start + text.size
     next_slash = path.source_of(Span { start: end, end: end + 1 })
     segment = Segment {
@@ -162,11 +155,10 @@ fn Link.segments(self) -> List<Segment> {
       text,
     }
 
-    // A browser cancels "a/.." without looking at the disk, but the kernel goes into a.
-    cancels = @syntax is not :symlink
-      and @syntax.decode(segment) == ".."
+    cancels = not rules.is_read_by_kernel
+      and segment.name(rules.naming) == ".."
       and segments.last() is some(last)
-      and @syntax.decode(last) is not ".." | "."
+      and last.name(rules.naming) is not ".." | "."
     if cancels { _ = segments.pop() } else { segments.push(segment) }
     if segments.is_empty() { segments.push(Segment(".")) }
     start = end + 1
@@ -191,22 +183,26 @@ fn joined(segments: [Segment], plain_slash: [u8]) -> List<u8> {
   written
 }
 
-fn Syntax.decode(self, segment: Segment) -> Text {
-  if not @is_url { return system.decode_file_name(segment.text) }
-  system.decode_file_name(segment.text.percent_decode_lenient())
-}
-
 // How a new name is written in this link, if it can be.
 fn Link.spell(self, name: Str, tree: Tree, route: routes.Route) -> List<u8>? {
-  if @syntax is :symlink { return system.raw_name_bytes(name) }
-  if @syntax.is_url {
-    return system.raw_name_bytes(name).percent_encode().into_bytes()
+  match @syntax.rules().naming {
+    :raw_bytes => system.raw_name_bytes(name)
+    :url => system.raw_name_bytes(name).percent_encode().into_bytes()
+    :gedcom_5(declared) => @spell_in_gedcom_5(name, declared, tree, route)
   }
+}
 
+fn Link.spell_in_gedcom_5(
+  self,
+  name: Str,
+  declared: Encoding,
+  tree: Tree,
+  route: routes.Route,
+) -> List<u8>? {
   if name.find_in(ends_plain_name) is not none { return none }
 
   doubled = name.replace("@", "@@")
-  if @written.is_ascii() { return @declared.spell(doubled) }
+  if @written.is_ascii() { return declared.spell(doubled) }
 
   // A Mac writes an accent apart from its letter, and the old link was matched regardless.
   encoding = @encoding_read(tree, route)
@@ -217,7 +213,7 @@ fn Link.spell(self, name: Str, tree: Tree, route: routes.Route) -> List<u8>? {
 fn Link.encoding_read(self, tree: Tree, route: routes.Route) -> Encoding {
   (segments, found) = (@segments(), route.names_found(tree))
   was_decoded = found.any(((at, name)) => {
-    unicode.name_key(@syntax.decode(segments[at])) != unicode.name_key(name)
+    unicode.name_key(segments[at].name(@syntax.rules().naming)) != unicode.name_key(name)
   })
 
   if was_decoded { return :windows_1252 }

@@ -71,8 +71,8 @@ test "a link from any file to anything leads there afterwards" (
 test "a URL keeps its spelling, and a new name in it is escaped" {
   expect afterwards("", "%41sh&#98;y/export/A", :html_url) == "%41sh&#98;y/A"
   expect afterwards("York", `..\Ashby\Export\a`, :html_url) == `..\Ashby\a`
-  expect afterwards("", "Kent/1841/c", each(:html_url, :text_url)) == "Kent%20-%201841/c"
-  expect afterwards("", "missing/../Ashby/Export/100%", :text_url) == "./Ashby/100%"
+  expect afterwards("", "Kent/1841/c", each(:html_url, :gedcom_7_url)) == "Kent%20-%201841/c"
+  expect afterwards("", "missing/../Ashby/Export/100%", :gedcom_7_url) == "./Ashby/100%"
 }
 
 test "an escaped slash stays only before the name that it was written before" {
@@ -101,13 +101,14 @@ test "a name that's written in Latin-1 is found" {
     == concat(["Tr", [0xe9], "guier/a"])
 }
 
-test "a plain path keeps its backslashes, and isn't escaped" {
-  expect afterwards("", `Kent\1841\c`, :plain) == `Kent - 1841\c`
-  expect afterwards("", `Kent\\1841\`, :plain) == `Kent - 1841\`
+test "a GEDCOM 5 path keeps its backslashes, and isn't escaped" {
+  expect afterwards("", `Kent\1841\c`, :gedcom_5_path(:utf8)) == `Kent - 1841\c`
+  expect afterwards("", `Kent\\1841\`, :gedcom_5_path(:utf8)) == `Kent - 1841\`
 }
 
-test "a plain path doubles its @" {
-  expect Unescaped("ann@@example", Syntax.plain.escapings).text == "ann@example".bytes
+test "a GEDCOM 5 path doubles its @" {
+  expect Unescaped("ann@@example", Syntax.gedcom_5_path(:utf8).rules().escapings).text
+    == "ann@example".bytes
 }
 
 test "a symbolic link is read as the kernel reads it" {
