@@ -1,7 +1,7 @@
 // Reads and rewrites one link, by its format's rules in syntaxes.stet.
+part gedcom_names
+
 import system
-import unicode
-import ./encodings { Encoding }
 import ./escapes { Unescaped }
 import ./layouts { Layout }
 import ./routes
@@ -9,7 +9,6 @@ import ./spans { Span }
 import ./syntaxes { Naming, Rules, Syntax, either_slash }
 import ./trees { Id, Tree }
 
-const ends_plain_name = ascii_set("\\\r\n")
 const query_or_fragment = ascii_set("?#")
 
 // The path of a link, as it's written at `start` in its holder. If it `is_doubtful`, it may be
@@ -189,38 +188,5 @@ fn Link.spell(self, name: Str, tree: Tree, route: routes.Route) -> List<u8>? {
     :raw_bytes => system.raw_name_bytes(name)
     :url => system.raw_name_bytes(name).percent_encode().into_bytes()
     :gedcom_5(declared) => @spell_in_gedcom_5(name, declared, tree, route)
-  }
-}
-
-fn Link.spell_in_gedcom_5(
-  self,
-  name: Str,
-  declared: Encoding,
-  tree: Tree,
-  route: routes.Route,
-) -> List<u8>? {
-  if name.find_in(ends_plain_name) is not none { return none }
-
-  doubled = name.replace("@", "@@")
-  if @written.is_ascii() { return declared.spell(doubled) }
-
-  // A Mac writes an accent apart from its letter, and the old link was matched regardless.
-  encoding = @encoding_read(tree, route)
-  encoding.spell(if encoding is :windows_1252 { unicode.nfc(doubled) } else { doubled })
-}
-
-// The encoding in which a link that isn't ASCII was found to name what's on the disk.
-fn Link.encoding_read(self, tree: Tree, route: routes.Route) -> Encoding {
-  (segments, found) = (@segments(), route.names_found(tree))
-  was_decoded = found.any(((at, name)) => {
-    unicode.name_key(segments[at].name(@syntax.rules().naming)) != unicode.name_key(name)
-  })
-
-  if was_decoded { return :windows_1252 }
-  if @unescaped().text.utf8() is not none { return :utf8 }
-  if found.any(((_, name)) => Encoding.utf8.spell(name) is none) {
-    :as_on_disk
-  } else {
-    :windows_1252
   }
 }
