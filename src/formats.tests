@@ -49,6 +49,12 @@ test "Markdown's links are found, but not in code or footnotes" {
   expect found(:markdown, text) == ["a.md", "b c.jpg", "d(1).md", "e.jpg", "f.md", "g.md"]
 }
 
+test "blanks around an address don't count, unless Markdown has escaped them" {
+  expect found(:html, `<a href=" &#32;a&#32; "><a href=" ">`) == ["a"]
+  expect found(:css, `url(" \20 a\  ")`) == ["a"]
+  expect found(:markdown, "[a](< &#32;a&#32; >) [b](< b #c>) [c](< >)") == ["&#32;a&#32;", "b "]
+}
+
 test "a fence is code however deeply it's quoted" {
   expect found(:markdown, "> > ```\n> > [no](x)\n> > ```\n> > [one](a)") == ["a"]
 }

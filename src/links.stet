@@ -29,18 +29,12 @@ pub fn if_relative(
 ) -> List<Link> {
   (written, rules) = (text[start..], syntax.rules())
   address = Unescaped(written, rules.escapings)
+  var path = Span { start: 0, end: address.text.size }
+  if rules.trims_blanks { path = path.without_blanks(address.text) }
+  if rules.naming is :url { path = path.until(query_or_fragment, address.text) }
+  if not is_relative(address.text[path.start..path.end]) { return [] }
 
-  // Blanks at either end don't count, unless Markdown has escaped them.
-  padded = if syntax is :markdown_url { written } else { address.text[..] }
-  first = padded.size - padded.trim_start().size
-  var path = address.text[first..address.text.size - (padded.size - first - padded.trim().size)]
-  if rules.naming is :url {
-    path = path[..path.find_in(query_or_fragment) else path.size]
-  }
-
-  if not is_relative(path) { return [] }
-
-  span = address.source_of(Span { start: first, end: first + path.size })
+  span = address.source_of(path)
   [Link { start: start + span.start, written: written[span.start..span.end], syntax, is_doubtful }]
 }
 

@@ -3,7 +3,7 @@
 import ./html_links
 import ./links { Link }
 import ./markdown_lines { Fences, Line }
-import ./spans { Enclosed }
+import ./spans { Enclosed, Span }
 
 const blanks = ascii_set(" \t")
 const spaces = ascii_set(" \t\n")
@@ -116,13 +116,19 @@ fn Reader.read_address(
   start = block.skip(after, spaces)
   if strict_address(block, start) is some(address) and form.end(block, address.next) is some(next) {
     if is_doubtful and block[start..next].contains("](") { return none }
-    @found += links.if_relative(block[..address.end], address.start, :markdown_url, is_doubtful)
+    @found += link_at(block, Span { start: address.start, end: address.end }, is_doubtful)
     return if is_doubtful { none } else { next }
   }
 
   loose_end = try loose_address_end(block, start)
-  @found += links.if_relative(block[..loose_end], start, :markdown_url, is_doubtful: true)
+  @found += link_at(block, Span { start, end: loose_end }, is_doubtful: true)
   none
+}
+
+// Blanks at either end are dropped before any escape is read, so one that's escaped stays.
+fn link_at(block: [u8], address: Span, is_doubtful: Bool) -> List<Link> {
+  Span { start, end } = address.without_blanks(block)
+  links.if_relative(block[..end], start, :markdown_url, is_doubtful)
 }
 
 fn find_backticks(block: [u8], from: Int, size: Int) -> Int? {

@@ -23,6 +23,10 @@ pub data Rules {
   // readers match names loosely, cancel "a/..", and take a colon in the first name for a scheme's.
   is_read_by_kernel: Bool = false,
 
+  // Blanks at either end of an address don't count, even if they're escaped. Markdown keeps an
+  // escaped one, so its plain ones are left out as the address is found.
+  trims_blanks: Bool = true,
+
   // A path mustn't begin with one of these, which would be skipped or open something.
   misread_at_start: AsciiSet = blanks_and_quotes,
 }
@@ -50,10 +54,16 @@ pub fn Syntax.rules(self) -> Rules {
       naming: :raw_bytes,
       backslash: :no_slash,
       is_read_by_kernel: true,
+      trims_blanks: false,
       misread_at_start: nothing,
     }
     :html_url => Rules { escapings: [:entities, :url_breaks], naming: :url, backslash: :slash }
-    :markdown_url => Rules { escapings: [:markdown], naming: :url, backslash: :no_slash }
+    :markdown_url => Rules {
+      escapings: [:markdown],
+      naming: :url,
+      backslash: :no_slash,
+      trims_blanks: false,
+    }
     :css_url => Rules { escapings: [:css, :url_breaks], naming: :url, backslash: :slash_if_escaped }
     :style_url => Rules {
       escapings: [:entities, :css, :url_breaks],
