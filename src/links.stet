@@ -99,13 +99,9 @@ pub fn Link.adjusted(self, tree: Tree, layout: Layout, route: routes.Route) -> L
   last = before[before.size - 1]
   if route.followed == before.size and last.text.is_empty() { after.push(last) }
 
-  written =
-    joined(after, before.first_where(segment => segment.slash.size == 1)?.slash else "/".bytes)
-  if Unescaped(written, @syntax.rules().escapings).text == @unescaped().text {
-    none
-  } else {
-    written
-  }
+  written = joined(after, plain_slash_in(before))
+  meaning = Unescaped(written, @syntax.rules().escapings).text
+  if meaning == @unescaped().text { none } else { written }
 }
 
 fn Link.needs_dot(self, old_first: Segment, after: [Segment]) -> Bool {
@@ -122,9 +118,17 @@ fn is_misread_at_start(name: [u8], rules: Rules) -> Bool {
 
 fn Link.unescaped(self) -> Unescaped { Unescaped(@written, @syntax.rules().escapings) }
 
+// How a slash is written. A plain one may be a backslash.
+type Slash = plain(u8) | escaped(List<u8>)
+
+// No escape is as short as one byte.
+fn Slash.new(written: [u8]) -> Slash {
+  if written is [byte] { :plain(byte) } else { :escaped(written) }
+}
+
 // A part of a link between slashes, and the slash before it, if any, as they're written. In `text`,
 // its escapes have been read.
-data Segment { slash: List<u8> = [], written: List<u8>, text: List<u8> }
+data Segment { slash: Slash? = none, written: List<u8>, text: List<u8> }
 
 fn Segment.new(written: [u8]) -> Segment { Segment { written, text: written } }
 
@@ -143,7 +147,7 @@ fn Link.segments(self) -> List<Segment> {
     end = start + text.size
     next_slash = path.source_of(Span { start: end, end: end + 1 })
     segment = Segment {
-      slash: @written[slash.start..slash.end],
+      slash: if start > 0 { Slash(@written[slash.start..slash.end]) } else { none },
       written: @written[slash.end..next_slash.start],
       text,
     }
@@ -161,13 +165,25 @@ fn Link.segments(self) -> List<Segment> {
   segments
 }
 
+// A link keeps the kind of slash that it had first.
+fn plain_slash_in(segments: [Segment]) -> u8 {
+  for segment in segments {
+    if segment.slash is some(:plain(byte)) { return byte }
+  }
+
+  '/'
+}
+
 // An escaped slash stays with the name that it came before, since another could be read as more of
 // the escape.
-fn joined(segments: [Segment], plain_slash: [u8]) -> List<u8> {
+fn joined(segments: [Segment], plain_slash: u8) -> List<u8> {
   var written = List<u8>()
   for at, segment in segments {
     if at > 0 {
-      written.extend(if segment.slash.size > 1 { segment.slash[..] } else { plain_slash })
+      match segment.slash {
+        some(:escaped(escape)) => written.extend(escape)
+        some(:plain(_)) | none => written.push(plain_slash)
+      }
     }
 
     written.extend(segment.written)
