@@ -3,6 +3,7 @@
 import io
 import system
 import unix
+import ./digests
 import ./holders { Rewrite }
 import ./plans
 import ./trees { Tree }
@@ -11,7 +12,7 @@ pub fn write_all(top: io.Folder, tree: Tree, rewrites: [Rewrite]) {
   for number, rewrite in rewrites {
     path = tree.path(rewrite.holder)
     contents = holders.contents_at(top, path) else fail top.error(path, :changed)
-    if holders.digest(contents) != rewrite.before { fail top.error(path, :changed) }
+    if digests.of(contents) != rewrite.before { fail top.error(path, :changed) }
 
     edited = holders.edited(contents, rewrite.edits)
     if tree.nodes[rewrite.holder].kind is :symlink(_) {

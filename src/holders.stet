@@ -1,8 +1,7 @@
 // Finds the links in whatever holds any, and works out the edits that they need.
-import codec
 import file_details
 import io
-import sha256
+import ./digests
 import ./formats { Format, Hindrance }
 import ./layouts { Layout }
 import ./links { Link }
@@ -130,7 +129,7 @@ fn Findings.add(
     fail Hindrance.not_replaceable
   }
 
-  (before, after) = (digest(contents), digest(edited(contents, edits)))
+  (before, after) = (digests.of(contents), digests.of(edited(contents, edits)))
   @rewrites.push(Rewrite { holder, before, after, edits })
 }
 
@@ -178,5 +177,3 @@ pub fn contents_at(top: io.Folder, path: Str) -> List<u8>? {
     else => none
   }
 }
-
-pub fn digest(contents: [u8]) -> Text { codec.hex(sha256.sha256(contents)) }

@@ -1,5 +1,5 @@
 import system { FakeDisk }
-import ./holders
+import ./digests
 import ./names
 
 with Fs, Disk, FileInfo, FileControl = FakeDisk.new(), Process = unix.FakeProcess.new()
@@ -12,7 +12,7 @@ test "every folder that gained a name is synced before any that only lost one" {
 
 test "an older build's plan keeps the digest that it was sealed with" {
   saved = `{"stages":[[{"move":["Export/a","a"]}],[{"remove":["Export",[]]}]]}`
-  expect json.decode_saved<Plan>(saved).digest() == holders.digest(saved)
+  expect json.decode_saved<Plan>(saved).digest() == digests.of(saved)
 }
 
 fn say_created(at: Int) {

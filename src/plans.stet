@@ -1,6 +1,7 @@
 // Turns a layout into the steps that make it.
 import json { Json }
 import unicode
+import ./digests
 import ./holders { Rewrite }
 import ./layouts { Layout }
 import ./mac_litter
@@ -48,7 +49,7 @@ pub Plan is Json {
   omits_defaults = true
 }
 
-pub fn Plan.digest(self) -> Text { holders.digest(json.encode(self)) }
+pub fn Plan.digest(self) -> Text { digests.of(json.encode(self)) }
 
 // If it's a removal, it lists only litter files, all from one folder that goes.
 spec fn Step.lists_only_litter(self, tree: Tree, layout: Layout) -> Bool {

@@ -1,5 +1,6 @@
 // Takes a plan's steps on a disk that others may be changing.
 import io
+import ./digests
 import ./holders
 import ./mac_litter
 import ./plans { Relink, Step }
@@ -97,9 +98,7 @@ fn relink(top: io.Folder, change: Relink) -> Surprise? {
   if digest_at(top, path) == after { none } else { :edited(path) }
 }
 
-fn digest_at(top: io.Folder, path: Str) -> Text? {
-  holders.digest(try holders.contents_at(top, path))
-}
+fn digest_at(top: io.Folder, path: Str) -> Text? { digests.of(try holders.contents_at(top, path)) }
 
 fn remove(top: io.Folder, folder: Str, litter: [Text], by_name: Set<Text>) -> Surprise? {
   // It deletes only the litter that was planned, and a Mac's only just after a look inside. The

@@ -57,7 +57,7 @@ test "a move reports what has vanished, but not what it has moved already" {
 fn relink_when(page: Str, draft: Str) -> Surprise? {
   Fs.write_file("inbox/page", page)
   Fs.write_file("inbox/draft", draft)
-  (before, after) = (holders.digest("old"), holders.digest("new"))
+  (before, after) = (digests.of("old"), digests.of("new"))
   relink(io.Folder.open_to_edit("inbox"), Relink { path: "page", draft: "draft", before, after })
 }
 
@@ -81,7 +81,7 @@ test "a page that was opened for writing just as it was swapped out isn't given 
   Fs.write_file("inbox/page", "new")
   editor = io.open_to_write("inbox/draft")
   editor.add("old")
-  (before, after) = (holders.digest("old"), holders.digest("new"))
+  (before, after) = (digests.of("old"), digests.of("new"))
   change = Relink { path: "page", draft: "draft", before, after }
   expect relink(io.Folder.open_to_edit("inbox"), change) fails io.Error { reason: :busy, .. }
   editor.add(", corrected")

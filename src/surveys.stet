@@ -1,6 +1,7 @@
 // A look at a folder, and the changes that are proposed for it.
 import io
 import ./clashes { Clash }
+import ./digests
 import ./holders
 import ./layouts { Layout }
 import ./names
@@ -45,7 +46,7 @@ pub fn Survey.new(path: Path, top: io.Folder, policy: names.Policy) -> Survey {
 pub fn Survey.has_work(self) -> Bool { not @plan.stages.is_empty() }
 
 // Names this exact plan and the warnings that come with it, so that approving it approves no other.
-pub fn Survey.code(self) -> Text { holders.digest(@plan.digest() + @warnings()).first_bytes(16) }
+pub fn Survey.code(self) -> Text { digests.of(@plan.digest() + @warnings()).first_bytes(16) }
 
 pub fn Survey.report(self, lists_all: Bool) -> Text {
   outlines.draw(@tree, @layout, lists_all)
