@@ -3,8 +3,9 @@
 import io
 import system
 import unix
+import ./adjustments { Rewrite }
 import ./digests
-import ./holders { Rewrite }
+import ./holders
 import ./plans
 import ./trees { Tree }
 
@@ -14,7 +15,7 @@ pub fn write_all(top: io.Folder, tree: Tree, rewrites: [Rewrite]) {
     contents = holders.contents_at(top, path) else fail top.error(path, :changed)
     if digests.of(contents) != rewrite.before { fail top.error(path, :changed) }
 
-    edited = holders.edited(contents, rewrite.edits)
+    edited = adjustments.edited(contents, rewrite.edits)
     if tree.nodes[rewrite.holder].kind is :symlink(_) {
       make_symlink(top, plans.draft_path(number), edited)
     } else {

@@ -1,8 +1,8 @@
 // Turns a layout into the steps that make it.
 import json { Json }
 import unicode
+import ./adjustments { Rewrite }
 import ./digests
-import ./holders { Rewrite }
 import ./layouts { Layout }
 import ./mac_litter
 import ./names

@@ -2,6 +2,7 @@
 import io
 import ./clashes { Clash }
 import ./digests
+import ./findings { Findings }
 import ./holders
 import ./layouts { Layout }
 import ./names
@@ -10,13 +11,7 @@ import ./plans { Plan }
 import ./scanner
 import ./trees { Id, Tree }
 
-pub data Survey {
-  tree: Tree,
-  layout: Layout,
-  unsettled: List<Clash>,
-  links: holders.Findings,
-  plan: Plan,
-}
+pub data Survey { tree: Tree, layout: Layout, unsettled: List<Clash>, links: Findings, plan: Plan }
 
 // The rules in path_rules.stet hold of its layout, and each file that its plan deletes has a
 // litter file's name. Only one on the list is deleted whatever it holds.
@@ -38,7 +33,7 @@ pub fn Survey.new(path: Path, top: io.Folder, policy: names.Policy) -> Survey {
   var tree = scanner.scan(path, top, policy)
   holders.spare_linked_litter(top, edit tree)
   layout = Layout(tree, policy)
-  links = holders.examine(top, tree, layout)
+  links = findings.examine(top, tree, layout)
   plan = Plan(tree, layout, links.rewrites, policy)
   Survey { tree, layout, unsettled: clashes.examine(top, tree, layout), links, plan }
 }
