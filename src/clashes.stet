@@ -1,7 +1,6 @@
-// Lists the namesakes that hold back a folder, so that the coordinator can settle them.
+// Compares the namesakes that hold back a folder, so that the coordinator can settle them.
 import io
 import ./layouts { Layout, Pair }
-import ./outlines { printable }
 import ./trees { Id, Tree }
 
 const piece_size = 65_536
@@ -27,15 +26,6 @@ pub fn examine(top: io.Folder, tree: Tree, layout: Layout) -> List<Clash> {
 
 fn names_on_way(layout: Layout, id: Id) -> List<Text> {
   layout.lineage(id).map(step => layout.places[step].name)
-}
-
-pub fn section(layout: Layout, found: [Clash]) -> Text {
-  lines = found.map(clash => {
-    (arriving, present) = (layout.path(clash.pair.arriving), layout.path(clash.pair.present))
-    "  {printable(arriving)}  and  {printable(present)}  [{clash.likeness.note}]\n"
-  })
-
-  if lines.is_empty() { "" } else { "Clashes:\n{lines.join("")}\n" }
 }
 
 fn compare(top: io.Folder, tree: Tree, pair: Pair) -> Likeness {

@@ -1,6 +1,7 @@
 import file_details
 import system { FakeDisk }
 import ./names
+import ./reports
 import ./surveys { Survey }
 
 with Fs, Disk, FileInfo, FileControl = FakeDisk.new()
@@ -9,7 +10,7 @@ with Fs, Disk, FileInfo, FileControl = FakeDisk.new()
 fn listed(paths: [Text], joins: Bool = false) -> List<Text> {
   for path in paths { Fs.write_file("inbox/{path}", "") }
   survey = Survey("inbox", io.Folder.open_to_read("inbox"), names.Policy { joins, merges: true })
-  report = survey.report(lists_all: false)
+  report = reports.describe(survey, lists_all: false)
   rest = report.cut_text("\n\nClashes:\n").1 else return []
   rest.cut_text("\n\n").0.lines().map(line => "{line.trim()}")
 }

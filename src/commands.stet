@@ -1,9 +1,9 @@
 import io
 import system
 import ./names
-import ./outlines
 import ./journals { Journal }
 import ./plans
+import ./reports
 import ./surveys { Survey }
 
 pub table Outcome | exit_code: u8 {
@@ -21,9 +21,10 @@ pub fn preview(path: Path, policy: names.Policy, lists_all: Bool) -> Outcome {
   top = io.Folder.open_to_read(path)
   _lock = top.lock(shared: true)
   survey = Survey(path, top, policy)
-  io.write_stdout(survey.report(lists_all))
+  io.write_stdout(reports.describe(survey, lists_all))
   if survey.has_work() {
-    io.write_stdout("To go ahead, run apply with the same options and --approve {survey.code()}\n")
+    code = reports.approval_code(survey)
+    io.write_stdout("To go ahead, run apply with the same options and --approve {code}\n")
   }
 
   :done
@@ -33,9 +34,9 @@ pub fn apply(path: Path, policy: names.Policy, lists_all: Bool, given_code: Text
   // The only plan that's carried out is the one whose code was approved.
   claim before carry_out(_, chosen) {
     if given_code is some(code) {
-      chosen.code() == code
+      reports.approval_code(chosen) == code
     } else {
-      last ask returned some(code) and chosen.code() == code
+      last ask returned some(code) and reports.approval_code(chosen) == code
     }
   }
 
@@ -46,7 +47,7 @@ pub fn apply(path: Path, policy: names.Policy, lists_all: Bool, given_code: Text
   _lock = top.lock()
   var survey = Survey(path, top, policy)
   if not survey.has_work() {
-    io.write_stdout(survey.report(lists_all))
+    io.write_stdout(reports.describe(survey, lists_all))
     return :done
   }
 
@@ -54,7 +55,7 @@ pub fn apply(path: Path, policy: names.Policy, lists_all: Bool, given_code: Text
 
   // The answer may have taken hours.
   if given_code is none { survey = Survey(path, top, policy) }
-  if survey.code() != approved {
+  if reports.approval_code(survey) != approved {
     return refuse("These aren't the changes that were approved, so preview them again.")
   }
 
@@ -63,11 +64,13 @@ pub fn apply(path: Path, policy: names.Policy, lists_all: Bool, given_code: Text
 
 // Returns the survey's code if the coordinator says yes.
 fn ask(survey: Survey, lists_all: Bool) -> Text? {
-  claim if succeeds and result is some(code) { code == survey.code() }
+  claim if succeeds and result is some(code) { code == reports.approval_code(survey) }
   claim if succeeds and result is not none { last confirm returned true }
-  claim before confirm(shown) { last Survey.report(_, _) returned report and report == shown }
+  claim before confirm(shown) {
+    last reports.describe(_, _) returned report and report == shown
+  }
 
-  if confirm(survey.report(lists_all)) { survey.code() } else { none }
+  if confirm(reports.describe(survey, lists_all)) { reports.approval_code(survey) } else { none }
 }
 
 fn confirm(changes: Str) -> Bool {
@@ -120,7 +123,7 @@ pub fn resume(path: Path) -> Outcome {
 }
 
 fn unknown_cleanup(journal: Journal) -> Text {
-  steps = journal.steps_left().map(step => "  {outlines.printable(step.description())}\n")
+  steps = journal.steps_left().map(step => "  {reports.printable(step.description())}\n")
   "This cleanup may have come from someone else, and its steps haven't been checked:\n"
     + steps.join("")
     + "Unless you began it, answer no and move {plans.work_folder} out of the folder.\n"
@@ -141,7 +144,7 @@ fn carry_out(top: io.Folder, survey: Survey) -> Outcome {
 fn finish(top: io.Folder, journal: Journal) -> Outcome {
   var outcome = Outcome.done
   journal.finish(top, surprise => {
-    io.print_error(outlines.printable(surprise.message()))
+    io.print_error(reports.printable(surprise.message()))
     outcome = :surprised
   }) catch e {
     io.print_error("unwrap-folders: {e}\nStopped partway. Put that right, and then run resume.")

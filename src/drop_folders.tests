@@ -7,6 +7,7 @@ import ./drawings { Batches, Drawing }
 import ./journals
 import ./names
 import ./plans { Step }
+import ./reports
 import ./steps
 import ./sticky
 import ./surveys { Survey }
@@ -37,7 +38,7 @@ fn send(files: [Text], theirs: [Text], drops: [Text], mode: Int = 0o1777) {
 fn tidy(policy: names.Policy = names.Policy {}) -> Text {
   survey = Survey("inbox", inbox(), policy)
   journals.begin(inbox(), survey).finish(inbox(), surprise => panic("{surprise.message()}"))
-  survey.report(lists_all: true)
+  reports.describe(survey, lists_all: true)
 }
 
 test "a shared drop folder with another user's file in it stays whole" {

@@ -2,6 +2,7 @@ import file_details
 import system { FakeDisk }
 import ./drawings { Batches }
 import ./names
+import ./reports
 import ./samples { Word, Words, paths_of }
 import ./surveys { Survey }
 
@@ -22,7 +23,7 @@ fn survey_of(files: [(Text, Text)], joins: Bool = false, merges: Bool = false) -
 
 // The new paths of the files that are said to mention a path that changes.
 fn warned_in(survey: Survey) -> List<Text> {
-  survey.report(lists_all: true).lines().filter_map(line => {
+  reports.describe(survey, lists_all: true).lines().filter_map(line => {
     "{(try line.strip_suffix("  [its links may break: it mentions a path that changes]")).trim()}"
   })
 }
@@ -171,7 +172,7 @@ test "a file that can't be read is named once, unless it's an office file" {
     file_details.chmod("inbox/{name}", 0)
   }
 
-  expect survey_of([("Export/a", "")]).report(lists_all: true).contains("""
+  expect reports.describe(survey_of([("Export/a", "")]), lists_all: true).contains("""
     Links:
       a.csv  [its links may break: you may not read it]
       b.htm  [its links may break: you may not read it]

@@ -1,29 +1,14 @@
-// Draws the before-and-after outline that the coordinator approves.
-import printf
-import ./layouts { Layout }
-import ./trees { Id, Tree }
-
-// A folder's other files, and a page's other links, are only counted. Files that will be deleted
-// are always listed.
-pub const items_listed = 5
+// Draws a tree as it is, or as it will be.
+part of reports
 
 type Side = before | after
 type Outline { tree: read Tree, layout: read Layout, lists_all: Bool, text: Text = "" }
 
-pub fn draw(tree: Tree, layout: Layout, lists_all: Bool) -> Text {
+fn draw(tree: Tree, layout: Layout, side: Side, lists_all: Bool) -> Text {
   var outline = Outline { tree, layout, lists_all }
-  outline.add_side(:before, "Before")
-  outline.add_side(:after, "After")
+  outline.text.add("  {outline.label(side, tree.top())}\n")
+  outline.add_contents(side, tree.top(), "  ")
   outline.text
-}
-
-// Volunteers choose the names, so one mustn't be able to forge a line of the outline.
-pub fn printable(name: Str) -> Text { printf.replace_control_chars(name) }
-
-fn Outline.add_side(edit self, side: Side, title: Str) {
-  @text.add("{title}:\n  {@label(side, @tree.top())}\n")
-  @add_contents(side, @tree.top(), "  ")
-  @text.add("\n")
 }
 
 fn Outline.add_contents(edit self, side: Side, folder: Id, indent: Str) {

@@ -1,15 +1,13 @@
 // A look at a folder, and the changes that are proposed for it.
 import io
 import ./clashes { Clash }
-import ./digests
 import ./findings { Findings }
 import ./holders
 import ./layouts { Layout }
 import ./names
-import ./outlines { printable }
 import ./plans { Plan }
 import ./scanner
-import ./trees { Id, Tree }
+import ./trees { Tree }
 
 pub data Survey { tree: Tree, layout: Layout, unsettled: List<Clash>, links: Findings, plan: Plan }
 
@@ -39,61 +37,3 @@ pub fn Survey.new(path: Path, top: io.Folder, policy: names.Policy) -> Survey {
 }
 
 pub fn Survey.has_work(self) -> Bool { not @plan.stages.is_empty() }
-
-// Names this exact plan and the warnings that come with it, so that approving it approves no other.
-pub fn Survey.code(self) -> Text { digests.of(@plan.digest() + @warnings()).first_bytes(16) }
-
-pub fn Survey.report(self, lists_all: Bool) -> Text {
-  outlines.draw(@tree, @layout, lists_all)
-    + clashes.section(@layout, @unsettled)
-    + @link_changes(lists_all)
-    + @totals()
-}
-
-fn Survey.link_changes(self, lists_all: Bool) -> Text {
-  var text = ""
-  for rewrite in @links.rewrites {
-    text.add("  {printable(@layout.path(rewrite.holder))}\n")
-    listed = if lists_all { rewrite.edits.size } else { outlines.items_listed }
-    for change in rewrite.edits.first_items(listed) {
-      (before, after) = (change.link.written.utf8_lossy(), change.adjusted.utf8_lossy())
-      text.add("    {printable(before)}  ->  {printable(after)}\n")
-    }
-
-    unlisted = rewrite.edits.size - listed
-    if unlisted > 0 {
-      text.add("    … {unlisted.with_noun("more link", "more links")}\n")
-    }
-  }
-
-  text.add(@warnings())
-  if text.is_empty() { "" } else { "Links:\n{text}\n" }
-}
-
-fn Survey.warnings(self) -> Text {
-  lines = @links.hindered.map(((holder, hindrance)) => {
-    "  {printable(@layout.path(holder))}  [its links may break: {hindrance.note}]\n"
-  })
-
-  if @links.office_files == 0 { return lines.join("") }
-  lines.join("")
-    + "  Office files, PDFs and shortcuts, whose links may break: {@links.office_files}\n"
-}
-
-fn Survey.totals(self) -> Text {
-  if not @has_work() { return "Nothing to change.\n" }
-
-  var moved = 0, folders = 0, litter = 0
-  for id: Id, node in @tree.nodes {
-    if @layout.survives(id) {
-      if @layout.places[id].parent != node.parent { moved += 1 }
-    } else if node.kind is :folder {
-      folders += 1
-    } else {
-      litter += 1
-    }
-  }
-
-  "This moves {moved.with_noun("item", "items")}, removes {folders.with_noun("folder", "folders")}"
-    + " and deletes {litter.with_noun("litter file", "litter files")}.\n"
-}

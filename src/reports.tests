@@ -3,7 +3,9 @@ import ./samples { tree_of }
 
 fn drawn(paths: [Text], lists_all: Bool = false) -> Text {
   tree = tree_of(paths)
-  draw(tree, Layout(tree, names.Policy {}), lists_all)
+  layout = Layout(tree, names.Policy {})
+  section("Before", draw(tree, layout, :before, lists_all))
+    + section("After", draw(tree, layout, :after, lists_all))
 }
 
 test "a long folder is abridged, but never what will be deleted" {
