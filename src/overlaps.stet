@@ -1,4 +1,10 @@
-// Keeps a new cleanup out of one that's unfinished, since it would strand the steps that are left.
+// Keeps a new cleanup from overlapping one that's unfinished, since it would strand the steps that
+// are left. A run looks for another's work folder twice:
+// - The scan looks, with `check_above` and `check_entry`, so that no outline of a half-cleaned tree
+//   is ever shown. A preview has only this look.
+// - Another cleanup may begin after the scan, since a lock covers just one folder. So once a run
+//   has made its own work folder, it looks again, with `check_above` and `check_below`. Of two runs
+//   that start at once, at least one then sees the other.
 import io
 import system
 import unix
@@ -29,7 +35,13 @@ fn has_work_folder(folder: Str) -> Bool {
   io.exists(path) catch io.Error { reason: :denied, .. } { false }
 }
 
-// Fails if a folder below `top` has gained a work folder since the scan.
+// Fails if `name`, which the scan has listed in `folder`, is a work folder's.
+pub fn check_entry(folder: io.Folder, name: Str) {
+  if name == work_folder { fail Unfinished { folder: folder.name } }
+}
+
+// Fails if a folder below `top` has gained a work folder since the scan. The one in `top` is this
+// run's own.
 pub fn check_below(top: io.Folder, tree: Tree) {
   for id: Id, node in tree.nodes {
     if id == tree.top() or node.kind is not :folder or not node.was_listed() { continue }

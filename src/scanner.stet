@@ -5,8 +5,7 @@ import system
 import unix
 import ./mac_litter
 import ./names
-import ./overlaps { Unfinished }
-import ./plans
+import ./overlaps
 import ./sticky
 import ./trees { Id, Tree }
 
@@ -35,7 +34,7 @@ fn Scanner.read_folder(edit self, folder: io.Folder, id: Id) {
   for entry in folder.list() {
     invariant @policy == old @policy and @tree.has_listed_litter(@policy)
 
-    if entry.name == plans.work_folder { fail Unfinished { folder: folder.name } }
+    overlaps.check_entry(folder, entry.name)
     child = @tree.add(id, entry.name, @kind_of(folder, entry))
     if is_restricted and sticky.is_anothers(folder, entry.name) { @tree.pin(child) }
     if entry.stat.kind is not :folder { continue }

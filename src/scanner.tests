@@ -1,4 +1,5 @@
 import system { FakeDisk }
+import ./overlaps { Unfinished }
 
 with Fs, Disk, FileInfo, FileControl = FakeDisk.new()
 
