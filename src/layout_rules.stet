@@ -281,8 +281,8 @@ spec fn Layout.is_below(self, tree: Tree, id: Id, folder: Id) -> Bool {
   @parent(id) is some(parent) and tree.is_within(parent, folder)
 }
 
-// Nothing has moved, gone or been renamed.
-spec fn Layout.is_as_sound_as(self, earlier: Layout) -> Bool {
+// Nothing has moved, gone or been renamed, so what was whole still is.
+spec fn Layout.is_unmoved_since(self, earlier: Layout) -> Bool {
   identical(@heirs, earlier.heirs)
     and @places.items.size == earlier.places.items.size
     and (every id: Id {

@@ -155,7 +155,12 @@ fn Layout.tidy(edit self, tree: Tree, policy: names.Policy, folder: Id, mirrored
     if tree.nodes[child].kind is not :folder { continue }
     is_mirror = tree.nodes[child].name == "__MACOSX"
     spec earlier = self
-    @tidy(tree, policy, child, if is_mirror { folder } else { namesake(tree, mirrored, child) })
+    @tidy(
+      tree,
+      policy,
+      child,
+      if is_mirror { folder } else { real_counterpart(tree, mirrored, child) },
+    )
     prove tree.is_within(child, folder)
     prove @moves_only_within(earlier, tree, folder)
     prove every later in at + 1..children.size { @is_untouched(tree, children[later]) } by {
@@ -169,7 +174,9 @@ fn Layout.tidy(edit self, tree: Tree, policy: names.Policy, folder: Id, mirrored
     or (policy.merges and @merge_first(tree, policy, folder, edit blockers)) {}
 }
 
-fn namesake(tree: Tree, parent: Id?, folder: Id) -> Id? {
+// The real folder that `folder`, below __MACOSX, is named after. `parent` is the one that its
+// parent is named after.
+fn real_counterpart(tree: Tree, parent: Id?, folder: Id) -> Id? {
   claim if result is some(real) {
     tree.has(real)
       and tree.has(folder)
@@ -193,7 +200,7 @@ pub fn Layout.name_key(self, id: Id) -> Text { unicode.name_key(@places[id].name
 
 fn Layout.keep(edit self, folder: Id, obstacle: Obstacle) {
   require @survives(folder)
-  claim @is_as_sound_as(old self)
+  claim @is_unmoved_since(old self)
 
   @places[folder].fate = :kept(obstacle)
 }
@@ -222,7 +229,7 @@ fn Layout.lift(edit self, tree: Tree, source: Id, target: Id, fate: Fate, heir: 
 }
 
 fn Layout.drop_gone(edit self, folder: Id) {
-  claim @is_as_sound_as(old self)
+  claim @is_unmoved_since(old self)
 
   @places[folder].contents = @places[folder].contents.filter(id => @survives(id))
 }

@@ -135,7 +135,7 @@ fn Layout.merge(
 }
 
 fn Layout.note_arrivals(edit self, tree: Tree, folder: Id) {
-  claim @is_as_sound_as(old self)
+  claim @is_unmoved_since(old self)
 
   if @places[folder].fate is :kept(:named) and @has_real_files(tree, folder) {
     @places[folder].fate = :stays

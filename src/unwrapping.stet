@@ -20,7 +20,7 @@ fn Layout.unwrap_children(
   var needless = Map<Id, Unwrapping>()
   for child in subfolders {
     invariant @is_tidied_from(old self, tree, policy, folder)
-    invariant @is_as_sound_as(old self)
+    invariant @is_unmoved_since(old self)
     invariant every id, going in needless {
       @may_go_into(tree, policy, id, going.heir)
         and @parent(id) == folder
@@ -30,7 +30,7 @@ fn Layout.unwrap_children(
 
     if tree.nodes[child].shield is not none { continue }
     contents = @real_contents(tree, child)
-    real = namesake(tree, mirrored, child)
+    real = real_counterpart(tree, mirrored, child)
     inner = @lone_subfolder(tree, child)
     facts = verdicts.Facts {
       name: tree.nodes[child].name,
