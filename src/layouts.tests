@@ -289,6 +289,12 @@ test "a folder is said to have no real files until it receives one" {
     == if is_real { :stays } else { :kept(:named) }
 }
 
+test "a numbered folder is a wrapper only around a folder with the rest of its name" {
+  beside = each("Durham/b", "Durham/Gateshead/b")
+  expect tidied(["Durham/Ash (1)/ASH/a", beside]) == ["Durham/ASH/a", beside]
+  expect is_left_alone([each("Durham/Durham (1)/a", "Durham/Durham (1)/Ash/a"), beside])
+}
+
 test "a numbered download goes with its litter, even if it has no real files" {
   expect tidied(["Ash (1)/ASH/Thumbs.db", "Ash (1)/.DS_Store"]) == ["ASH/Thumbs.db"]
   expect tidied(["Ash (2)/Ash (1)/Ash (1)/ash/a"]) == ["ash/a"]

@@ -66,7 +66,7 @@ fn Item.why_it_goes(self, folder: Item) -> verdicts.Reason? {
     name: @node.name,
     parent_name: folder.node.name,
     is_empty: @real().is_empty(),
-    lone_subfolder: none,
+    downloaded: none,
     has_folders_beside: folder.without(self).any(other => other.node.kind is :folder),
     mirrors_a_folder: false,
   }

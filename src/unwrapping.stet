@@ -31,17 +31,17 @@ fn Layout.unwrap_children(
     if tree.nodes[child].shield is not none { continue }
     contents = @real_contents(tree, child)
     real = real_counterpart(tree, mirrored, child)
-    inner = @lone_subfolder(tree, child)
+    inner = @downloaded(tree, child)
     facts = verdicts.Facts {
       name: tree.nodes[child].name,
       parent_name: tree.nodes[folder].name,
       is_empty: contents.is_empty(),
-      lone_subfolder: if inner is some(id) { tree.nodes[id].name } else { none },
+      downloaded: if inner is some(id) { tree.nodes[id].name } else { none },
       has_folders_beside: subfolders.size > 1,
       mirrors_a_folder: real is not none,
     }
 
-    heir = @downloaded(tree, child) else folder
+    heir = inner else folder
     proof namesake_may_go(self, tree, policy, child, heir)
     proof needless_may_go(self, tree, policy, child, folder, facts.is_empty, real)
     prove if verdicts.why_needless(facts, policy) is not none {

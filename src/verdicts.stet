@@ -11,14 +11,10 @@ pub table Reason | note: Str {
 pub data Facts {
   name: Str,
   parent_name: Str,
-  is_empty: Bool,        // apart from litter
-  lone_subfolder: Str?,  // the name of all that it holds apart from litter, if that's one folder
+  is_empty: Bool,    // apart from litter
+  downloaded: Str?,  // the name of the folder inside it, if it's a numbered download
   has_folders_beside: Bool,
   mirrors_a_folder: Bool,  // it's below __MACOSX, and the folder that it's named after exists
-}
-
-fn Facts.is_download(self) -> Bool {
-  @lone_subfolder is some(inner) and names.is_download_of(@name, inner)
 }
 
 spec fn has_year(name: Str) -> Bool {
@@ -31,8 +27,9 @@ spec fn has_year(name: Str) -> Bool {
 }
 
 pub fn why_needless(folder: Facts, policy: names.Policy) -> Reason? {
-  spec is_said_inside =
-    folder.lone_subfolder is some(inner) and names.is_numbered(folder.name, inner)
+  proved require if folder.downloaded is some(inner) { names.is_numbered(folder.name, inner) }
+
+  spec is_said_inside = folder.downloaded is some(inner) and names.is_numbered(folder.name, inner)
   spec is_said_elsewhere = names.are_alike(folder.name, folder.parent_name)
     or (folder.is_empty and folder.mirrors_a_folder)
     or is_said_inside
@@ -66,7 +63,7 @@ pub fn why_needless(folder: Facts, policy: names.Policy) -> Reason? {
     return if says_nothing { :only_litter } else { none }
   }
 
-  if is_wrapper or folder.is_download() { return :wrapper }
+  if is_wrapper or folder.downloaded is not none { return :wrapper }
 
   // Beside Durham/Gateshead, Durham/Durham is a parish in a county, and not a repeat.
   if is_repeat and not folder.has_folders_beside { :repeat } else { none }

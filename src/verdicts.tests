@@ -2,13 +2,13 @@ fn in_durham(
   name: Str,
   is_empty: Bool = false,
   has_folders_beside: Bool = false,
-  lone_subfolder: Str? = none,
+  downloaded: Str? = none,
 ) -> Reason? {
   facts = Facts {
     name,
     parent_name: "Durham",
     is_empty,
-    lone_subfolder,
+    downloaded,
     has_folders_beside,
     mirrors_a_folder: false,
   }
@@ -28,9 +28,7 @@ test "an empty folder is needless unless it may name a place or a year" {
   expect in_durham(each("Gateshead", "Scans 1841"), is_empty: true) is none
 }
 
-test "a numbered folder is a wrapper only around a folder with the rest of its name" {
-  expect in_durham("Ash (1)", has_folders_beside: each(false, true), lone_subfolder: "ASH")
-    == :wrapper
+test "a numbered folder is a wrapper only if it's a download" {
+  expect in_durham("Ash (1)", has_folders_beside: each(false, true), downloaded: "ASH") == :wrapper
   expect in_durham("Durham (1)") is none
-  expect in_durham("Durham (1)", lone_subfolder: "Ash") is none
 }
