@@ -165,6 +165,21 @@ spec fn Layout.may_go_into(self, tree: Tree, policy: names.Policy, source: Id, t
     }
 }
 
+// `child` is in `folder`, and `heir` may take its place. That's `folder`, or a folder in `child`.
+spec fn Layout.may_unwrap(
+  self,
+  tree: Tree,
+  policy: names.Policy,
+  child: Id,
+  folder: Id,
+  heir: Id,
+) -> Bool {
+  @may_go_into(tree, policy, child, heir)
+    and @parent(child) == folder
+    and child != folder
+    and (heir == folder or @parent(heir) == child)
+}
+
 proof fn namesake_may_go(layout: Layout, tree: Tree, policy: names.Policy, source: Id, target: Id) {
   require layout.heirs_have_names(tree, policy)
   require tree.has(source), is_plain_folder(tree.nodes[source]), tree.is_folder(target)

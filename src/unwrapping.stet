@@ -16,47 +16,7 @@ fn Layout.unwrap_children(
   proved require if mirrored is some(real) { tree.depth(real) < tree.depth(folder) }
   claim @is_tidied_from(old self, tree, policy, folder)
 
-  subfolders = @subfolders(tree, folder)
-  var needless = Map<Id, Unwrapping>()
-  for child in subfolders {
-    invariant @is_tidied_from(old self, tree, policy, folder)
-    invariant @is_unmoved_since(old self)
-    invariant every id, going in needless {
-      @may_go_into(tree, policy, id, going.heir)
-        and @parent(id) == folder
-        and id != folder
-        and (going.heir == folder or @parent(going.heir) == id)
-    }
-
-    if tree.nodes[child].shield is not none { continue }
-    contents = @real_contents(tree, child)
-    real = real_counterpart(tree, mirrored, child)
-    inner = @downloaded(tree, child)
-    facts = verdicts.Facts {
-      name: tree.nodes[child].name,
-      parent_name: tree.nodes[folder].name,
-      is_empty: contents.is_empty(),
-      downloaded: if inner is some(id) { tree.nodes[id].name } else { none },
-      has_folders_beside: subfolders.size > 1,
-      mirrors_a_folder: real is not none,
-    }
-
-    heir = inner else folder
-    proof namesake_may_go(self, tree, policy, child, heir)
-    proof needless_may_go(self, tree, policy, child, folder, facts.is_empty, real)
-    prove if verdicts.why_needless(facts, policy) is not none {
-      @may_go_into(tree, policy, child, heir)
-    }
-
-    match verdicts.why_needless(facts, policy) {
-      none => if facts.is_empty { @keep(child, :named) }
-      some(reason) => match @obstacle_to_removing(tree, child) {
-        none => needless[child] = Unwrapping { reason, heir }
-        some(obstacle) => @keep(child, obstacle)
-      }
-    }
-  }
-
+  needless = @find_needless(tree, policy, folder, mirrored)
   if needless.is_empty() { return false }
 
   clashing = @clashing(tree, folder, needless.keys())
@@ -74,6 +34,82 @@ fn Layout.unwrap_children(
 
   @drop_gone(folder)
   needless.any((child, _) => not clashing.has(child))
+}
+
+// The subfolders that go unless their contents clash. One that stays is marked with its obstacle.
+fn Layout.find_needless(
+  edit self,
+  tree: Tree,
+  policy: names.Policy,
+  folder: Id,
+  mirrored: Id?,
+) -> Map<Id, Unwrapping> {
+  proved require @is_tidy(tree, policy), @holds_only_its_own(tree, folder), tree.is_folder(folder)
+  proved require if mirrored is some(real) { tree.depth(real) < tree.depth(folder) }
+  claim @is_tidied_from(old self, tree, policy, folder)
+  claim every id, going in result { @may_unwrap(tree, policy, id, folder, going.heir) }
+
+  subfolders = @subfolders(tree, folder)
+  parent = Parent { id: folder, mirrored, has_several_folders: subfolders.size > 1 }
+  var needless = Map<Id, Unwrapping>()
+  for child in subfolders {
+    invariant @is_tidied_from(old self, tree, policy, folder)
+    invariant @is_unmoved_since(old self)
+    invariant every id, going in needless { @may_unwrap(tree, policy, id, folder, going.heir) }
+
+    match @judge(tree, policy, child, parent) {
+      :stays => {}
+      :kept(obstacle) => @keep(child, obstacle)
+      :goes(going) => needless[child] = going
+    }
+  }
+
+  needless
+}
+
+// A folder whose subfolders are being judged. Below __MACOSX, `mirrored` is the real one for it.
+data Parent { id: Id, mirrored: Id?, has_several_folders: Bool }
+
+type Judgment = stays | kept(Obstacle) | goes(Unwrapping)
+
+fn Layout.judge(self, tree: Tree, policy: names.Policy, child: Id, parent: Parent) -> Judgment {
+  proved require @is_tidy(tree, policy), @holds_only_its_own(tree, parent.id)
+  proved require tree.is_folder(parent.id), tree.is_folder(child), @parent(child) == parent.id
+  proved require if parent.mirrored is some(real) { tree.depth(real) < tree.depth(parent.id) }
+  claim if result is :goes(going) { @may_unwrap(tree, policy, child, parent.id, going.heir) }
+
+  if tree.nodes[child].shield is not none { return :stays }
+
+  downloaded = @downloaded(tree, child)
+  facts = @facts_about(tree, child, parent, downloaded)
+  reason = verdicts.why_needless(facts, policy) else {
+    return if facts.is_empty { :kept(:named) } else { :stays }
+  }
+
+  if @obstacle_to_removing(tree, child) is some(obstacle) { return :kept(obstacle) }
+
+  heir = downloaded else parent.id
+  spec real = real_counterpart(tree, parent.mirrored, child)
+  proof namesake_may_go(self, tree, policy, child, heir)
+  proof needless_may_go(self, tree, policy, child, parent.id, facts.is_empty, real)
+  :goes(Unwrapping { reason, heir })
+}
+
+fn Layout.facts_about(
+  self,
+  tree: Tree,
+  child: Id,
+  parent: Parent,
+  downloaded: Id?,
+) -> verdicts.Facts {
+  verdicts.Facts {
+    name: tree.nodes[child].name,
+    parent_name: tree.nodes[parent.id].name,
+    is_empty: @real_contents(tree, child).is_empty(),
+    downloaded: if downloaded is some(inner) { tree.nodes[inner].name } else { none },
+    has_folders_beside: parent.has_several_folders,
+    mirrors_a_folder: real_counterpart(tree, parent.mirrored, child) is not none,
+  }
 }
 
 // The needless folders that hold a name which another entry of `folder` has, or would lift. Case is
