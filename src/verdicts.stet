@@ -17,41 +17,24 @@ pub data Facts {
   mirrors_a_folder: Bool,  // it's below __MACOSX, and the folder that it's named after exists
 }
 
-spec fn has_year(name: Str) -> Bool {
-  any at in 3..name.size {
-    name[at - 3] is '1' | '2'
-      and name[at - 2] is '0'..='9'
-      and name[at - 1] is '0'..='9'
-      and name[at] is '0'..='9'
-  }
-}
-
 pub fn why_needless(folder: Facts, policy: names.Policy) -> Reason? {
   proved require if folder.downloaded is some(inner) { names.is_numbered(folder.name, inner) }
 
-  spec is_said_inside = folder.downloaded is some(inner) and names.is_numbered(folder.name, inner)
-  spec is_said_elsewhere = names.are_alike(folder.name, folder.parent_name)
+  spec is_said_elsewhere = names.says_as_much(folder.parent_name, folder.name)
     or (folder.is_empty and folder.mirrors_a_folder)
-    or is_said_inside
+    or (folder.downloaded is some(inner) and names.is_numbered(folder.name, inner))
 
-  // Whatever is on the lists, a year never goes unless another folder has the same name and years.
-  claim if has_year(folder.name) and not is_said_elsewhere { result is none }
-
-  // Nor does a name that's on no list.
-  claim if result is not none {
-    is_said_elsewhere
-      or policy.is_wrapper(folder.name)
-      or (folder.is_empty and names.is_label(folder.name))
+  // Unless another folder has the same name and years, a name goes only if it's on a list and has
+  // no year. This doesn't rely on the code that matches names.
+  claim if result is not none and not is_said_elsewhere {
+    names.has_no_year(folder.name)
+      and (policy.lists_wrapper(names.wording(folder.name))
+        or (folder.is_empty and names.lists_label(names.wording(folder.name))))
   }
 
-  // The same, without relying on the code that matches names.
-  claim if result is not none {
-    names.says_as_much(folder.parent_name, folder.name)
-      or (folder.is_empty and folder.mirrors_a_folder)
-      or is_said_inside
-      or (names.has_no_year(folder.name)
-        and (policy.lists_wrapper(names.wording(folder.name))
-          or (folder.is_empty and names.lists_label(names.wording(folder.name)))))
+  // That code has to agree, and it also keeps a name with two digits in a row, such as "Export 51".
+  claim if result is not none and not is_said_elsewhere {
+    policy.is_wrapper(folder.name) or (folder.is_empty and names.is_label(folder.name))
   }
 
   claim if policy.is_wrapper(folder.name) { result is not none }
