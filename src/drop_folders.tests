@@ -3,6 +3,7 @@ import file_details
 import io
 import system { FakeDisk }
 import unix { FakeProcess }
+import ./cleanups { clean_up, inbox }
 import ./drawings { Batches, Drawing }
 import ./journals
 import ./names
@@ -19,7 +20,6 @@ const volunteer = 1001
 with Fs, Disk, FileInfo, FileControl = FakeDisk.new(),
   Process = FakeProcess { own_user: coordinator }
 
-fn inbox() -> io.Folder { io.Folder.open_to_edit("inbox") }
 fn paths_left() -> List<Text> { inbox().walk("", _ => true).map(entry => entry.name) }
 
 // Everything is the coordinator's, apart from `theirs`. Each file holds a link to Export/a.
@@ -34,17 +34,14 @@ fn send(files: [Text], theirs: [Text], drops: [Text], mode: Int = 0o1777) {
   Fs.user = coordinator
 }
 
-// Returns the outline.
-fn tidy(policy: names.Policy = names.Policy {}) -> Text {
-  survey = Survey("inbox", inbox(), policy)
-  journals.begin(inbox(), survey).finish(inbox(), surprise => panic("{surprise.message()}"))
-  reports.describe(survey, lists_all: true)
+fn report_of_cleanup(policy: names.Policy = names.Policy {}) -> Text {
+  reports.describe(clean_up(policy), lists_all: true)
 }
 
 test "a shared drop folder with another user's file in it stays whole" {
   uploads: List<Text> = ["Uploads/a.csv", "Uploads/b.csv", "Uploads/c.csv"]
   send(uploads + ["Export/a"], theirs: ["Uploads", "Uploads/b.csv"], drops: ["Uploads"])
-  expect tidy().contains("Uploads/  [kept: something in it can't be moved]")
+  expect report_of_cleanup().contains("Uploads/  [kept: something in it can't be moved]")
   expect paths_left() == ["Uploads"] + uploads + ["a"]
 }
 
@@ -54,7 +51,7 @@ test "a folder that I may not remove, or whose litter I may not delete, stays wi
     theirs: ["", "Export", "Kent", "Temp", "Temp/Thumbs.db", "York", "York/Thumbs.db"],
     drops: ["", "Temp", "York"],
   )
-  (sent, outline) = (paths_left(), tidy(names.Policy { joins: true }))
+  (sent, outline) = (paths_left(), report_of_cleanup(names.Policy { joins: true }))
   expect paths_left() == sent
   for name in ["Export", "Kent"] {
     expect outline.contains("{name}/  [kept: you may not remove it]")
@@ -69,14 +66,14 @@ test "a folder that I may not remove can still be tidied, and receive a merge" {
   send(["Ash/Temp/a", "Export/Ash/b"], theirs: ["", "Ash", "Ash/Temp/a", "Export/Ash/b"], drops: [
     "",
   ])
-  _ = tidy(names.Policy { merges: true })
+  _ = clean_up(names.Policy { merges: true })
   expect paths_left() == ["Ash", "Ash/a", "Ash/b"]
 }
 
 test "a page that I may not replace where it ends up is left, and warned of" {
   send(["Export/a", "Temp/j.md", "i.md", "k.md"], theirs: ["", "Temp/j.md", "i.md"], drops: [""])
   Fs.write_file("inbox/Temp/j.md", "[a](../Export/a)")
-  outline = tidy()
+  outline = report_of_cleanup()
   for page in ["i.md", "j.md"] {
     expect outline.contains("  {page}  [its links may break: you may not replace it]\n")
   }
@@ -88,7 +85,8 @@ test "a page that I may not replace where it ends up is left, and warned of" {
 test "another user's page in my own drop folder is adjusted, unless anyone could have put it there" {
   (mode, expected) = each((0o1775, "[a](a)"), (0o1777, "[a](Export/a)"))
   send(["Export/a", "i.md"], theirs: ["i.md"], drops: [""], mode: mode)
-  expect tidy().contains("i.md  [its links may break: you may not replace it]") == (mode == 0o1777)
+  expect report_of_cleanup().contains("i.md  [its links may break: you may not replace it]")
+    == (mode == 0o1777)
   expect inbox().read_text("i.md") == expected
 }
 

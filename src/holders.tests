@@ -1,21 +1,12 @@
 import system { FakeDisk }
-import ./journals
+import ./cleanups { cleaned }
 import ./names
 import ./surveys { Survey }
 
 with Fs, Disk, FileInfo, FileControl = FakeDisk.new()
 
-// Returns the inbox once it has been tidied.
-fn tidied(files: [(Text, Text)], policy: names.Policy = names.Policy {}) -> io.Folder {
-  for (path, contents) in files { Fs.write_file("inbox/{path}", contents) }
-  top = io.Folder.open_to_edit("inbox")
-  journal = journals.begin(top, Survey("inbox", top, policy))
-  journal.finish(top, surprise => panic("{surprise.message()}"))
-  top
-}
-
 test "litter is kept if a link leads to it from litter that's kept" {
-  top = tidied(
+  top = cleaned(
     [
       ("i.md", "[a](Export/old1.md)"),
       ("Export/old1.md", "[b](old2.md)"),
@@ -39,7 +30,7 @@ test "each kind of document is adjusted" {
     ("i.markdown", "[a]: @"),
     ("i.ged", "1 FILE @"),
   )
-  top = tidied([("Export/{name}", text.replace("@", "../Temp/a")), ("Temp/a", "")])
+  top = cleaned([("Export/{name}", text.replace("@", "../Temp/a")), ("Temp/a", "")])
   expect top.read_text(name) == text.replace("@", "a")
 }
 
@@ -51,12 +42,12 @@ test "a name that comes to begin a link isn't misread" {
     ("i.md", "[a](@)", "<p1>"),
     ("i.htm", "<a href=@>", "'41"),
   )
-  top = tidied([(holder, text.replace("@", "Export/{name}")), ("Export/{name}", "")])
+  top = cleaned([(holder, text.replace("@", "Export/{name}")), ("Export/{name}", "")])
   expect top.read_text(holder) == text.replace("@", "./{name}")
 }
 
 test "a joined name can't end the address that it's put in" {
-  top = tidied(
+  top = cleaned(
     [("i.md", "[a](Kent) <a href='Kent'>"), ("Kent/St Mary's (#1?) & 5%/a", "")],
     names.Policy { joins: true },
   )
@@ -71,12 +62,12 @@ test "a transcription's words aren't taken for a Markdown link" {
     "[sic](Export/import of wool)",
     "a](Export)",
   )
-  expect tidied([("i.md", text), ("Export/a", "")]).read_text("i.md") == text
+  expect cleaned([("i.md", text), ("Export/a", "")]).read_text("i.md") == text
 }
 
 test "a Markdown link is adjusted in a quote, over two lines or after code" {
   text = each("> [a]: @", "[a]:\n  @", "- ```\n  x\n  ```\n\n[a](@)", "`x\ny` [a](@) `z`")
-  top = tidied([("i.md", text.replace("@", "Export/a")), ("Export/a", "")])
+  top = cleaned([("i.md", text.replace("@", "Export/a")), ("Export/a", "")])
   expect top.read_text("i.md") == text.replace("@", "a")
 }
 
@@ -135,7 +126,7 @@ fn picked(pieces: [Text], picks: [u8]) -> List<Text> {
 fn expect_only_links_change(holder: Str, text: Str, folder: Str, spelling: Str) {
   (before, after) = ("{spelling}/Export/a", "{spelling}/a")
   template = text.replace("$", before)
-  top = tidied([(holder, with_address(template, before)), ("{folder}/Export/a", "")])
+  top = cleaned([(holder, with_address(template, before)), ("{folder}/Export/a", "")])
   expect top.read_text(holder) == with_address(template, after)
 }
 
@@ -169,7 +160,7 @@ test "a page's or a style sheet's link is adjusted however it's quoted" {
     ("i.css", `p { content: "/*"; background: url("Mary's/@") }`),
     ("i.htm", `<meta http-equiv=refresh content="0; url = Mary's/@">`),
   )
-  top = tidied([(holder, text.replace("@", "Export/a")), ("Mary's/Export/a", "")])
+  top = cleaned([(holder, text.replace("@", "Export/a")), ("Mary's/Export/a", "")])
   expect top.read_text(holder) == text.replace("@", "a")
 }
 
@@ -221,13 +212,13 @@ test "in any page, the links change and nothing else does" (picks: List<u8>, sty
 }
 
 test "a GEDCOM path that goes on in a CONC line is adjusted" {
-  top = tidied([("i.ged", "1 FILE New Fol\n2 CONC der/a\n"), ("New Folder/a", "")])
+  top = cleaned([("i.ged", "1 FILE New Fol\n2 CONC der/a\n"), ("New Folder/a", "")])
   expect top.read_text("i.ged") == "1 FILE a\n"
 }
 
 test "GEDCOM 7 doubles only an @ that begins a path" {
   file = "1 GEDC\n2 VERS 7.0\n1 FILE @@a/Export/p\n1 FILE Export/@b\n"
-  top = tidied([("i.ged", file), ("@a/Export/p", ""), ("Export/@b", "")])
+  top = cleaned([("i.ged", file), ("@a/Export/p", ""), ("Export/@b", "")])
   expect top.read_text("i.ged") == "1 GEDC\n2 VERS 7.0\n1 FILE @@a/p\n1 FILE ./@b\n"
 }
 
@@ -240,7 +231,7 @@ test "a path that's broken over two lines, anywhere, leads where it did" {
   path = "../../Export/a"
   at = each(1..path.size)
   broken = text.replace("@", "{path[..at]}{gap}{path[at..]}")
-  top = tidied([("Kent/Ash/{holder}", broken), ("Export/a", "")])
+  top = cleaned([("Kent/Ash/{holder}", broken), ("Export/a", "")])
   expect top.read_text("Kent/Ash/{holder}").replace(gap, "") == text.replace("@", "../../a")
 }
 
@@ -258,7 +249,7 @@ test "in any GEDCOM file, the links change and nothing else does" (picks: List<u
 
 test "a link that Windows wrote with a curly apostrophe is adjusted" {
   Fs.write_file("inbox/i.ged", concat(["1 FILE Mary", [0x92], `s\Export\a`]))
-  expect tidied([("Mary\u{2019}s/Export/a", "")]).read("i.ged")
+  expect cleaned([("Mary\u{2019}s/Export/a", "")]).read("i.ged")
     == concat(["1 FILE Mary", [0x92], `s\a`])
 }
 
@@ -279,7 +270,7 @@ test "a GEDCOM link in Windows-1252 stays so when it's joined or merged" {
     "LN/b",
   ]))
   sent: List<(Text, Text)> = [("Münster/1841/p1", ""), ("Köln/a", ""), ("Export/KÖLN/b", "")]
-  expect Text.from_latin1(tidied(sent, names.Policy { joins: true, merges: true }).read("i.ged"))
+  expect Text.from_latin1(cleaned(sent, names.Policy { joins: true, merges: true }).read("i.ged"))
     == "0 HEAD\n1 CHAR ANSI\n0 OBJE\n1 FILE Münster - 1841\\p1\n1 FILE Köln/b"
 }
 
@@ -287,7 +278,7 @@ test "a GEDCOM link in Windows-1252 stays so when it's joined or merged" {
 fn joined_in_ansi(link: Str, folders: Str) -> Text? {
   start = "0 HEAD\n1 CHAR ANSI\n0 OBJE\n1 FILE "
   Fs.write_file("inbox/i.ged", concat([start, link.char_list().map(char => u8(Int(char)))]))
-  top = tidied([("{folders}/a", "")], names.Policy { joins: true })
+  top = cleaned([("{folders}/a", "")], names.Policy { joins: true })
   after = Text.from_latin1(top.read("i.ged")[start.size..])
   if after == link { none } else { after }
 }

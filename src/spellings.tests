@@ -2,9 +2,8 @@
 // escapes. It shares nothing with the code that reads links.
 import io
 import system { FakeDisk }
-import ./journals
+import ./cleanups { clean_up, cleaned, inbox }
 import ./names
-import ./surveys { Survey }
 
 with Fs, Disk, FileInfo, FileControl = FakeDisk.new()
 
@@ -94,14 +93,10 @@ const litter: List<Text> = [
   "Export/p.bak", "Export/p:1.bak", "Export/Scans/b.bak", "_Kent/Temp/Scans/a.bak",
 ]
 
-// Returns the document once the inbox has been tidied. It has to end up at the top.
-fn tidied(folder: Str, name: Str, contents: Str) -> Text {
+// Returns the document once the inbox has been cleaned up. It has to end up at the top.
+fn document_afterwards(folder: Str, name: Str, contents: Str) -> Text {
   for path in litter { Fs.write_file("inbox/{path}", "") }
-  Fs.write_file("inbox/{folder}{name}", contents)
-  top = io.Folder.open_to_edit("inbox")
-  survey = Survey("inbox", top, names.Policy { litter: ["*.bak"] })
-  journals.begin(top, survey).finish(top, surprise => panic("{surprise.message()}"))
-  top.read_text(name)
+  cleaned([("{folder}{name}", "{contents}")], names.Policy { litter: ["*.bak"] }).read_text(name)
 }
 
 fn litter_left() -> List<Text> {
@@ -116,7 +111,8 @@ test "however a link is escaped, it's adjusted and protects its file as a plain 
   if case is :fragment and setting is :media { return }  // GEDCOM 5 has none.
 
   written = setting.language.written(case.before, picks)
-  document = tidied(case.folder, setting.name, "{setting.opening}{written}{setting.closing}")
+  document =
+    document_afterwards(case.folder, setting.name, "{setting.opening}{written}{setting.closing}")
   adjusted = document.trim_prefix(setting.opening).trim_suffix(setting.closing)
   expect setting.language.reading(adjusted) == case.after
   expect litter_left().first() == case.spared.map(path => "{path}") and litter_left().size <= 1
@@ -149,11 +145,11 @@ test "once its entities are read, CSS in a page is adjusted as a style sheet is"
 ) {
   address = Language.css.written(case.before, css_picks).replace("\r\n", " ")
   css = each(styles).replace("@", address)
-  (sheet, spared) = (tidied(case.folder, "i.css", css), litter_left())
+  (sheet, spared) = (document_afterwards(case.folder, "i.css", css), litter_left())
   io.remove_tree("inbox")
 
   written = "{embedding.opening}{Language.html.written(css, html_picks)}{embedding.closing}"
-  page = tidied(case.folder, embedding.name, written)
+  page = document_afterwards(case.folder, embedding.name, written)
   adjusted = page.trim_prefix(embedding.opening).trim_suffix(embedding.closing)
   expect Language.css.reading(Language.html.reading(adjusted)) == Language.css.reading(sheet)
   expect litter_left() == spared
@@ -201,9 +197,7 @@ test "a new name is written in its GEDCOM link's encoding, or the link is left a
   Fs.write_file("inbox/i.ged", concat([start, before, "\n1 FILE Export/b"]))
   for path in ["{outer.name}/{inner.name}/a", "Export/b"] { Fs.write_file("inbox/{path}", "") }
 
-  top = io.Folder.open_to_edit("inbox")
-  survey = Survey("inbox", top, names.Policy { joins: true })
-  journals.begin(top, survey).finish(top, surprise => panic("{surprise.message()}"))
+  survey = clean_up(names.Policy { joins: true })
 
   // A repeat is unwrapped, and not joined.
   added: List<u8>? = if inner == outer {
@@ -212,7 +206,7 @@ test "a new name is written in its GEDCOM link's encoding, or the link is left a
     inner.written_in(charset).map(name => concat([" - ", name]))
   }
 
-  expect top.read("i.ged") == concat([start, before, added else [], "\n1 FILE b"])
+  expect inbox().read("i.ged") == concat([start, before, added else [], "\n1 FILE b"])
   expect survey.links.hindered.map(found => "{found.1.note}")
     == if added is none { ["its encoding can't spell a new name"] } else { [] }
 }
