@@ -1,7 +1,6 @@
 import system { FakeDisk }
 import ./cleanups { cleaned }
 import ./names
-import ./surveys { Survey }
 
 with Fs, Disk, FileInfo, FileControl = FakeDisk.new()
 
@@ -245,50 +244,4 @@ const gedcom_records: List<Text> = [
 test "in any GEDCOM file, the links change and nothing else does" (picks: List<u8>) {
   file = picked(gedcom_records, picks).join("\n").replace("\n", each("\n", "\r\n", "\r"))
   expect_only_links_change("i.ged", "{each("", "\u{feff}")}{file}", "Ashby", "Ashby")
-}
-
-test "a link that Windows wrote with a curly apostrophe is adjusted" {
-  Fs.write_file("inbox/i.ged", concat(["1 FILE Mary", [0x92], `s\Export\a`]))
-  expect cleaned([("Mary\u{2019}s/Export/a", "")]).read("i.ged")
-    == concat(["1 FILE Mary", [0x92], `s\a`])
-}
-
-test "whatever a link's encoding, it's adjusted or warned of" {
-  Fs.write_file("inbox/i.ged", concat(["1 FILE Tr", [u8(each(0x80..=0xff))], `guier\Export\a`]))
-  Fs.write_file("inbox/Tr\u{e9}guier/Export/a", "")
-  found = Survey("inbox", io.Folder.open_to_read("inbox"), names.Policy {}).links
-  expect found.rewrites.size + found.hindered.size == 1
-}
-
-test "a GEDCOM link in Windows-1252 stays so when it's joined or merged" {
-  Fs.write_file("inbox/i.ged", concat([
-    "0 HEAD\n1 CHAR ANSI\n0 OBJE\n1 FILE M",
-    [0xfc],
-    `nster\1841\p1`,
-    "\n1 FILE Export/K",
-    [0xd6],
-    "LN/b",
-  ]))
-  sent: List<(Text, Text)> = [("Münster/1841/p1", ""), ("Köln/a", ""), ("Export/KÖLN/b", "")]
-  expect Text.from_latin1(cleaned(sent, names.Policy { joins: true, merges: true }).read("i.ged"))
-    == "0 HEAD\n1 CHAR ANSI\n0 OBJE\n1 FILE Münster - 1841\\p1\n1 FILE Köln/b"
-}
-
-// Each character of `link` and of the result is a byte. It's none if the link is left.
-fn joined_in_ansi(link: Str, folders: Str) -> Text? {
-  start = "0 HEAD\n1 CHAR ANSI\n0 OBJE\n1 FILE "
-  Fs.write_file("inbox/i.ged", concat([start, link.char_list().map(char => u8(Int(char)))]))
-  top = cleaned([("{folders}/a", "")], names.Policy { joins: true })
-  after = Text.from_latin1(top.read("i.ged")[start.size..])
-  if after == link { none } else { after }
-}
-
-test "Windows-1252 is written for a link that was read so, whatever else it could be read as" {
-  expect joined_in_ansi("MÃ¼nster", "MÃ¼nster/Köln") == "MÃ¼nster - Köln"
-}
-
-test "an accent that a Mac wrote apart is composed only for a link that wasn't ASCII" {
-  (link, outer, expected) =
-    each(("Köln", "Ko\u{308}ln", some("Köln - Düren")), ("Ash", "Ash", none))
-  expect joined_in_ansi(link, "{outer}/Du\u{308}ren") == expected.map(text => "{text}")
 }

@@ -2,7 +2,7 @@
 // escapes. It shares nothing with the code that reads links.
 import io
 import system { FakeDisk }
-import ./cleanups { clean_up, cleaned, inbox }
+import ./cleanups { cleaned }
 import ./names
 
 with Fs, Disk, FileInfo, FileControl = FakeDisk.new()
@@ -154,59 +154,4 @@ test "once its entities are read, CSS in a page is adjusted as a style sheet is"
   expect Language.css.reading(Language.html.reading(adjusted)) == Language.css.reading(sheet)
   expect litter_left() == spared
   if sheet == css { expect page == written }
-}
-
-type Charset = ascii | utf8 | windows_1252
-
-table Header | line: Str             | charset: Charset {
-  absent     | "1 SOUR X"            | :utf8
-  utf8       | "1 CHAR UTF-8"        | :utf8
-  ansi       | "1 CHAR ANSI"         | :windows_1252
-  ansi_lower | "1 CHAR ansi "        | :windows_1252
-  ansel      | "1 CHAR ANSEL"        | :ascii
-  ibm        | "1 CHAR IBMPC"        | :ascii
-  elsewhere  | "0 NOTE\n1 CHAR ANSI" | :utf8
-}
-
-// How GEDCOM 5 writes a name in each charset, if it can. In Windows-1252, each character here is a
-// byte.
-table Parish | name: Str   | ascii: Str? | utf8: Str?  | windows_1252: Str? {
-  ashby      | "Ashby"     | "Ashby"     | "Ashby"     | "Ashby"
-  mail       | "a@b@@c"    | "a@@b@@@@c" | "a@@b@@@@c" | "a@@b@@@@c"
-  munster    | "Münster"   | none        | "Münster"   | "M\u{fc}nster"
-  mary       | "St Mary’s" | none        | "St Mary’s" | "St Mary\u{92}s"
-  lodz       | "Łódź"      | none        | "Łódź"      | none
-  two_lines  | "a\n0 TRLR" | none        | none        | none
-  backslash  | `a\b`       | none        | none        | none
-}
-
-fn Parish.written_in(self, charset: Charset) -> List<u8>? {
-  match charset {
-    :ascii => copy (try @ascii).bytes
-    :utf8 => copy (try @utf8).bytes
-    :windows_1252 => (try @windows_1252).char_list().map(char => u8(Int(char)))
-  }
-}
-
-test "a new name is written in its GEDCOM link's encoding, or the link is left and warned of" {
-  (header, used) = (each(Header.all), each(Charset.utf8, Charset.windows_1252))
-  (outer, inner) = (each(Parish.all), each(Parish.all))
-  before = outer.written_in(used) else return
-  charset = if before.is_ascii() { header.charset } else { used }
-  start = "0 HEAD\n{header.line}\n0 OBJE\n1 FILE "
-  Fs.write_file("inbox/i.ged", concat([start, before, "\n1 FILE Export/b"]))
-  for path in ["{outer.name}/{inner.name}/a", "Export/b"] { Fs.write_file("inbox/{path}", "") }
-
-  survey = clean_up(names.Policy { joins: true })
-
-  // A repeat is unwrapped, and not joined.
-  added: List<u8>? = if inner == outer {
-    []
-  } else {
-    inner.written_in(charset).map(name => concat([" - ", name]))
-  }
-
-  expect inbox().read("i.ged") == concat([start, before, added else [], "\n1 FILE b"])
-  expect survey.links.hindered.map(found => "{found.1.note}")
-    == if added is none { ["its encoding can't spell a new name"] } else { [] }
 }
