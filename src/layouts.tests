@@ -12,12 +12,18 @@ fn Layout.leaves(self, tree: Tree) -> List<Text> {
   paths.sorted()
 }
 
-fn tidied(paths: [Text], joins: Bool = false) -> List<Text> {
+const joining = names.Policy { joins: true }
+const merging = names.Policy { merges: true }
+const merging_and_joining = names.Policy { merges: true, joins: true }
+
+fn tidied(paths: [Text], policy: names.Policy = names.Policy {}) -> List<Text> {
   tree = tree_of(paths)
-  Layout(tree, names.Policy { joins }).leaves(tree)
+  Layout(tree, policy).leaves(tree)
 }
 
-fn is_left_alone(paths: [Text]) -> Bool { tidied(paths) == paths.sorted() }
+fn is_left_alone(paths: [Text], policy: names.Policy = names.Policy {}) -> Bool {
+  tidied(paths, policy) == paths.sorted()
+}
 
 test "wrappers and repeats collapse from the bottom up" {
   expect tidied(["New Folder/Ashby/Export/Ashby/1841/a"]) == ["Ashby/1841/a"]
@@ -92,35 +98,34 @@ test "a second pass finds nothing more" (drawn: List<Words>) {
 
 test "lone folders' names are joined when asked" {
   paths: List<Text> = ["Kent/Export/Ash/Ash/1841/a", "Kent/Thumbs.db", "York/1841/a", "York/b"]
-  expect tidied(paths, joins: true) == ["Kent - Ash - 1841/a", "York/1841/a", "York/b"]
+  expect tidied(paths, joining) == ["Kent - Ash - 1841/a", "York/1841/a", "York/b"]
 }
 
 test "a shielded folder is joined neither to the one above nor to the one below" {
   var tree = tree_of(["Kent/Ash/1841/a"])
   tree.protect(Id.at(tree.nodes, 2), each(trees.Shield.all))
-  expect Layout(tree, names.Policy { joins: true }).leaves(tree) == ["Kent/Ash/1841/a"]
+  expect Layout(tree, joining).leaves(tree) == ["Kent/Ash/1841/a"]
 }
 
 test "a wrapper that had to stay isn't joined" {
   paths: List<Text> = ["Export/Kent/a", "Kent/b"]
-  expect tidied(paths, joins: true) == paths
+  expect tidied(paths, joining) == paths
 }
 
 test "names aren't joined if the result is taken or too long" {
   taken: List<Text> = ["Kent/Ash/a", "kent - ash/b"]
-  expect tidied(taken, joins: true) == taken
+  expect tidied(taken, joining) == taken
 
   long = "L".repeat(248)
-  expect tidied(["{long}/1841/May/a"], joins: true) == ["{long} - 1841/May/a"]
+  expect tidied(["{long}/1841/May/a"], joining) == ["{long} - 1841/May/a"]
 }
 
 test "of two joins that would make the same name, only the first by name is made" {
-  expect tidied(["Ashby/Scans/a", "ASHBY/Scans/b"], joins: true)
-    == ["ASHBY - Scans/b", "Ashby/Scans/a"]
+  expect tidied(["Ashby/Scans/a", "ASHBY/Scans/b"], joining) == ["ASHBY - Scans/b", "Ashby/Scans/a"]
 }
 
 test "a clash that a join ends is left for the next run" {
-  once = tidied(["Export/Kent", "Kent/Ash/a"], joins: true)
+  once = tidied(["Export/Kent", "Kent/Ash/a"], joining)
   expect once == ["Export/Kent", "Kent - Ash/a"]
   expect tidied(once) == ["Kent", "Kent - Ash/a"]
 }
@@ -209,31 +214,30 @@ test "nor is one lost from any three folders in a row" {
   }
 }
 
-const merging = names.Policy { merges: true }
-
-fn merged(paths: [Text], joins: Bool = false) -> List<Text> {
-  tree = tree_of(paths)
-  Layout(tree, names.Policy { ..merging, joins }).leaves(tree)
-}
-
-fn is_never_merged(paths: [Text]) -> Bool { merged(paths) == paths.sorted() }
-
 test "namesakes merge at any depth, and the folder that's there keeps its spelling and litter" {
-  expect merged(["Ash/1841/a", "Ash/Thumbs.db", "Export/ASH/1841/b", "Export/ASH/.DS_Store"])
-    == ["Ash/1841/a", "Ash/1841/b", "Ash/Thumbs.db"]
-  expect merged(["Tr\u{e9}/a", "Export/TRE\u{301} /b"]) == ["Tr\u{e9}/a", "Tr\u{e9}/b"]
-  expect merged(["St. Mary/a", "Export/st_mary/b"]) == ["St. Mary/a", "st_mary/b"]
+  expect tidied(
+    ["Ash/1841/a", "Ash/Thumbs.db", "Export/ASH/1841/b", "Export/ASH/.DS_Store"],
+    merging,
+  ) == ["Ash/1841/a", "Ash/1841/b", "Ash/Thumbs.db"]
+  expect tidied(["Tr\u{e9}/a", "Export/TRE\u{301} /b"], merging) == ["Tr\u{e9}/a", "Tr\u{e9}/b"]
+  expect tidied(["St. Mary/a", "Export/st_mary/b"], merging) == ["St. Mary/a", "st_mary/b"]
 }
 
 test "one clash, however deep, keeps a whole wrapper" {
   (present, arriving) = each(("a", "A"), ("a", "a/b"), ("a/b", "a"), ("Thumbs.db", "thumbs.db/b"))
-  expect is_never_merged(["Ash/1841/{present}", "Export/Ash/1841/{arriving}", "Export/Kent/c"])
+  expect is_left_alone(
+    ["Ash/1841/{present}", "Export/Ash/1841/{arriving}", "Export/Kent/c"],
+    merging,
+  )
 }
 
 test "folders don't merge if they have a wrapper's name, or a namesake beside them" {
-  expect is_never_merged(["Ash/a", "Ash/Temp/a", "Export/Ash/b", "Export/Ash/Temp/b"])
-  expect is_never_merged(["Ash/a", "Export/Ash/b", "{each("", "Export/")}ASH{each("", "/c")}"])
-  expect merged(["Ash/a", "Export/Ash/B", "Export/Ash/b"]) == ["Ash/B", "Ash/a", "Ash/b"]
+  expect is_left_alone(["Ash/a", "Ash/Temp/a", "Export/Ash/b", "Export/Ash/Temp/b"], merging)
+  expect is_left_alone(
+    ["Ash/a", "Export/Ash/b", "{each("", "Export/")}ASH{each("", "/c")}"],
+    merging,
+  )
+  expect tidied(["Ash/a", "Export/Ash/B", "Export/Ash/b"], merging) == ["Ash/B", "Ash/a", "Ash/b"]
 }
 
 test "a shield on either folder stops a merge, and so does one that can't leave the arriving one" {
@@ -252,34 +256,34 @@ test "a shield on either folder stops a merge, and so does one that can't leave 
 }
 
 test "of batches that clash only with each other, the first by name goes" {
-  expect merged(["temp/a", "Upload/a"]) == ["a", "temp/a"]
-  expect merged(["Download/a", "Download/b", "Export/b", "a"])
+  expect tidied(["temp/a", "Upload/a"], merging) == ["a", "temp/a"]
+  expect tidied(["Download/a", "Download/b", "Export/b", "a"], merging)
     == ["Download/a", "Download/b", "a", "b"]
 
   // Download is lifted beside Export, once the litter that held it back has gone.
   late: List<Text> = ["temp/Download/Ash/b", "temp/Download/thumbs.db/c", "temp/Thumbs.db"]
-  expect merged(late + ["Ash/a", "Export/Ash/b"])
+  expect tidied(late + ["Ash/a", "Export/Ash/b"], merging)
     == ["Ash/a", "Ash/b", "Export/Ash/b", "thumbs.db/c"]
 }
 
 test "a wrapper that was held back goes once its namesake has" {
-  expect merged(["Ash/a", "Export/Ash/b", "Export/Upload", "Upload/Ash/c"])
+  expect tidied(["Ash/a", "Export/Ash/b", "Export/Upload", "Upload/Ash/c"], merging)
     == ["Ash/a", "Ash/b", "Ash/c", "Upload"]
 }
 
 test "each batch is tidied before it's merged, and joined only afterwards" {
-  expect merged(["Durham/Gateshead/a", "Export/Durham/Durham/b"])
+  expect tidied(["Durham/Gateshead/a", "Export/Durham/Durham/b"], merging)
     == ["Durham/Gateshead/a", "Durham/b"]
-  expect merged(["Kent/1841/a", "Export/Kent/1851/b"], joins: true)
+  expect tidied(["Kent/1841/a", "Export/Kent/1851/b"], merging_and_joining)
     == ["Kent/1841/a", "Kent/1851/b"]
-  expect merged(["Kent - 1841/a", "Export/Kent/1841/b"], joins: true)
+  expect tidied(["Kent - 1841/a", "Export/Kent/1841/b"], merging_and_joining)
     == ["Kent - 1841/a", "Kent/1841/b"]
 }
 
 test "a clash with litter that a merge deletes is left for the next run" {
-  once = merged(["Ash/a", "Export/Ash/Thumbs.db", "Export/Ash/Temp/thumbs.db/b"])
+  once = tidied(["Ash/a", "Export/Ash/Thumbs.db", "Export/Ash/Temp/thumbs.db/b"], merging)
   expect once == ["Ash/Temp/thumbs.db/b", "Ash/a"]
-  expect merged(once) == ["Ash/a", "Ash/thumbs.db/b"]
+  expect tidied(once, merging) == ["Ash/a", "Ash/thumbs.db/b"]
 }
 
 test "a folder is said to have no real files until it receives one" {
@@ -303,8 +307,8 @@ test "a numbered download goes with its litter, even if it has no real files" {
 
 test "a number that may be a year stays in the path" {
   year = each("51", "1851")
-  expect is_never_merged(["Ash ({year})/Ash/a", each("Ash/b", "b")])
-  expect tidied(["Ash ({year})/Ash/a"], joins: true) == ["Ash ({year}) - Ash/a"]
+  expect is_left_alone(["Ash ({year})/Ash/a", each("Ash/b", "b")], merging)
+  expect tidied(["Ash ({year})/Ash/a"], joining) == ["Ash ({year}) - Ash/a"]
   expect tidied(["Ash {year} ({each("1", year)})/Ash {year}/a"]) == ["Ash {year}/a"]
 }
 
@@ -313,22 +317,22 @@ test "a shield keeps a download, and so does an inner folder that can't be moved
   shield = each(trees.Shield.all)
   (path, goes) = each(("Kent/Ash (1)", false), ("Kent/Ash (1)/Ash", shield.can_move))
   tree.protect(samples.find(tree, path), shield)
-  expect Layout(tree, names.Policy { ..merging, joins: true }).leaves(tree)
+  expect Layout(tree, merging_and_joining).leaves(tree)
     == ["Kent/{if goes { "" } else { "Ash (1)/" }}Ash/a"]
 }
 
 test "a download that's held back isn't joined, though what's inside it is" {
-  expect tidied(["Ash (1)/Ash/1841/a", "Ash (2)/Ash/b"], joins: true)
+  expect tidied(["Ash (1)/Ash/1841/a", "Ash (2)/Ash/b"], joining)
     == ["Ash (1)/Ash - 1841/a", "Ash (2)/Ash/b"]
 }
 
 test "a download that's held back isn't merged with a namesake, as other numbered folders are" {
-  expect is_never_merged(["Ash/a", "Ash (1)/Ash/a", "Export/Ash (1)/b"])
-  expect is_never_merged(["Ash (1)/b", "Export/Ash/a", "Export/Ash (1)/Ash/a"])
-  expect merged(["Ash (1)/a", "Export/Ash (1)/b"]) == ["Ash (1)/a", "Ash (1)/b"]
+  expect is_left_alone(["Ash/a", "Ash (1)/Ash/a", "Export/Ash (1)/b"], merging)
+  expect is_left_alone(["Ash (1)/b", "Export/Ash/a", "Export/Ash (1)/Ash/a"], merging)
+  expect tidied(["Ash (1)/a", "Export/Ash (1)/b"], merging) == ["Ash (1)/a", "Ash (1)/b"]
 }
 
 test "downloads and other wrappers are merged together, in order of name" {
-  expect merged(["Ash (1)/Ash/a", "Export/Ash/a"]) == ["Ash/a", "Export/Ash/a"]
-  expect merged(["York (1)/York/a", "Export/York/a"]) == ["York (1)/York/a", "York/a"]
+  expect tidied(["Ash (1)/Ash/a", "Export/Ash/a"], merging) == ["Ash/a", "Export/Ash/a"]
+  expect tidied(["York (1)/York/a", "Export/York/a"], merging) == ["York (1)/York/a", "York/a"]
 }
