@@ -224,11 +224,14 @@ test "a plan has no step that the owners forbid, and leaves out no other" (
   sharing.expect_just_what_is_allowed(drawing.paths())
 }
 
-test "nor has a plan for batches or downloads" (batches: Batches, sharing: Sharing) {
+test "a plan for batches or downloads has just the steps that the owners allow" (
+  batches: Batches,
+  sharing: Sharing,
+) {
   sharing.expect_just_what_is_allowed(each(batches.paths(), batches.numbered_paths()))
 }
 
-test "nor has a plan, whichever folder is read-only" {
+test "a plan has no step that the modes forbid, whichever folder is read-only" {
   send(["Export/Ash/Temp/a", "Export/Ash/i.md", "Kent/1841/a", "i.md"], theirs: [], drops: [])
   folder = each("", "Export", "Export/Ash", "Export/Ash/Temp", "Kent", "Kent/1841")
   file_details.set_metadata(inbox(), folder, mode: 0o555)

@@ -195,15 +195,21 @@ test "no file, place, year or shielded folder is lost" (drawing: Drawing, joins:
   expect harms(drawing.paths(), joins, merges: each(false, true)) == []
 }
 
-test "nor is one lost, or a batch split, by merging" (batches: Batches, joins: Bool) {
+test "merging loses no file, place, year or shielded folder, and splits no batch" (
+  batches: Batches,
+  joins: Bool,
+) {
   expect harms(batches.paths(), joins, merges: true) == []
 }
 
-test "nor among numbered downloads" (batches: Batches, joins: Bool) {
+test "no file, place, year or shielded folder is lost among numbered downloads" (
+  batches: Batches,
+  joins: Bool,
+) {
   expect harms(batches.numbered_paths(), joins, merges: each(false, true)) == []
 }
 
-test "nor is one lost from any three folders in a row" {
+test "no file, place, year or shielded folder is lost from any three folders in a row" {
   (outer, joins) = (each(Name.all), each(false, true))
   for middle in Name.all {
     for inner in Name.all {

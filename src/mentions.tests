@@ -48,7 +48,7 @@ test "a path from any file to another still works afterwards, or is warned of" (
   expect_works_or_warns(paths_of(drawn), joins, false, first, second)
 }
 
-test "so does one in batches that are merged" (
+test "a path between files in merged batches still works afterwards, or is warned of" (
   batches: Batches,
   joins: Bool,
   first: u8,
@@ -89,7 +89,7 @@ fn Piece.text(self) -> Text {
   }
 }
 
-// The ticket's rule, read slowly.
+// README.md's rule for paths that aren't adjusted, read slowly.
 fn should_warn(survey: Survey, file: Id, text: Str) -> Bool {
   Survey { tree, layout, .. } = survey
   read_as = text.lower_ascii().replace("%20", " ").replace("\\", "/")

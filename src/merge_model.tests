@@ -146,6 +146,8 @@ test "a layout merges what the model does, and finds the same clashes" (drawn: [
   for batches in drawn { expect_as_modeled(batches.paths()) }
 }
 
-test "so it does with numbered downloads" (drawn: [Batches; 8]) {
+test "a layout of numbered downloads merges what the model does, and finds the same clashes" (
+  drawn: [Batches; 8],
+) {
   for batches in drawn { expect_as_modeled(batches.numbered_paths()) }
 }

@@ -186,12 +186,19 @@ test "a drawn tree ends up as its outline says, and each link leads where it did
   expect_as_outlined(drawing.paths(), wanders, options_for(joins, merges: false))
 }
 
-test "so do batches that are merged" (batches: Batches, wanders: [Wander; 3], joins: Bool)
-    with scenarios {
+test "merged batches end up as their outline says, and each link leads where it did" (
+  batches: Batches,
+  wanders: [Wander; 3],
+  joins: Bool,
+) with scenarios {
   expect_as_outlined(batches.paths(), wanders, options_for(joins, merges: true))
 }
 
-test "so do numbered downloads" (batches: Batches, wanders: [Wander; 3], joins: Bool, merges: Bool)
-    with scenarios {
+test "numbered downloads end up as their outline says, and each link leads where it did" (
+  batches: Batches,
+  wanders: [Wander; 3],
+  joins: Bool,
+  merges: Bool,
+) with scenarios {
   expect_as_outlined(batches.numbered_paths(), wanders, options_for(joins, merges))
 }
