@@ -82,6 +82,6 @@ test "a pair has its joined paths, and a join's own clash isn't listed" {
   expect listed(sent, joins: true) == ["Export/Kent - 1841/a  and  Kent/1841/a  [same contents]"]
 }
 
-test "a name can't forge a line" {
+test "a name can't forge a line of the clashes" {
   expect listed(["Export/a\nb", "a\nb"]) == ["Export/a\u{fffd}b  and  a\u{fffd}b  [same contents]"]
 }

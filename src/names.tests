@@ -49,7 +49,7 @@ test "a download's name is the inner one, and then digits in round brackets" {
   expect is_download_of("Barton ({"9".repeat(200)})", "Barton")
 }
 
-test "no other name is a download's" {
+test "a name isn't a download's unless it adds just a number in round brackets" {
   for end in [
     "", " 1", " ()", " (a)", " (-1)", " (1 )", " (١)", " [1]", " 1)", " (1) ", " (1) (2)",
   ] {

@@ -15,7 +15,9 @@ test "a long folder is abridged, but never what will be deleted" {
   expect drawn(paths, lists_all: true).ends_with("├── p5\n  └── p6\n\n")
 }
 
-test "a name can't forge a line" { expect drawn(["a\nAfter:"]).count("\nAfter:") == 1 }
+test "a name can't forge a line of the outline" {
+  expect drawn(["a\nAfter:"]).count("\nAfter:") == 1
+}
 
 test "folders are never abridged, so nothing that goes is hidden in one" {
   paths = List.filled_by(7, page => "p{page}") + ["york/Export/Thumbs.db"]
