@@ -4,16 +4,17 @@ import ./formats { Hindrance }
 import ./holders { Holder }
 import ./layouts { Layout }
 import ./links { Link }
+import ./spans { Span }
 import ./trees { Id, Tree }
 
 pub data Edit { link: Link, adjusted: List<u8> }
 
 // - `doubts`: why some of the links may break all the same.
-// - `followed`: the links that needn't be searched for as other paths are.
+// - `followed`: where the links are that the search for other paths leaves out.
 pub data Adjustment {
   edits: List<Edit> = [],
   doubts: List<Hindrance> = [],
-  followed: List<Link> = [],
+  followed: List<Span> = [],
 }
 
 // `on_changed_ways` is what `routes.names_on_changed_ways` gives.
@@ -28,7 +29,10 @@ pub fn Adjustment.new(
     route = link.route(tree, holder.id)
     if route.may_come_back(on_changed_ways) { adjustment.doubts.push_unique(:goes_unseen) }
     if link.has_unknown_encoding(route) { adjustment.doubts.push_unique(:unknown_encoding) }
-    if link.is_followed(route) { adjustment.followed.push(link) }
+    if link.is_followed(route) {
+      adjustment.followed.push(Span { start: link.start, end: link.end() })
+    }
+
     needed = link.adjusted(tree, layout, route) catch links.Unspellable {} {
       adjustment.doubts.push_unique(:unspellable)
       continue

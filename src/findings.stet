@@ -4,9 +4,9 @@ import ./adjustments { Adjustment, Edit, Rewrite }
 import ./formats { Format, Hindrance }
 import ./holders { Holder }
 import ./layouts { Layout }
-import ./links { Link }
 import ./mentions { ChangedPaths }
 import ./routes
+import ./spans { Span }
 import ./trees { Id, Tree }
 
 // An approval code depends on the order of `hindered`.
@@ -73,7 +73,7 @@ fn Examiner.rewrite(edit self, holder: Holder, take edits: List<Edit>) {
 }
 
 // If it's a real file, warns of the paths in it other than the links that were followed.
-fn Examiner.search(edit self, id: Id, followed: [Link]) {
+fn Examiner.search(edit self, id: Id, followed: [Span]) {
   if @tree.nodes[id].kind is not :file { return }
   if formats.is_office_file(@tree.nodes[id].name) {
     @found.office_files += 1

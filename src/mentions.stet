@@ -3,7 +3,7 @@ import io
 import system
 import unicode
 import ./layouts { Layout }
-import ./links { Link }
+import ./spans { Span }
 import ./trees { Id, Tree }
 
 const head_size = 1024  // A file with a zero byte among this many isn't text.
@@ -37,7 +37,7 @@ pub fn ChangedPaths.new(tree: Tree, layout: Layout) -> ChangedPaths {
 
 // The file `is_lifted` if a folder above it goes. `left_out` has to be in order. Only one piece of
 // the file is in memory at a time.
-pub fn ChangedPaths.are_in(self, file: io.File, left_out: [Link], is_lifted: Bool) -> Bool {
+pub fn ChangedPaths.are_in(self, file: io.File, left_out: [Span], is_lifted: Bool) -> Bool {
   var head = List.filled(head_size, u8(0))
   size = file.read_at(0, edit head)
   if head[..size].has(0) { return false }
@@ -51,11 +51,11 @@ pub fn ChangedPaths.are_in(self, file: io.File, left_out: [Link], is_lifted: Boo
 }
 
 // Puts zeros, which no name has, in place of the links in a piece that's at `start` in its file.
-fn without(left_out: [Link], take piece: List<u8>, start: Int) -> List<u8> {
+fn without(left_out: [Span], take piece: List<u8>, start: Int) -> List<u8> {
   end = start + piece.size
-  for link in left_out[left_out.partition_point(earlier => earlier.end() <= start)..] {
+  for link in left_out[left_out.partition_point(earlier => earlier.end <= start)..] {
     if link.start >= end { break }
-    for at in max(link.start, start)..min(link.end(), end) { piece[at - start] = 0 }
+    for at in max(link.start, start)..min(link.end, end) { piece[at - start] = 0 }
   }
 
   piece
