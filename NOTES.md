@@ -20,64 +20,56 @@ None.
 8. No plan has a step that the modes and owners already forbid.
 
 ## Other rules
+These are the ones that neither SPEC.md nor README.md gives.
+
+### Which folders go
 - The folder that's named on the command line is never moved, renamed or removed.
 - Names are compared whole, ignoring case and whether words are parted by spaces or `_-.,`.
-- Any name that isn't on a list may be a place. So `Ashby 1841` stays, even if it holds only litter.
 - A wrapper goes even when other things stand beside it.
 - A wrapper's name may have "Copy", "Copy of" or a one-digit counter. Two digits in a row may be a
   year, so `New Folder (12)` stays, and `--wrapper` refuses such a name.
-- A numbered download is a wrapper too. Its name ends in the digits 0 to 9 in round brackets. Once
-  it's tidied, and before any joining, it holds only litter and a folder that repeats the rest of its
-  name, as in `st_mary(2)/St. Mary`.
-- It isn't one if its number has just two digits, or holds a year from 1000 to 2999, unless the inner
-  name has that too. So `Barton (100)/Barton` and `Barton 1841 (1841)/Barton 1841` are unwrapped.
-- A wrapper that's held back is never itself joined, or merged with a namesake.
 - A repeat of the name just above goes if no other folder is beside it, or if it's empty but for
   litter. So `Durham/Durham` stays beside `Durham/Gateshead` only if it holds something else.
-- A label such as `Scans` stays while it holds real files, and goes when it doesn't.
-- An empty folder is treated like one that holds only litter.
+- A label such as `Scans` stays while it holds real files, and goes when it doesn't. An empty folder
+  is treated like one that holds only litter.
 - A folder below `__MACOSX` goes if it holds only litter and the real folder of that name exists.
   One that only lines up with the real folder once that's been lifted is left for the next run.
-- A file named `._*` is litter only if it's empty or begins with the bytes 00 05 16 07. One that
-  can't be read is real. The other built-in names, and `--litter` patterns, go by name alone.
+- A folder that goes, and whose name is wanted, is first renamed, as in `Export (unwrapped 1)`. It
+  keeps that name if it gains a file.
+
+### Litter
+- The built-in names other than `._*` go by name alone. A `._*` file that can't be read is real.
 - A cleanup that an older build began doesn't record `--litter`, so its `._*` files go by contents.
-- Litter is deleted only with its folder. A file that a link leads to isn't litter. Links inside
-  litter are ignored.
-- Folders are merged only with `--merge`, and files are never renamed. If lifting or joining would
-  otherwise make two names clash, the folders stay. A clash that a join ends is left for the next
-  run, and so is one with litter that a merge deletes.
+- A file that a link leads to isn't litter. Links inside litter are ignored.
+
+### Clashes
 - Two names clash if they differ only in case, in blanks at either end or in how an accent is
   composed. So `St. Mary` and `st_mary` aren't namesakes, and don't merge.
-- Litter that's already there is a namesake like any other, so it can hold back a wrapper.
-- Only something directly in a folder, that can't be moved, stops it being unwrapped or merged.
-- `Clashes:` has no pairs for a wrapper that stays because something in it can't be moved.
-- `Clashes:` lists a pair even if `--join` then gives the two different paths.
+- If lifting or joining would make two names clash, the folders stay, unless they're merged. Litter
+  that's already there counts too. A wrapper that's held back is never itself joined.
+- A clash that a join ends is left for the next run, and so is one with litter that a merge deletes.
+- Of two joins that would make the same name, only the first in order of name is made.
+- `Clashes:` lists a pair even if `--join` then gives the two different paths. It has no pairs for a
+  wrapper that stays because something in it can't be moved.
 - Two files that can't be compared, for whatever reason, get "can't be merged".
 - A folder that receives only folders without real files is still said to have none.
-- Of two joins that would make the same name, only the first in order of name is made.
+
+### Protected folders
 - Hidden folders are lifted whole, and only their links are changed. Mounts, and folders that the
   user may not read or change, stay in their parents and aren't changed. If the user may not change
   FOLDER itself, the outline says so, and nothing is planned.
-- A folder that the sticky bit stops the user removing is neither unwrapped nor joined, and is marked
-  `you may not remove it`. It's still tidied inside, and can receive a merge. Litter that can't be
-  deleted counts as something that can't be moved.
-- Whether a page or a symbolic link may be replaced is judged in the folder where it ends up.
-- The sticky bit forbids nothing to a user with CAP_FOWNER, or to root if /proc doesn't say.
 - A folder whose mode is more private than its parent's stays. So does one that others may neither
   list nor enter, if its group isn't its parent's.
-- A folder that goes, and whose name is wanted, is first renamed, as in `Export (unwrapped 1)`. It
-  keeps that name if it gains a file.
-- A relative link is a symbolic link, or a link in an HTML, CSS, Markdown or GEDCOM file. Any other
-  path is only warned of, by the rule in README.md.
-- That search leaves out a link even if it leads nowhere, unless it has a `\` that wasn't read as a
-  slash. It covers a Markdown address that's taken for prose, and all of a page with a `<base>` tag.
-- Of the folders that are joined, it counts those that the outline marks, and not the innermost.
-- If a folder is merged into one that's merged in turn, it counts as having gone into the last.
-- A file gets that warning after any others that it has. One that the search can't read, for
-  whatever reason, gets "you may not read it".
-- A link that led nowhere may come to lead to a file that's lifted beside it.
+- Only something directly in a folder, that can't be moved, stops it being unwrapped or merged. Litter
+  that can't be deleted counts as such a thing.
+- A folder that the sticky bit stops the user removing is still tidied inside, and can receive a merge.
+- Whether a page or a symbolic link may be replaced is judged in the folder where it ends up.
+- The sticky bit forbids nothing to a user with CAP_FOWNER, or to root if /proc doesn't say.
+
+### Links
 - A link to a folder that goes is pointed at the folder that takes its place.
-- An absolute symbolic link into the tree is adjusted too. Links kept outside the tree aren't seen.
+- A link that led nowhere may come to lead to a file that's lifted beside it.
+- An absolute symbolic link into the tree is adjusted too.
 - A link isn't followed into another folder outside the tree, a mount or an unreadable folder. If
   the rest of it names a folder that goes or a symbolic link, the outline says that it may break. It
   says the same of the links inside a mount or an unreadable folder.
@@ -93,13 +85,23 @@ None.
 - A GEDCOM 5 link that names a folder by the very bytes on the disk, which aren't UTF-8, gets a new
   name's own bytes too. No other can spell a name that isn't UTF-8, and none a line break or a `\`.
 - A document that's unreadable, in UTF-16 or has a `<base>` tag isn't adjusted. The outline names it.
-- A document that someone edits during the run keeps their edit, and is reported. One that's open
-  for writing stops the run until it's closed and the run is resumed.
+
+### The search for other paths
+- The search leaves out a link even if it leads nowhere, unless it has a `\` that wasn't read as a
+  slash. It covers a Markdown address that's taken for prose, and all of a page with a `<base>` tag.
+- Of the folders that are joined, it counts those that the outline marks, and not the innermost. A
+  folder that's merged into one that's merged in turn counts as having gone into the last.
+- A file gets its warning after any others that it has. One that the search can't read, for
+  whatever reason, gets "you may not read it".
+
+### Approving and resuming
 - An approval lapses if the steps or the warnings have changed since the outline, but not if only
   `Clashes:` has.
-- Two runs on one folder take turns. A folder with an unfinished cleanup in it or above it is
-  refused, unless that's in a folder that the user may not look into. Anything named
-  `.unwrap-folders` counts. Two runs that start at once, one inside the other, may both be refused.
+- A document that someone edits during the run keeps their edit, and is reported. One that's open
+  for writing stops the run until it's closed and the run is resumed.
+- Two runs on one folder take turns. Two that start at once, one inside the other, may both be refused.
+- Anything named `.unwrap-folders` counts as an unfinished cleanup, unless it's in a folder that the
+  user may not look into.
 - `resume` lists the steps that are left, and asks, if the cleanup is another user's or was copied
   here. It may also ask once a disk that renumbers its files, such as FAT, has been mounted again.
 - `.unwrap-folders` is deleted when a cleanup ends. Anyone else's files in it have to be moved first.
