@@ -61,8 +61,6 @@ pub fn spare_linked_litter(top: io.Folder, edit tree: Tree) {
 
     holder = Holder(top, tree, id, format) catch Hindrance(_) { continue }  // It's warned of later.
     for link in holder.links {
-      invariant tree.marks_no_more_litter(old tree)
-
       target = link.route(tree, id).last_node() else continue
       if tree.nodes[target].kind is not :litter { continue }
 

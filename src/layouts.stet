@@ -150,6 +150,8 @@ fn Layout.tidy(edit self, tree: Tree, policy: names.Policy, folder: Id, mirrored
   for at, child in children {
     // Each batch is first tidied by itself.
     invariant @is_tidied_from(old self, tree, policy, folder)
+
+    // Tidying one leaves those after it as they were found.
     invariant every later in at..children.size { @is_untouched(tree, children[later]) }
 
     if tree.nodes[child].kind is not :folder { continue }

@@ -102,8 +102,9 @@ fn Layout.merge(
   proved require @may_merge_all(tree, pairs, folder)
   claim @is_tidied_from(old self, tree, policy, folder)
 
-  // A download's name stays with its inner folder, and no path needs any other wrapper's.
   heir = @downloaded(tree, wrapper) else folder
+
+  // A download's name stays with its inner folder, and no path needs any other wrapper's.
   proof namesake_may_go(self, tree, policy, wrapper, heir)
   proof needless_may_go(self, tree, policy, wrapper, folder, false, none)
   @unwrap(tree, policy, wrapper, folder, Unwrapping { reason: :wrapper, heir })

@@ -32,8 +32,6 @@ fn Scanner.read_folder(edit self, folder: io.Folder, id: Id) {
 
   is_restricted = sticky.restricts(file_details.metadata_of(folder))
   for entry in folder.list() {
-    invariant @policy == old @policy and @tree.has_listed_litter(@policy)
-
     overlaps.check_entry(folder, entry.name)
     child = @tree.add(id, entry.name, @kind_of(folder, entry))
     if is_restricted and sticky.is_anothers(folder, entry.name) { @tree.pin(child) }

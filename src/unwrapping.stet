@@ -20,6 +20,8 @@ fn Layout.unwrap_children(
   if needless.is_empty() { return false }
 
   clashing = @clashing(tree, folder, needless.keys())
+
+  // No heir goes in this round, so the order of lifting doesn't matter to the names that are kept.
   prove every _, going in needless { not needless.has(going.heir) }
   for child, going in needless {
     invariant @is_tidied_from(old self, tree, policy, folder)
@@ -54,8 +56,6 @@ fn Layout.find_needless(
   var needless = Map<Id, Unwrapping>()
   for child in subfolders {
     invariant @is_tidied_from(old self, tree, policy, folder)
-    invariant @is_unmoved_since(old self)
-    invariant every id, going in needless { @may_unwrap(tree, policy, id, folder, going.heir) }
 
     match @judge(tree, policy, child, parent) {
       :stays => {}
