@@ -299,6 +299,14 @@ test "a folder is said to have no real files until it receives one" {
     == if is_real { :stays } else { :kept(:named) }
 }
 
+test "a folder with no real files can receive two batches that merge deep inside it" {
+  (end, fate) = each(("", Fate.kept(:named)), ("Thumbs.db", Fate.kept(:named)), ("a", Fate.stays))
+  tree = tree_of(["Ash/", "Export/Ash/1841/May/", "Upload/Ash/1841/May/{end}"])
+  layout = Layout(tree, merging)
+  expect layout.leaves(tree) == ["Ash/1841/May/{if end == "a" { end } else { "" }}"]
+  expect layout.places[samples.find(tree, "Ash")].fate == fate
+}
+
 test "a numbered folder is a wrapper only around a folder with the rest of its name" {
   beside = each("Durham/b", "Durham/Gateshead/b")
   expect tidied(["Durham/Ash (1)/ASH/a", beside]) == ["Durham/ASH/a", beside]

@@ -151,3 +151,13 @@ test "a layout of numbered downloads merges what the model does, and finds the s
 ) {
   for batches in drawn { expect_as_modeled(batches.numbered_paths()) }
 }
+
+test "downloads with no real files merge deep inside a folder with none, as in the model" {
+  expect_as_modeled([
+    "Ashby (1)/ASHBY/1841/Ashby/",
+    "Upload/p1",
+    "Ashby/Thumbs.db",
+    "ashby(2)/Ashby/1841/ASHBY/Thumbs.db",
+    "1841/p6",
+  ])
+}

@@ -129,10 +129,10 @@ fn Layout.merge(
   }
 
   @drop_gone(folder)
-  for pair in pairs {
-    @drop_gone(pair.present)
-    @note_arrivals(tree, pair.present)
-  }
+  for pair in pairs { @drop_gone(pair.present) }
+
+  // This looks all the way down, so no folder below may still list one that's gone.
+  for pair in pairs { @note_arrivals(tree, pair.present) }
 }
 
 fn Layout.note_arrivals(edit self, tree: Tree, folder: Id) {
