@@ -47,6 +47,7 @@ These are the ones that neither SPEC.md nor README.md gives.
   composed. So `St. Mary` and `st_mary` aren't namesakes, and don't merge.
 - If lifting or joining would make two names clash, the folders stay, unless they're merged. Litter
   that's already there counts too. A wrapper that's held back is never itself joined.
+- A wrapper that's protected, or can't be emptied or removed, brings nothing to clash with another's.
 - A clash that a join ends is left for the next run, and so is one with litter that a merge deletes.
 - Of two joins that would make the same name, only the first in order of name is made.
 - `Clashes:` lists a pair even if `--join` then gives the two different paths. It has no pairs for a

@@ -12,7 +12,7 @@ import ./reports
 import ./steps
 import ./sticky
 import ./surveys { Survey }
-import ./trees { below, folder_of }
+import ./trees { Id, below, folder_of }
 
 const coordinator = 1000
 const volunteer = 1001
@@ -60,6 +60,12 @@ test "a folder that I may not remove, or whose litter I may not delete, stays wi
   for name in ["Temp", "York"] {
     expect outline.contains("{name}/  [kept: something in it can't be moved]")
   }
+}
+
+test "a wrapper that I may not empty doesn't hold back one that it would have clashed with" {
+  send(["Export/Ash/a", "Temp/Ash/b"], theirs: ["Export", "Export/Ash"], drops: ["Export"])
+  expect report_of_cleanup().contains("Export/  [kept: something in it can't be moved]")
+  expect paths_left() == ["Ash", "Ash/b", "Export", "Export/Ash", "Export/Ash/a"]
 }
 
 test "a folder that I may not remove can still be tidied, and receive a merge" {
@@ -203,6 +209,21 @@ fn Sharing.send(self, paths: [Text]) {
 
 fn way_up(folder: Str) -> Text { "../".repeat(below(folder, "a").count("/")) }
 
+// A wrapper that has to stay brings nothing to clash with, so its rival may go. Then all that would
+// have gone still goes, and more.
+fn goes_further(survey: Survey, unhindered: Survey) -> Bool {
+  var has_freed_one = false
+  for id: Id, _ in survey.tree.nodes {
+    if survey.layout.survives(id) {
+      if not unhindered.layout.survives(id) { return false }
+    } else if unhindered.layout.places[id].fate is :kept(:clash) {
+      has_freed_one = true
+    }
+  }
+
+  has_freed_one
+}
+
 fn Sharing.expect_just_what_is_allowed(self, paths: [Text]) {
   @send(paths)
   policy = names.Policy { joins: @joins, merges: @merges }
@@ -210,7 +231,7 @@ fn Sharing.expect_just_what_is_allowed(self, paths: [Text]) {
   unhindered = Survey("inbox", inbox(), policy)
   set_privilege(false)
   survey = Survey("inbox", inbox(), policy)
-  if survey.plan == unhindered.plan or each(true, false) {
+  if survey.plan == unhindered.plan or goes_further(survey, unhindered) or each(true, false) {
     expect forbidden_steps(survey) == []
   } else {
     expect forbidden_steps(unhindered) != []  // So nothing was held back for no reason.
